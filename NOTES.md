@@ -17,3 +17,9 @@ SPEC.md is a brief, so these were decided here. The owner may want them otherwis
 5. Each operator is warned in time, at the pace that the actors are keeping.
 6. After an actor skips ahead, the scenes that are left find the machines that they use where the sheet would have put them.
 7. A cue that's due, answered and safe isn't kept waiting.
+
+## Other rules
+- The pace is the quicker of the last two gaps between consecutive lines, and is kept between a quarter of the planned time and four times it.
+- The countdown to a standby stops while the next line or beat is overdue.
+- A line that's repeated, or earlier than the last one, is ignored. So is a beat where the script has none. To go back and rehearse a passage again, make a new caller.
+- A line that comes before the beats that should precede it counts as skipping those beats.

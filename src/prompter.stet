@@ -1,0 +1,89 @@
+// Follows the actors through the script, and estimates when they'll reach a later place in it.
+
+must not panic
+
+import ./sheet { Mark, Millis, Point, top }
+
+// What a line or a beat did to the place in the script.
+pub type Progress = advanced | skipped_ahead | ignored
+
+// The time that the actors take, as a percentage of the plan. It's limited so that two lines
+// reported together can't put the whole show on standby, nor long breaks put off the next one.
+pub type Pace = Int where fastest_pace <= it <= slowest_pace
+
+const fastest_pace = 25
+const planned_pace = 100
+const slowest_pace = 400
+
+data Heard { mark: Mark, at_ms: Millis }
+
+pub type Prompter {
+  // The position in the script of the mark that should come next.
+  next: Size = 0,
+  last_mark: Heard = Heard { mark: Mark { point: top, planned_ms: 0 }, at_ms: 0 },
+  last_line: Heard? = none,
+  latest_pace: Pace = planned_pace,
+  previous_pace: Pace = planned_pace,
+}
+
+pub fn Prompter.new() -> Prompter { Prompter {} }
+
+// The furthest that the actors have got.
+pub fn Prompter.place(self) -> Point { @last_mark.mark.point }
+
+// An early standby does less harm than a late one, so one quick line is believed, and one slow
+// line is taken for a dramatic pause.
+pub fn Prompter.pace(self) -> Pace { min(@latest_pace, @previous_pace) }
+
+// Returns none if the script has no such line.
+pub fn Prompter.hear_line(edit self, script: [Mark], line: u32, now_ms: Millis) -> Progress? {
+  claim if result is none | some(:ignored) { self == old self }
+  claim if result is some(:advanced | :skipped_ahead) { @place() == Point { line } }
+  claim not @place().is_before((old self).place())
+
+  point = Point { line }
+  index = try script.find_where(mark => mark.point == point)
+  if not @place().is_before(point) { return :ignored }
+
+  heard = Heard { mark: script[index], at_ms: now_ms }
+  is_next_line =
+    script[..index].last_where(mark => mark.point.beat == 0)?.point == @last_line?.mark.point
+
+  if is_next_line and @last_line is some(last) and pace_between(last, heard) is some(pace) {
+    (@previous_pace, @latest_pace) = (@latest_pace, pace)
+  }
+
+  progress: Progress = if index == @next { :advanced } else { :skipped_ahead }
+  (@next, @last_mark, @last_line) = (index + 1, heard, heard)
+  progress
+}
+
+// A beat doesn't say which one it is, so it only counts where the script expects one.
+pub fn Prompter.hear_beat(edit self, script: [Mark], now_ms: Millis) -> Progress {
+  mark = script.get(@next) else return :ignored
+  if mark.point.beat == 0 { return :ignored }
+
+  (@next, @last_mark) = (@next + 1, Heard { mark, at_ms: now_ms })
+  :advanced
+}
+
+fn pace_between(first: Heard, second: Heard) -> Pace? {
+  planned = Int(second.mark.planned_ms) - first.mark.planned_ms
+  if planned <= 0 { return none }
+
+  taken = Int(second.at_ms) - first.at_ms
+  (taken * planned_pace / planned).clamp(fastest_pace, slowest_pace)
+}
+
+// Estimates the time until a mark that hasn't been heard. The countdown stops while the next mark
+// is overdue, so that a stalled actor doesn't put the rest of the show on standby.
+pub fn Prompter.ms_until(self, script: [Mark], planned_ms: Millis, now_ms: Millis) -> Int {
+  next = script.get(@next) else return 0
+  waited = Int(now_ms) - @last_mark.at_ms
+  until_next = max(@at_pace(@last_mark.mark.planned_ms, next.planned_ms) - waited, 0)
+  until_next + @at_pace(next.planned_ms, planned_ms)
+}
+
+fn Prompter.at_pace(self, from_ms: Millis, to_ms: Millis) -> Int {
+  (Int(to_ms) - from_ms) * @pace() / planned_pace
+}

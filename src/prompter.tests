@@ -1,0 +1,66 @@
+import ./samples { line, sheet_with }
+
+const script: List<Mark> = sheet_with([]).script
+
+// Takes each line's number, and the second at which it's spoken.
+fn after_lines(lines: [(u32, u32)]) -> Prompter {
+  var prompter = Prompter.new()
+  for (number, second) in lines { _ = prompter.hear_line(script, number, second * 1000) }
+  prompter
+}
+
+test "lines move the place forward, and never back" {
+  var prompter = Prompter.new()
+  expect prompter.hear_line(script, 1, 0) == :advanced
+  expect prompter.hear_line(script, 3, 0) == :skipped_ahead
+  expect prompter.hear_line(script, each(2, 3), 0) == :ignored
+  expect prompter.hear_line(script, each(0, 13), 0) is none
+  expect prompter.place() == line(3)
+}
+
+test "beats count only where the script has them" {
+  var prompter = after_lines([(3, 30)])
+  expect prompter.hear_beat(script, 31_000) == :ignored
+  _ = prompter.hear_line(script, 4, 40_000)
+  for _ in 0..2 { expect prompter.hear_beat(script, 42_000) == :advanced }
+  expect prompter.hear_beat(script, 43_000) == :ignored
+  expect prompter.place() == Point { line: 4, beat: 2 }
+  expect prompter.hear_line(script, 5, 50_000) == :advanced
+
+  var at_end = after_lines([(12, 120)])
+  expect at_end.hear_beat(script, 121_000) == :ignored
+}
+
+test "a line skips the beats that never came" {
+  var prompter = after_lines([(4, 40)])
+  expect prompter.hear_line(script, 5, 45_000) == :skipped_ahead
+  expect prompter.pace() == 50
+}
+
+test "one quick line changes the pace, but it takes two slow ones" {
+  expect after_lines([(1, 10), (2, 15)]).pace() == 50
+  expect after_lines([(1, 10), (2, 30)]).pace() == 100
+  expect after_lines([(1, 10), (2, 30), (3, 50)]).pace() == 200
+}
+
+test "the pace has limits" {
+  expect after_lines([(1, 10), (2, 10)]).pace() == 25
+  expect after_lines([(1, 10), (2, 1000), (3, 2000)]).pace() == 400
+}
+
+test "an early start, a skip and lines planned together say nothing about the pace" {
+  expect after_lines([(1, 1)]).pace() == 100
+  expect after_lines([(1, 10), (9, 20)]).pace() == 100
+
+  together = [Mark { point: line(1), planned_ms: 0 }, Mark { point: line(2), planned_ms: 0 }]
+  var prompter = Prompter.new()
+  for mark in together { _ = prompter.hear_line(together, mark.point.line, 0) }
+  expect prompter.pace() == 100
+}
+
+test "the estimate counts down at the actors' pace, and waits for a late line" {
+  prompter = after_lines([(1, 10), (2, 15)])
+  expect prompter.ms_until(script, 60_000, 15_000) == 20_000
+  expect prompter.ms_until(script, 60_000, 18_000) == 17_000
+  expect prompter.ms_until(script, 60_000, each(20_000, 900_000)) == 15_000
+}
