@@ -1,1 +1,190 @@
-// Calls standbys and go signals for a kabuki stage's revolve, lifts and curtains.
+// Calls standbys and go signals for a kabuki stage's revolve, lifts and curtains. In each frame,
+// the host reports what has happened, then asks for `calls` and passes them to the crew.
+
+// A panic would abort the host's process.
+must not panic
+
+import ./src/machinery { Reading, conflict, lift_out_of_position, rests_at }
+import ./src/plan { BadSheet, Plan }
+import ./src/prompter { Progress, Prompter }
+import ./src/sheet { Millis, Position, Sheet }
+import ./src/status { Status }
+
+// Something to tell the crew.
+pub type Call =
+  // Warn this cue's operator, who answers by `report_ready`.
+  | standby(Int)
+  // Start this cue's movement.
+  | go(Int)
+
+// Why a cue can't go yet.
+pub type Hold =
+  // The actors haven't reached it.
+  | not_due
+  // Its operator hasn't answered.
+  | unanswered
+  // This earlier cue conflicts with it, and isn't over.
+  | behind_cue(Int)
+  // This edge lift is out of position.
+  | lift_out(Int)
+  // This machine conflicts with it, and isn't known to be at rest.
+  | machine_not_resting(Int)
+
+// Why a request was refused. A refusal changes nothing.
+pub type Refusal =
+  | clock_went_back
+  | unknown_line
+  | unknown_cue
+  | unknown_machine
+  | wrong_operator
+  | no_standby_yet
+
+// One run of a show.
+pub type Caller {
+  plan: Plan,
+  // One for each cue.
+  statuses: List<Status>,
+  // One for each machine.
+  readings: List<Reading>,
+  prompter: Prompter,
+  now_ms: Millis = 0,
+}
+  claim @statuses.size == @plan.sheet.cues.size and @readings.size == @plan.sheet.machines.size
+
+// Starts a show at time 0. A machine can't be moved until its position has been reported.
+export fn Caller.new(sheet: Sheet) -> Caller fails BadSheet {
+  Caller {
+    plan: Plan.new(sheet),
+    statuses: List.filled(sheet.cues.size, Status.waiting),
+    readings: List.filled(sheet.machines.size, Reading.unknown),
+    prompter: Prompter.new(),
+  }
+}
+
+// An actor has spoken this line.
+export fn Caller.report_line(edit self, now_ms: Millis, line: u32) -> Progress fails Refusal {
+  if now_ms < @now_ms { fail :clock_went_back }
+  progress = @prompter.hear_line(@plan.sheet.script, line, now_ms) else fail :unknown_line
+  @now_ms = now_ms
+  progress
+}
+
+// The clappers have been struck.
+export fn Caller.report_beat(edit self, now_ms: Millis) -> Progress fails Refusal {
+  if now_ms < @now_ms { fail :clock_went_back }
+  @now_ms = now_ms
+  @prompter.hear_beat(@plan.sheet.script, now_ms)
+}
+
+// An operator answers a cue's standby.
+export fn Caller.report_ready(edit self, operator: Int, cue: Int) fails Refusal {
+  @check_operator(operator, cue)
+  match @statuses[cue] {
+    :waiting => fail :no_standby_yet
+    :standing_by => @statuses[cue] = :ready
+    // An answer may be repeated, or cross with a later call.
+    :ready | :running | :done => {}
+  }
+}
+
+fn Caller.check_operator(self, operator: Int, cue: Int) fails Refusal {
+  machine = @plan.sheet.cues.get(cue)?.machine else fail :unknown_cue
+  if @plan.sheet.machines[machine].operator != operator { fail :wrong_operator }
+}
+
+// Says where a machine is. The report stands until the next one, so report every machine in every
+// frame. A running cue is done when its machine is reported at rest at the target.
+export fn Caller.report_position(edit self, machine: Int, position: Position, is_moving: Bool)
+    fails Refusal {
+  reported = @plan.sheet.machines.get(machine) else fail :unknown_machine
+  reading: Reading = if is_moving { :moving } else { :resting(position) }
+  @readings[machine] = reading
+
+  for index, cue in @plan.sheet.cues {
+    if cue.machine == machine
+        and @statuses[index] is :running
+        and rests_at(reported, reading, cue.target) {
+      @statuses[index] = :done
+    }
+  }
+}
+
+// Returns what to tell the crew now, and takes it as told.
+export fn Caller.calls(edit self, now_ms: Millis) -> List<Call> fails Refusal {
+  if now_ms < @now_ms { fail :clock_went_back }
+  @now_ms = now_ms
+
+  var calls = List<Call>()
+  for cue in 0..@statuses.size {
+    match @statuses[cue] {
+      :waiting if @needs_warning(cue) => {
+        @statuses[cue] = :standing_by
+        calls.push(:standby(cue))
+      }
+      :ready if @hold(cue) is none => {
+        @statuses[cue] = :running
+        calls.push(:go(cue))
+      }
+      else => {}
+    }
+  }
+
+  calls
+}
+
+// How far a cue has got.
+export fn Caller.status(self, cue: Int) -> Status fails Refusal {
+  @statuses.get(cue) else fail :unknown_cue
+}
+
+// Says what's keeping a cue from its go, or none if nothing is or it no longer needs one.
+export fn Caller.why_held(self, cue: Int) -> Hold? fails Refusal {
+  status = @status(cue)
+  if status is :running or status.is_over() { none } else { @hold(cue) }
+}
+
+// The time that the actors are taking, as a percentage of the plan.
+export fn Caller.pace_percent(self) -> Int { @prompter.pace() }
+
+fn Caller.is_due(self, cue: Int) -> Bool {
+  proved require 0 <= cue < @statuses.size
+
+  not @prompter.place().is_before(@plan.sheet.cues[cue].point)
+}
+
+fn Caller.needs_warning(self, cue: Int) -> Bool {
+  proved require 0 <= cue < @statuses.size
+
+  sheet = @plan.sheet
+  operator = sheet.operators[sheet.machines[sheet.cues[cue].machine].operator]
+  @is_due(cue)
+    or @prompter.ms_until(sheet.script, @plan.cue_times[cue], @now_ms) <= operator.warning_ms
+}
+
+fn Caller.hold(self, cue: Int) -> Hold? {
+  proved require 0 <= cue < @statuses.size
+
+  if not @is_due(cue) { return :not_due }
+  if @statuses[cue] is not :ready { return :unanswered }
+
+  sheet = @plan.sheet
+  machine = sheet.cues[cue].machine
+  for earlier in 0..cue {
+    if not @statuses[earlier].is_over() and conflict(sheet, machine, sheet.cues[earlier].machine) {
+      return :behind_cue(earlier)
+    }
+  }
+
+  if sheet.machines[machine].kind is :revolve
+      and lift_out_of_position(sheet.machines, @readings) is some(lift) {
+    return :lift_out(lift)
+  }
+
+  for other, reading in @readings {
+    if reading is not :resting(_) and conflict(sheet, machine, other) {
+      return :machine_not_resting(other)
+    }
+  }
+
+  none
+}

@@ -1,0 +1,138 @@
+import ./src/samples { cue, curtain, edge_lift, revolve, sheet_with, trap }
+import ./src/sheet { Clash, Cue, Point }
+
+// Starts a show with every machine at rest at 0.
+fn start(sheet: Sheet) -> Caller {
+  var caller = Caller.new(sheet)
+  for machine in 0..sheet.machines.size { caller.report_position(machine, 0, false) }
+  caller
+}
+
+fn Caller.speak(edit self, line: u32) { _ = @report_line(@now_ms, line) }
+
+fn Caller.call(edit self) -> List<Call> { @calls(@now_ms) }
+
+// In the sample theatre, an operator has the same number as their machine.
+fn Caller.answer(edit self, cue: Int) { @report_ready(@plan.sheet.cues[cue].machine, cue) }
+
+// Starts a show, speaks line 1, and answers every cue's standby.
+fn answered(sheet: Sheet) -> Caller {
+  var caller = start(sheet)
+  caller.speak(1)
+  _ = caller.call()
+  for index in 0..sheet.cues.size { caller.answer(index) }
+  caller
+}
+
+test "a cue is warned, answered, fired on its line and done on arrival" {
+  var caller = start(sheet_with([cue(2, trap, -900)]))
+  expect caller.calls(4999) == []
+  expect caller.calls(5000) == [:standby(0)]
+  caller.answer(0)
+  _ = caller.report_line(10_000, 1)
+  expect caller.calls(25_000) == [] and caller.why_held(0) == :not_due
+
+  _ = caller.report_line(26_000, 2)
+  expect caller.call() == [:go(0)]
+  caller.answer(0)
+  caller.report_position(trap, -900, true)
+  caller.report_position(trap, -800, false)
+  caller.report_position(curtain, -900, false)
+  expect caller.call() == [] and caller.status(0) == :running and caller.why_held(0) is none
+  caller.report_position(trap, -898, false)
+  expect caller.call() == [] and caller.status(0) == :done
+}
+
+test "a cue on a beat waits for that beat" {
+  var caller = start(sheet_with([Cue { point: Point { line: 4, beat: 2 }, machine: 3, target: 9 }]))
+  caller.speak(4)
+  expect caller.call() == [:standby(0)]
+  caller.answer(0)
+  expect caller.report_beat(1000) == :advanced and caller.call() == []
+  expect caller.report_beat(2000) == :advanced and caller.call() == [:go(0)]
+}
+
+test "each operator gets their own warning, whether the actors rush or drag" {
+  var sheet = sheet_with([cue(9, trap, -900), cue(9, curtain, 100)])
+  sheet.operators[curtain].warning_ms = 4000
+  seconds_per_line: u32 = each(5, 10, 25)
+
+  var caller = start(sheet), warnings = List<(Call, u32)>()
+  for second in 1..=9 * seconds_per_line {
+    now_ms = u32(second) * 1000
+    if second % seconds_per_line == 0 { _ = caller.report_line(now_ms, second / seconds_per_line) }
+    for call in caller.calls(now_ms) { warnings.push((call, 9 * seconds_per_line - second)) }
+  }
+
+  expect warnings == [(:standby(0), 15), (:standby(1), 4)]
+}
+
+test "only its own operator's answer to a standby releases a cue" {
+  var caller = start(sheet_with([cue(1, trap, -900)]))
+  expect caller.report_ready(trap, 0) fails :no_standby_yet
+  caller.speak(1)
+  expect caller.call() == [:standby(0)]
+  expect caller.report_ready(curtain, 0) fails :wrong_operator
+  expect caller.calls(60_000) == [] and caller.why_held(0) == :unanswered
+  caller.answer(0)
+  expect caller.call() == [:go(0)]
+}
+
+test "conflicting cues go one after the other, and others go together" {
+  var caller = answered(sheet_with([cue(1, revolve, 90), cue(1, edge_lift, -900), cue(1, trap, 9)]))
+  expect caller.call() == [:go(0), :go(2)]
+  expect caller.call() == [] and caller.why_held(1) == :behind_cue(0)
+  caller.report_position(revolve, 90, false)
+  expect caller.call() == [:go(1)]
+}
+
+test "a cue doesn't overtake an unanswered one that it clashes with" {
+  clashes: List<Clash> = [Clash { first: revolve, second: curtain }]
+  var caller = start(Sheet { ..sheet_with([cue(0, curtain, 100), cue(0, revolve, 90)]), clashes })
+  _ = caller.call()
+  caller.answer(1)
+  expect caller.call() == [] and caller.why_held(1) == :behind_cue(0)
+}
+
+test "a turn waits while an edge lift is out of position" {
+  var caller = answered(sheet_with([cue(1, revolve, 90)]))
+  (position, is_moving) = each((i32(6), false), (i32(-900), false), (i32(0), true))
+  caller.report_position(edge_lift, position, is_moving)
+  expect caller.call() == [] and caller.why_held(0) == :lift_out(edge_lift)
+  caller.report_position(edge_lift, -5, false)
+  expect caller.call() == [:go(0)]
+}
+
+test "an edge lift waits while the revolve is turned by hand" {
+  var caller = answered(sheet_with([cue(1, edge_lift, -900)]))
+  caller.report_position(revolve, 10, true)
+  expect caller.call() == [] and caller.why_held(0) == :machine_not_resting(revolve)
+  caller.report_position(revolve, 20, false)
+  expect caller.call() == [:go(0)]
+}
+
+test "a machine that has never been reported isn't taken to be safe" {
+  var caller = Caller.new(sheet_with([cue(0, revolve, 90)]))
+  _ = caller.call()
+  caller.answer(0)
+  expect caller.call() == [] and caller.why_held(0) == :lift_out(edge_lift)
+  caller.report_position(edge_lift, 0, false)
+  expect caller.call() == [] and caller.why_held(0) == :machine_not_resting(revolve)
+}
+
+test "a bad request is refused, and changes nothing" {
+  var caller = start(sheet_with([cue(1, trap, -900)]))
+  _ = caller.calls(1000)
+  before = copy caller
+  expect caller.calls(999) fails :clock_went_back
+  expect caller.report_line(999, 1) fails :clock_went_back
+  expect caller.report_beat(999) fails :clock_went_back
+  expect caller.report_line(2000, 13) fails :unknown_line
+  expect caller.report_position(each(-1, 4), 0, false) fails :unknown_machine
+
+  unknown = each(-1, 1)
+  expect caller.report_ready(trap, unknown) fails :unknown_cue
+  expect caller.status(unknown) fails :unknown_cue
+  expect caller.why_held(unknown) fails :unknown_cue
+  expect caller == before
+}

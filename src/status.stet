@@ -1,0 +1,18 @@
+// How far a cue has got.
+
+must not panic
+
+pub type Status =
+  // Its operator hasn't been warned yet.
+  | waiting
+  // Its operator has been warned, and hasn't answered.
+  | standing_by
+  // Its operator has answered.
+  | ready
+  // It has had its go.
+  | running
+  // It has had its go, and its machine has come to rest at the target.
+  | done
+
+// Whether the cue is out of the way for good.
+pub fn Status.is_over(self) -> Bool { self is :done }
