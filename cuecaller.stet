@@ -16,6 +16,11 @@ pub type Call =
   | standby(Int)
   // Start this cue's movement.
   | go(Int)
+  // Stop this revolve at once, since an edge lift is out of position. It's repeated for as long as
+  // the revolve is reported moving. Its operator answers by `report_ready` when they can go on.
+  | stop(Int)
+  // Carry on with this cue's movement, which was stopped.
+  | resume(Int)
 
 // Why a cue can't go yet.
 pub type Hold =
@@ -76,14 +81,26 @@ export fn Caller.report_beat(edit self, now_ms: Millis) -> Progress fails Refusa
   @prompter.hear_beat(@plan.sheet.script, now_ms)
 }
 
-// An operator answers a cue's standby.
+// An operator answers a cue's standby, or is ready to carry on after a stop.
 export fn Caller.report_ready(edit self, operator: Int, cue: Int) fails Refusal {
   @check_operator(operator, cue)
   match @statuses[cue] {
     :waiting => fail :no_standby_yet
     :standing_by => @statuses[cue] = :ready
+    :stopped => @statuses[cue] = :ready_to_resume
     // An answer may be repeated, or cross with a later call.
-    :ready | :running | :done => {}
+    :ready | :running | :ready_to_resume | :done => {}
+  }
+}
+
+// An operator takes back their answer. If the cue has had its go, they're saying that they've
+// stopped the movement, or never began it.
+export fn Caller.report_not_ready(edit self, operator: Int, cue: Int) fails Refusal {
+  @check_operator(operator, cue)
+  match @statuses[cue] {
+    :ready => @statuses[cue] = :standing_by
+    :running | :ready_to_resume => @statuses[cue] = :stopped
+    :waiting | :standing_by | :stopped | :done => {}
   }
 }
 
@@ -93,7 +110,7 @@ fn Caller.check_operator(self, operator: Int, cue: Int) fails Refusal {
 }
 
 // Says where a machine is. The report stands until the next one, so report every machine in every
-// frame. A running cue is done when its machine is reported at rest at the target.
+// frame. A fired cue is done when its machine is reported at rest at the target.
 export fn Caller.report_position(edit self, machine: Int, position: Position, is_moving: Bool)
     fails Refusal {
   reported = @plan.sheet.machines.get(machine) else fail :unknown_machine
@@ -102,19 +119,19 @@ export fn Caller.report_position(edit self, machine: Int, position: Position, is
 
   for index, cue in @plan.sheet.cues {
     if cue.machine == machine
-        and @statuses[index] is :running
+        and @statuses[index].is_under_way()
         and rests_at(reported, reading, cue.target) {
       @statuses[index] = :done
     }
   }
 }
 
-// Returns what to tell the crew now, and takes it as told.
+// Returns what to tell the crew now, with any stops first, and takes it as told.
 export fn Caller.calls(edit self, now_ms: Millis) -> List<Call> fails Refusal {
   if now_ms < @now_ms { fail :clock_went_back }
   @now_ms = now_ms
 
-  var calls = List<Call>()
+  var calls = @stop_unsafe_turns()
   for cue in 0..@statuses.size {
     match @statuses[cue] {
       :waiting if @needs_warning(cue) => {
@@ -125,6 +142,10 @@ export fn Caller.calls(edit self, now_ms: Millis) -> List<Call> fails Refusal {
         @statuses[cue] = :running
         calls.push(:go(cue))
       }
+      :ready_to_resume if @hold(cue) is none => {
+        @statuses[cue] = :running
+        calls.push(:resume(cue))
+      }
       else => {}
     }
   }
@@ -132,12 +153,35 @@ export fn Caller.calls(edit self, now_ms: Millis) -> List<Call> fails Refusal {
   calls
 }
 
+fn Caller.stop_unsafe_turns(edit self) -> List<Call> {
+  var stops = List<Call>()
+  if lift_out_of_position(@plan.sheet.machines, @readings) is none { return stops }
+
+  for index, machine in @plan.sheet.machines {
+    if machine.kind is not :revolve { continue }
+
+    // A revolve may be turned by hand with no cue, or have had a go and not have started yet.
+    var is_turning = @readings[index] is :moving
+    for at, cue in @plan.sheet.cues {
+      if cue.machine == index and @statuses[at] is :running {
+        @statuses[at] = :stopped
+        is_turning = true
+      }
+    }
+
+    if is_turning { stops.push(:stop(index)) }
+  }
+
+  stops
+}
+
 // How far a cue has got.
 export fn Caller.status(self, cue: Int) -> Status fails Refusal {
   @statuses.get(cue) else fail :unknown_cue
 }
 
-// Says what's keeping a cue from its go, or none if nothing is or it no longer needs one.
+// Says what's keeping a cue from going or resuming. It's none if nothing is, or the cue is running
+// or over.
 export fn Caller.why_held(self, cue: Int) -> Hold? fails Refusal {
   status = @status(cue)
   if status is :running or status.is_over() { none } else { @hold(cue) }
@@ -165,7 +209,7 @@ fn Caller.hold(self, cue: Int) -> Hold? {
   proved require 0 <= cue < @statuses.size
 
   if not @is_due(cue) { return :not_due }
-  if @statuses[cue] is not :ready { return :unanswered }
+  if @statuses[cue] is not (:ready | :ready_to_resume) { return :unanswered }
 
   sheet = @plan.sheet
   machine = sheet.cues[cue].machine

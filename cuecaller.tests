@@ -120,6 +120,63 @@ test "a machine that has never been reported isn't taken to be safe" {
   expect caller.call() == [] and caller.why_held(0) == :machine_not_resting(revolve)
 }
 
+test "a turn is stopped when an edge lift slips, and resumes after a new answer" {
+  var caller = answered(sheet_with([cue(1, revolve, 90), cue(1, trap, -900)]))
+  expect caller.call() == [:go(0), :go(1)]
+  caller.report_position(revolve, 30, true)
+  expect caller.call() == []
+  caller.report_position(edge_lift, -40, false)
+  expect caller.call() == [:stop(revolve)] and caller.call() == [:stop(revolve)]
+  expect caller.status(0) == :stopped and caller.status(1) == :running
+
+  caller.report_position(revolve, 35, false)
+  expect caller.call() == []
+  if each(true, false) {
+    caller.answer(0)
+    expect caller.call() == [] and caller.why_held(0) == :lift_out(edge_lift)
+    caller.report_position(edge_lift, 0, false)
+  } else {
+    caller.report_position(edge_lift, 0, false)
+    expect caller.call() == [] and caller.why_held(0) == :unanswered
+    caller.answer(0)
+  }
+
+  expect caller.call() == [:resume(0)] and caller.call() == []
+}
+
+test "a turn is stopped even before it has begun, and is done if it coasts to its target" {
+  var caller = answered(sheet_with([cue(1, revolve, 90)]))
+  expect caller.call() == [:go(0)]
+  caller.report_position(edge_lift, 0, true)
+  expect caller.call() == [:stop(revolve)]
+  caller.report_position(revolve, 90, false)
+  expect caller.status(0) == :done
+}
+
+test "a turn by hand is stopped too" {
+  var caller = start(sheet_with([]))
+  caller.report_position(edge_lift, -900, false)
+  caller.report_position(revolve, 1, true)
+  expect caller.call() == [:stop(revolve)]
+}
+
+test "an operator can take back an answer, before or after the go" {
+  var caller = answered(sheet_with([cue(1, edge_lift, -900), cue(1, edge_lift, 0)]))
+  expect caller.report_not_ready(trap, 0) fails :wrong_operator
+  caller.report_not_ready(edge_lift, 0)
+  expect caller.call() == [] and caller.status(0) == :standing_by
+  caller.answer(0)
+  expect caller.call() == [:go(0)]
+
+  caller.report_not_ready(edge_lift, 0)
+  expect caller.call() == [] and caller.why_held(1) == :behind_cue(0)
+  caller.answer(0)
+  caller.report_not_ready(edge_lift, 0)
+  expect caller.call() == []
+  caller.answer(0)
+  expect caller.call() == [:resume(0)]
+}
+
 test "a bad request is refused, and changes nothing" {
   var caller = start(sheet_with([cue(1, trap, -900)]))
   _ = caller.calls(1000)

@@ -11,8 +11,15 @@ pub type Status =
   | ready
   // It has had its go.
   | running
+  // It was stopped on its way, and its operator has to answer again.
+  | stopped
+  // It was stopped on its way, and its operator has answered again.
+  | ready_to_resume
   // It has had its go, and its machine has come to rest at the target.
   | done
+
+// Whether the cue has had its go, and its machine hasn't arrived.
+pub fn Status.is_under_way(self) -> Bool { self is :running | :stopped | :ready_to_resume }
 
 // Whether the cue is out of the way for good.
 pub fn Status.is_over(self) -> Bool { self is :done }
