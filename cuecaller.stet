@@ -8,7 +8,7 @@ import ./src/machinery { Reading, conflict, lift_out_of_position, rests_at }
 import ./src/plan { BadSheet, Plan }
 import ./src/prompter { Progress, Prompter }
 import ./src/sheet { Millis, Position, Sheet }
-import ./src/status { Status }
+import ./src/status { Skip, SkipReason, Status }
 
 // Something to tell the crew.
 pub type Call =
@@ -21,6 +21,8 @@ pub type Call =
   | stop(Int)
   // Carry on with this cue's movement, which was stopped.
   | resume(Int)
+  // This cue won't go, so its operator can stand down.
+  | skip(Skip)
 
 // Why a cue can't go yet.
 pub type Hold =
@@ -43,6 +45,8 @@ pub type Refusal =
   | unknown_machine
   | wrong_operator
   | no_standby_yet
+  // Only a cue that's unfired or stopped can be cut.
+  | too_late_to_cut
 
 // One run of a show.
 pub type Caller {
@@ -53,6 +57,8 @@ pub type Caller {
   readings: List<Reading>,
   prompter: Prompter,
   now_ms: Millis = 0,
+  // The skips that the next `calls` will announce.
+  new_skips: List<Skip> = [],
 }
   claim @statuses.size == @plan.sheet.cues.size and @readings.size == @plan.sheet.machines.size
 
@@ -89,7 +95,7 @@ export fn Caller.report_ready(edit self, operator: Int, cue: Int) fails Refusal 
     :standing_by => @statuses[cue] = :ready
     :stopped => @statuses[cue] = :ready_to_resume
     // An answer may be repeated, or cross with a later call.
-    :ready | :running | :ready_to_resume | :done => {}
+    :ready | :running | :ready_to_resume | :done | :abandoned | :skipped(_) => {}
   }
 }
 
@@ -100,7 +106,7 @@ export fn Caller.report_not_ready(edit self, operator: Int, cue: Int) fails Refu
   match @statuses[cue] {
     :ready => @statuses[cue] = :standing_by
     :running | :ready_to_resume => @statuses[cue] = :stopped
-    :waiting | :standing_by | :stopped | :done => {}
+    :waiting | :standing_by | :stopped | :done | :abandoned | :skipped(_) => {}
   }
 }
 
@@ -126,12 +132,43 @@ export fn Caller.report_position(edit self, machine: Int, position: Position, is
   }
 }
 
+// The stage manager drops a cue, so that those behind it needn't wait for it.
+export fn Caller.cut(edit self, cue: Int) fails Refusal {
+  match @status(cue) {
+    :waiting | :standing_by | :ready => @skip(cue, :cut)
+    :stopped | :ready_to_resume => {
+      @statuses[cue] = :abandoned
+
+      // The last report may be from before the machine set off.
+      @readings[@plan.sheet.cues[cue].machine] = :unknown
+    }
+    :running | :done | :abandoned | :skipped(_) => fail :too_late_to_cut
+  }
+}
+
+// Skips every cue that hasn't been fired. Movements that are under way are still watched.
+export fn Caller.end_show(edit self) {
+  for cue in 0..@statuses.size {
+    if @statuses[cue].is_pending() { @skip(cue, :show_ended) }
+  }
+}
+
+fn Caller.skip(edit self, cue: Int, reason: SkipReason) {
+  proved require 0 <= cue < @statuses.size and @statuses[cue].is_pending()
+
+  @statuses[cue] = :skipped(reason)
+  @new_skips.push(Skip { cue, reason })
+}
+
 // Returns what to tell the crew now, with any stops first, and takes it as told.
 export fn Caller.calls(edit self, now_ms: Millis) -> List<Call> fails Refusal {
   if now_ms < @now_ms { fail :clock_went_back }
   @now_ms = now_ms
 
   var calls = @stop_unsafe_turns()
+  for skip in @new_skips { calls.push(:skip(skip)) }
+  @new_skips.clear()
+
   for cue in 0..@statuses.size {
     match @statuses[cue] {
       :waiting if @needs_warning(cue) => {

@@ -177,6 +177,48 @@ test "an operator can take back an answer, before or after the go" {
   expect caller.call() == [:resume(0)]
 }
 
+fn skipped(cue: Int, reason: SkipReason) -> Call { :skip(Skip { cue, reason }) }
+
+test "a cut cue is announced once, and frees the one behind it" {
+  var caller = answered(sheet_with([cue(1, trap, -900), cue(1, trap, -400)]))
+  caller.cut(0)
+  caller.answer(0)
+  expect caller.call() == [skipped(0, :cut), :go(1)] and caller.call() == []
+  expect caller.status(0) == :skipped(:cut) and caller.why_held(0) is none
+  expect caller.cut(each(0, 1)) fails :too_late_to_cut
+}
+
+test "cutting a lift's return doesn't let the stage turn" {
+  var caller = answered(sheet_with([cue(1, edge_lift, 0), cue(1, revolve, 90)]))
+  caller.report_position(edge_lift, -900, false)
+  caller.cut(0)
+  expect caller.call() == [skipped(0, :cut)] and caller.why_held(1) == :lift_out(edge_lift)
+}
+
+test "after a stopped cue is cut, its machine has to be reported again" {
+  var caller = answered(sheet_with([cue(1, revolve, 90), cue(1, edge_lift, -900)]))
+  expect caller.call() == [:go(0)]
+  caller.report_not_ready(revolve, 0)
+  caller.cut(0)
+  expect caller.call() == [] and caller.status(0) == :abandoned
+  caller.report_position(revolve, 12, false)
+  expect caller.call() == [:go(1)]
+}
+
+test "the end of the show skips what's left, and still watches a turn" {
+  var caller = start(sheet_with([cue(0, revolve, 90), cue(1, trap, 9), cue(9, curtain, 100)]))
+  expect caller.call() == [:standby(0), :standby(1)]
+  for index in 0..2 { caller.answer(index) }
+  expect caller.call() == [:go(0)]
+
+  caller.end_show()
+  caller.report_position(edge_lift, -40, false)
+  expect caller.call() == [:stop(revolve), skipped(1, :show_ended), skipped(2, :show_ended)]
+  caller.end_show()
+  caller.speak(9)
+  expect caller.call() == []
+}
+
 test "a bad request is refused, and changes nothing" {
   var caller = start(sheet_with([cue(1, trap, -900)]))
   _ = caller.calls(1000)
@@ -189,6 +231,7 @@ test "a bad request is refused, and changes nothing" {
 
   unknown = each(-1, 1)
   expect caller.report_ready(trap, unknown) fails :unknown_cue
+  expect caller.cut(unknown) fails :unknown_cue
   expect caller.status(unknown) fails :unknown_cue
   expect caller.why_held(unknown) fails :unknown_cue
   expect caller == before

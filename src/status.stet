@@ -2,6 +2,14 @@
 
 must not panic
 
+pub type SkipReason =
+  // The stage manager cut it.
+  | cut
+  // The show ended before it could go.
+  | show_ended
+
+pub data Skip { cue: Int, reason: SkipReason }
+
 pub type Status =
   // Its operator hasn't been warned yet.
   | waiting
@@ -17,9 +25,16 @@ pub type Status =
   | ready_to_resume
   // It has had its go, and its machine has come to rest at the target.
   | done
+  // It has had its go, and was cut after it was stopped.
+  | abandoned
+  // It will never have a go.
+  | skipped(SkipReason)
+
+// Whether the cue has neither had its go nor been skipped.
+pub fn Status.is_pending(self) -> Bool { self is :waiting | :standing_by | :ready }
 
 // Whether the cue has had its go, and its machine hasn't arrived.
 pub fn Status.is_under_way(self) -> Bool { self is :running | :stopped | :ready_to_resume }
 
 // Whether the cue is out of the way for good.
-pub fn Status.is_over(self) -> Bool { self is :done }
+pub fn Status.is_over(self) -> Bool { self is :done | :abandoned | :skipped(_) }
