@@ -26,3 +26,5 @@ SPEC.md is a brief, so these were decided here. The owner may want them otherwis
 - Nothing times out. A cue that's never answered, or never arrives, holds up the cues that conflict with it until the stage manager cuts it. A running cue has to be stopped by its operator first.
 - After a stopped cue is cut, its machine's position counts as unknown until it's reported again.
 - An answer that's repeated, or is for a cue that's running or over, is ignored. One that comes before the standby is refused.
+- A skip in the script also reconsiders the cues that were already late. Without one, late cues all run.
+- A scene needs a machine's starting position too, so a missed "lift down" is kept for a scene that opens with that lift rising.

@@ -4,11 +4,14 @@
 // A panic would abort the host's process.
 must not panic
 
+import ./src/catch_up { skip_needless_cues }
 import ./src/machinery { Reading, conflict, lift_out_of_position, rests_at }
 import ./src/plan { BadSheet, Plan }
 import ./src/prompter { Progress, Prompter }
 import ./src/sheet { Millis, Position, Sheet }
-import ./src/status { Skip, SkipReason, Status }
+import ./src/status { SkipReason, Status }
+
+pub data Skip { cue: Int, reason: SkipReason }
 
 // Something to tell the crew.
 pub type Call =
@@ -53,30 +56,36 @@ pub type Caller {
   plan: Plan,
   // One for each cue.
   statuses: List<Status>,
+  is_skip_announced: List<Bool>,
   // One for each machine.
   readings: List<Reading>,
   prompter: Prompter,
   now_ms: Millis = 0,
-  // The skips that the next `calls` will announce.
-  new_skips: List<Skip> = [],
 }
-  claim @statuses.size == @plan.sheet.cues.size and @readings.size == @plan.sheet.machines.size
+  claim @statuses.size == @is_skip_announced.size == @plan.sheet.cues.size
+  claim @readings.size == @plan.sheet.machines.size
 
 // Starts a show at time 0. A machine can't be moved until its position has been reported.
 export fn Caller.new(sheet: Sheet) -> Caller fails BadSheet {
   Caller {
     plan: Plan.new(sheet),
     statuses: List.filled(sheet.cues.size, Status.waiting),
+    is_skip_announced: List.filled(sheet.cues.size, false),
     readings: List.filled(sheet.machines.size, Reading.unknown),
     prompter: Prompter.new(),
   }
 }
 
-// An actor has spoken this line.
+// An actor has spoken this line. If that skips part of the script, the missed cues that are still
+// needed become due, and the others are skipped.
 export fn Caller.report_line(edit self, now_ms: Millis, line: u32) -> Progress fails Refusal {
   if now_ms < @now_ms { fail :clock_went_back }
   progress = @prompter.hear_line(@plan.sheet.script, line, now_ms) else fail :unknown_line
   @now_ms = now_ms
+  if progress is :skipped_ahead {
+    skip_needless_cues(@plan, edit @statuses, @readings, @prompter.place())
+  }
+
   progress
 }
 
@@ -135,7 +144,7 @@ export fn Caller.report_position(edit self, machine: Int, position: Position, is
 // The stage manager drops a cue, so that those behind it needn't wait for it.
 export fn Caller.cut(edit self, cue: Int) fails Refusal {
   match @status(cue) {
-    :waiting | :standing_by | :ready => @skip(cue, :cut)
+    :waiting | :standing_by | :ready => @statuses[cue] = :skipped(:cut)
     :stopped | :ready_to_resume => {
       @statuses[cue] = :abandoned
 
@@ -148,27 +157,18 @@ export fn Caller.cut(edit self, cue: Int) fails Refusal {
 
 // Skips every cue that hasn't been fired. Movements that are under way are still watched.
 export fn Caller.end_show(edit self) {
-  for cue in 0..@statuses.size {
-    if @statuses[cue].is_pending() { @skip(cue, :show_ended) }
+  for edit status in @statuses {
+    if status.is_pending() { status = :skipped(:show_ended) }
   }
 }
 
-fn Caller.skip(edit self, cue: Int, reason: SkipReason) {
-  proved require 0 <= cue < @statuses.size and @statuses[cue].is_pending()
-
-  @statuses[cue] = :skipped(reason)
-  @new_skips.push(Skip { cue, reason })
-}
-
-// Returns what to tell the crew now, with any stops first, and takes it as told.
+// Returns what to tell the crew now, and takes it as told. Any stops come first, and the rest are
+// in the sheet's order.
 export fn Caller.calls(edit self, now_ms: Millis) -> List<Call> fails Refusal {
   if now_ms < @now_ms { fail :clock_went_back }
   @now_ms = now_ms
 
   var calls = @stop_unsafe_turns()
-  for skip in @new_skips { calls.push(:skip(skip)) }
-  @new_skips.clear()
-
   for cue in 0..@statuses.size {
     match @statuses[cue] {
       :waiting if @needs_warning(cue) => {
@@ -182,6 +182,10 @@ export fn Caller.calls(edit self, now_ms: Millis) -> List<Call> fails Refusal {
       :ready_to_resume if @hold(cue) is none => {
         @statuses[cue] = :running
         calls.push(:resume(cue))
+      }
+      :skipped(reason) if not @is_skip_announced[cue] => {
+        @is_skip_announced[cue] = true
+        calls.push(:skip(Skip { cue, reason }))
       }
       else => {}
     }

@@ -219,6 +219,30 @@ test "the end of the show skips what's left, and still watches a turn" {
   expect caller.call() == []
 }
 
+test "after a skip, what's still needed is warned, answered and run in order" {
+  cues = [cue(1, edge_lift, -900), cue(5, edge_lift, 0), cue(6, revolve, 90), cue(7, revolve, 180)]
+  var caller = start(sheet_with(cues))
+  caller.speak(1)
+  expect caller.call() == [:standby(0)]
+  caller.answer(0)
+  expect caller.call() == [:go(0)]
+
+  expect caller.report_line(0, 8) == :skipped_ahead
+  expect caller.call() == [:standby(1), skipped(2, :superseded), :standby(3)]
+  for index in [1, 3] { caller.answer(index) }
+  expect caller.call() == []
+  caller.report_position(edge_lift, -900, false)
+  expect caller.call() == [:go(1)]
+  caller.report_position(edge_lift, 0, false)
+  expect caller.call() == [:go(3)]
+}
+
+test "late cues all run if the actors skip nothing" {
+  var caller = answered(sheet_with([cue(1, trap, -900), cue(1, trap, 0)]))
+  caller.speak(2)
+  expect caller.call() == [:go(0)]
+}
+
 test "a bad request is refused, and changes nothing" {
   var caller = start(sheet_with([cue(1, trap, -900)]))
   _ = caller.calls(1000)

@@ -3,12 +3,16 @@
 must not panic
 
 pub type SkipReason =
+  // The actors skipped it, and also a later movement of the same machine.
+  | superseded
+  // The actors skipped it, and no scene uses the machine before it's next moved.
+  | not_needed
+  // The actors skipped it, and the machine is at its target or on its way there.
+  | already_in_place
   // The stage manager cut it.
   | cut
   // The show ended before it could go.
   | show_ended
-
-pub data Skip { cue: Int, reason: SkipReason }
 
 pub type Status =
   // Its operator hasn't been warned yet.

@@ -1,0 +1,89 @@
+import ./samples { cue, curtain, edge_lift, line, revolve, sheet_with, trap }
+import ./sheet { Cue, Scene }
+
+// A show whose scenes start at lines 0, 5 and 9. The first uses every machine.
+type Show {
+  cues: List<Cue>,
+  second_uses: List<Int> = [revolve, edge_lift, trap, curtain],
+  third_uses: List<Int> = [],
+  // Any other cue is waiting, and any other machine is at rest at 0.
+  statuses: List<(Int, Status)> = [],
+  readings: List<(Int, Reading)> = [],
+}
+
+// Returns each cue's reason to be skipped, or none if it's kept.
+fn Show.jump_to(self, number: u32) -> List<SkipReason?> {
+  var sheet = sheet_with(@cues)
+  sheet.scenes.push(Scene { start: line(5), machines: @second_uses })
+  sheet.scenes.push(Scene { start: line(9), machines: @third_uses })
+
+  var statuses = List.filled(@cues.size, Status.waiting)
+  var readings = List.filled(4, Reading.resting(0))
+  for (index, status) in @statuses { statuses[index] = status }
+  for (index, reading) in @readings { readings[index] = reading }
+
+  skip_needless_cues(Plan.new(sheet), edit statuses, readings, line(number))
+  statuses.map(status => if status is :skipped(reason) { some(reason) } else { none })
+}
+
+test "only a machine's last missed movement is kept" {
+  show = Show { cues: [cue(1, trap, -900), cue(2, revolve, 90), cue(3, trap, -400)] }
+  expect show.jump_to(5) == [:superseded, none, none]
+}
+
+test "a movement that no remaining scene uses is skipped" {
+  show = Show { cues: [cue(1, trap, -900), cue(2, revolve, 90)], second_uses: [revolve] }
+  expect show.jump_to(4) == [none, none]
+  expect show.jump_to(5) == [:not_needed, none]
+  expect show.jump_to(9) == [:not_needed, :not_needed]
+}
+
+test "a movement is kept for a later scene, unless the machine is moved again before it" {
+  show = Show { cues: [cue(1, trap, -900)], second_uses: [], third_uses: [trap] }
+  expect show.jump_to(5) == [none]
+
+  moved_again = Show { ..show, cues: [cue(1, trap, -900), cue(8, trap, -400)] }
+  expect moved_again.jump_to(5) == [:not_needed, none]
+  expect Show { ..moved_again, statuses: [(1, :skipped(:cut))] }.jump_to(5) == [none, :cut]
+}
+
+test "a lift still goes down if the scene opens with it rising" {
+  expect Show { cues: [cue(2, trap, -900), cue(5, trap, 0)] }.jump_to(5) == [none, none]
+}
+
+test "a machine that's already in place isn't moved" {
+  show = Show { cues: [cue(1, curtain, 100), cue(2, curtain, 0)] }
+  expect show.jump_to(5) == [:superseded, :already_in_place]
+
+  reading: Reading = each(:moving, :unknown, :resting(1))
+  expect Show { ..show, readings: [(curtain, reading)] }.jump_to(5) == [:superseded, none]
+}
+
+test "a machine under way is judged by where it's going" {
+  cues: List<Cue> = [cue(1, trap, -900), cue(2, trap, 0), cue(3, trap, -900)]
+  show = Show { cues, statuses: [(0, :running)] }
+  expect show.jump_to(3) == [none, none, none]
+  expect show.jump_to(5) == [none, :superseded, :already_in_place]
+}
+
+test "an edge lift comes back for a turn that's kept, and only for one that's kept" {
+  show = Show {
+    cues: [cue(2, edge_lift, 0), cue(3, revolve, 180), cue(4, edge_lift, -900)],
+    readings: [(edge_lift, :resting(-900))],
+  }
+
+  expect show.jump_to(5) == [none, none, none]
+  expect Show { ..show, second_uses: [revolve] }.jump_to(5) == [none, none, :not_needed]
+  expect Show { ..show, second_uses: [edge_lift] }.jump_to(5)
+    == [:superseded, :not_needed, :already_in_place]
+}
+
+test "an edge lift that no scene uses still comes back for a turn that's yet to come" {
+  show = Show {
+    cues: [cue(2, edge_lift, 0), cue(11, revolve, 180)],
+    second_uses: [],
+    readings: [(edge_lift, :resting(-900))],
+  }
+
+  expect show.jump_to(5) == [none, none]
+}
