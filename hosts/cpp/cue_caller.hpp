@@ -1,0 +1,131 @@
+// A C++ face for the generated header. It frees what the library makes, and throws what it refuses.
+#pragma once
+
+#include <optional>
+#include <stdexcept>
+#include <string>
+#include <vector>
+
+#include "cuecaller.h"
+
+namespace cues {
+
+using Call = cuecaller_Call;
+
+struct Scene {
+  cuecaller_Point start;
+  std::vector<int64_t> machines;
+};
+
+// cuecaller.h describes each part.
+struct Sheet {
+  std::vector<cuecaller_Operator> operators;
+  std::vector<cuecaller_Machine> machines;
+  std::vector<cuecaller_Clash> clashes;
+  std::vector<cuecaller_Mark> script;
+  std::vector<Scene> scenes;
+  std::vector<cuecaller_Cue> cues;
+};
+
+struct BadSheet : std::runtime_error {
+  cuecaller_BadSheet why;
+  explicit BadSheet(cuecaller_BadSheet why)
+      : runtime_error("cuecaller_Mistake " + std::to_string(why.mistake) + " at index " +
+                      std::to_string(why.index)),
+        why(why) {}
+};
+
+struct Refused : std::runtime_error {
+  cuecaller_Refusal why;
+  explicit Refused(cuecaller_Refusal why)
+      : runtime_error("cuecaller_Refusal " + std::to_string(why)), why(why) {}
+};
+
+// One run of a show. Use it from one thread at a time.
+class Caller {
+ public:
+  // The library keeps its own copy of the sheet.
+  explicit Caller(const Sheet &sheet) {
+    std::vector<cuecaller_Scene> scenes;
+    for (const Scene &scene : sheet.scenes) {
+      scenes.push_back({scene.start, lend<cuecaller_IntList>(scene.machines)});
+    }
+
+    cuecaller_Sheet lent{
+        .operators = lend<cuecaller_OperatorList>(sheet.operators),
+        .machines = lend<cuecaller_MachineList>(sheet.machines),
+        .clashes = lend<cuecaller_ClashList>(sheet.clashes),
+        .script = lend<cuecaller_MarkList>(sheet.script),
+        .scenes = lend<cuecaller_SceneList>(scenes),
+        .cues = lend<cuecaller_CueList>(sheet.cues),
+    };
+    auto made = cuecaller_Caller_new(&lent);
+    if (made.kind == cuecaller_CallerOrBadSheet_failed) throw BadSheet(made.failed);
+    handle = made.ok;
+  }
+
+  Caller(const Caller &) = delete;
+  Caller &operator=(const Caller &) = delete;
+  ~Caller() { cuecaller_drop_Caller(&handle); }
+
+  cuecaller_Progress report_line(uint32_t now_ms, uint32_t line) {
+    return checked(cuecaller_Caller_report_line(&handle, now_ms, line)).ok;
+  }
+
+  cuecaller_Progress report_beat(uint32_t now_ms) {
+    return checked(cuecaller_Caller_report_beat(&handle, now_ms)).ok;
+  }
+
+  void report_ready(int64_t operator_, int64_t cue) {
+    checked(cuecaller_Caller_report_ready(&handle, operator_, cue));
+  }
+
+  void report_not_ready(int64_t operator_, int64_t cue) {
+    checked(cuecaller_Caller_report_not_ready(&handle, operator_, cue));
+  }
+
+  void report_position(int64_t machine, int32_t position, bool is_moving) {
+    checked(cuecaller_Caller_report_position(&handle, machine, position, is_moving));
+  }
+
+  std::vector<Call> calls(uint32_t now_ms) {
+    struct Owned {
+      cuecaller_CallList list;
+      ~Owned() { cuecaller_drop_CallList(&list); }
+    } owned{checked(cuecaller_Caller_calls(&handle, now_ms)).ok};
+    return {owned.list.data, owned.list.data + owned.list.size};
+  }
+
+  void cut(int64_t cue) { checked(cuecaller_Caller_cut(&handle, cue)); }
+
+  void end_show() { cuecaller_Caller_end_show(&handle); }
+
+  cuecaller_Status status(int64_t cue) const {
+    return checked(cuecaller_Caller_status(&handle, cue)).ok;
+  }
+
+  std::optional<cuecaller_Hold> why_held(int64_t cue) const {
+    auto hold = checked(cuecaller_Caller_why_held(&handle, cue)).ok;
+    return hold.is_some ? std::optional(hold.value) : std::nullopt;
+  }
+
+  int64_t pace_percent() const { return cuecaller_Caller_pace_percent(&handle); }
+
+ private:
+  cuecaller_Caller handle;
+
+  // A capacity of 0 tells the library that it may only read the items.
+  template <class List, class Item>
+  static List lend(const std::vector<Item> &items) {
+    return {const_cast<Item *>(items.data()), items.size(), 0};
+  }
+
+  // Every result lists `ok` and then `failed`, so one constant serves for them all.
+  template <class Result>
+  static Result checked(Result result) {
+    if (result.kind == cuecaller_NothingOrRefusal_failed) throw Refused(result.failed);
+    return result;
+  }
+};
+
+}  // namespace cues
