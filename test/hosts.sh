@@ -1,5 +1,5 @@
 #!/bin/sh
-# Builds the library, and runs the C++ tests against it. It runs in the package's folder.
+# Builds the library, and runs the C++ tests and the demo. It runs in the package's folder.
 set -eu
 
 stet build --lib c cuecaller.stet -o dist/c
@@ -15,3 +15,6 @@ compile() {
 
 compile tests
 dist/tests
+
+compile rehearsal
+dist/rehearsal | diff hosts/cpp/rehearsal.txt -

@@ -2,7 +2,8 @@
 #include <cstdio>
 #include <cstdlib>
 
-#include "cue_caller.hpp"
+#include "play.hpp"
+#include "simulator.hpp"
 
 #define EXPECT(condition)                                             \
   do {                                                                \
@@ -68,8 +69,92 @@ static void mistakes_are_thrown() {
   }
 }
 
+// A run of the play, which watches the simulated scenery and counts the calls.
+struct Run {
+  struct Record {
+    int standbys = 0, goes = 0, skips = 0;
+    uint32_t standby_ms = 0, go_ms = 0;
+  };
+
+  cues::Simulator stage{play::sheet()};
+  std::vector<Record> records{stage.sheet.cues.size()};
+
+  void wait(uint32_t ms) {
+    for (uint32_t end_ms = stage.now_ms + ms; stage.now_ms < end_ms;) {
+      for (const cues::Call &call : stage.step()) note(call);
+
+      const auto &lift = stage.machines[play::great_lift];
+      if (stage.machines[play::revolve].is_moving()) EXPECT(lift.position == 0 && !lift.is_moving());
+      EXPECT(!(lift.is_moving() && stage.machines[play::suppon].is_moving()));
+    }
+  }
+
+  void note(const cues::Call &call) {
+    if (call.kind == cuecaller_Call_standby) {
+      records[call.standby].standbys++;
+      records[call.standby].standby_ms = stage.now_ms;
+    } else if (call.kind == cuecaller_Call_go) {
+      Record &record = records[call.go];
+      EXPECT(record.standbys == 1 && stage.now_ms >= record.standby_ms + stage.answer_ms);
+      record.goes++;
+      record.go_ms = stage.now_ms;
+    } else {
+      EXPECT(call.kind == cuecaller_Call_skip);
+      records[call.skip.cue].skips++;
+    }
+  }
+
+  // Performs the marks from `first` up to `end`, taking this percentage of their planned time.
+  void perform(size_t first, size_t end, uint32_t percent) {
+    const auto &script = stage.sheet.script;
+    for (size_t at = first; at < end; at++) {
+      wait((script[at].planned_ms - (at == 0 ? 0 : script[at - 1].planned_ms)) * percent / 100);
+      stage.perform(script[at].point);
+    }
+  }
+};
+
+static void operators_are_warned_in_time_at_any_steady_pace() {
+  for (uint32_t percent : {50, 100, 200}) {
+    Run run;
+    const cues::Sheet &sheet = run.stage.sheet;
+    run.perform(0, sheet.script.size(), percent);
+    run.wait(30'000);
+    for (size_t cue = 0; cue < sheet.cues.size(); cue++) {
+      EXPECT(run.stage.caller.status(cue).kind == cuecaller_Status_done);
+      if (sheet.cues[cue].point.line <= 2) continue;  // It takes two lines to measure the pace.
+
+      uint32_t wanted = sheet.operators[sheet.machines[sheet.cues[cue].machine].operator_].warning_ms;
+      EXPECT(run.records[cue].go_ms - run.records[cue].standby_ms >= wanted);
+    }
+  }
+}
+
+static void every_skip_leaves_the_last_scene_set() {
+  const auto script = play::sheet().script;
+  for (uint32_t answer_ms : {100, 25'000}) {
+    for (size_t from = 0; from < script.size(); from++) {
+      for (size_t to = from + 1; to < script.size(); to++) {
+        if (script[to].point.beat != 0) continue;
+
+        Run run;
+        run.stage.answer_ms = answer_ms;
+        run.perform(0, from, 100);
+        run.perform(to, script.size(), 100);
+        run.wait(120'000);
+        for (const Run::Record &record : run.records) EXPECT(record.goes + record.skips == 1);
+        EXPECT(run.stage.machines[play::revolve].position == 240);
+        EXPECT(run.stage.machines[play::great_lift].position == 1200);
+        EXPECT(run.stage.machines[play::curtain].position == play::closed);
+      }
+    }
+  }
+}
+
 int main() {
   a_cue_runs_after_the_sheet_is_freed();
   mistakes_are_thrown();
+  operators_are_warned_in_time_at_any_steady_pace();
+  every_skip_leaves_the_last_scene_set();
   std::puts("The C++ tests passed.");
 }

@@ -1,0 +1,95 @@
+// A small stage simulator. It keeps the clock, plays the actors and the crew, and moves the scenery.
+#pragma once
+
+#include <algorithm>
+#include <cstdlib>
+
+#include "cue_caller.hpp"
+
+namespace cues {
+
+class Simulator {
+ public:
+  static constexpr uint32_t frame_ms = 100;
+
+  struct Machine {
+    int32_t position = 0;
+    int32_t target = 0;
+    bool is_moving() const { return position != target; }
+  };
+
+  Sheet sheet;
+  Caller caller;
+  // Setting a machine's target moves it as if by hand.
+  std::vector<Machine> machines;
+  uint32_t now_ms = 0;
+  // How long the operators take to answer.
+  uint32_t answer_ms = 2000;
+
+  explicit Simulator(const Sheet &sheet)
+      : sheet(sheet), caller(sheet), machines(sheet.machines.size()) {}
+
+  // An actor speaks a line, or the clappers are struck.
+  cuecaller_Progress perform(cuecaller_Point point) {
+    return point.beat == 0 ? caller.report_line(now_ms, point.line) : caller.report_beat(now_ms);
+  }
+
+  // Runs one frame, and returns what the crew was told in it.
+  std::vector<Call> step() {
+    now_ms += frame_ms;
+    for (size_t index = 0; index < machines.size(); index++) {
+      move(index);
+      caller.report_position(index, machines[index].position, machines[index].is_moving());
+    }
+
+    for (const Answer &answer : answers) {
+      if (answer.at_ms > now_ms) continue;
+      caller.report_ready(sheet.machines[sheet.cues[answer.cue].machine].operator_, answer.cue);
+    }
+    std::erase_if(answers, [&](const Answer &answer) { return answer.at_ms <= now_ms; });
+
+    std::vector<Call> calls = caller.calls(now_ms);
+    for (const Call &call : calls) obey(call);
+    return calls;
+  }
+
+ private:
+  struct Answer {
+    int64_t cue;
+    uint32_t at_ms;
+  };
+
+  std::vector<Answer> answers;
+
+  // In a frame, a revolve turns 2 degrees, a lift moves 50 mm, and a curtain moves 4% of the way.
+  void move(size_t index) {
+    cuecaller_Kind kind = sheet.machines[index].kind;
+    int32_t speed = kind == cuecaller_Kind_revolve ? 2 : kind == cuecaller_Kind_curtain ? 4 : 50;
+    Machine &machine = machines[index];
+    machine.position += std::clamp(machine.target - machine.position, -speed, speed);
+  }
+
+  void obey(const Call &call) {
+    switch (call.kind) {
+      case cuecaller_Call_standby: return answer_soon(call.standby);
+      case cuecaller_Call_go: return start(call.go);
+      case cuecaller_Call_resume: return start(call.resume);
+      case cuecaller_Call_stop: return stop(call.stop);
+      case cuecaller_Call_skip: return;
+    }
+  }
+
+  void answer_soon(int64_t cue) { answers.push_back({cue, now_ms + answer_ms}); }
+
+  void start(int64_t cue) { machines[sheet.cues[cue].machine].target = sheet.cues[cue].target; }
+
+  void stop(int64_t revolve) {
+    machines[revolve].target = machines[revolve].position;
+    for (size_t cue = 0; cue < sheet.cues.size(); cue++) {
+      if (sheet.cues[cue].machine != revolve) continue;
+      if (caller.status(cue).kind == cuecaller_Status_stopped) answer_soon(cue);
+    }
+  }
+};
+
+}  // namespace cues
