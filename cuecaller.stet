@@ -8,6 +8,9 @@ import ./src/catch_up { skip_needless_cues }
 import ./src/machinery { Reading, conflict, lift_out_of_position, rests_at }
 import ./src/plan { BadSheet, Plan }
 import ./src/prompter { Progress, Prompter }
+import ./src/rules {
+  edge_is_clear, has_reached, is_answered, is_revolve, is_settled, must_be_apart, was_fired,
+}
 import ./src/sheet { Millis, Position, Sheet }
 import ./src/status { SkipReason, Status }
 
@@ -64,6 +67,56 @@ pub type Caller {
 }
   claim @statuses.size == @is_skip_announced.size == @plan.sheet.cues.size
   claim @readings.size == @plan.sheet.machines.size
+  // **Apart.** A fired cue has nothing unsettled ahead of it that it conflicts with. So of two
+  // conflicting cues, at most one is ever under way.
+  claim every cue in 0..@statuses.size {
+    if was_fired(@statuses[cue]) { @has_its_turn(cue) }
+  }
+  claim every pub method { @plan == old @plan }
+  // **Once.** Nothing makes a fired or skipped cue pending again.
+  claim every pub method {
+    every cue, was in old @statuses {
+      (if was_fired(was) { was_fired(@statuses[cue]) })
+        and (if is_settled(was) { @statuses[cue] == was })
+    }
+  }
+  // **Answered.** Only `calls` puts a cue on standby or sets it running.
+  claim every pub method except [calls] {
+    every cue, was in old @statuses {
+      was_fired(@statuses[cue]) == was_fired(was)
+        and (if @statuses[cue] is :running { was is :running })
+        and (if was is :waiting { @statuses[cue] is :waiting | :skipped(_) })
+    }
+  }
+  // **Answered.** Only `report_ready` answers one.
+  claim every pub method except [report_ready] {
+    every cue, was in old @statuses {
+      if is_answered(@statuses[cue]) { @statuses[cue] == was }
+    }
+  }
+
+spec fn Caller.machine_of(self, cue: Int) -> Int { @plan.sheet.cues.get(cue)?.machine else -1 }
+
+spec fn Caller.has_its_turn(self, cue: Int) -> Bool {
+  every earlier, status in @statuses {
+    if earlier < cue and must_be_apart(@plan.sheet, @machine_of(cue), @machine_of(earlier)) {
+      is_settled(status)
+    }
+  }
+}
+
+// The cue is due and answered, and nothing is in its way.
+spec fn Caller.may_go(self, cue: Int) -> Bool {
+  0 <= cue < @statuses.size
+    and cue < @plan.sheet.cues.size
+    and is_answered(@statuses[cue])
+    and has_reached(@prompter.place(), @plan.sheet.cues[cue].point)
+    and @has_its_turn(cue)
+    and (if is_revolve(@plan.sheet, @machine_of(cue)) { edge_is_clear(@plan.sheet, @readings) })
+    and every other, reading in @readings {
+      if must_be_apart(@plan.sheet, @machine_of(cue), other) { reading is :resting(_) }
+    }
+}
 
 // Starts a show at time 0. A machine can't be moved until its position has been reported.
 export fn Caller.new(sheet: Sheet) -> Caller fails BadSheet {
@@ -248,6 +301,8 @@ fn Caller.needs_warning(self, cue: Int) -> Bool {
 
 fn Caller.hold(self, cue: Int) -> Hold? {
   proved require 0 <= cue < @statuses.size
+
+  claim (result is none) == @may_go(cue)
 
   if not @is_due(cue) { return :not_due }
   if @statuses[cue] is not (:ready | :ready_to_resume) { return :unanswered }

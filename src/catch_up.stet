@@ -4,6 +4,7 @@ must not panic
 
 import ./machinery { Reading, rests_at }
 import ./plan { Plan }
+import ./rules { has_reached }
 import ./sheet { Point, Sheet, floor_level }
 import ./status { SkipReason, Status }
 
@@ -11,6 +12,14 @@ import ./status { SkipReason, Status }
 pub fn skip_needless_cues(plan: Plan, edit statuses: [Status], readings: [Reading], place: Point) {
   proved require statuses.size == plan.sheet.cues.size
   proved require readings.size == plan.sheet.machines.size
+
+  // Only a missed cue is skipped, and nothing else changes.
+  claim every index, was in old statuses {
+    statuses[index] == was
+      or (was is :waiting | :standing_by | :ready
+        and statuses[index] is :skipped(_)
+        and not has_reached(plan.sheet.cues[index].point, place))
+  }
 
   // The turns are settled first, because those that are kept decide what the edge lifts have to do.
   for is_turn in [true, false] {

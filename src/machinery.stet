@@ -2,6 +2,7 @@
 
 must not panic
 
+import ./rules { must_be_apart }
 import ./sheet { Machine, Position, Sheet, floor_level, full_turn }
 
 // What a machine last reported.
@@ -32,6 +33,7 @@ pub fn lift_out_of_position(machines: [Machine], readings: [Reading]) -> Int? {
 // Whether movements of these two machines have to be kept apart.
 pub fn conflict(sheet: Sheet, first: Int, second: Int) -> Bool {
   proved require 0 <= first < sheet.machines.size and 0 <= second < sheet.machines.size
+  claim result == must_be_apart(sheet, first, second)
 
   kinds = (sheet.machines[first].kind, sheet.machines[second].kind)
   first == second

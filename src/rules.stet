@@ -1,0 +1,46 @@
+// The terms that the claims are stated in. They repeat what the code works out, and don't call it,
+// so that one slip can't change both.
+
+import ./machinery { Reading }
+import ./sheet { Point, Sheet }
+import ./status { Status }
+
+pub spec fn was_fired(status: Status) -> Bool {
+  status is :running | :stopped | :ready_to_resume | :done | :abandoned
+}
+
+pub spec fn is_answered(status: Status) -> Bool { status is :ready | :ready_to_resume }
+
+pub spec fn is_settled(status: Status) -> Bool { status is :done | :abandoned | :skipped(_) }
+
+pub spec fn has_reached(place: Point, point: Point) -> Bool {
+  place.line > point.line or (place.line == point.line and place.beat >= point.beat)
+}
+
+pub spec fn is_revolve(sheet: Sheet, machine: Int) -> Bool {
+  0 <= machine < sheet.machines.size and sheet.machines[machine].kind is :revolve
+}
+
+pub spec fn is_edge_lift(sheet: Sheet, machine: Int) -> Bool {
+  0 <= machine < sheet.machines.size and sheet.machines[machine].kind is :edge_lift
+}
+
+pub spec fn must_be_apart(sheet: Sheet, a: Int, b: Int) -> Bool {
+  a == b
+    or (is_revolve(sheet, a) and is_edge_lift(sheet, b))
+    or (is_revolve(sheet, b) and is_edge_lift(sheet, a))
+    or any clash in sheet.clashes {
+      (clash.first == a and clash.second == b) or (clash.first == b and clash.second == a)
+    }
+}
+
+// Every lift that crosses the revolve's edge was last reported still and level with the floor.
+pub spec fn edge_is_clear(sheet: Sheet, readings: [Reading]) -> Bool {
+  every index, machine in sheet.machines {
+    if machine.kind is :edge_lift {
+      index < readings.size
+        and readings[index] is :resting(height)
+        and -Int(machine.tolerance) <= height <= machine.tolerance
+    }
+  }
+}
