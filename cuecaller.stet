@@ -88,10 +88,17 @@ pub type Caller {
         and (if was is :waiting { @statuses[cue] is :waiting | :skipped(_) })
     }
   }
+  claim every pub method except [calls] { @is_skip_announced == old @is_skip_announced }
   // **Answered.** Only `report_ready` answers one.
   claim every pub method except [report_ready] {
     every cue, was in old @statuses {
       if is_answered(@statuses[cue]) { @statuses[cue] == was }
+    }
+  }
+  // **Interlock.** Only a report can make a machine seem safe.
+  claim every pub method except [report_position] {
+    every machine, was in old @readings {
+      @readings[machine] == was or @readings[machine] is :unknown
     }
   }
 
@@ -118,8 +125,22 @@ spec fn Caller.may_go(self, cue: Int) -> Bool {
     }
 }
 
+spec fn Caller.must_stop(self, machine: Int) -> Bool {
+  is_revolve(@plan.sheet, machine)
+    and not edge_is_clear(@plan.sheet, @readings)
+    and (@readings.get(machine) == :moving
+      or any cue, status in @statuses { status is :running and @machine_of(cue) == machine })
+}
+
 // Starts a show at time 0. A machine can't be moved until its position has been reported.
 export fn Caller.new(sheet: Sheet) -> Caller fails BadSheet {
+  claim if succeeds {
+    result.plan.sheet == sheet
+      and result.statuses.all(status => status is :waiting)
+      and not result.is_skip_announced.has(true)
+      and result.readings.all(reading => reading is :unknown)
+  }
+
   Caller {
     plan: Plan.new(sheet),
     statuses: List.filled(sheet.cues.size, Status.waiting),
@@ -151,6 +172,20 @@ export fn Caller.report_beat(edit self, now_ms: Millis) -> Progress fails Refusa
 
 // An operator answers a cue's standby, or is ready to carry on after a stop.
 export fn Caller.report_ready(edit self, operator: Int, cue: Int) fails Refusal {
+  // **Answered.** It answers only this cue, only for its own operator, and only if it was asked.
+  claim every index, was in old @statuses {
+    @statuses[index]
+      == if index != cue or operator != @plan.sheet.machines[@machine_of(index)].operator {
+        was
+      } else {
+        match was {
+          :standing_by => :ready
+          :stopped => :ready_to_resume
+          else => was
+        }
+      }
+  }
+
   @check_operator(operator, cue)
   match @statuses[cue] {
     :waiting => fail :no_standby_yet
@@ -181,6 +216,12 @@ fn Caller.check_operator(self, operator: Int, cue: Int) fails Refusal {
 // frame. A fired cue is done when its machine is reported at rest at the target.
 export fn Caller.report_position(edit self, machine: Int, position: Position, is_moving: Bool)
     fails Refusal {
+  claim fails == not 0 <= machine < @readings.size
+  claim every index, was in old @readings {
+    @readings[index]
+      == if index != machine { was } else if is_moving { :moving } else { :resting(position) }
+  }
+
   reported = @plan.sheet.machines.get(machine) else fail :unknown_machine
   reading: Reading = if is_moving { :moving } else { :resting(position) }
   @readings[machine] = reading
@@ -210,6 +251,9 @@ export fn Caller.cut(edit self, cue: Int) fails Refusal {
 
 // Skips every cue that hasn't been fired. Movements that are under way are still watched.
 export fn Caller.end_show(edit self) {
+  // **Once.** No cue is left over.
+  claim every status in @statuses { was_fired(status) or status is :skipped(_) }
+
   for edit status in @statuses {
     if status.is_pending() { status = :skipped(:show_ended) }
   }
@@ -218,55 +262,183 @@ export fn Caller.end_show(edit self) {
 // Returns what to tell the crew now, and takes it as told. Any stops come first, and the rest are
 // in the sheet's order.
 export fn Caller.calls(edit self, now_ms: Millis) -> List<Call> fails Refusal {
+  claim fails == (now_ms < old @now_ms)
+  claim if fails { self == old self }
+
+  // **Answered, apart, and not kept waiting.** A cue gets one go or resume if it may go, and none
+  // otherwise.
+  claim if succeeds {
+    every cue: Int {
+      times(result, :go(cue))
+        == if (old self).may_go(cue) and old @statuses[cue] is :ready { 1 } else { 0 }
+    }
+  }
+
+  claim if succeeds {
+    every cue: Int {
+      times(result, :resume(cue))
+        == if (old self).may_go(cue) and old @statuses[cue] is :ready_to_resume { 1 } else { 0 }
+    }
+  }
+
+  // **Once.** A cue's status changes exactly when the crew is told.
+  claim if succeeds {
+    every cue, was in old @statuses {
+      result.has(:go(cue)) == (not was_fired(was) and was_fired(@statuses[cue]))
+        and result.has(:standby(cue)) == (was is :waiting and @statuses[cue] is not :waiting)
+        and (if was is :waiting { @statuses[cue] is :waiting | :standing_by })
+        and (if was is not :running and @statuses[cue] is :running { (old self).may_go(cue) })
+    }
+  }
+
+  // **Once.** A skip is announced by the first `calls` after it, and by no other.
+  claim if succeeds {
+    every cue, was in old @statuses {
+      @is_skip_announced[cue] == (was is :skipped(_))
+        and (@statuses[cue] is :skipped(_)) == (was is :skipped(_))
+    }
+  }
+
+  claim if succeeds {
+    every skip: Skip {
+      times(result, :skip(skip))
+        == if old @statuses.get(skip.cue) == :skipped(skip.reason)
+            and not (old @is_skip_announced)[skip.cue] {
+              1
+            } else {
+              0
+            }
+    }
+  }
+
+  // **Interlock.** While an edge lift is out, a turning revolve is told to stop, and no turn is
+  // left running.
+  claim if succeeds {
+    every machine: Int { result.has(:stop(machine)) == (old self).must_stop(machine) }
+  }
+
+  claim if succeeds and not edge_is_clear(@plan.sheet, @readings) {
+    every cue, status in @statuses {
+      if is_revolve(@plan.sheet, @machine_of(cue)) { status is not :running }
+    }
+  }
+
   if now_ms < @now_ms { fail :clock_went_back }
   @now_ms = now_ms
 
-  var calls = @stop_unsafe_turns()
-  for cue in 0..@statuses.size {
-    match @statuses[cue] {
-      :waiting if @needs_warning(cue) => {
-        @statuses[cue] = :standing_by
-        calls.push(:standby(cue))
-      }
-      :ready if @hold(cue) is none => {
-        @statuses[cue] = :running
-        calls.push(:go(cue))
-      }
-      :ready_to_resume if @hold(cue) is none => {
-        @statuses[cue] = :running
-        calls.push(:resume(cue))
-      }
-      :skipped(reason) if not @is_skip_announced[cue] => {
-        @is_skip_announced[cue] = true
-        calls.push(:skip(Skip { cue, reason }))
-      }
-      else => {}
+  next = List.filled_by(@statuses.size, cue => @next_status(cue))
+  stops = @stops()
+  announcements = @announcements(next)
+  proof counts_add_up(stops, announcements)
+  calls = stops + announcements
+  @is_skip_announced = next.map(status => status is :skipped(_))
+  @statuses = next
+  calls
+}
+
+// Each cue is decided from the state before this frame's calls. Two that conflict can't both be
+// released, because the earlier one holds the later until it's over.
+fn Caller.next_status(self, cue: Int) -> Status {
+  proved require 0 <= cue < @statuses.size
+
+  match @statuses[cue] {
+    :waiting if @needs_warning(cue) => :standing_by
+    :ready | :ready_to_resume if @hold(cue) is none => :running
+    :running if @lift_in_way(@plan.sheet.cues[cue].machine) is not none => :stopped
+    else => @statuses[cue]
+  }
+}
+
+fn Caller.stops(self) -> List<Call> {
+  claim every call in result { call is :stop(_) }
+  claim every machine: Int { result.has(:stop(machine)) == @must_stop(machine) }
+
+  var stops = List<Call>()
+  for machine, reading in @readings {
+    invariant every other: Int {
+      stops.has(:stop(other)) == (other < machine and @must_stop(other))
     }
+
+    if @lift_in_way(machine) is none { continue }
+
+    // A revolve may be turned by hand with no cue, or have had a go and not have started yet.
+    if reading is :moving or @has_running_cue(machine) { stops.push(:stop(machine)) }
+  }
+
+  stops
+}
+
+fn Caller.has_running_cue(self, machine: Int) -> Bool {
+  claim result
+    == any cue, status in @statuses { status is :running and @machine_of(cue) == machine }
+
+  for index, cue in @plan.sheet.cues {
+    if cue.machine == machine and @statuses[index] is :running { return true }
+  }
+
+  false
+}
+
+// Tells the crew how the cues' statuses are about to change.
+fn Caller.announcements(self, next: [Status]) -> List<Call> {
+  proved require next.size == @statuses.size
+  claim every call: Call {
+    times(result, call)
+      == if 0 <= cue_of(call) < next.size
+          and @announcement(cue_of(call), next[cue_of(call)]) == call {
+            1
+          } else {
+            0
+          }
+  }
+
+  var calls = List<Call>()
+  for cue, status in next {
+    invariant every call: Call {
+      times(calls, call)
+        == if 0 <= cue_of(call) < cue and @announcement(cue_of(call), next[cue_of(call)]) == call {
+          1
+        } else {
+          0
+        }
+    }
+
+    if @announcement(cue, status) is some(call) { calls.push(call) }
   }
 
   calls
 }
 
-fn Caller.stop_unsafe_turns(edit self) -> List<Call> {
-  var stops = List<Call>()
-  if lift_out_of_position(@plan.sheet.machines, @readings) is none { return stops }
+spec fn times(calls: [Call], call: Call) -> Int { calls.count(each => each == call) }
 
-  for index, machine in @plan.sheet.machines {
-    if machine.kind is not :revolve { continue }
-
-    // A revolve may be turned by hand with no cue, or have had a go and not have started yet.
-    var is_turning = @readings[index] is :moving
-    for at, cue in @plan.sheet.cues {
-      if cue.machine == index and @statuses[at] is :running {
-        @statuses[at] = :stopped
-        is_turning = true
-      }
-    }
-
-    if is_turning { stops.push(:stop(index)) }
+spec fn cue_of(call: Call) -> Int {
+  match call {
+    :standby(cue) | :go(cue) | :resume(cue) => cue
+    :skip(skip) => skip.cue
+    :stop(_) => -1
   }
+}
 
-  stops
+fn Caller.announcement(self, cue: Int, next: Status) -> Call? {
+  proved require 0 <= cue < @statuses.size
+
+  match (@statuses[cue], next) {
+    (:waiting, :standing_by) => :standby(cue)
+    (:ready, :running) => :go(cue)
+    (:ready_to_resume, :running) => :resume(cue)
+    (:skipped(reason), _) if not @is_skip_announced[cue] => :skip(Skip { cue, reason })
+    else => none
+  }
+}
+
+// If the machine is a revolve, finds an edge lift that's out of position.
+fn Caller.lift_in_way(self, machine: Int) -> Int? {
+  proved require 0 <= machine < @readings.size
+  claim (result is not none)
+    == (is_revolve(@plan.sheet, machine) and not edge_is_clear(@plan.sheet, @readings))
+
+  if @plan.sheet.machines[machine].kind is not :revolve { return none }
+  lift_out_of_position(@plan.sheet.machines, @readings)
 }
 
 // How far a cue has got.
@@ -315,10 +487,7 @@ fn Caller.hold(self, cue: Int) -> Hold? {
     }
   }
 
-  if sheet.machines[machine].kind is :revolve
-      and lift_out_of_position(sheet.machines, @readings) is some(lift) {
-    return :lift_out(lift)
-  }
+  if @lift_in_way(machine) is some(lift) { return :lift_out(lift) }
 
   for other, reading in @readings {
     if reading is not :resting(_) and conflict(sheet, machine, other) {
@@ -327,4 +496,11 @@ fn Caller.hold(self, cue: Int) -> Hold? {
   }
 
   none
+}
+
+proof fn counts_add_up(stops: [Call], others: [Call]) {
+  require every call in stops { call is :stop(_) }
+  claim every call: Call {
+    if call is not :stop(_) { times(stops + others, call) == times(others, call) }
+  }
 }
