@@ -4,6 +4,8 @@
 // A panic would abort the host's process.
 must not panic
 
+part src/decisions, src/terms
+
 import ./src/catch_up { skip_needless_cues }
 import ./src/machinery { Reading, conflict, lift_out_of_position, rests_at }
 import ./src/plan { BadSheet, Plan }
@@ -101,36 +103,6 @@ pub type Caller {
       @readings[machine] == was or @readings[machine] is :unknown
     }
   }
-
-spec fn Caller.machine_of(self, cue: Int) -> Int { @plan.sheet.cues.get(cue)?.machine else -1 }
-
-spec fn Caller.has_its_turn(self, cue: Int) -> Bool {
-  every earlier, status in @statuses {
-    if earlier < cue and must_be_apart(@plan.sheet, @machine_of(cue), @machine_of(earlier)) {
-      is_settled(status)
-    }
-  }
-}
-
-// The cue is due and answered, and nothing is in its way.
-spec fn Caller.may_go(self, cue: Int) -> Bool {
-  0 <= cue < @statuses.size
-    and cue < @plan.sheet.cues.size
-    and is_answered(@statuses[cue])
-    and has_reached(@prompter.place(), @plan.sheet.cues[cue].point)
-    and @has_its_turn(cue)
-    and (if is_revolve(@plan.sheet, @machine_of(cue)) { edge_is_clear(@plan.sheet, @readings) })
-    and every other, reading in @readings {
-      if must_be_apart(@plan.sheet, @machine_of(cue), other) { reading is :resting(_) }
-    }
-}
-
-spec fn Caller.must_stop(self, machine: Int) -> Bool {
-  is_revolve(@plan.sheet, machine)
-    and not edge_is_clear(@plan.sheet, @readings)
-    and (@readings.get(machine) == :moving
-      or any cue, status in @statuses { status is :running and @machine_of(cue) == machine })
-}
 
 // Starts a show at time 0. A machine can't be moved until its position has been reported.
 export fn Caller.new(sheet: Sheet) -> Caller fails BadSheet {
@@ -269,15 +241,14 @@ export fn Caller.calls(edit self, now_ms: Millis) -> List<Call> fails Refusal {
   // otherwise.
   claim if succeeds {
     every cue: Int {
-      times(result, :go(cue))
-        == if (old self).may_go(cue) and old @statuses[cue] is :ready { 1 } else { 0 }
+      times(result, :go(cue)) == Int((old self).may_go(cue) and old @statuses[cue] is :ready)
     }
   }
 
   claim if succeeds {
     every cue: Int {
       times(result, :resume(cue))
-        == if (old self).may_go(cue) and old @statuses[cue] is :ready_to_resume { 1 } else { 0 }
+        == Int((old self).may_go(cue) and old @statuses[cue] is :ready_to_resume)
     }
   }
 
@@ -301,13 +272,10 @@ export fn Caller.calls(edit self, now_ms: Millis) -> List<Call> fails Refusal {
 
   claim if succeeds {
     every skip: Skip {
-      times(result, :skip(skip))
-        == if old @statuses.get(skip.cue) == :skipped(skip.reason)
-            and not (old @is_skip_announced)[skip.cue] {
-              1
-            } else {
-              0
-            }
+      times(result, :skip(skip)) == Int(
+        old @statuses.get(skip.cue) == :skipped(skip.reason)
+          and not (old @is_skip_announced)[skip.cue]
+      )
     }
   }
 
@@ -336,111 +304,6 @@ export fn Caller.calls(edit self, now_ms: Millis) -> List<Call> fails Refusal {
   calls
 }
 
-// Each cue is decided from the state before this frame's calls. Two that conflict can't both be
-// released, because the earlier one holds the later until it's over.
-fn Caller.next_status(self, cue: Int) -> Status {
-  proved require 0 <= cue < @statuses.size
-
-  match @statuses[cue] {
-    :waiting if @needs_warning(cue) => :standing_by
-    :ready | :ready_to_resume if @hold(cue) is none => :running
-    :running if @lift_in_way(@plan.sheet.cues[cue].machine) is not none => :stopped
-    else => @statuses[cue]
-  }
-}
-
-fn Caller.stops(self) -> List<Call> {
-  claim every call in result { call is :stop(_) }
-  claim every machine: Int { result.has(:stop(machine)) == @must_stop(machine) }
-
-  var stops = List<Call>()
-  for machine, reading in @readings {
-    invariant every other: Int {
-      stops.has(:stop(other)) == (other < machine and @must_stop(other))
-    }
-
-    if @lift_in_way(machine) is none { continue }
-
-    // A revolve may be turned by hand with no cue, or have had a go and not have started yet.
-    if reading is :moving or @has_running_cue(machine) { stops.push(:stop(machine)) }
-  }
-
-  stops
-}
-
-fn Caller.has_running_cue(self, machine: Int) -> Bool {
-  claim result
-    == any cue, status in @statuses { status is :running and @machine_of(cue) == machine }
-
-  for index, cue in @plan.sheet.cues {
-    if cue.machine == machine and @statuses[index] is :running { return true }
-  }
-
-  false
-}
-
-// Tells the crew how the cues' statuses are about to change.
-fn Caller.announcements(self, next: [Status]) -> List<Call> {
-  proved require next.size == @statuses.size
-  claim every call: Call {
-    times(result, call)
-      == if 0 <= cue_of(call) < next.size
-          and @announcement(cue_of(call), next[cue_of(call)]) == call {
-            1
-          } else {
-            0
-          }
-  }
-
-  var calls = List<Call>()
-  for cue, status in next {
-    invariant every call: Call {
-      times(calls, call)
-        == if 0 <= cue_of(call) < cue and @announcement(cue_of(call), next[cue_of(call)]) == call {
-          1
-        } else {
-          0
-        }
-    }
-
-    if @announcement(cue, status) is some(call) { calls.push(call) }
-  }
-
-  calls
-}
-
-spec fn times(calls: [Call], call: Call) -> Int { calls.count(each => each == call) }
-
-spec fn cue_of(call: Call) -> Int {
-  match call {
-    :standby(cue) | :go(cue) | :resume(cue) => cue
-    :skip(skip) => skip.cue
-    :stop(_) => -1
-  }
-}
-
-fn Caller.announcement(self, cue: Int, next: Status) -> Call? {
-  proved require 0 <= cue < @statuses.size
-
-  match (@statuses[cue], next) {
-    (:waiting, :standing_by) => :standby(cue)
-    (:ready, :running) => :go(cue)
-    (:ready_to_resume, :running) => :resume(cue)
-    (:skipped(reason), _) if not @is_skip_announced[cue] => :skip(Skip { cue, reason })
-    else => none
-  }
-}
-
-// If the machine is a revolve, finds an edge lift that's out of position.
-fn Caller.lift_in_way(self, machine: Int) -> Int? {
-  proved require 0 <= machine < @readings.size
-  claim (result is not none)
-    == (is_revolve(@plan.sheet, machine) and not edge_is_clear(@plan.sheet, @readings))
-
-  if @plan.sheet.machines[machine].kind is not :revolve { return none }
-  lift_out_of_position(@plan.sheet.machines, @readings)
-}
-
 // How far a cue has got.
 export fn Caller.status(self, cue: Int) -> Status fails Refusal {
   @statuses.get(cue) else fail :unknown_cue
@@ -455,52 +318,3 @@ export fn Caller.why_held(self, cue: Int) -> Hold? fails Refusal {
 
 // The time that the actors are taking, as a percentage of the plan.
 export fn Caller.pace_percent(self) -> Int { @prompter.pace() }
-
-fn Caller.is_due(self, cue: Int) -> Bool {
-  proved require 0 <= cue < @statuses.size
-
-  not @prompter.place().is_before(@plan.sheet.cues[cue].point)
-}
-
-fn Caller.needs_warning(self, cue: Int) -> Bool {
-  proved require 0 <= cue < @statuses.size
-
-  sheet = @plan.sheet
-  operator = sheet.operators[sheet.machines[sheet.cues[cue].machine].operator]
-  @is_due(cue)
-    or @prompter.ms_until(sheet.script, @plan.cue_times[cue], @now_ms) <= operator.warning_ms
-}
-
-fn Caller.hold(self, cue: Int) -> Hold? {
-  proved require 0 <= cue < @statuses.size
-
-  claim (result is none) == @may_go(cue)
-
-  if not @is_due(cue) { return :not_due }
-  if @statuses[cue] is not (:ready | :ready_to_resume) { return :unanswered }
-
-  sheet = @plan.sheet
-  machine = sheet.cues[cue].machine
-  for earlier in 0..cue {
-    if not @statuses[earlier].is_over() and conflict(sheet, machine, sheet.cues[earlier].machine) {
-      return :behind_cue(earlier)
-    }
-  }
-
-  if @lift_in_way(machine) is some(lift) { return :lift_out(lift) }
-
-  for other, reading in @readings {
-    if reading is not :resting(_) and conflict(sheet, machine, other) {
-      return :machine_not_resting(other)
-    }
-  }
-
-  none
-}
-
-proof fn counts_add_up(stops: [Call], others: [Call]) {
-  require every call in stops { call is :stop(_) }
-  claim every call: Call {
-    if call is not :stop(_) { times(stops + others, call) == times(others, call) }
-  }
-}

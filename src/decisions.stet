@@ -1,0 +1,131 @@
+// What the caller decides in a frame. Nothing here changes its state.
+
+part of cuecaller
+
+// Each cue is decided from the state before this frame's calls. Two that conflict can't both be
+// released, because the earlier one holds the later until it's over.
+fn Caller.next_status(self, cue: Int) -> Status {
+  proved require 0 <= cue < @statuses.size
+
+  match @statuses[cue] {
+    :waiting if @needs_warning(cue) => :standing_by
+    :ready | :ready_to_resume if @hold(cue) is none => :running
+    :running if @lift_in_way(@plan.sheet.cues[cue].machine) is not none => :stopped
+    else => @statuses[cue]
+  }
+}
+
+fn Caller.is_due(self, cue: Int) -> Bool {
+  proved require 0 <= cue < @statuses.size
+
+  not @prompter.place().is_before(@plan.sheet.cues[cue].point)
+}
+
+fn Caller.needs_warning(self, cue: Int) -> Bool {
+  proved require 0 <= cue < @statuses.size
+
+  sheet = @plan.sheet
+  operator = sheet.operators[sheet.machines[sheet.cues[cue].machine].operator]
+  @is_due(cue)
+    or @prompter.ms_until(sheet.script, @plan.cue_times[cue], @now_ms) <= operator.warning_ms
+}
+
+fn Caller.hold(self, cue: Int) -> Hold? {
+  proved require 0 <= cue < @statuses.size
+  claim (result is none) == @may_go(cue)
+
+  if not @is_due(cue) { return :not_due }
+  if @statuses[cue] is not (:ready | :ready_to_resume) { return :unanswered }
+
+  sheet = @plan.sheet
+  machine = sheet.cues[cue].machine
+  for earlier in 0..cue {
+    if not @statuses[earlier].is_over() and conflict(sheet, machine, sheet.cues[earlier].machine) {
+      return :behind_cue(earlier)
+    }
+  }
+
+  if @lift_in_way(machine) is some(lift) { return :lift_out(lift) }
+
+  for other, reading in @readings {
+    if reading is not :resting(_) and conflict(sheet, machine, other) {
+      return :machine_not_resting(other)
+    }
+  }
+
+  none
+}
+
+// If the machine is a revolve, finds an edge lift that's out of position.
+fn Caller.lift_in_way(self, machine: Int) -> Int? {
+  proved require 0 <= machine < @readings.size
+  claim (result is not none)
+    == (is_revolve(@plan.sheet, machine) and not edge_is_clear(@plan.sheet, @readings))
+
+  if @plan.sheet.machines[machine].kind is not :revolve { return none }
+  lift_out_of_position(@plan.sheet.machines, @readings)
+}
+
+fn Caller.stops(self) -> List<Call> {
+  claim every call in result { call is :stop(_) }
+  claim every machine: Int { result.has(:stop(machine)) == @must_stop(machine) }
+
+  var stops = List<Call>()
+  for machine, reading in @readings {
+    invariant every other: Int {
+      stops.has(:stop(other)) == (other < machine and @must_stop(other))
+    }
+
+    if @lift_in_way(machine) is none { continue }
+
+    // A revolve may be turned by hand with no cue, or have had a go and not have started yet.
+    if reading is :moving or @has_running_cue(machine) { stops.push(:stop(machine)) }
+  }
+
+  stops
+}
+
+fn Caller.has_running_cue(self, machine: Int) -> Bool {
+  claim result
+    == any cue, status in @statuses { status is :running and @machine_of(cue) == machine }
+
+  for index, cue in @plan.sheet.cues {
+    if cue.machine == machine and @statuses[index] is :running { return true }
+  }
+
+  false
+}
+
+// Tells the crew how the cues' statuses are about to change.
+fn Caller.announcements(self, next: [Status]) -> List<Call> {
+  proved require next.size == @statuses.size
+  claim every call: Call {
+    times(result, call) == Int(
+      0 <= cue_of(call) < next.size and @announcement(cue_of(call), next[cue_of(call)]) == call
+    )
+  }
+
+  var calls = List<Call>()
+  for cue, status in next {
+    invariant every call: Call {
+      times(calls, call)
+        == Int(0 <= cue_of(call) < cue and @announcement(cue_of(call), next[cue_of(call)]) == call)
+    }
+
+    if @announcement(cue, status) is some(call) { calls.push(call) }
+  }
+
+  calls
+}
+
+fn Caller.announcement(self, cue: Int, next: Status) -> Call? {
+  proved require 0 <= cue < @statuses.size
+
+  match (@statuses[cue], next) {
+    (:waiting, :standing_by) => :standby(cue)
+    (:ready, :running) => :go(cue)
+    (:ready_to_resume, :running) => :resume(cue)
+    (:skipped(reason), _) if not @is_skip_announced[cue] => :skip(Skip { cue, reason })
+    else => none
+  }
+}

@@ -1,0 +1,50 @@
+// The terms that the caller's claims use for its own state, on top of those in rules.stet.
+
+part of cuecaller
+
+spec fn Caller.machine_of(self, cue: Int) -> Int { @plan.sheet.cues.get(cue)?.machine else -1 }
+
+spec fn Caller.has_its_turn(self, cue: Int) -> Bool {
+  every earlier, status in @statuses {
+    if earlier < cue and must_be_apart(@plan.sheet, @machine_of(cue), @machine_of(earlier)) {
+      is_settled(status)
+    }
+  }
+}
+
+// The cue is due and answered, and nothing is in its way.
+spec fn Caller.may_go(self, cue: Int) -> Bool {
+  0 <= cue < @statuses.size
+    and cue < @plan.sheet.cues.size
+    and is_answered(@statuses[cue])
+    and has_reached(@prompter.place(), @plan.sheet.cues[cue].point)
+    and @has_its_turn(cue)
+    and (if is_revolve(@plan.sheet, @machine_of(cue)) { edge_is_clear(@plan.sheet, @readings) })
+    and every other, reading in @readings {
+      if must_be_apart(@plan.sheet, @machine_of(cue), other) { reading is :resting(_) }
+    }
+}
+
+spec fn Caller.must_stop(self, machine: Int) -> Bool {
+  is_revolve(@plan.sheet, machine)
+    and not edge_is_clear(@plan.sheet, @readings)
+    and (@readings.get(machine) == :moving
+      or any cue, status in @statuses { status is :running and @machine_of(cue) == machine })
+}
+
+spec fn times(calls: [Call], call: Call) -> Int { calls.count(each => each == call) }
+
+spec fn cue_of(call: Call) -> Int {
+  match call {
+    :standby(cue) | :go(cue) | :resume(cue) => cue
+    :skip(skip) => skip.cue
+    :stop(_) => -1
+  }
+}
+
+proof fn counts_add_up(stops: [Call], others: [Call]) {
+  require every call in stops { call is :stop(_) }
+  claim every call: Call {
+    if call is not :stop(_) { times(stops + others, call) == times(others, call) }
+  }
+}
