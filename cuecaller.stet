@@ -11,7 +11,8 @@ import ./src/machinery { Reading, conflict, lift_out_of_position, rests_at }
 import ./src/plan { BadSheet, Plan }
 import ./src/prompter { Progress, Prompter }
 import ./src/rules {
-  edge_is_clear, has_reached, is_answered, is_revolve, is_settled, must_be_apart, was_fired,
+  edge_is_clear, has_reached, is_answered, is_near, is_revolve, is_settled, must_be_apart,
+  was_fired,
 }
 import ./src/sheet { Millis, Position, Sheet }
 import ./src/status { SkipReason, Status }
@@ -73,6 +74,12 @@ pub type Caller {
   // conflicting cues, at most one is ever under way.
   claim every cue in 0..@statuses.size {
     if was_fired(@statuses[cue]) { @has_its_turn(cue) }
+  }
+  // **Apart.** A fired cue stays in the way until its machine arrives or it's cut.
+  claim every pub method except [report_position, cut] {
+    every cue, was in old @statuses {
+      if was_fired(was) { is_settled(@statuses[cue]) == is_settled(was) }
+    }
   }
   claim every pub method { @plan == old @plan }
   // **Once.** Nothing makes a fired or skipped cue pending again.
@@ -171,6 +178,10 @@ export fn Caller.report_ready(edit self, operator: Int, cue: Int) fails Refusal 
 // An operator takes back their answer. If the cue has had its go, they're saying that they've
 // stopped the movement, or never began it.
 export fn Caller.report_not_ready(edit self, operator: Int, cue: Int) fails Refusal {
+  claim if succeeds {
+    not is_answered(@statuses[cue]) and @statuses[cue] is not :running
+  }
+
   @check_operator(operator, cue)
   match @statuses[cue] {
     :ready => @statuses[cue] = :standing_by
@@ -194,6 +205,20 @@ export fn Caller.report_position(edit self, machine: Int, position: Position, is
       == if index != machine { was } else if is_moving { :moving } else { :resting(position) }
   }
 
+  // **Apart.** A cue is done exactly when its own machine arrives.
+  claim every cue, was in old @statuses {
+    @statuses[cue]
+      == if was_fired(was)
+          and not is_settled(was)
+          and @machine_of(cue) == machine
+          and not is_moving
+          and is_near(@plan.sheet.machines[machine], position, @plan.sheet.cues[cue].target) {
+            :done
+          } else {
+            was
+          }
+  }
+
   reported = @plan.sheet.machines.get(machine) else fail :unknown_machine
   reading: Reading = if is_moving { :moving } else { :resting(position) }
   @readings[machine] = reading
@@ -209,6 +234,11 @@ export fn Caller.report_position(edit self, machine: Int, position: Position, is
 
 // The stage manager drops a cue, so that those behind it needn't wait for it.
 export fn Caller.cut(edit self, cue: Int) fails Refusal {
+  // **Apart.** A running cue can't be cut out of the way.
+  claim every index, was in old @statuses {
+    if index != cue or was is :running { @statuses[index] == was }
+  }
+
   match @status(cue) {
     :waiting | :standing_by | :ready => @statuses[cue] = :skipped(:cut)
     :stopped | :ready_to_resume => {
@@ -255,10 +285,15 @@ export fn Caller.calls(edit self, now_ms: Millis) -> List<Call> fails Refusal {
   // **Once.** A cue's status changes exactly when the crew is told.
   claim if succeeds {
     every cue, was in old @statuses {
-      result.has(:go(cue)) == (not was_fired(was) and was_fired(@statuses[cue]))
-        and result.has(:standby(cue)) == (was is :waiting and @statuses[cue] is not :waiting)
-        and (if was is :waiting { @statuses[cue] is :waiting | :standing_by })
+      times(result, :go(cue)) == Int(not was_fired(was) and was_fired(@statuses[cue]))
         and (if was is not :running and @statuses[cue] is :running { (old self).may_go(cue) })
+    }
+  }
+
+  claim if succeeds {
+    every cue, was in old @statuses {
+      times(result, :standby(cue)) == Int(was is :waiting and @statuses[cue] is not :waiting)
+        and (if was is :waiting { @statuses[cue] is :waiting | :standing_by })
     }
   }
 

@@ -2,13 +2,15 @@
 
 must not panic
 
-import ./rules { must_be_apart }
+import ./rules { is_near, must_be_apart }
 import ./sheet { Machine, Position, Sheet, floor_level, full_turn }
 
 // What a machine last reported.
 pub type Reading = unknown | moving | resting(Position)
 
 pub fn rests_at(machine: Machine, reading: Reading, target: Position) -> Bool {
+  claim result == (reading is :resting(at) and is_near(machine, at, target))
+
   :resting(position) = reading else return false
   distance = (Int(position) - target).abs()
   if machine.kind is not :revolve { return distance <= machine.tolerance }

@@ -2,7 +2,7 @@
 // so that one slip can't change both.
 
 import ./machinery { Reading }
-import ./sheet { Point, Sheet }
+import ./sheet { Machine, Point, Position, Sheet }
 import ./status { Status }
 
 pub spec fn was_fired(status: Status) -> Bool {
@@ -32,6 +32,15 @@ pub spec fn must_be_apart(sheet: Sheet, a: Int, b: Int) -> Bool {
     or any clash in sheet.clashes {
       (clash.first == a and clash.second == b) or (clash.first == b and clash.second == a)
     }
+}
+
+pub spec fn is_near(machine: Machine, position: Position, target: Position) -> Bool {
+  offset = Int(position) - target
+  if machine.kind is :revolve {
+    offset.floor_mod(360) <= machine.tolerance or (-offset).floor_mod(360) <= machine.tolerance
+  } else {
+    -Int(machine.tolerance) <= offset <= machine.tolerance
+  }
 }
 
 // Every lift that crosses the revolve's edge was last reported still and level with the floor.
