@@ -151,10 +151,41 @@ static void every_skip_leaves_the_last_scene_set() {
   }
 }
 
+// Far more than a day's programme: a line and a cue every 2 seconds, for over 5 hours.
+static void a_long_show_can_be_skipped_through() {
+  constexpr uint32_t lines = 10'000;
+  cues::Sheet sheet = play::sheet();
+  sheet.script.clear();
+  sheet.cues.clear();
+  sheet.scenes.resize(1);
+  for (uint32_t line = 1; line <= lines; line++) {
+    sheet.script.push_back({{line, 0}, line * 2000});
+    if (line % 10 == 0) sheet.scenes.push_back({{line, 0}, {play::revolve}});
+    if (line % 3 == 1) sheet.cues.push_back({{line, 0}, play::revolve, int32_t(line % 360)});
+    else sheet.cues.push_back({{line, 0}, play::great_lift, line % 3 == 2 ? play::below : 0});
+  }
+
+  cues::Simulator stage(sheet);
+  stage.step();  // This reports that the lift is level, so it needn't be brought back.
+  stage.perform({lines, 0});
+  size_t goes = 0, skips = 0;
+  for (int frame = 0; frame < 1000; frame++) {
+    for (const cues::Call &call : stage.step()) {
+      goes += call.kind == cuecaller_Call_go;
+      skips += call.kind == cuecaller_Call_skip;
+    }
+  }
+
+  // The turn on the last line, and the one that sets its starting angle.
+  EXPECT(goes == 2 && skips == lines - 2);
+  EXPECT(stage.machines[play::revolve].position == lines % 360);
+}
+
 int main() {
   a_cue_runs_after_the_sheet_is_freed();
   mistakes_are_thrown();
   operators_are_warned_in_time_at_any_steady_pace();
   every_skip_leaves_the_last_scene_set();
+  a_long_show_can_be_skipped_through();
   std::puts("The C++ tests passed.");
 }
