@@ -28,3 +28,5 @@ SPEC.md is a brief, so these were decided here. The owner may want them otherwis
 - An answer that's repeated, or is for a cue that's running or over, is ignored. One that comes before the standby is refused.
 - A skip in the script also reconsiders the cues that were already late. Without one, late cues all run.
 - A scene needs a machine's starting position too, so a missed "lift down" is kept for a scene that opens with that lift rising.
+- A revolve's target is an angle from 0 to 359, and its operator chooses the direction. A full circle takes two cues.
+- A sheet is refused if it plans a turn while its own cues leave an edge lift off the floor. If it has several revolves, every edge lift holds them all.
