@@ -67,17 +67,19 @@ Operators, machines and cues are numbered from 0, by their places in the sheet. 
 |-|-|
 | `standby` | Warn the cue's operator, who has to answer |
 | `go` | Start the cue's movement |
-| `stop` | Stop this revolve now. Its operator has to answer again |
+| `stop` | Stop this revolve now. Its operator has to answer again before a `resume` |
 | `resume` | Carry on with a stopped movement |
 | `skip` | The cue won't go, for the reason given |
 
-A real host has to obey all five, as hosts/cpp/simulator.hpp does. `status` says how far a cue has got, and `why_held` what it's waiting for. A bad sheet throws `cues::BadSheet`, and a bad request `cues::Refused`.
+**Only an answer since the last `stop` counts.** A stop is repeated for as long as the lift is out and the revolve is reported moving, and each one cancels any answer so far. So have the operator answer once the revolve is at rest, which may be before the lift is back. A stop doesn't cancel the answer for a cue that hasn't had its go.
+
+A real host has to obey all five calls, as hosts/cpp/simulator.hpp does. `status` says how far a cue has got, and `why_held` what it's waiting for. A bad sheet throws `cues::BadSheet`, and a bad request `cues::Refused`.
 
 ## What's proved
 
 For any sheet that's accepted, and any order of reports:
 
-- A cue gets no go until its standby has been called and its own operator has answered. A stopped one needs a new answer.
+- A cue gets no go until its standby has been called and its own operator has answered. A stopped one gets no resume until they've answered since the last stop.
 - A revolve gets no go or resume unless every lift that crosses its edge was last reported still and level. If one isn't, the next `calls` tells each revolve that's moving or has a running cue to stop.
 - A cue gets no go until each earlier cue that conflicts with it has arrived, been skipped, or been cut after a stop, and each conflicting machine was last reported at rest.
 - A cue that's due, answered and has none of that in its way gets its go from the next `calls`.

@@ -11,8 +11,8 @@ import ./src/machinery { Reading, conflict, lift_out_of_position, rests_at }
 import ./src/plan { BadSheet, Plan }
 import ./src/prompter { Progress, Prompter }
 import ./src/rules {
-  edge_is_clear, has_reached, is_answered, is_near, is_revolve, is_settled, must_be_apart,
-  was_fired,
+  edge_is_clear, has_reached, is_answered, is_near, is_revolve, is_settled, is_under_way,
+  must_be_apart, was_fired,
 }
 import ./src/sheet { Millis, Position, Sheet }
 import ./src/status { SkipReason, Status }
@@ -26,7 +26,8 @@ pub type Call =
   // Start this cue's movement.
   | go(Int)
   // Stop this revolve at once, since an edge lift is out of position. It's repeated for as long as
-  // the revolve is reported moving. Its operator answers by `report_ready` when they can go on.
+  // the revolve is reported moving. Its operator answers by `report_ready` when they can go on, and
+  // only an answer since the last stop counts.
   | stop(Int)
   // Carry on with this cue's movement, which was stopped.
   | resume(Int)
@@ -208,8 +209,7 @@ export fn Caller.report_position(edit self, machine: Int, position: Position, is
   // **Apart.** A cue is done exactly when its own machine arrives.
   claim every cue, was in old @statuses {
     @statuses[cue]
-      == if was_fired(was)
-          and not is_settled(was)
+      == if is_under_way(was)
           and @machine_of(cue) == machine
           and not is_moving
           and is_near(@plan.sheet.machines[machine], position, @plan.sheet.cues[cue].target) {
@@ -323,6 +323,20 @@ export fn Caller.calls(edit self, now_ms: Millis) -> List<Call> fails Refusal {
   claim if succeeds and not edge_is_clear(@plan.sheet, @readings) {
     every cue, status in @statuses {
       if is_revolve(@plan.sheet, @machine_of(cue)) { status is not :running }
+    }
+  }
+
+  // **Answered.** Every stop leaves its revolve's cue unanswered, so a resume needs an answer that
+  // came after the last one. Nothing else here stops a cue or cancels an answer.
+  claim if succeeds {
+    every cue, was in old @statuses {
+      if is_under_way(was) and result.has(:stop(@machine_of(cue))) {
+        @statuses[cue] is :stopped
+      } else if (old self).may_go(cue) {
+        @statuses[cue] is :running
+      } else {
+        was is :waiting or @statuses[cue] == was
+      }
     }
   }
 

@@ -144,6 +144,39 @@ test "a turn is stopped when an edge lift slips, and resumes after a new answer"
   expect caller.call() == [:resume(0)] and caller.call() == []
 }
 
+test "only an answer since the last stop lets a turn resume" {
+  var caller = answered(sheet_with([cue(1, revolve, 90)]))
+  expect caller.call() == [:go(0)]
+  caller.report_position(revolve, 30, true)
+  caller.report_position(edge_lift, -40, false)
+  expect caller.call() == [:stop(revolve)]
+
+  // The operator answers while the revolve is coasting, or before it's pushed by hand.
+  caller.answer(0)
+  if each(true, false) {
+    caller.report_position(revolve, 35, false)
+    expect caller.call() == []
+    caller.report_position(revolve, 36, true)
+  }
+
+  expect caller.call() == [:stop(revolve)] and caller.status(0) == :stopped
+  caller.report_position(revolve, 40, false)
+  caller.report_position(edge_lift, 0, false)
+  expect caller.call() == [] and caller.why_held(0) == :unanswered
+  caller.answer(0)
+  expect caller.call() == [:resume(0)]
+}
+
+test "a stop leaves the answer for a cue that hasn't had its go" {
+  var caller = answered(sheet_with([cue(1, revolve, 90)]))
+  caller.report_position(revolve, 1, true)
+  caller.report_position(edge_lift, -40, false)
+  expect caller.call() == [:stop(revolve)] and caller.status(0) == :ready
+  caller.report_position(revolve, 2, false)
+  caller.report_position(edge_lift, 0, false)
+  expect caller.call() == [:go(0)]
+}
+
 test "a turn is stopped even before it has begun, and is done if it coasts to its target" {
   var caller = answered(sheet_with([cue(1, revolve, 90)]))
   expect caller.call() == [:go(0)]

@@ -10,7 +10,8 @@ fn Caller.next_status(self, cue: Int) -> Status {
   match @statuses[cue] {
     :waiting if @needs_warning(cue) => :standing_by
     :ready | :ready_to_resume if @hold(cue) is none => :running
-    :running if @lift_in_way(@plan.sheet.cues[cue].machine) is not none => :stopped
+    // A stop that's repeated cancels any answer to the one before it.
+    :running | :ready_to_resume if @needs_stop(@plan.sheet.cues[cue].machine) => :stopped
     else => @statuses[cue]
   }
 }
@@ -71,18 +72,23 @@ fn Caller.stops(self) -> List<Call> {
   claim every machine: Int { result.has(:stop(machine)) == @must_stop(machine) }
 
   var stops = List<Call>()
-  for machine, reading in @readings {
+  for machine in 0..@readings.size {
     invariant every other: Int {
       stops.has(:stop(other)) == (other < machine and @must_stop(other))
     }
 
-    if @lift_in_way(machine) is none { continue }
-
-    // A revolve may be turned by hand with no cue, or have had a go and not have started yet.
-    if reading is :moving or @has_running_cue(machine) { stops.push(:stop(machine)) }
+    if @needs_stop(machine) { stops.push(:stop(machine)) }
   }
 
   stops
+}
+
+fn Caller.needs_stop(self, machine: Int) -> Bool {
+  proved require 0 <= machine < @readings.size
+  claim result == @must_stop(machine)
+
+  // A revolve may be turned by hand with no cue, or have had a go and not have started yet.
+  @lift_in_way(machine) is not none and (@readings[machine] is :moving or @has_running_cue(machine))
 }
 
 fn Caller.has_running_cue(self, machine: Int) -> Bool {

@@ -13,6 +13,8 @@ pub spec fn is_answered(status: Status) -> Bool { status is :ready | :ready_to_r
 
 pub spec fn is_settled(status: Status) -> Bool { status is :done | :abandoned | :skipped(_) }
 
+pub spec fn is_under_way(status: Status) -> Bool { was_fired(status) and not is_settled(status) }
+
 pub spec fn has_reached(place: Point, point: Point) -> Bool {
   place.line > point.line or (place.line == point.line and place.beat >= point.beat)
 }
