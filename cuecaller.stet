@@ -11,10 +11,10 @@ import ./src/machinery { Reading, conflict, lift_out_of_position, rests_at }
 import ./src/plan { BadSheet, Plan }
 import ./src/prompter { Progress, Prompter }
 import ./src/rules {
-  edge_is_clear, has_reached, is_answered, is_near, is_revolve, is_settled, is_under_way,
+  edge_is_clear, has_mark, has_reached, is_answered, is_near, is_revolve, is_settled, is_under_way,
   must_be_apart, was_fired,
 }
-import ./src/sheet { Millis, Position, Sheet }
+import ./src/sheet { Millis, Point, Position, Sheet }
 import ./src/status { SkipReason, Status }
 
 pub data Skip { cue: Int, reason: SkipReason }
@@ -83,6 +83,9 @@ pub type Caller {
     }
   }
   claim every pub method { @plan == old @plan }
+  claim every pub method {
+    if fails { self == old self }
+  }
   // **Once.** Nothing makes a fired or skipped cue pending again.
   claim every pub method {
     every cue, was in old @statuses {
@@ -133,6 +136,14 @@ export fn Caller.new(sheet: Sheet) -> Caller fails BadSheet {
 // An actor has spoken this line. If that skips part of the script, the missed cues that are still
 // needed become due, and the others are skipped.
 export fn Caller.report_line(edit self, now_ms: Millis, line: u32) -> Progress fails Refusal {
+  claim if now_ms < old @now_ms {
+    fails :clock_went_back
+  } else if not has_mark(@plan.sheet.script, Point { line }) {
+    fails :unknown_line
+  } else {
+    succeeds and @now_ms == now_ms
+  }
+
   if now_ms < @now_ms { fail :clock_went_back }
   progress = @prompter.hear_line(@plan.sheet.script, line, now_ms) else fail :unknown_line
   @now_ms = now_ms
@@ -145,6 +156,8 @@ export fn Caller.report_line(edit self, now_ms: Millis, line: u32) -> Progress f
 
 // The clappers have been struck.
 export fn Caller.report_beat(edit self, now_ms: Millis) -> Progress fails Refusal {
+  claim if now_ms < old @now_ms { fails :clock_went_back } else { succeeds and @now_ms == now_ms }
+
   if now_ms < @now_ms { fail :clock_went_back }
   @now_ms = now_ms
   @prompter.hear_beat(@plan.sheet.script, now_ms)
@@ -152,10 +165,20 @@ export fn Caller.report_beat(edit self, now_ms: Millis) -> Progress fails Refusa
 
 // An operator answers a cue's standby, or is ready to carry on after a stop.
 export fn Caller.report_ready(edit self, operator: Int, cue: Int) fails Refusal {
+  claim if not @has_cue(cue) {
+    fails :unknown_cue
+  } else if operator != @operator_of(cue) {
+    fails :wrong_operator
+  } else if old @statuses[cue] is :waiting {
+    fails :no_standby_yet
+  } else {
+    succeeds
+  }
+
   // **Answered.** It answers only this cue, only for its own operator, and only if it was asked.
   claim every index, was in old @statuses {
     @statuses[index]
-      == if index != cue or operator != @plan.sheet.machines[@machine_of(index)].operator {
+      == if index != cue or operator != @operator_of(cue) {
         was
       } else {
         match was {
@@ -179,6 +202,14 @@ export fn Caller.report_ready(edit self, operator: Int, cue: Int) fails Refusal 
 // An operator takes back their answer. If the cue has had its go, they're saying that they've
 // stopped the movement, or never began it.
 export fn Caller.report_not_ready(edit self, operator: Int, cue: Int) fails Refusal {
+  claim if not @has_cue(cue) {
+    fails :unknown_cue
+  } else if operator != @operator_of(cue) {
+    fails :wrong_operator
+  } else {
+    succeeds
+  }
+
   claim if succeeds {
     not is_answered(@statuses[cue]) and @statuses[cue] is not :running
   }
@@ -200,7 +231,7 @@ fn Caller.check_operator(self, operator: Int, cue: Int) fails Refusal {
 // frame. A fired cue is done when its machine is reported at rest at the target.
 export fn Caller.report_position(edit self, machine: Int, position: Position, is_moving: Bool)
     fails Refusal {
-  claim fails == not 0 <= machine < @readings.size
+  claim if 0 <= machine < @readings.size { succeeds } else { fails :unknown_machine }
   claim every index, was in old @readings {
     @readings[index]
       == if index != machine { was } else if is_moving { :moving } else { :resting(position) }
@@ -234,6 +265,14 @@ export fn Caller.report_position(edit self, machine: Int, position: Position, is
 
 // The stage manager drops a cue, so that those behind it needn't wait for it.
 export fn Caller.cut(edit self, cue: Int) fails Refusal {
+  claim if not @has_cue(cue) {
+    fails :unknown_cue
+  } else if old @statuses[cue] is :running or is_settled(old @statuses[cue]) {
+    fails :too_late_to_cut
+  } else {
+    succeeds
+  }
+
   // **Apart.** A running cue can't be cut out of the way.
   claim every index, was in old @statuses {
     if index != cue or was is :running { @statuses[index] == was }
@@ -264,8 +303,7 @@ export fn Caller.end_show(edit self) {
 // Returns what to tell the crew now, and takes it as told. Any stops come first, and the rest are
 // in the sheet's order.
 export fn Caller.calls(edit self, now_ms: Millis) -> List<Call> fails Refusal {
-  claim fails == (now_ms < old @now_ms)
-  claim if fails { self == old self }
+  claim if now_ms < old @now_ms { fails :clock_went_back } else { succeeds and @now_ms == now_ms }
 
   // **Answered, apart, and not kept waiting.** A cue gets one go or resume if it may go, and none
   // otherwise.
@@ -355,12 +393,16 @@ export fn Caller.calls(edit self, now_ms: Millis) -> List<Call> fails Refusal {
 
 // How far a cue has got.
 export fn Caller.status(self, cue: Int) -> Status fails Refusal {
+  claim if @has_cue(cue) { succeeds and result == @statuses[cue] } else { fails :unknown_cue }
+
   @statuses.get(cue) else fail :unknown_cue
 }
 
 // Says what's keeping a cue from going or resuming. It's none if nothing is, or the cue is running
 // or over.
 export fn Caller.why_held(self, cue: Int) -> Hold? fails Refusal {
+  claim if @has_cue(cue) { succeeds } else { fails :unknown_cue }
+
   status = @status(cue)
   if status is :running or status.is_over() { none } else { @hold(cue) }
 }

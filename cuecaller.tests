@@ -1,5 +1,5 @@
 import ./src/samples { cue, curtain, edge_lift, revolve, sheet_with, trap }
-import ./src/sheet { Clash, Cue, Point }
+import ./src/sheet { Clash, Cue }
 
 // Starts a show with every machine at rest at 0.
 fn start(sheet: Sheet) -> Caller {
@@ -288,8 +288,40 @@ test "a bad request is refused, and changes nothing" {
 
   unknown = each(-1, 1)
   expect caller.report_ready(trap, unknown) fails :unknown_cue
+  expect caller.report_not_ready(trap, unknown) fails :unknown_cue
   expect caller.cut(unknown) fails :unknown_cue
   expect caller.status(unknown) fails :unknown_cue
   expect caller.why_held(unknown) fails :unknown_cue
+  expect caller == before
+}
+
+// The cues are done, abandoned, skipped, running, ready, standing by and waiting, in that order.
+fn midway() -> Caller {
+  targets: List<Position> = [1000, 2000, 3000, 4000, 5000, 6000]
+  var caller = start(sheet_with(targets.map(target => cue(0, trap, target)) + [cue(9, trap, 0)]))
+  _ = caller.call()
+  for index in 0..5 { caller.answer(index) }
+  expect caller.call() == [:go(0)]
+  caller.report_position(trap, 1000, false)
+  expect caller.call() == [:go(1)]
+  caller.report_not_ready(trap, 1)
+  for index in [1, 2] { caller.cut(index) }
+  caller.report_position(trap, 1500, false)
+  expect caller.call() == [skipped(2, :cut), :go(3)]
+  caller
+}
+
+test "a request from the wrong operator, too early or too late changes nothing" {
+  var caller = midway()
+  before = copy caller
+  for index in 0..7 {
+    for operator in [-1, curtain, 4] {
+      expect caller.report_ready(operator, index) fails :wrong_operator
+      expect caller.report_not_ready(operator, index) fails :wrong_operator
+    }
+  }
+
+  expect caller.report_ready(trap, 6) fails :no_standby_yet
+  for index in 0..4 { expect caller.cut(index) fails :too_late_to_cut }
   expect caller == before
 }

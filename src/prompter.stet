@@ -2,6 +2,7 @@
 
 must not panic
 
+import ./rules { has_mark }
 import ./sheet { Mark, Millis, Point, top }
 
 // What a line or a beat did to the place in the script.
@@ -37,6 +38,7 @@ pub fn Prompter.pace(self) -> Pace { min(@latest_pace, @previous_pace) }
 
 // Returns none if the script has no such line.
 pub fn Prompter.hear_line(edit self, script: [Mark], line: u32, now_ms: Millis) -> Progress? {
+  claim (result is not none) == has_mark(script, Point { line })
   claim if result is none | some(:ignored) { self == old self }
   claim if result is some(:advanced | :skipped_ahead) { @place() == Point { line } }
   claim not @place().is_before((old self).place())

@@ -2,7 +2,7 @@
 // so that one slip can't change both.
 
 import ./machinery { Reading }
-import ./sheet { Machine, Point, Position, Sheet }
+import ./sheet { Machine, Mark, Point, Position, Sheet }
 import ./status { Status }
 
 pub spec fn was_fired(status: Status) -> Bool {
@@ -17,6 +17,10 @@ pub spec fn is_under_way(status: Status) -> Bool { was_fired(status) and not is_
 
 pub spec fn has_reached(place: Point, point: Point) -> Bool {
   place.line > point.line or (place.line == point.line and place.beat >= point.beat)
+}
+
+pub spec fn has_mark(script: [Mark], point: Point) -> Bool {
+  any mark in script { mark.point == point }
 }
 
 pub spec fn is_revolve(sheet: Sheet, machine: Int) -> Bool {

@@ -2,7 +2,13 @@
 
 part of cuecaller
 
+spec fn Caller.has_cue(self, cue: Int) -> Bool { 0 <= cue < @plan.sheet.cues.size }
+
 spec fn Caller.machine_of(self, cue: Int) -> Int { @plan.sheet.cues.get(cue)?.machine else -1 }
+
+spec fn Caller.operator_of(self, cue: Int) -> Int {
+  @plan.sheet.machines.get(@machine_of(cue))?.operator else -1
+}
 
 spec fn Caller.has_its_turn(self, cue: Int) -> Bool {
   every earlier, status in @statuses {
