@@ -11,8 +11,8 @@ import ./src/machinery { Reading, conflict, lift_out_of_position, rests_at }
 import ./src/plan { BadSheet, Plan }
 import ./src/prompter { Progress, Prompter }
 import ./src/rules {
-  edge_is_clear, has_mark, has_reached, is_answered, is_near, is_revolve, is_settled, is_under_way,
-  must_be_apart, was_fired,
+  edge_is_clear, has_mark, has_reached, is_answered, is_lift_out, is_near, is_pending, is_revolve,
+  is_settled, is_under_way, must_be_apart, was_fired,
 }
 import ./src/sheet { Millis, Point, Position, Sheet }
 import ./src/status { SkipReason, Status }
@@ -101,19 +101,22 @@ pub type Caller {
         and (if was is :waiting { @statuses[cue] is :waiting | :skipped(_) })
     }
   }
+  // **Once.** Only the actors, the stage manager or the end of the show can skip a cue.
+  claim every pub method except [report_line, cut, end_show] {
+    every cue, was in old @statuses {
+      if @statuses[cue] is :skipped(_) { @statuses[cue] == was }
+    }
+  }
   claim every pub method except [calls] { @is_skip_announced == old @is_skip_announced }
+  claim every pub method except [report_line, report_beat, calls] { @now_ms == old @now_ms }
   // **Answered.** Only `report_ready` answers one.
   claim every pub method except [report_ready] {
     every cue, was in old @statuses {
       if is_answered(@statuses[cue]) { @statuses[cue] == was }
     }
   }
-  // **Interlock.** Only a report can make a machine seem safe.
-  claim every pub method except [report_position] {
-    every machine, was in old @readings {
-      @readings[machine] == was or @readings[machine] is :unknown
-    }
-  }
+  // **Interlock.** Only a report can make a machine seem safe, since `cut` only forgets a reading.
+  claim every pub method except [report_position, cut] { @readings == old @readings }
 
 // Starts a show at time 0. A machine can't be moved until its position has been reported.
 export fn Caller.new(sheet: Sheet) -> Caller fails BadSheet {
@@ -144,6 +147,8 @@ export fn Caller.report_line(edit self, now_ms: Millis, line: u32) -> Progress f
     succeeds and @now_ms == now_ms
   }
 
+  claim if succeeds and result is not :skipped_ahead { @statuses == old @statuses }
+
   if now_ms < @now_ms { fail :clock_went_back }
   progress = @prompter.hear_line(@plan.sheet.script, line, now_ms) else fail :unknown_line
   @now_ms = now_ms
@@ -157,6 +162,7 @@ export fn Caller.report_line(edit self, now_ms: Millis, line: u32) -> Progress f
 // The clappers have been struck.
 export fn Caller.report_beat(edit self, now_ms: Millis) -> Progress fails Refusal {
   claim if now_ms < old @now_ms { fails :clock_went_back } else { succeeds and @now_ms == now_ms }
+  claim @statuses == old @statuses
 
   if now_ms < @now_ms { fail :clock_went_back }
   @now_ms = now_ms
@@ -212,6 +218,19 @@ export fn Caller.report_not_ready(edit self, operator: Int, cue: Int) fails Refu
 
   claim if succeeds {
     not is_answered(@statuses[cue]) and @statuses[cue] is not :running
+  }
+
+  claim every index, was in old @statuses {
+    @statuses[index]
+      == if fails or index != cue {
+        was
+      } else if is_under_way(was) {
+        :stopped
+      } else if was is :ready {
+        :standing_by
+      } else {
+        was
+      }
   }
 
   @check_operator(operator, cue)
@@ -278,6 +297,21 @@ export fn Caller.cut(edit self, cue: Int) fails Refusal {
     if index != cue or was is :running { @statuses[index] == was }
   }
 
+  // **Once.** A cue that has had its go is never listed as skipped.
+  claim if succeeds {
+    @statuses[cue] == if was_fired(old @statuses[cue]) { :abandoned } else { :skipped(:cut) }
+  }
+
+  // **Apart.** An abandoned cue's machine has to be reported again.
+  claim every machine, was in old @readings {
+    @readings[machine]
+      == if succeeds and @statuses[cue] is :abandoned and machine == @machine_of(cue) {
+        :unknown
+      } else {
+        was
+      }
+  }
+
   match @status(cue) {
     :waiting | :standing_by | :ready => @statuses[cue] = :skipped(:cut)
     :stopped | :ready_to_resume => {
@@ -294,6 +328,9 @@ export fn Caller.cut(edit self, cue: Int) fails Refusal {
 export fn Caller.end_show(edit self) {
   // **Once.** No cue is left over.
   claim every status in @statuses { was_fired(status) or status is :skipped(_) }
+  claim every cue, was in old @statuses {
+    @statuses[cue] == if is_pending(was) { :skipped(:show_ended) } else { was }
+  }
 
   for edit status in @statuses {
     if status.is_pending() { status = :skipped(:show_ended) }
@@ -402,6 +439,11 @@ export fn Caller.status(self, cue: Int) -> Status fails Refusal {
 // or over.
 export fn Caller.why_held(self, cue: Int) -> Hold? fails Refusal {
   claim if @has_cue(cue) { succeeds } else { fails :unknown_cue }
+  claim if succeeds {
+    (result is none) == (@may_go(cue) or @statuses[cue] is :running or is_settled(@statuses[cue]))
+  }
+
+  claim if succeeds and result is some(hold) { @is_held_by(cue, hold) }
 
   status = @status(cue)
   if status is :running or status.is_over() { none } else { @hold(cue) }

@@ -34,6 +34,7 @@ fn Caller.needs_warning(self, cue: Int) -> Bool {
 fn Caller.hold(self, cue: Int) -> Hold? {
   proved require 0 <= cue < @statuses.size
   claim (result is none) == @may_go(cue)
+  claim if result is some(hold) { @is_held_by(cue, hold) }
 
   if not @is_due(cue) { return :not_due }
   if @statuses[cue] is not (:ready | :ready_to_resume) { return :unanswered }
@@ -62,6 +63,7 @@ fn Caller.lift_in_way(self, machine: Int) -> Int? {
   proved require 0 <= machine < @readings.size
   claim (result is not none)
     == (is_revolve(@plan.sheet, machine) and not edge_is_clear(@plan.sheet, @readings))
+  claim if result is some(lift) { is_lift_out(@plan.sheet, @readings, lift) }
 
   if @plan.sheet.machines[machine].kind is not :revolve { return none }
   lift_out_of_position(@plan.sheet.machines, @readings)

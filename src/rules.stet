@@ -13,6 +13,8 @@ pub spec fn is_answered(status: Status) -> Bool { status is :ready | :ready_to_r
 
 pub spec fn is_settled(status: Status) -> Bool { status is :done | :abandoned | :skipped(_) }
 
+pub spec fn is_pending(status: Status) -> Bool { not was_fired(status) and not is_settled(status) }
+
 pub spec fn is_under_way(status: Status) -> Bool { was_fired(status) and not is_settled(status) }
 
 pub spec fn has_reached(place: Point, point: Point) -> Bool {
@@ -49,13 +51,13 @@ pub spec fn is_near(machine: Machine, position: Position, target: Position) -> B
   }
 }
 
-// Every lift that crosses the revolve's edge was last reported still and level with the floor.
+// This machine crosses the revolve's edge, and wasn't last reported still and level with the floor.
+pub spec fn is_lift_out(sheet: Sheet, readings: [Reading], lift: Int) -> Bool {
+  is_edge_lift(sheet, lift)
+    and not (readings.get(lift) is some(:resting(height))
+      and -Int(sheet.machines[lift].tolerance) <= height <= sheet.machines[lift].tolerance)
+}
+
 pub spec fn edge_is_clear(sheet: Sheet, readings: [Reading]) -> Bool {
-  every index, machine in sheet.machines {
-    if machine.kind is :edge_lift {
-      index < readings.size
-        and readings[index] is :resting(height)
-        and -Int(machine.tolerance) <= height <= machine.tolerance
-    }
-  }
+  every lift in 0..sheet.machines.size { not is_lift_out(sheet, readings, lift) }
 }

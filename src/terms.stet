@@ -31,6 +31,21 @@ spec fn Caller.may_go(self, cue: Int) -> Bool {
     }
 }
 
+spec fn Caller.is_held_by(self, cue: Int, hold: Hold) -> Bool {
+  machine = @machine_of(cue)
+  @has_cue(cue) and match hold {
+    :not_due => not has_reached(@prompter.place(), @plan.sheet.cues[cue].point)
+    :unanswered => not is_answered(@statuses[cue])
+    :behind_cue(earlier) => 0 <= earlier < cue
+      and not is_settled(@statuses[earlier])
+      and must_be_apart(@plan.sheet, machine, @machine_of(earlier))
+    :lift_out(lift) =>
+      is_revolve(@plan.sheet, machine) and is_lift_out(@plan.sheet, @readings, lift)
+    :machine_not_resting(other) => @readings.get(other) is some(:unknown | :moving)
+      and must_be_apart(@plan.sheet, machine, other)
+  }
+}
+
 spec fn Caller.must_stop(self, machine: Int) -> Bool {
   is_revolve(@plan.sheet, machine)
     and not edge_is_clear(@plan.sheet, @readings)
