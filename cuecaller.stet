@@ -15,6 +15,7 @@ import ./src/rules {
   is_settled, is_under_way, must_be_apart, was_fired,
 }
 import ./src/sheet { Millis, Point, Position, Sheet }
+import ./src/sheet_rules { is_playable }
 import ./src/status { SkipReason, Status }
 
 pub data Skip { cue: Int, reason: SkipReason }
@@ -120,6 +121,7 @@ pub type Caller {
 
 // Starts a show at time 0. A machine can't be moved until its position has been reported.
 export fn Caller.new(sheet: Sheet) -> Caller fails BadSheet {
+  claim succeeds == is_playable(sheet)
   claim if succeeds {
     result.plan.sheet == sheet
       and result.statuses.all(status => status is :waiting)

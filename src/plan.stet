@@ -3,6 +3,11 @@
 must not panic
 
 import ./sheet { Cue, Kind, Machine, Mark, Millis, Point, Sheet, floor_level, full_turn, top }
+import ./sheet_rules {
+  cues_are_in_order, cues_are_valid, is_in_script, is_planned_at, is_playable, is_sent_away,
+  machines_are_valid, mark_after, scenes_are_in_order, scenes_are_valid, script_is_in_order,
+  turns_are_clear,
+}
 
 pub type Mistake =
   | machine_has_unknown_operator
@@ -30,8 +35,15 @@ pub type Plan {
   claim @cue_times.size == @sheet.cues.size
   claim every cue in @sheet.cues { 0 <= cue.machine < @sheet.machines.size }
   claim every machine in @sheet.machines { 0 <= machine.operator < @sheet.operators.size }
+  claim script_is_in_order(@sheet.script)
+  claim scenes_are_in_order(@sheet.scenes)
+  claim cues_are_in_order(@sheet.cues)
+  claim every index, cue in @sheet.cues {
+    is_planned_at(@sheet.script, cue.point, @cue_times[index])
+  }
 
 pub fn Plan.new(sheet: Sheet) -> Plan fails BadSheet {
+  claim succeeds == is_playable(sheet)
   claim if succeeds { result.sheet == sheet }
 
   check_machines(sheet)
@@ -52,6 +64,8 @@ pub fn Plan.new(sheet: Sheet) -> Plan fails BadSheet {
 fn has_machine(sheet: Sheet, machine: Int) -> Bool { 0 <= machine < sheet.machines.size }
 
 fn check_machines(sheet: Sheet) fails BadSheet {
+  claim succeeds == machines_are_valid(sheet)
+
   for index, machine in sheet.machines {
     if not 0 <= machine.operator < sheet.operators.size {
       fail BadSheet { mistake: :machine_has_unknown_operator, index }
@@ -66,10 +80,22 @@ fn check_machines(sheet: Sheet) fails BadSheet {
 }
 
 fn planned_times(script: [Mark]) -> Map<Point, Millis> fails BadSheet {
+  claim succeeds == script_is_in_order(script)
+  claim if succeeds {
+    every point: Point { result.has(point) == is_in_script(script, point) }
+  }
+
+  claim if succeeds {
+    every point, time in result { is_planned_at(script, point, time) }
+  }
+
   var previous = Mark { point: top, planned_ms: 0 }
   var times = Map<Point, Millis>()
   times[top] = 0
   for index, mark in script {
+    invariant previous == mark_after(script, index)
+    invariant every point: Point { times.has(point) == is_in_script(script[..index], point) }
+
     if not can_follow(previous.point, mark.point) or mark.planned_ms < previous.planned_ms {
       fail BadSheet { mistake: :mark_out_of_order, index }
     }
@@ -88,6 +114,9 @@ fn can_follow(previous: Point, next: Point) -> Bool {
 }
 
 fn check_scenes(sheet: Sheet, times: Map<Point, Millis>) fails BadSheet {
+  proved require every point: Point { times.has(point) == is_in_script(sheet.script, point) }
+  claim succeeds == scenes_are_valid(sheet)
+
   if sheet.scenes.is_empty() or sheet.scenes[0].start != top {
     fail BadSheet { mistake: :no_scene_at_top, index: 0 }
   }
@@ -105,6 +134,8 @@ fn check_scenes(sheet: Sheet, times: Map<Point, Millis>) fails BadSheet {
 }
 
 fn check_cues(sheet: Sheet) fails BadSheet {
+  claim succeeds == cues_are_valid(sheet)
+
   for index, cue in sheet.cues {
     machine = sheet.machines.get(cue.machine)
       else fail BadSheet { mistake: :cue_has_unknown_machine, index }
@@ -123,9 +154,12 @@ fn check_cues(sheet: Sheet) fails BadSheet {
 // brings the lift back.
 fn check_turns(sheet: Sheet) fails BadSheet {
   proved require every cue in sheet.cues { 0 <= cue.machine < sheet.machines.size }
+  claim succeeds == turns_are_clear(sheet)
 
   var is_away = List.filled(sheet.machines.size, false)
   for index, cue in sheet.cues {
+    invariant every lift, away in is_away { away == is_sent_away(sheet, lift, index) }
+
     match sheet.machines[cue.machine].kind {
       :edge_lift => is_away[cue.machine] = cue.target != floor_level
       :revolve => if is_away.has(true) {
