@@ -9,12 +9,12 @@ part src/decisions, src/terms
 import ./src/catch_up { skip_needless_cues }
 import ./src/machinery { Reading, conflict, lift_out_of_position, rests_at }
 import ./src/plan { BadSheet, Plan }
-import ./src/prompter { Progress, Prompter }
+import ./src/prompter { Progress, Prompter, progress_to }
 import ./src/rules {
-  edge_is_clear, has_mark, has_reached, is_answered, is_lift_out, is_near, is_pending, is_revolve,
-  is_settled, is_under_way, must_be_apart, was_fired,
+  edge_is_clear, has_mark, has_next_beat, has_reached, is_answered, is_lift_out, is_near,
+  is_next_beat, is_pending, is_revolve, is_settled, is_under_way, must_be_apart, was_fired,
 }
-import ./src/sheet { Millis, Point, Position, Sheet }
+import ./src/sheet { Millis, Point, Position, Sheet, top }
 import ./src/sheet_rules { is_playable }
 import ./src/status { SkipReason, Status }
 
@@ -72,6 +72,7 @@ pub type Caller {
 }
   claim @statuses.size == @is_skip_announced.size == @plan.sheet.cues.size
   claim @readings.size == @plan.sheet.machines.size
+  claim @prompter.is_following(@plan.sheet.script)
   // **Apart.** A fired cue has nothing unsettled ahead of it that it conflicts with. So of two
   // conflicting cues, at most one is ever under way.
   claim every cue in 0..@statuses.size {
@@ -109,6 +110,8 @@ pub type Caller {
     }
   }
   claim every pub method except [calls] { @is_skip_announced == old @is_skip_announced }
+  // **Reached.** Only a line or a beat changes the actors' place, or their pace.
+  claim every pub method except [report_line, report_beat] { @prompter == old @prompter }
   claim every pub method except [report_line, report_beat, calls] { @now_ms == old @now_ms }
   // **Answered.** Only `report_ready` answers one.
   claim every pub method except [report_ready] {
@@ -124,6 +127,8 @@ export fn Caller.new(sheet: Sheet) -> Caller fails BadSheet {
   claim succeeds == is_playable(sheet)
   claim if succeeds {
     result.plan.sheet == sheet
+      and result.now_ms == 0
+      and result.prompter.place() == top
       and result.statuses.all(status => status is :waiting)
       and not result.is_skip_announced.has(true)
       and result.readings.all(reading => reading is :unknown)
@@ -149,6 +154,20 @@ export fn Caller.report_line(edit self, now_ms: Millis, line: u32) -> Progress f
     succeeds and @now_ms == now_ms
   }
 
+  // **Reached.** A line moves the place to that line, unless the actors had got there already.
+  spec from = old @prompter.place()
+  claim if succeeds {
+    result == progress_to(@plan.sheet.script, from, Point { line })
+  }
+
+  claim if succeeds {
+    if result is :ignored {
+      @prompter == old @prompter
+    } else {
+      @prompter.place() == Point { line }
+    }
+  }
+
   claim if succeeds and result is not :skipped_ahead { @statuses == old @statuses }
 
   if now_ms < @now_ms { fail :clock_went_back }
@@ -165,6 +184,16 @@ export fn Caller.report_line(edit self, now_ms: Millis, line: u32) -> Progress f
 export fn Caller.report_beat(edit self, now_ms: Millis) -> Progress fails Refusal {
   claim if now_ms < old @now_ms { fails :clock_went_back } else { succeeds and @now_ms == now_ms }
   claim @statuses == old @statuses
+
+  // **Reached.** A beat moves the place on by one beat, if the script has one there.
+  spec from = old @prompter.place()
+  claim if succeeds {
+    if has_next_beat(@plan.sheet.script, from) {
+      result is :advanced and is_next_beat(from, @prompter.place())
+    } else {
+      result is :ignored and @prompter == old @prompter
+    }
+  }
 
   if now_ms < @now_ms { fail :clock_went_back }
   @now_ms = now_ms

@@ -2,8 +2,9 @@
 
 must not panic
 
-import ./rules { has_mark }
+import ./rules { has_mark, has_mark_between, has_next_beat, has_reached, is_next_beat }
 import ./sheet { Mark, Millis, Point, top }
+import ./sheet_rules { mark_after, marks_only_go_forward, script_is_in_order }
 
 // What a line or a beat did to the place in the script.
 pub type Progress = advanced | skipped_ahead | ignored
@@ -29,6 +30,13 @@ pub type Prompter {
 
 pub fn Prompter.new() -> Prompter { Prompter {} }
 
+// Its place is in this script, and `next` is the mark after it.
+pub spec fn Prompter.is_following(self, script: [Mark]) -> Bool {
+  script_is_in_order(script)
+    and @next <= script.size
+    and @last_mark.mark == mark_after(script, @next)
+}
+
 // The furthest that the actors have got.
 pub fn Prompter.place(self) -> Point { @last_mark.mark.point }
 
@@ -36,13 +44,24 @@ pub fn Prompter.place(self) -> Point { @last_mark.mark.point }
 // line is taken for a dramatic pause.
 pub fn Prompter.pace(self) -> Pace { min(@latest_pace, @previous_pace) }
 
+pub spec fn progress_to(script: [Mark], from: Point, to: Point) -> Progress {
+  if has_reached(from, to) { return :ignored }
+  if has_mark_between(script, from, to) { :skipped_ahead } else { :advanced }
+}
+
 // Returns none if the script has no such line.
 pub fn Prompter.hear_line(edit self, script: [Mark], line: u32, now_ms: Millis) -> Progress? {
+  proved require @is_following(script)
+  claim @is_following(script)
   claim (result is not none) == has_mark(script, Point { line })
   claim if result is none | some(:ignored) { self == old self }
   claim if result is some(:advanced | :skipped_ahead) { @place() == Point { line } }
   claim not @place().is_before((old self).place())
+  claim if result is some(progress) {
+    progress == progress_to(script, (old self).place(), Point { line })
+  }
 
+  proof marks_only_go_forward(script)
   point = Point { line }
   index = try script.find_where(mark => mark.point == point)
   if not @place().is_before(point) { return :ignored }
@@ -62,6 +81,15 @@ pub fn Prompter.hear_line(edit self, script: [Mark], line: u32, now_ms: Millis) 
 
 // A beat doesn't say which one it is, so it only counts where the script expects one.
 pub fn Prompter.hear_beat(edit self, script: [Mark], now_ms: Millis) -> Progress {
+  proved require @is_following(script)
+  claim @is_following(script)
+  claim if has_next_beat(script, (old self).place()) {
+    result is :advanced and is_next_beat((old self).place(), @place())
+  } else {
+    result is :ignored and self == old self
+  }
+
+  proof marks_only_go_forward(script)
   mark = script.get(@next) else return :ignored
   if mark.point.beat == 0 { return :ignored }
 

@@ -25,6 +25,20 @@ pub spec fn has_mark(script: [Mark], point: Point) -> Bool {
   any mark in script { mark.point == point }
 }
 
+pub spec fn is_next_beat(place: Point, point: Point) -> Bool {
+  point.line == place.line and point.beat == place.beat + 1
+}
+
+pub spec fn has_next_beat(script: [Mark], place: Point) -> Bool {
+  any mark in script { is_next_beat(place, mark.point) }
+}
+
+pub spec fn has_mark_between(script: [Mark], from: Point, to: Point) -> Bool {
+  any mark in script {
+    not has_reached(from, mark.point) and not has_reached(mark.point, to)
+  }
+}
+
 pub spec fn is_revolve(sheet: Sheet, machine: Int) -> Bool {
   0 <= machine < sheet.machines.size and sheet.machines[machine].kind is :revolve
 }

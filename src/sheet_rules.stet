@@ -1,7 +1,7 @@
 // The terms that the claims use for a sheet that can be played. Like those in rules.stet, they
 // don't call the code that they judge.
 
-import ./rules { has_mark, has_reached, is_edge_lift, is_revolve }
+import ./rules { has_mark, has_reached, is_edge_lift, is_next_beat, is_revolve }
 import ./sheet { Cue, Mark, Millis, Point, Scene, Sheet, floor_level, top }
 
 pub spec fn is_playable(sheet: Sheet) -> Bool {
@@ -48,16 +48,22 @@ pub spec fn mark_after(script: [Mark], count: Int) -> Mark {
   script.get(count - 1) else Mark { point: top, planned_ms: 0 }
 }
 
-pub spec fn is_next_beat(place: Point, point: Point) -> Bool {
-  point.line == place.line and point.beat == place.beat + 1
-}
-
 pub spec fn script_is_in_order(script: [Mark]) -> Bool {
   every index, mark in script {
     previous = mark_after(script, index)
     mark.planned_ms >= previous.planned_ms
       and (is_next_beat(previous.point, mark.point)
         or (mark.point.beat == 0 and mark.point.line > previous.point.line))
+  }
+}
+
+pub proof fn marks_only_go_forward(script: [Mark]) {
+  require script_is_in_order(script)
+  claim every later in 0..=script.size {
+    every earlier in 0..later {
+      not has_reached(mark_after(script, earlier).point, mark_after(script, later).point)
+        and mark_after(script, earlier).planned_ms <= mark_after(script, later).planned_ms
+    }
   }
 }
 
