@@ -9,7 +9,7 @@ part src/decisions, src/terms
 import ./src/catch_up { skip_needless_cues }
 import ./src/machinery { Reading, conflict, lift_out_of_position, rests_at }
 import ./src/plan { BadSheet, Plan }
-import ./src/prompter { Progress, Prompter, progress_to }
+import ./src/prompter { Progress, Prompter, estimate_is_not_late, progress_to }
 import ./src/rules {
   edge_is_clear, has_mark, has_next_beat, has_reached, is_answered, is_lift_out, is_near,
   is_next_beat, is_pending, is_revolve, is_settled, is_under_way, must_be_apart, was_fired,
@@ -164,7 +164,7 @@ export fn Caller.report_line(edit self, now_ms: Millis, line: u32) -> Progress f
     if result is :ignored {
       @prompter == old @prompter
     } else {
-      @prompter.place() == Point { line }
+      @prompter.place() == Point { line } and @prompter.heard_ms() == now_ms
     }
   }
 
@@ -189,7 +189,9 @@ export fn Caller.report_beat(edit self, now_ms: Millis) -> Progress fails Refusa
   spec from = old @prompter.place()
   claim if succeeds {
     if has_next_beat(@plan.sheet.script, from) {
-      result is :advanced and is_next_beat(from, @prompter.place())
+      result is :advanced
+        and is_next_beat(from, @prompter.place())
+        and @prompter.heard_ms() == now_ms
     } else {
       result is :ignored and @prompter == old @prompter
     }
@@ -403,6 +405,32 @@ export fn Caller.calls(edit self, now_ms: Millis) -> List<Call> fails Refusal {
     }
   }
 
+  // **Warned.** A cue gets its standby as soon as it's time, and no sooner.
+  claim if succeeds {
+    every cue: Int {
+      times(result, :standby(cue))
+        == Int(@is_time_to_warn(cue, now_ms) and old @statuses[cue] is :waiting)
+    }
+  }
+
+  // **Warned.** No operator is still unwarned when the actors reach their cue. If the actors keep
+  // their pace, none is unwarned with less time left than they asked for.
+  claim if succeeds {
+    every cue, status in @statuses {
+      if status is :waiting {
+        not has_reached(@prompter.place(), @plan.sheet.cues[cue].point)
+      }
+    }
+  }
+
+  claim if succeeds and not @prompter.is_overdue(@plan.sheet.script, now_ms) {
+    every cue, status in @statuses {
+      if status is :waiting {
+        @prompter.on_pace_ms(@plan.cue_times[cue]) - now_ms > @warning_of(cue)
+      }
+    }
+  }
+
   // **Once.** A skip is announced by the first `calls` after it, and by no other.
   claim if succeeds {
     every cue, was in old @statuses {
@@ -450,6 +478,7 @@ export fn Caller.calls(edit self, now_ms: Millis) -> List<Call> fails Refusal {
   @now_ms = now_ms
 
   next = List.filled_by(@statuses.size, cue => @next_status(cue))
+  proof warnings_are_in_time(self)
   stops = @stops()
   announcements = @announcements(next)
   proof counts_add_up(stops, announcements)

@@ -24,6 +24,7 @@ fn Caller.is_due(self, cue: Int) -> Bool {
 
 fn Caller.needs_warning(self, cue: Int) -> Bool {
   proved require 0 <= cue < @statuses.size
+  claim result == @is_time_to_warn(cue, @now_ms)
 
   sheet = @plan.sheet
   operator = sheet.operators[sheet.machines[sheet.cues[cue].machine].operator]

@@ -4,7 +4,7 @@ must not panic
 
 import ./rules { has_mark, has_mark_between, has_next_beat, has_reached, is_next_beat }
 import ./sheet { Mark, Millis, Point, top }
-import ./sheet_rules { mark_after, marks_only_go_forward, script_is_in_order }
+import ./sheet_rules { is_planned_at, mark_after, marks_only_go_forward, script_is_in_order }
 
 // What a line or a beat did to the place in the script.
 pub type Progress = advanced | skipped_ahead | ignored
@@ -37,6 +37,9 @@ pub spec fn Prompter.is_following(self, script: [Mark]) -> Bool {
     and @last_mark.mark == mark_after(script, @next)
 }
 
+// When the last mark was heard.
+pub spec fn Prompter.heard_ms(self) -> Millis { @last_mark.at_ms }
+
 // The furthest that the actors have got.
 pub fn Prompter.place(self) -> Point { @last_mark.mark.point }
 
@@ -55,7 +58,10 @@ pub fn Prompter.hear_line(edit self, script: [Mark], line: u32, now_ms: Millis) 
   claim @is_following(script)
   claim (result is not none) == has_mark(script, Point { line })
   claim if result is none | some(:ignored) { self == old self }
-  claim if result is some(:advanced | :skipped_ahead) { @place() == Point { line } }
+  claim if result is some(:advanced | :skipped_ahead) {
+    @place() == Point { line } and @heard_ms() == now_ms
+  }
+
   claim not @place().is_before((old self).place())
   claim if result is some(progress) {
     progress == progress_to(script, (old self).place(), Point { line })
@@ -84,7 +90,7 @@ pub fn Prompter.hear_beat(edit self, script: [Mark], now_ms: Millis) -> Progress
   proved require @is_following(script)
   claim @is_following(script)
   claim if has_next_beat(script, (old self).place()) {
-    result is :advanced and is_next_beat((old self).place(), @place())
+    result is :advanced and is_next_beat((old self).place(), @place()) and @heard_ms() == now_ms
   } else {
     result is :ignored and self == old self
   }
@@ -105,9 +111,41 @@ fn pace_between(first: Heard, second: Heard) -> Pace? {
   (taken * planned_pace / planned).clamp(fastest_pace, slowest_pace)
 }
 
+// When the actors reach this planned time, if they keep their pace from the last mark on.
+pub spec fn Prompter.on_pace_ms(self, planned_ms: Millis) -> Int {
+  @last_mark.at_ms + (planned_ms - @last_mark.mark.planned_ms) * @pace() / 100
+}
+
+pub spec fn Prompter.is_overdue(self, script: [Mark], now_ms: Millis) -> Bool {
+  script.get(@next) is some(next) and now_ms > @on_pace_ms(next.planned_ms)
+}
+
+// The same, but an overdue mark is taken to come now, which puts off all the rest.
+pub spec fn Prompter.expected_ms(self, script: [Mark], planned_ms: Millis, now_ms: Millis) -> Int {
+  next = script.get(@next) else return now_ms
+  max(now_ms, @on_pace_ms(next.planned_ms)) + (planned_ms - next.planned_ms) * @pace() / 100
+}
+
+// Rounding never puts off the estimate for a point that's still to come.
+pub proof fn estimate_is_not_late(
+  prompter: Prompter,
+  script: [Mark],
+  point: Point,
+  planned_ms: Millis,
+  now_ms: Millis,
+) {
+  require prompter.is_following(script) and not prompter.is_overdue(script, now_ms)
+  require is_planned_at(script, point, planned_ms) and not has_reached(prompter.place(), point)
+  claim prompter.expected_ms(script, planned_ms, now_ms) <= prompter.on_pace_ms(planned_ms)
+
+  marks_only_go_forward(script)
+}
+
 // Estimates the time until a mark that hasn't been heard. The countdown stops while the next mark
 // is overdue, so that a stalled actor doesn't put the rest of the show on standby.
 pub fn Prompter.ms_until(self, script: [Mark], planned_ms: Millis, now_ms: Millis) -> Int {
+  claim now_ms + result == @expected_ms(script, planned_ms, now_ms)
+
   next = script.get(@next) else return 0
   waited = Int(now_ms) - @last_mark.at_ms
   until_next = max(@at_pace(@last_mark.mark.planned_ms, next.planned_ms) - waited, 0)

@@ -18,6 +18,18 @@ spec fn Caller.has_its_turn(self, cue: Int) -> Bool {
   }
 }
 
+spec fn Caller.warning_of(self, cue: Int) -> Int {
+  @plan.sheet.operators.get(@operator_of(cue))?.warning_ms else 0
+}
+
+// The actors have reached the cue, or are expected there within its operator's warning time.
+spec fn Caller.is_time_to_warn(self, cue: Int, now_ms: Millis) -> Bool {
+  @has_cue(cue)
+    and (has_reached(@prompter.place(), @plan.sheet.cues[cue].point)
+      or @prompter.expected_ms(@plan.sheet.script, @plan.cue_times[cue], now_ms)
+        <= now_ms + @warning_of(cue))
+}
+
 // The cue is due and answered, and nothing is in its way.
 spec fn Caller.may_go(self, cue: Int) -> Bool {
   0 <= cue < @statuses.size
@@ -67,5 +79,24 @@ proof fn counts_add_up(stops: [Call], others: [Call]) {
   require every call in stops { call is :stop(_) }
   claim every call: Call {
     if call is not :stop(_) { times(stops + others, call) == times(others, call) }
+  }
+}
+
+proof fn warnings_are_in_time(caller: Caller) {
+  spec prompter = caller.prompter
+  spec script = caller.plan.sheet.script
+  claim every cue, planned_ms in caller.plan.cue_times {
+    if not prompter.is_overdue(script, caller.now_ms)
+        and not caller.is_time_to_warn(cue, caller.now_ms) {
+      prompter.on_pace_ms(planned_ms) - caller.now_ms > caller.warning_of(cue)
+    }
+  } by {
+    estimate_is_not_late(
+      prompter,
+      script,
+      caller.plan.sheet.cues[cue].point,
+      planned_ms,
+      caller.now_ms,
+    )
   }
 }
