@@ -7,6 +7,7 @@ must not panic
 part src/decisions, src/terms
 
 import ./src/catch_up { skip_needless_cues }
+import ./src/catch_up_rules { status_after_skip }
 import ./src/machinery { Reading, conflict, lift_out_of_position, rests_at }
 import ./src/plan { BadSheet, Plan }
 import ./src/prompter { Progress, Prompter, estimate_is_not_late, progress_to }
@@ -169,6 +170,15 @@ export fn Caller.report_line(edit self, now_ms: Millis, line: u32) -> Progress f
   }
 
   claim if succeeds and result is not :skipped_ahead { @statuses == old @statuses }
+
+  // **Caught up.** A missed cue is kept exactly if it's needed, and any reason that's given is
+  // true.
+  claim if succeeds and result is :skipped_ahead {
+    every cue, status in @statuses {
+      status
+        == status_after_skip(@plan.sheet, old @statuses, @statuses, @readings, Point { line }, cue)
+    }
+  }
 
   if now_ms < @now_ms { fail :clock_went_back }
   progress = @prompter.hear_line(@plan.sheet.script, line, now_ms) else fail :unknown_line

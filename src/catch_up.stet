@@ -2,10 +2,17 @@
 
 must not panic
 
+part catch_up_proofs
+
+import ./catch_up_rules {
+  is_needed_by_scene, is_needed_by_turn, is_replaced_before, is_scene_over, is_turn_left, last_move,
+  status_after_skip, will_be_at, will_move,
+}
 import ./machinery { Reading, rests_at }
 import ./plan { Plan }
-import ./rules { has_reached }
+import ./rules { has_reached, is_pending, is_revolve }
 import ./sheet { Point, Sheet, floor_level }
+import ./sheet_rules { scenes_are_in_order }
 import ./status { SkipReason, Status }
 
 // Skips the unfired cues before `place` that the rest of the show can do without.
@@ -21,14 +28,27 @@ pub fn skip_needless_cues(plan: Plan, edit statuses: [Status], readings: [Readin
         and not has_reached(plan.sheet.cues[index].point, place))
   }
 
+  // **Caught up.** A missed cue is kept exactly if it's needed, and any reason that's given is
+  // true.
+  claim every index, status in statuses {
+    status == status_after_skip(plan.sheet, old statuses, statuses, readings, place, index)
+  }
+
   // The turns are settled first, because those that are kept decide what the edge lifts have to do.
-  for is_turn in [true, false] {
+  for pass, is_turn in [true, false] {
+    invariant is_decided_up_to(plan.sheet, old statuses, statuses, readings, place, pass, 0)
+
     for index, cue in plan.sheet.cues {
+      invariant is_decided_up_to(plan.sheet, old statuses, statuses, readings, place, pass, index)
+
       if (plan.sheet.machines[cue.machine].kind is :revolve) != is_turn { continue }
       if not (statuses[index].is_pending() and cue.point.is_before(place)) { continue }
 
+      proof later_cues_are_untouched(plan.sheet, old statuses, statuses, readings, place, index)
       reason = reason_to_skip(plan, statuses, readings, place, index) else continue
+      spec undecided = statuses
       statuses[index] = :skipped(reason)
+      proof decisions_stand(plan.sheet, old statuses, undecided, statuses, readings, place, index)
     }
   }
 }
@@ -43,12 +63,24 @@ fn reason_to_skip(
   proved require 0 <= index < statuses.size and statuses.size == plan.sheet.cues.size
   proved require readings.size == plan.sheet.machines.size
 
+  proved require is_pending(statuses[index])
+    and not has_reached(plan.sheet.cues[index].point, place)
+  claim status_after_skip(plan.sheet, statuses, statuses, readings, place, index)
+    == if result is some(reason) { :skipped(reason) } else { statuses[index] }
+
   cues = plan.sheet.cues
   cue = cues[index]
 
   // The machine would stay where this cue puts it until `next`.
   var next = index + 1, has_turn_between = false
   while next < cues.size {
+    invariant every later in index + 1..next {
+      not will_move(plan.sheet, statuses, later, cue.machine)
+    }
+
+    invariant has_turn_between
+      == any later in index + 1..next { is_turn_left(plan.sheet, statuses, later) }
+
     if not statuses[next].is_over() {
       if cues[next].machine == cue.machine { break }
       if plan.sheet.machines[cues[next].machine].kind is :revolve { has_turn_between = true }
@@ -60,6 +92,12 @@ fn reason_to_skip(
   is_needed_for_turn = has_turn_between
     and plan.sheet.machines[cue.machine].kind is :edge_lift
     and cue.target == floor_level
+
+  prove is_needed_for_turn == is_needed_by_turn(plan.sheet, statuses, statuses, index)
+  prove every point: Point {
+    is_replaced_before(plan.sheet, statuses, index, point)
+      == (next < cues.size and not has_reached(cues[next].point, point))
+  }
 
   if not is_needed_for_turn {
     until = cues.get(next)?.point
@@ -73,6 +111,13 @@ fn reason_to_skip(
 // Whether a scene uses the machine anywhere from `place` to `until`, or to the end of the show.
 // `until` is included, since a lift has to be down for a scene to open with it rising.
 fn is_used(sheet: Sheet, machine: Int, place: Point, until: Point?) -> Bool {
+  proved require scenes_are_in_order(sheet.scenes)
+  claim result == any index, scene in sheet.scenes {
+    scene.machines.has(machine)
+      and not is_scene_over(sheet, index, place)
+      and (if until is some(point) { has_reached(point, scene.start) })
+  }
+
   for index, scene in sheet.scenes {
     if until is some(point) and point.is_before(scene.start) { break }
     is_past = sheet.scenes.get(index + 1) is some(next) and not place.is_before(next.start)
@@ -86,6 +131,15 @@ fn is_used(sheet: Sheet, machine: Int, place: Point, until: Point?) -> Bool {
 fn will_be_in_place(plan: Plan, statuses: [Status], readings: [Reading], index: Int) -> Bool {
   proved require 0 <= index < statuses.size and statuses.size == plan.sheet.cues.size
   proved require readings.size == plan.sheet.machines.size
+
+  claim result == will_be_at(
+    plan.sheet,
+    statuses,
+    readings,
+    plan.sheet.cues[index].machine,
+    index,
+    plan.sheet.cues[index].target,
+  )
 
   cue = plan.sheet.cues[index]
   for at, earlier in reverse plan.sheet.cues[..index] {

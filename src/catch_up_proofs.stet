@@ -1,0 +1,66 @@
+// The lemmas behind the claims on `skip_needless_cues`.
+
+part of catch_up
+
+spec fn pass_of(sheet: Sheet, cue: Int) -> Int {
+  if sheet.cues.get(cue) is some(turn) and is_revolve(sheet, turn.machine) { 0 } else { 1 }
+}
+
+spec fn is_decided(sheet: Sheet, cue: Int, pass: Int, count: Int) -> Bool {
+  pass_of(sheet, cue) < pass or (pass_of(sheet, cue) == pass and cue < count)
+}
+
+// The cues that the loops have passed have their last statuses, and the rest have their first.
+spec fn is_decided_up_to(
+  sheet: Sheet,
+  before: [Status],
+  now: [Status],
+  readings: [Reading],
+  place: Point,
+  pass: Int,
+  count: Int,
+) -> Bool {
+  before.size == now.size == sheet.cues.size and every cue, status in now {
+    status
+      == if is_decided(sheet, cue, pass, count) {
+        status_after_skip(sheet, before, now, readings, place, cue)
+      } else {
+        before[cue]
+      }
+  }
+}
+
+// A machine's cues are decided in order, so those after this one are as they were before the skip.
+proof fn later_cues_are_untouched(
+  sheet: Sheet,
+  before: [Status],
+  now: [Status],
+  readings: [Reading],
+  place: Point,
+  cue: Int,
+) {
+  require 0 <= cue < now.size
+  require is_decided_up_to(sheet, before, now, readings, place, pass_of(sheet, cue), cue)
+  claim status_after_skip(sheet, now, now, readings, place, cue)
+    == status_after_skip(sheet, before, now, readings, place, cue)
+}
+
+// Deciding this cue changes nothing that it, or a cue that was decided earlier, depends on.
+proof fn decisions_stand(
+  sheet: Sheet,
+  before: [Status],
+  now: [Status],
+  next: [Status],
+  readings: [Reading],
+  place: Point,
+  cue: Int,
+) {
+  require now.size == next.size == sheet.cues.size
+  require every other, status in now { other == cue or next[other] == status }
+  claim every other in 0..now.size {
+    if is_decided(sheet, other, pass_of(sheet, cue), cue + 1) {
+      status_after_skip(sheet, before, next, readings, place, other)
+        == status_after_skip(sheet, before, now, readings, place, other)
+    }
+  }
+}

@@ -1,0 +1,111 @@
+// The terms that the claims use for what a skip in the script keeps. Like those in rules.stet, they
+// don't call the code that they judge.
+
+import ./machinery { Reading }
+import ./rules { has_reached, is_edge_lift, is_near, is_pending, is_revolve, is_settled }
+import ./sheet { Point, Position, Sheet, floor_level }
+import ./status { Status }
+
+// The cue will move this machine, or is moving it.
+pub spec fn will_move(sheet: Sheet, statuses: [Status], cue: Int, machine: Int) -> Bool {
+  0 <= cue < statuses.size
+    and cue < sheet.cues.size
+    and sheet.cues[cue].machine == machine
+    and not is_settled(statuses[cue])
+}
+
+// The last of the first `count` cues that will move this machine, or -1 if none will.
+pub spec fn last_move(sheet: Sheet, statuses: [Status], machine: Int, count: Int) -> Int {
+  claim result == -1 or (result < count and will_move(sheet, statuses, result, machine))
+  claim every cue in result + 1..count { not will_move(sheet, statuses, cue, machine) }
+
+  if count <= 0 { return -1 }
+  if will_move(sheet, statuses, count - 1, machine) { return count - 1 }
+  last_move(sheet, statuses, machine, count - 1)
+}
+
+// The machine will be at `target` once the first `count` cues are over.
+pub spec fn will_be_at(
+  sheet: Sheet,
+  statuses: [Status],
+  readings: [Reading],
+  machine: Int,
+  count: Int,
+  target: Position,
+) -> Bool {
+  last = last_move(sheet, statuses, machine, count)
+  if last >= 0 { return sheet.cues[last].target == target }
+
+  0 <= machine < sheet.machines.size
+    and readings.get(machine) is some(:resting(position))
+    and is_near(sheet.machines[machine], position, target)
+}
+
+// A later cue will move this cue's machine before the actors reach `point`.
+pub spec fn is_replaced_before(sheet: Sheet, statuses: [Status], cue: Int, point: Point) -> Bool {
+  0 <= cue < sheet.cues.size and any later in cue + 1..sheet.cues.size {
+    will_move(sheet, statuses, later, sheet.cues[cue].machine)
+      and not has_reached(sheet.cues[later].point, point)
+  }
+}
+
+pub spec fn is_scene_over(sheet: Sheet, scene: Int, place: Point) -> Bool {
+  sheet.scenes.get(scene + 1) is some(next) and has_reached(place, next.start)
+}
+
+// The scene that the actors land in, or a later one, would find the machine where this cue puts it.
+pub spec fn is_needed_by_scene(sheet: Sheet, statuses: [Status], cue: Int, place: Point) -> Bool {
+  0 <= cue < sheet.cues.size
+    and not is_replaced_before(sheet, statuses, cue, place)
+    and any index, scene in sheet.scenes {
+      scene.machines.has(sheet.cues[cue].machine)
+        and not is_scene_over(sheet, index, place)
+        and not is_replaced_before(sheet, statuses, cue, scene.start)
+    }
+}
+
+// The cue brings an edge lift back to the floor, and is its last movement before a turn that's
+// kept.
+pub spec fn is_needed_by_turn(sheet: Sheet, before: [Status], after: [Status], cue: Int) -> Bool {
+  0 <= cue < sheet.cues.size
+    and is_edge_lift(sheet, sheet.cues[cue].machine)
+    and sheet.cues[cue].target == floor_level
+    and any turn in cue + 1..sheet.cues.size {
+      is_turn_left(sheet, after, turn)
+        and last_move(sheet, before, sheet.cues[cue].machine, turn) == cue
+    }
+}
+
+pub spec fn is_turn_left(sheet: Sheet, statuses: [Status], cue: Int) -> Bool {
+  sheet.cues.get(cue) is some(turn)
+    and is_revolve(sheet, turn.machine)
+    and will_move(sheet, statuses, cue, turn.machine)
+}
+
+// What a cue's status has to be after the actors skip to `place`. `before` and `after` are all the
+// statuses, since whether one cue is needed depends on which others are kept.
+pub spec fn status_after_skip(
+  sheet: Sheet,
+  before: [Status],
+  after: [Status],
+  readings: [Reading],
+  place: Point,
+  cue: Int,
+) -> Status {
+  was = before.get(cue) else return :waiting
+  missed = sheet.cues.get(cue) else return was
+  if not is_pending(was) or has_reached(missed.point, place) { return was }
+
+  if not (is_needed_by_scene(sheet, before, cue, place)
+      or is_needed_by_turn(sheet, before, after, cue)) {
+    return :skipped(
+      if is_replaced_before(sheet, before, cue, place) { :superseded } else { :not_needed }
+    )
+  }
+
+  if will_be_at(sheet, after, readings, missed.machine, cue, missed.target) {
+    :skipped(:already_in_place)
+  } else {
+    was
+  }
+}
