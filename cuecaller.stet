@@ -7,7 +7,7 @@ must not panic
 part src/decisions, src/terms
 
 import ./src/catch_up { skip_needless_cues }
-import ./src/catch_up_rules { status_after_skip }
+import ./src/catch_up_rules { keeps_scenes_set, keeps_turns_clear, status_after_skip }
 import ./src/machinery { Reading, conflict, lift_out_of_position, rests_at }
 import ./src/plan { BadSheet, Plan }
 import ./src/prompter { Progress, Prompter, estimate_is_not_late, progress_to }
@@ -178,6 +178,13 @@ export fn Caller.report_line(edit self, now_ms: Millis, line: u32) -> Progress f
       status
         == status_after_skip(@plan.sheet, old @statuses, @statuses, @readings, Point { line }, cue)
     }
+  }
+
+  // **Caught up.** No scene that's left finds a machine out of place because of what's skipped, and
+  // no turn waits for an edge lift because of it.
+  claim if succeeds and result is :skipped_ahead {
+    keeps_scenes_set(@plan.sheet, old @statuses, @statuses, @readings, Point { line })
+      and keeps_turns_clear(@plan.sheet, old @statuses, @statuses, @readings)
   }
 
   if now_ms < @now_ms { fail :clock_went_back }

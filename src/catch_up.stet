@@ -5,14 +5,14 @@ must not panic
 part catch_up_proofs
 
 import ./catch_up_rules {
-  is_needed_by_scene, is_needed_by_turn, is_replaced_before, is_scene_over, is_turn_left, last_move,
-  status_after_skip, will_be_at, will_move,
+  is_needed_by_scene, is_needed_by_turn, is_replaced_before, is_scene_over, is_turn_left,
+  keeps_scenes_set, keeps_turns_clear, last_move, status_after_skip, will_be_at, will_move,
 }
 import ./machinery { Reading, rests_at }
 import ./plan { Plan }
 import ./rules { has_reached, is_pending, is_revolve }
 import ./sheet { Point, Sheet, floor_level }
-import ./sheet_rules { scenes_are_in_order }
+import ./sheet_rules { cues_are_in_order, scenes_are_in_order }
 import ./status { SkipReason, Status }
 
 // Skips the unfired cues before `place` that the rest of the show can do without.
@@ -34,6 +34,9 @@ pub fn skip_needless_cues(plan: Plan, edit statuses: [Status], readings: [Readin
     status == status_after_skip(plan.sheet, old statuses, statuses, readings, place, index)
   }
 
+  claim keeps_scenes_set(plan.sheet, old statuses, statuses, readings, place)
+  claim keeps_turns_clear(plan.sheet, old statuses, statuses, readings)
+
   // The turns are settled first, because those that are kept decide what the edge lifts have to do.
   for pass, is_turn in [true, false] {
     invariant is_decided_up_to(plan.sheet, old statuses, statuses, readings, place, pass, 0)
@@ -51,6 +54,8 @@ pub fn skip_needless_cues(plan: Plan, edit statuses: [Status], readings: [Readin
       proof decisions_stand(plan.sheet, old statuses, undecided, statuses, readings, place, index)
     }
   }
+
+  proof skipping_does_no_harm(plan.sheet, old statuses, statuses, readings, place)
 }
 
 fn reason_to_skip(

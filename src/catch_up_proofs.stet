@@ -64,3 +64,17 @@ proof fn decisions_stand(
     }
   }
 }
+
+// A machine's last movement before a scene or a turn is needed, so it's kept or already in place.
+proof fn skipping_does_no_harm(
+  sheet: Sheet,
+  before: [Status],
+  after: [Status],
+  readings: [Reading],
+  place: Point,
+) {
+  require cues_are_in_order(sheet.cues)
+  require is_decided_up_to(sheet, before, after, readings, place, 2, 0)
+  claim keeps_scenes_set(sheet, before, after, readings, place)
+  claim keeps_turns_clear(sheet, before, after, readings)
+}

@@ -109,3 +109,52 @@ pub spec fn status_after_skip(
     was
   }
 }
+
+pub spec fn is_used_at(sheet: Sheet, machine: Int, point: Point) -> Bool {
+  any index, scene in sheet.scenes {
+    has_reached(point, scene.start)
+      and not is_scene_over(sheet, index, point)
+      and scene.machines.has(machine)
+  }
+}
+
+pub spec fn cues_before(sheet: Sheet, point: Point) -> Int {
+  sheet.cues.find_where(cue => has_reached(cue.point, point)) else sheet.cues.size
+}
+
+// At each point from `place` on, the machines that its scene uses will be where they'd have been if
+// nothing had been skipped.
+pub spec fn keeps_scenes_set(
+  sheet: Sheet,
+  before: [Status],
+  after: [Status],
+  readings: [Reading],
+  place: Point,
+) -> Bool {
+  every point: Point, machine: Int, target: Position {
+    count = cues_before(sheet, point)
+    if has_reached(point, place)
+        and is_used_at(sheet, machine, point)
+        and will_be_at(sheet, before, readings, machine, count, target) {
+      will_be_at(sheet, after, readings, machine, count, target)
+    }
+  }
+}
+
+// No turn is left waiting for an edge lift that would have been level if nothing had been skipped.
+pub spec fn keeps_turns_clear(
+  sheet: Sheet,
+  before: [Status],
+  after: [Status],
+  readings: [Reading],
+) -> Bool {
+  every turn in 0..sheet.cues.size {
+    every lift in 0..sheet.machines.size {
+      if is_turn_left(sheet, after, turn)
+          and is_edge_lift(sheet, lift)
+          and will_be_at(sheet, before, readings, lift, turn, floor_level) {
+        will_be_at(sheet, after, readings, lift, turn, floor_level)
+      }
+    }
+  }
+}
