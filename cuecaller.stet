@@ -130,6 +130,8 @@ export fn Caller.new(sheet: Sheet) -> Caller fails BadSheet {
     result.plan.sheet == sheet
       and result.now_ms == 0
       and result.prompter.place() == top
+      and result.prompter.heard_ms() == 0
+      and result.prompter.pace() == 100
       and result.statuses.all(status => status is :waiting)
       and not result.is_skip_announced.has(true)
       and result.readings.all(reading => reading is :unknown)
@@ -169,6 +171,11 @@ export fn Caller.report_line(edit self, now_ms: Millis, line: u32) -> Progress f
     }
   }
 
+  // **Warned.** The pace is measured from one line to the next.
+  claim if succeeds and result is not :ignored {
+    @prompter.has_timed(old @prompter, @plan.sheet.script, line, now_ms)
+  }
+
   claim if succeeds and result is not :skipped_ahead { @statuses == old @statuses }
 
   // **Caught up.** A missed cue is kept exactly if it's needed, and any reason that's given is
@@ -200,7 +207,7 @@ export fn Caller.report_line(edit self, now_ms: Millis, line: u32) -> Progress f
 // The clappers have been struck.
 export fn Caller.report_beat(edit self, now_ms: Millis) -> Progress fails Refusal {
   claim if now_ms < old @now_ms { fails :clock_went_back } else { succeeds and @now_ms == now_ms }
-  claim @statuses == old @statuses
+  claim @statuses == old @statuses and @prompter.has_same_timing(old @prompter)
 
   // **Reached.** A beat moves the place on by one beat, if the script has one there.
   spec from = old @prompter.place()

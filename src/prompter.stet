@@ -35,6 +35,10 @@ pub spec fn Prompter.is_following(self, script: [Mark]) -> Bool {
   script_is_in_order(script)
     and @next <= script.size
     and @last_mark.mark == mark_after(script, @next)
+    and match @last_line {
+      some(last) => last.mark.point == Point { line: @place().line } and script.has(last.mark)
+      none => @place().line == 0
+    }
 }
 
 // When the last mark was heard.
@@ -52,6 +56,38 @@ pub spec fn progress_to(script: [Mark], from: Point, to: Point) -> Progress {
   if has_mark_between(script, from, to) { :skipped_ahead } else { :advanced }
 }
 
+// The pace between the last line and this one, if they're consecutive and planned apart.
+spec fn Prompter.gap_pace(self, script: [Mark], line: u32, now_ms: Millis) -> Int? {
+  last = try @last_line
+  mark = try script.first_where(mark => mark.point == Point { line })
+  if any other in script {
+    other.point.beat == 0 and last.mark.point.line < other.point.line < line
+  } {
+    return none
+  }
+
+  planned = mark.planned_ms - last.mark.planned_ms
+  if planned > 0 { min(max((now_ms - last.at_ms) * 100 / planned, 25), 400) } else { none }
+}
+
+// This line has been timed, and the pace is the quicker of the last two gaps.
+pub spec fn Prompter.has_timed(
+  self,
+  before: Prompter,
+  script: [Mark],
+  line: u32,
+  now_ms: Millis,
+) -> Bool {
+  @last_line?.at_ms == now_ms and match before.gap_pace(script, line, now_ms) {
+    some(pace) => @latest_pace == pace and @pace() == min(pace, before.latest_pace)
+    none => @latest_pace == before.latest_pace and @pace() == before.pace()
+  }
+}
+
+pub spec fn Prompter.has_same_timing(self, other: Prompter) -> Bool {
+  @last_line == other.last_line and @latest_pace == other.latest_pace and @pace() == other.pace()
+}
+
 // Returns none if the script has no such line.
 pub fn Prompter.hear_line(edit self, script: [Mark], line: u32, now_ms: Millis) -> Progress? {
   proved require @is_following(script)
@@ -62,6 +98,7 @@ pub fn Prompter.hear_line(edit self, script: [Mark], line: u32, now_ms: Millis) 
     @place() == Point { line } and @heard_ms() == now_ms
   }
 
+  claim if result is some(:advanced | :skipped_ahead) { @has_timed(old self, script, line, now_ms) }
   claim not @place().is_before((old self).place())
   claim if result is some(progress) {
     progress == progress_to(script, (old self).place(), Point { line })
@@ -89,6 +126,7 @@ pub fn Prompter.hear_line(edit self, script: [Mark], line: u32, now_ms: Millis) 
 pub fn Prompter.hear_beat(edit self, script: [Mark], now_ms: Millis) -> Progress {
   proved require @is_following(script)
   claim @is_following(script)
+  claim @has_same_timing(old self)
   claim if has_next_beat(script, (old self).place()) {
     result is :advanced and is_next_beat((old self).place(), @place()) and @heard_ms() == now_ms
   } else {
