@@ -2,55 +2,61 @@
 
 import random
 import ../cuecaller { Caller }
-import ../src/samples { cue, curtain, edge_lift, line, revolve, sheet_with, trap }
-import ../src/sheet { Clash, Cue, Position, Scene, Sheet }
-
-const targets: [Position; 3] = [0, 90, 180]
-
-fn random_sheet(edit rng: random.Rng) -> Sheet {
-  var cues = List<Cue>(), scenes = List<Scene>(), is_lift_away = false
-  for number in u32(0)..=12 {
-    if number == 0 or rng.below(3) == 0 {
-      machines = [revolve, edge_lift, trap, curtain].filter(_ => rng.below(2) == 0)
-      scenes.push(Scene { start: line(number), machines })
-    }
-
-    for _ in 0..rng.below(4) {
-      (machine, target) = (rng.below(4), targets[rng.below(3)])
-      if machine == revolve and is_lift_away { cues.push(cue(number, edge_lift, 0)) }
-      if machine == revolve { is_lift_away = false }
-      if machine == edge_lift { is_lift_away = target != 0 }
-      cues.push(cue(number, machine, target))
-    }
-  }
-
-  Sheet { ..sheet_with(cues), scenes, clashes: [Clash { first: trap, second: curtain }] }
-}
+import ../src/sheet { Point, Position, Sheet, top }
+import ./random_shows { Show, random_show }
 
 type Stage {
   sheet: Sheet,
   caller: Caller,
-  line: u32 = 0,
+  starts: List<Position>,
+  positions: List<Position>,
+  // How many of the script's marks are behind the actors.
+  marks_done: Int = 0,
   now_ms: u32 = 0,
-  positions: List<Position> = [0, 0, 0, 0],
   // The cues whose operators have been asked, have answered, or are moving their machines.
   asked: Set<Int> = Set(),
   answered: Set<Int> = Set(),
   moving: Set<Int> = Set(),
+  // The cues that were stopped on their way, and the revolves that haven't yet come to rest.
+  halted: Set<Int> = Set(),
+  coasting: Set<Int> = Set(),
   fired_or_skipped: Set<Int> = Set(),
 }
 
-fn Stage.new(sheet: Sheet) -> Stage { Stage { sheet, caller: Caller.new(sheet) } }
-
-fn Stage.is_moving(self, machine: Int) -> Bool {
-  @moving.any(index => @sheet.cues[index].machine == machine)
+fn Stage.new(show: Show) -> Stage {
+  Stage {
+    sheet: show.sheet,
+    caller: Caller.new(show.sheet),
+    starts: show.starts,
+    positions: show.starts,
+  }
 }
 
-// Each answer and each arrival happens in this frame with a chance of one in `slowness`.
+fn Stage.has_reached(self, point: Point) -> Bool {
+  point == top or @sheet.script[..@marks_done].any(mark => mark.point == point)
+}
+
+fn Stage.is_at_end(self) -> Bool { @marks_done == @sheet.script.size }
+
+fn Stage.operator_of(self, index: Int) -> Int {
+  @sheet.machines[@sheet.cues[index].machine].operator
+}
+
+fn Stage.is_moving(self, machine: Int) -> Bool {
+  @coasting.has(machine) or @moving.any(index => @sheet.cues[index].machine == machine)
+}
+
+fn Stage.edge_lifts(self) -> List<Int> {
+  List
+    .filled_by(@positions.size, machine => machine)
+    .filter(machine => @sheet.machines[machine].kind is :edge_lift)
+}
+
+// Each answer, arrival and end of a coast happens in this frame with a chance of one in `slowness`.
 fn Stage.frame(edit self, edit rng: random.Rng, slowness: Int) {
   for index in @asked.keys() {
     if rng.below(slowness) > 0 { continue }
-    @caller.report_ready(@sheet.cues[index].machine, index)
+    @caller.report_ready(@operator_of(index), index)
     _ = @asked.swap_remove(index)
     @answered.add(index)
   }
@@ -61,8 +67,9 @@ fn Stage.frame(edit self, edit rng: random.Rng, slowness: Int) {
     _ = @moving.swap_remove(index)
   }
 
-  for machine in 0..4 {
-    @caller.report_position(machine, @positions[machine], @is_moving(machine))
+  @coasting.retain(_ => rng.below(slowness) > 0)
+  for machine, position in @positions {
+    @caller.report_position(machine, position, @is_moving(machine))
   }
 
   @now_ms += 1000
@@ -73,21 +80,31 @@ fn Stage.frame(edit self, edit rng: random.Rng, slowness: Int) {
         @close(index)
         @begin(index)
       }
-      :resume(index) => @begin(index)
+      :resume(index) => {
+        expect @halted.has(index)
+        @begin(index)
+      }
       :skip(skip) => @close(skip.cue)
       :stop(machine) => {
-        for index in @moving.keys() {
+        if @is_moving(machine) { @coasting.add(machine) }
+        for index in @moving.keys() + @halted.keys() {
           if @sheet.cues[index].machine == machine { @halt(index) }
         }
       }
     }
   }
 
-  if @is_moving(revolve) {
-    expect @positions[edge_lift] == 0 and not @is_moving(edge_lift)
+  @expect_safe()
+}
+
+fn Stage.expect_safe(self) {
+  if @moving.any(index => @sheet.machines[@sheet.cues[index].machine].kind is :revolve) {
+    for lift in @edge_lifts() { expect @positions[lift] == 0 and not @is_moving(lift) }
   }
 
-  expect not (@is_moving(trap) and @is_moving(curtain))
+  for clash in @sheet.clashes {
+    expect clash.first == clash.second or not (@is_moving(clash.first) and @is_moving(clash.second))
+  }
 }
 
 fn Stage.close(edit self, index: Int) {
@@ -96,44 +113,64 @@ fn Stage.close(edit self, index: Int) {
 }
 
 fn Stage.begin(edit self, index: Int) {
-  expect @answered.has(index) and @sheet.cues[index].point.line <= @line
-  expect not @is_moving(@sheet.cues[index].machine)
+  cue = @sheet.cues[index]
+  expect @answered.has(index) and @has_reached(cue.point)
+  expect not @is_moving(cue.machine)
+  if @edge_lifts().has(cue.machine) { expect @coasting.is_empty() }
   _ = @answered.swap_remove(index)
+  _ = @halted.swap_remove(index)
   @moving.add(index)
 }
 
+// The operator stops any movement, and has to answer afresh.
 fn Stage.halt(edit self, index: Int) {
+  if @moving.has(index) { @halted.add(index) }
   _ = @moving.swap_remove(index)
+  _ = @answered.swap_remove(index)
   @asked.add(index)
 }
 
-// Half of the time, the actors skip some lines.
+fn Stage.perform(edit self, index: Int) {
+  point = @sheet.script[index].point
+  progress = if point.beat == 0 {
+    @caller.report_line(@now_ms, point.line)
+  } else {
+    @caller.report_beat(@now_ms)
+  }
+
+  expect progress == if index == @marks_done { :advanced } else { :skipped_ahead }
+  @marks_done = index + 1
+}
+
+// Half of the time, the actors try for a later mark. They can only skip to a line.
 fn Stage.speak(edit self, edit rng: random.Rng) {
-  @line = min(@line + u32(if rng.below(2) == 0 { 1 } else { 2 + rng.below(6) }), 12)
-  _ = @caller.report_line(@now_ms, @line)
+  if @is_at_end() { return }
+
+  later = @marks_done + if rng.below(2) == 0 { 0 } else { 1 + rng.below(6) }
+  @perform(if @sheet.script.get(later)?.point.beat == 0 { later } else { @marks_done })
 }
 
 // Once the crew has caught up, no cue that's due is stuck, and the scene's machines are where
 // they'd be if every cue so far had run.
 fn Stage.expect_scene_set(self) {
-  var planned: List<Position> = [0, 0, 0, 0]
+  var planned = copy @starts
   for index, due in @sheet.cues {
-    if due.point.line > @line { break }
+    if not @has_reached(due.point) { break }
     expect @fired_or_skipped.has(index)
     planned[due.machine] = due.target
   }
 
-  scene = @sheet.scenes.last_where(scene => scene.start.line <= @line) else panic("no first scene")
+  scene = @sheet.scenes.last_where(scene => @has_reached(scene.start)) else panic("no first scene")
   for machine in scene.machines { expect @positions[machine] == planned[machine] }
 }
 
 test "however the actors skip and the crew lags, each scene ends up set" (seed: u32) {
   var rng = random.new(seed)
-  var stage = Stage.new(random_sheet(edit rng))
-  while stage.line < 12 {
+  var stage = Stage.new(random_show(edit rng))
+  while not stage.is_at_end() {
     for _ in 0..rng.below(5) { stage.frame(edit rng, 3) }
     stage.speak(edit rng)
-    if stage.line < 12 and rng.below(2) == 0 { continue }
+    if not stage.is_at_end() and rng.below(2) == 0 { continue }
 
     for _ in 0..stage.sheet.cues.size + 3 { stage.frame(edit rng, 1) }
     stage.expect_scene_set()
@@ -142,20 +179,20 @@ test "however the actors skip and the crew lags, each scene ends up set" (seed: 
 
 test "slips, cuts and second thoughts never make a movement unsafe or lose a cue" (seed: u32) {
   var rng = random.new(seed)
-  var stage = Stage.new(random_sheet(edit rng))
+  var stage = Stage.new(random_show(edit rng))
+  lifts = stage.edge_lifts()
   for _ in 0..100 {
     stage.frame(edit rng, 2)
     index = rng.choice(stage.answered.keys() + stage.moving.keys())
     match (rng.below(12), index) {
       (0, _) => stage.speak(edit rng)
-      (1, _) => stage.positions[edge_lift] = -40
-      (2 | 3, _) => stage.positions[edge_lift] = 0
+      (1, _) => stage.positions[lifts[rng.below(lifts.size)]] = -40
+      (2 | 3, _) => for lift in lifts { stage.positions[lift] = 0 }
       (4, some(chosen)) if not stage.moving.has(chosen) => {
         stage.caller.cut(chosen) catch :too_late_to_cut {}
       }
       (5, some(chosen)) => {
-        stage.caller.report_not_ready(stage.sheet.cues[chosen].machine, chosen)
-        _ = stage.answered.swap_remove(chosen)
+        stage.caller.report_not_ready(stage.operator_of(chosen), chosen)
         stage.halt(chosen)
       }
       else => {}
@@ -165,4 +202,28 @@ test "slips, cuts and second thoughts never make a movement unsafe or lose a cue
   stage.caller.end_show()
   stage.frame(edit rng, 1)
   expect stage.fired_or_skipped.size == stage.sheet.cues.size
+}
+
+test "at the planned pace, each operator gets just the warning that they asked for" (seed: u32) {
+  var rng = random.new(seed)
+  var stage = Stage.new(random_show(edit rng))
+  sheet = copy stage.sheet
+  var warned_ms = Map<Int, Int>()
+  while not stage.is_at_end() {
+    while sheet.script.get(stage.marks_done)?.planned_ms == stage.now_ms {
+      stage.perform(stage.marks_done)
+    }
+
+    for call in stage.caller.calls(stage.now_ms) {
+      if call is :standby(index) { warned_ms[index] = stage.now_ms }
+    }
+
+    stage.now_ms += 1000
+  }
+
+  for index, cue in sheet.cues {
+    planned_ms = sheet.script.first_where(mark => mark.point == cue.point)?.planned_ms else 0
+    warning_ms = sheet.operators[stage.operator_of(index)].warning_ms
+    expect warned_ms.get(index) == max(Int(planned_ms) - warning_ms, 0)
+  }
 }
