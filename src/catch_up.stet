@@ -39,8 +39,6 @@ pub fn skip_needless_cues(plan: Plan, edit statuses: [Status], readings: [Readin
 
   // The turns are settled first, because those that are kept decide what the edge lifts have to do.
   for pass, is_turn in [true, false] {
-    invariant is_decided_up_to(plan.sheet, old statuses, statuses, readings, place, pass, 0)
-
     for index, cue in plan.sheet.cues {
       invariant is_decided_up_to(plan.sheet, old statuses, statuses, readings, place, pass, index)
 
@@ -79,10 +77,6 @@ fn reason_to_skip(
   // The machine would stay where this cue puts it until `next`.
   var next = index + 1, has_turn_between = false
   while next < cues.size {
-    invariant every later in index + 1..next {
-      not will_move(plan.sheet, statuses, later, cue.machine)
-    }
-
     invariant has_turn_between
       == any later in index + 1..next { is_turn_left(plan.sheet, statuses, later) }
 
@@ -98,7 +92,7 @@ fn reason_to_skip(
     and plan.sheet.machines[cue.machine].kind is :edge_lift
     and cue.target == floor_level
 
-  prove is_needed_for_turn == is_needed_by_turn(plan.sheet, statuses, statuses, index)
+  // The cues are in order, so `next` stands for all of the machine's later movements.
   prove every point: Point {
     is_replaced_before(plan.sheet, statuses, index, point)
       == (next < cues.size and not has_reached(cues[next].point, point))

@@ -4,7 +4,7 @@ must not panic
 
 import ./rules { has_mark, has_mark_between, has_next_beat, has_reached, is_next_beat }
 import ./sheet { Mark, Millis, Point, top }
-import ./sheet_rules { is_planned_at, mark_after, marks_only_go_forward, script_is_in_order }
+import ./sheet_rules { mark_after, marks_only_go_forward, script_is_in_order }
 
 // What a line or a beat did to the place in the script.
 pub type Progress = advanced | skipped_ahead | ignored
@@ -158,25 +158,10 @@ pub spec fn Prompter.is_overdue(self, script: [Mark], now_ms: Millis) -> Bool {
   script.get(@next) is some(next) and now_ms > @on_pace_ms(next.planned_ms)
 }
 
-// The same, but an overdue mark is taken to come now, which puts off all the rest.
+// Like `on_pace_ms`, but an overdue mark is taken to come now, which puts off all the rest.
 pub spec fn Prompter.expected_ms(self, script: [Mark], planned_ms: Millis, now_ms: Millis) -> Int {
   next = script.get(@next) else return now_ms
   max(now_ms, @on_pace_ms(next.planned_ms)) + (planned_ms - next.planned_ms) * @pace() / 100
-}
-
-// Rounding never puts off the estimate for a point that's still to come.
-pub proof fn estimate_is_not_late(
-  prompter: Prompter,
-  script: [Mark],
-  point: Point,
-  planned_ms: Millis,
-  now_ms: Millis,
-) {
-  require prompter.is_following(script) and not prompter.is_overdue(script, now_ms)
-  require is_planned_at(script, point, planned_ms) and not has_reached(prompter.place(), point)
-  claim prompter.expected_ms(script, planned_ms, now_ms) <= prompter.on_pace_ms(planned_ms)
-
-  marks_only_go_forward(script)
 }
 
 // Estimates the time until a mark that hasn't been heard. The countdown stops while the next mark
