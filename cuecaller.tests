@@ -65,6 +65,7 @@ test "each operator gets their own warning, whether the actors rush or drag" {
   }
 
   expect warnings == [(:standby(0), 15), (:standby(1), 4)]
+  expect caller.pace_percent() == seconds_per_line * 10
 }
 
 test "only its own operator's answer to a standby releases a cue" {

@@ -52,6 +52,34 @@ static void a_cue_runs_after_the_sheet_is_freed() {
   EXPECT(caller.status(0).kind == cuecaller_Status_abandoned);
 }
 
+static void a_repeated_stop_needs_another_answer() {
+  cues::Sheet sheet = one_turn();
+  sheet.machines.push_back({.kind = cuecaller_Kind_edge_lift, .operator_ = 0, .tolerance = 0});
+  cues::Caller caller(sheet);
+  auto only_call_is = [&](auto kind) {
+    auto calls = caller.calls(0);
+    return calls.size() == 1 && calls[0].kind == kind;
+  };
+
+  for (int machine : {0, 1}) caller.report_position(machine, 0, false);
+  caller.report_line(0, 1);
+  EXPECT(only_call_is(cuecaller_Call_standby));
+  caller.report_ready(0, 0);
+  EXPECT(only_call_is(cuecaller_Call_go));
+
+  caller.report_position(0, 30, true);
+  caller.report_position(1, -40, false);
+  EXPECT(only_call_is(cuecaller_Call_stop));
+  caller.report_ready(0, 0);
+  EXPECT(only_call_is(cuecaller_Call_stop));
+
+  caller.report_position(0, 35, false);
+  caller.report_position(1, 0, false);
+  EXPECT(caller.calls(0).empty() && caller.why_held(0)->kind == cuecaller_Hold_unanswered);
+  caller.report_ready(0, 0);
+  EXPECT(only_call_is(cuecaller_Call_resume));
+}
+
 static void mistakes_are_thrown() {
   cues::Caller caller(one_turn());
   EXPECT(is_refused(cuecaller_Refusal_no_standby_yet, [&] { caller.report_ready(0, 0); }));
@@ -183,6 +211,7 @@ static void a_long_show_can_be_skipped_through() {
 
 int main() {
   a_cue_runs_after_the_sheet_is_freed();
+  a_repeated_stop_needs_another_answer();
   mistakes_are_thrown();
   operators_are_warned_in_time_at_any_steady_pace();
   every_skip_leaves_the_last_scene_set();
