@@ -79,15 +79,40 @@ A real host has to obey all five calls, as hosts/cpp/simulator.hpp does. `status
 
 For any sheet that's accepted, and any order of reports:
 
-- A cue gets no go until its standby has been called and its own operator has answered. A stopped one gets no resume until they've answered since the last stop.
+**Goes and stops**
+- A cue gets no go until its standby has been called, its own operator has answered, and the actors have reached it. A stopped one gets no resume until they've answered since the last stop.
 - A revolve gets no go or resume unless every lift that crosses its edge was last reported still and level. If one isn't, the next `calls` tells each revolve that's moving or has a running cue to stop.
-- A cue gets no go until each earlier cue that conflicts with it has arrived, been skipped, or been cut after a stop, and each conflicting machine was last reported at rest.
-- A cue that's due, answered and has none of that in its way gets its go from the next `calls`.
-- No cue has two goes, or both a go and a skip. A skip is announced once, with its reason. After `end_show`, every cue has been fired or skipped.
+- A cue gets no go until each earlier cue that conflicts with it has arrived, been skipped, or been cut after a stop, and each conflicting machine was last reported at rest. Cutting a stopped cue forgets its machine's last report.
+- A cue that's due, answered and has none of that in its way gets its go from the next `calls`. Otherwise `why_held` gives a true reason.
+
+**The script and standbys**
+- A line moves the actors' place to that line, and a beat to the next beat if the script has one there. The place never goes back, and no other request moves it.
+- A cue that isn't skipped gets one standby, from the first `calls` at which it's due or is expected within its operator's warning time. The estimate uses the quicker of the last two gaps between consecutive lines.
+- So while the actors keep that pace, `calls` leaves no operator unwarned with less time than they asked for.
+
+**Skips**
+- When the actors skip ahead, a missed cue is kept exactly if a remaining scene or turn needs it and its machine won't be at the target anyway. Any other is skipped, for a true reason.
+- At each point of the remaining scenes, the cues that are left put the scene's machines where they'd have been with none skipped, or leave them within their tolerance of there. Nor does skipping leave an edge lift off the floor for a turn.
+- The only other ways to skip a cue are `cut`, which skips just the one named, and `end_show`, after which every cue has been fired or skipped.
+- No cue has two goes, or both a go and a skip. A skip is announced once, with its reason.
+
+**Mistakes**
+- A sheet is accepted exactly if it's playable, as src/sheet_rules.stet defines that. A request is refused only for the reason that's given, and then changes nothing.
 - The library doesn't panic. Running out of memory, or a `kind` that's not in its enum, still aborts the process.
+
+The generated header lists Caller's `every pub method` claims as "not proved", even in a release. That label is wrong: they're proved in each method, as `stet prove --list-claims` shows, and a method that breaks one fails the release. A header from `stet build` lists every claim that way, and rightly, since only `stet prove` and `stet release` prove them.
+
+## Where the proofs stop
+
+- The library knows only what it's told, so it's for rehearsal, and is no substitute for a real stage's interlocks.
+- A warning can be shorter than asked for after a skip, a sudden rush or a long gap between `calls`, or near the top of the show. The go then waits for the answer.
+- Each skip is judged by the reports and the cues as they stand at that moment. A cue that's cut, or a machine that's moved by hand, can still leave a scene unset or a turn waiting.
+- Nothing says that a show finishes, since an operator may never answer and a machine may never arrive.
 
 ## What's only tested
 
-Following the script, which decides when a cue is due. The timing of standbys. Which missed movements are kept, which is also tried on random sheets and skips. Which sheets are refused. All of the C++.
+- That a whole show, with several skips and a slow crew, gets through its cues and sets each scene. Random theatres and sheets are rehearsed for that.
+- Which mistake and index a `BadSheet` names, the order of one frame's calls, and that `pace_percent` returns the pace in use.
+- All of the C++, and the generated code between it and the library.
 
-A warning can be shorter than asked for after a skip or a sudden rush, and the go then waits for the answer. The library knows only what it's told, so it's for rehearsal, and is no substitute for a real stage's interlocks. NOTES.md has the decisions that the brief left open.
+NOTES.md has the decisions that the brief left open.
