@@ -239,6 +239,25 @@ test "after a stopped cue is cut, its machine has to be reported again" {
   expect caller.call() == [:go(1)]
 }
 
+test "a moving revolve is still told to stop after its cue is cut" {
+  var caller = answered(sheet_with([cue(1, revolve, 90)]))
+  expect caller.call() == [:go(0)]
+  caller.report_position(revolve, 30, true)
+  caller.report_position(edge_lift, -40, false)
+
+  // The cut comes after the first stop, or before it.
+  if each(true, false) {
+    expect caller.call() == [:stop(revolve)]
+  } else {
+    caller.report_not_ready(revolve, 0)
+  }
+
+  caller.cut(0)
+  expect caller.call() == [:stop(revolve)]
+  caller.report_position(revolve, 35, false)
+  expect caller.call() == []
+}
+
 test "the end of the show skips what's left, and still watches a turn" {
   var caller = start(sheet_with([cue(0, revolve, 90), cue(1, trap, 9), cue(9, curtain, 100)]))
   expect caller.call() == [:standby(0), :standby(1)]
