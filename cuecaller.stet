@@ -122,6 +122,12 @@ pub type Caller {
   }
   // **Interlock.** Only a report can make a machine seem safe, since `cut` only forgets a reading.
   claim every pub method except [report_position, cut] { @readings == old @readings }
+  // **Interlock.** Only a report of a position can call off a moving revolve's stop.
+  claim every pub method except [report_position] {
+    every machine, was in old @readings {
+      if was is :moving and (old self).must_stop(machine) { @must_stop(machine) }
+    }
+  }
 
 // Starts a show at time 0. A machine can't be moved until its position has been reported.
 export fn Caller.new(sheet: Sheet) -> Caller fails BadSheet {
