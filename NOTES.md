@@ -25,7 +25,7 @@ SPEC.md is a brief, so these were decided here. The owner may want them otherwis
 - A line that's repeated, or earlier than the last one, is ignored. So is a beat where the script has none. To go back and rehearse a passage again, make a new caller.
 - A line that comes before the beats that should precede it counts as skipping those beats.
 - Nothing times out. A cue that's never answered, or never arrives, holds up the cues that conflict with it until the stage manager cuts it. A running cue has to be stopped by its operator first.
-- After a stopped cue is cut, its machine's position counts as unknown until it's reported again.
+- After a stopped cue is cut, its machine doesn't count as at rest until it's reported so again. If it was last reported moving, it still counts as moving.
 - An answer that's repeated, or is for a cue that's running or over, is ignored. One that comes before the standby is refused.
 - A skip in the script also reconsiders the cues that were already late. Without one, late cues all run.
 - A scene needs a machine's starting position too, so a missed "lift down" is kept for a scene that opens with that lift rising.

@@ -81,8 +81,8 @@ For any sheet that's accepted, and any order of reports:
 
 **Goes and stops**
 - A cue gets no go until its standby has been called, its own operator has answered, and the actors have reached it. A stopped one gets no resume until they've answered since the last stop.
-- A revolve gets no go or resume unless every lift that crosses its edge was last reported still and level. If one isn't, the next `calls` tells each revolve that's moving or has a running cue to stop.
-- A cue gets no go until each earlier cue that conflicts with it has arrived, been skipped, or been cut after a stop, and each conflicting machine was last reported at rest. Cutting a stopped cue forgets its machine's last report.
+- A revolve gets no go or resume unless every lift that crosses its edge was last reported still and level. While one isn't, `calls` tells each revolve to stop that was last reported moving or has a running cue.
+- A cue gets no go until each earlier cue that conflicts with it has arrived, been skipped, or been cut after a stop, and each conflicting machine was last reported at rest. After a stopped cue is cut, its machine has to be reported at rest again.
 - A cue that's due, answered and has none of that in its way gets its go from the next `calls`. Otherwise `why_held` gives a true reason.
 
 **The script and standbys**

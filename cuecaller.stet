@@ -120,7 +120,7 @@ pub type Caller {
       if is_answered(@statuses[cue]) { @statuses[cue] == was }
     }
   }
-  // **Interlock.** Only a report can make a machine seem safe, since `cut` only forgets a reading.
+  // **Interlock.** Only a report can make a machine seem safe, since `cut` only forgets a rest.
   claim every pub method except [report_position, cut] { @readings == old @readings }
   // **Interlock.** Only a report of a position can call off a moving revolve's stop.
   claim every pub method except [report_position] {
@@ -365,11 +365,11 @@ export fn Caller.cut(edit self, cue: Int) fails Refusal {
     @statuses[cue] == if was_fired(old @statuses[cue]) { :abandoned } else { :skipped(:cut) }
   }
 
-  // **Apart.** An abandoned cue's machine has to be reported again.
+  // **Apart.** An abandoned cue's machine has to be reported at rest again.
   claim every machine, was in old @readings {
     @readings[machine]
       == if succeeds and @statuses[cue] is :abandoned and machine == @machine_of(cue) {
-        :unknown
+        if was is :moving { :moving } else { :unknown }
       } else {
         was
       }
@@ -380,8 +380,10 @@ export fn Caller.cut(edit self, cue: Int) fails Refusal {
     :stopped | :ready_to_resume => {
       @statuses[cue] = :abandoned
 
-      // The last report may be from before the machine set off.
-      @readings[@plan.sheet.cues[cue].machine] = :unknown
+      // A report of rest may be from before the machine set off. One of movement has to stand,
+      // since a moving revolve may need a stop.
+      machine = @plan.sheet.cues[cue].machine
+      if @readings[machine] is :resting(_) { @readings[machine] = :unknown }
     }
     :running | :done | :abandoned | :skipped(_) => fail :too_late_to_cut
   }
