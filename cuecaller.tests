@@ -1,5 +1,5 @@
-import ./src/samples { cue, curtain, edge_lift, revolve, sheet_with, trap }
-import ./src/sheet { Clash, Cue }
+import ./src/samples { cue, curtain, edge_lift, line, revolve, sheet_with, trap }
+import ./src/sheet { Clash, Cue, Mark }
 
 // Starts a show with every machine at rest at 0.
 fn start(sheet: Sheet) -> Caller {
@@ -66,6 +66,20 @@ test "each operator gets their own warning, whether the actors rush or drag" {
 
   expect warnings == [(:standby(0), 15), (:standby(1), 4)]
   expect caller.pace_percent() == seconds_per_line * 10
+}
+
+test "two short hesitations don't put off the standby for a cue after a long passage" {
+  marks = [(1, 10_000), (2, 11_000), (3, 12_000), (4, 72_000)]
+  script = marks.map(((number, ms)) => Mark { point: line(u32(number)), planned_ms: u32(ms) })
+  var caller = start(Sheet { ..sheet_with([cue(4, revolve, 90)]), script })
+
+  // Lines 2 and 3 each take a second too long, so at the planned pace line 4 comes at 74 seconds.
+  for number in 1..=3 {
+    _ = caller.report_line(u32(8000 + number * 2000), u32(number))
+  }
+
+  expect caller.calls(58_999) == []
+  expect caller.calls(59_000) == [:standby(0)]
 }
 
 test "only its own operator's answer to a standby releases a cue" {
