@@ -463,6 +463,17 @@ export fn Caller.calls(edit self, now_ms: Millis) -> List<Call> fails Refusal {
     }
   }
 
+  // **Warned.** Whatever the actors have done so far, they can only leave an operator short of
+  // warning by going quicker than the plan.
+  claim if succeeds {
+    every cue, status in @statuses {
+      if status is :waiting {
+        @prompter.unhurried_ms(@plan.sheet.script, @plan.cue_times[cue], now_ms) - now_ms
+          > @warning_of(cue)
+      }
+    }
+  }
+
   // **Once.** A skip is announced by the first `calls` after it, and by no other.
   claim if succeeds {
     every cue, was in old @statuses {

@@ -158,6 +158,14 @@ pub spec fn Prompter.is_overdue(self, script: [Mark], now_ms: Millis) -> Bool {
   script.get(@next) is some(next) and now_ms > @on_pace_ms(next.planned_ms)
 }
 
+// The soonest that the actors can reach this planned time without being quicker than the plan from
+// one mark to the next.
+pub spec fn Prompter.unhurried_ms(self, script: [Mark], planned_ms: Millis, now_ms: Millis) -> Int {
+  next = script.get(@next) else return now_ms
+  next_ms = max(now_ms, @last_mark.at_ms + next.planned_ms - @last_mark.mark.planned_ms)
+  next_ms + planned_ms - next.planned_ms
+}
+
 // Like `on_pace_ms`, but an overdue mark is taken to come now, which puts off all the rest.
 pub spec fn Prompter.expected_ms(self, script: [Mark], planned_ms: Millis, now_ms: Millis) -> Int {
   next = script.get(@next) else return now_ms
