@@ -6,6 +6,7 @@ SPEC.md is a brief, so these were decided here. The owner may want them otherwis
 - **What is "out of position"?** A lift that crosses the revolve's edge is in position only while its last report has it at rest and level with the floor, within its tolerance. One that has never been reported is out of position.
 - **What if such a lift slips during a turn?** The library can't brake, so it calls a stop. The turn resumes once the lift is back and the operator has answered again. A resume doesn't count as a second firing.
 - **Which answer counts after a stop?** Only one since the last stop, which is the safer reading: a revolve that's still moving is told to stop again, and that cancels the answer. The answer may come before the lift is back. An answer for a cue that hasn't had its go outlasts a stop.
+- **Should slow actors put off a standby?** Only as each late line or beat does. What's still to come is never given more than its planned time, so operators stand by for longer when the actors drag: 45 seconds for a 15-second warning, at two and a half times the plan. Counting on a slow pace would shorten that wait, but leaves no warning when the actors go back to the plan.
 - **Which movements conflict?** Two of one machine, a turn and a movement of an edge lift, and any pair of machines that the sheet lists as a clash. An operator may work two machines at once unless the sheet lists them.
 - **What does "the next scene still need"?** Each scene lists the machines that it uses. A missed movement is kept if the scene that the actor lands in, or a later one, uses the machine before it's next moved. An edge lift's return to the floor is also kept if a turn is waiting for it.
 - **May an edge lift move at any angle of the revolve?** Yes, as long as the revolve is at rest. If a lift only lines up at one angle, the scenes that use it have to list the revolve too.
@@ -15,7 +16,7 @@ SPEC.md is a brief, so these were decided here. The owner may want them otherwis
 2. The stage is never told to turn while a lift that crosses its edge is out of position, and it's told to stop if one gets out of position.
 3. Conflicting movements never run together, and they run in the sheet's order.
 4. Each cue is fired once or listed as skipped with a reason: never both, never twice, and by the end of the show never neither.
-5. Each operator is warned in time, at the pace that the actors are keeping.
+5. Each operator is warned in time if the actors keep their measured pace, or are no quicker than the plan.
 6. After an actor skips ahead, the scenes that are left find the machines that they use where the sheet would have put them.
 7. A cue that's due, answered and safe isn't kept waiting.
 

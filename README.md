@@ -87,8 +87,8 @@ For any sheet that's accepted, and any order of reports:
 
 **The script and standbys**
 - A line moves the actors' place to that line, and a beat to the next beat if the script has one there. The place never goes back, and no other request moves it.
-- A cue that isn't skipped gets one standby, from the first `calls` at which it's due or is expected within its operator's warning time. The estimate uses the quicker of the last two gaps between consecutive lines.
-- So while the actors keep that pace, `calls` leaves no operator unwarned with less time than they asked for.
+- A cue that isn't skipped gets one standby, from the first `calls` at which it's due or is expected within its operator's warning time. The estimate uses the quicker of the last two gaps between consecutive lines, or the planned pace if that's quicker still.
+- So `calls` leaves no operator unwarned with less time than they asked for, as long as the actors keep their measured pace, or are no quicker than the plan.
 
 **Skips**
 - When the actors skip ahead, a missed cue is kept exactly if a remaining scene or turn needs it and its machine won't be at the target anyway. Any other is skipped, for a true reason.
@@ -112,7 +112,7 @@ The generated header lists Caller's `every pub method` claims as "not proved", e
 ## What's only tested
 
 - That a whole show, with several skips and a slow crew, gets through its cues and sets each scene. Random theatres and sheets are rehearsed for that.
-- Which mistake and index a `BadSheet` names, the order of one frame's calls, and that `pace_percent` returns the pace in use.
+- Which mistake and index a `BadSheet` names, the order of one frame's calls, and that `pace_percent` returns the measured pace.
 - All of the C++, and the generated code between it and the library.
 
 NOTES.md has the decisions that the brief left open.

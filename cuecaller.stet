@@ -10,7 +10,7 @@ import ./src/catch_up { skip_needless_cues }
 import ./src/catch_up_rules { keeps_scenes_set, keeps_turns_clear, status_after_skip }
 import ./src/machinery { Reading, conflict, lift_out_of_position, rests_at }
 import ./src/plan { BadSheet, Plan }
-import ./src/prompter { Progress, Prompter, progress_to }
+import ./src/prompter { Progress, Prompter, estimates_are_early, progress_to }
 import ./src/rules {
   edge_is_clear, has_mark, has_next_beat, has_reached, is_answered, is_lift_out, is_near,
   is_next_beat, is_pending, is_revolve, is_settled, is_under_way, must_be_apart, was_fired,

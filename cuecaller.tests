@@ -55,7 +55,10 @@ test "a cue on a beat waits for that beat" {
 test "each operator gets their own warning, whether the actors rush or drag" {
   var sheet = sheet_with([cue(9, trap, -900), cue(9, curtain, 100)])
   sheet.operators[curtain].warning_ms = 4000
-  seconds_per_line: u32 = each(5, 10, 25)
+
+  // Standbys come early when the actors drag, since they might go back to the planned pace.
+  (seconds_per_line, trap_warning, curtain_warning): (u32, u32, u32) =
+    each((5, 15, 4), (10, 15, 4), (25, 45, 19))
 
   var caller = start(sheet), warnings = List<(Call, u32)>()
   for second in 1..=9 * seconds_per_line {
@@ -64,7 +67,7 @@ test "each operator gets their own warning, whether the actors rush or drag" {
     for call in caller.calls(now_ms) { warnings.push((call, 9 * seconds_per_line - second)) }
   }
 
-  expect warnings == [(:standby(0), 15), (:standby(1), 4)]
+  expect warnings == [(:standby(0), trap_warning), (:standby(1), curtain_warning)]
   expect caller.pace_percent() == seconds_per_line * 10
 }
 

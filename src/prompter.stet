@@ -9,8 +9,8 @@ import ./sheet_rules { mark_after, marks_only_go_forward, script_is_in_order }
 // What a line or a beat did to the place in the script.
 pub type Progress = advanced | skipped_ahead | ignored
 
-// The time that the actors take, as a percentage of the plan. It's limited so that two lines
-// reported together can't put the whole show on standby, nor long breaks put off the next one.
+// The time that the actors take, as a percentage of the plan. It has a lower limit so that two
+// lines reported together can't put the whole show on standby.
 pub type Pace = Int where fastest_pace <= it <= slowest_pace
 
 const fastest_pace = 25
@@ -166,10 +166,33 @@ pub spec fn Prompter.unhurried_ms(self, script: [Mark], planned_ms: Millis, now_
   next_ms + planned_ms - next.planned_ms
 }
 
-// Like `on_pace_ms`, but an overdue mark is taken to come now, which puts off all the rest.
+// Like `on_pace_ms`, but a slow pace isn't counted on, and an overdue mark is taken to come now,
+// which puts off all the rest.
 pub spec fn Prompter.expected_ms(self, script: [Mark], planned_ms: Millis, now_ms: Millis) -> Int {
   next = script.get(@next) else return now_ms
-  max(now_ms, @on_pace_ms(next.planned_ms)) + (planned_ms - next.planned_ms) * @pace() / 100
+  pace = min(@pace(), 100)
+  next_ms = @last_mark.at_ms + (next.planned_ms - @last_mark.mark.planned_ms) * pace / 100
+  max(now_ms, next_ms) + (planned_ms - next.planned_ms) * pace / 100
+}
+
+// A mark that's still to come is planned no sooner than the next one. So a quicker pace can only
+// make its estimate earlier, as can rounding down in two parts.
+pub proof fn estimates_are_early(prompter: Prompter, script: [Mark], now_ms: Millis) {
+  require prompter.is_following(script)
+  claim every mark in script {
+    expected = prompter.expected_ms(script, mark.planned_ms, now_ms)
+    has_reached(prompter.place(), mark.point)
+      or (expected <= prompter.unhurried_ms(script, mark.planned_ms, now_ms)
+        and (prompter.is_overdue(script, now_ms)
+          or expected <= prompter.on_pace_ms(mark.planned_ms)))
+  }
+
+  proof marks_only_go_forward(script)
+  prove every mark in script {
+    has_reached(prompter.place(), mark.point)
+      or (script.get(prompter.next) is some(next)
+        and prompter.last_mark.mark.planned_ms <= next.planned_ms <= mark.planned_ms)
+  }
 }
 
 // Estimates the time until a mark that hasn't been heard. The countdown stops while the next mark
@@ -183,6 +206,8 @@ pub fn Prompter.ms_until(self, script: [Mark], planned_ms: Millis, now_ms: Milli
   until_next + @at_pace(next.planned_ms, planned_ms)
 }
 
+// Slow actors may be back at the planned pace by their next line, so no more time is allowed than
+// the plan gives.
 fn Prompter.at_pace(self, from_ms: Millis, to_ms: Millis) -> Int {
-  (Int(to_ms) - from_ms) * @pace() / planned_pace
+  (Int(to_ms) - from_ms) * min(@pace(), planned_pace) / planned_pace
 }

@@ -82,14 +82,21 @@ proof fn counts_add_up(stops: [Call], others: [Call]) {
   }
 }
 
-// The estimate is rounded down in two parts, which can only make a standby earlier.
 proof fn warnings_are_in_time(caller: Caller) {
   spec prompter = caller.prompter
   spec script = caller.plan.sheet.script
+  spec now_ms = caller.now_ms
   claim every cue, planned_ms in caller.plan.cue_times {
-    if not prompter.is_overdue(script, caller.now_ms)
-        and not caller.is_time_to_warn(cue, caller.now_ms) {
-      prompter.on_pace_ms(planned_ms) - caller.now_ms > caller.warning_of(cue)
+    if not prompter.is_overdue(script, now_ms) and not caller.is_time_to_warn(cue, now_ms) {
+      prompter.on_pace_ms(planned_ms) - now_ms > caller.warning_of(cue)
     }
   }
+
+  claim every cue, planned_ms in caller.plan.cue_times {
+    if not caller.is_time_to_warn(cue, now_ms) {
+      prompter.unhurried_ms(script, planned_ms, now_ms) - now_ms > caller.warning_of(cue)
+    }
+  }
+
+  proof estimates_are_early(prompter, script, now_ms)
 }
