@@ -97,6 +97,17 @@ static void mistakes_are_thrown() {
   }
 }
 
+static void a_machine_of_no_known_kind_is_a_bad_sheet() {
+  cues::Sheet sheet = play::sheet();
+  sheet.machines[play::suppon].kind = cuecaller_Kind_curtain + 1;
+  try {
+    cues::Caller caller(sheet);
+    EXPECT(false);
+  } catch (const cues::BadSheet &bad) {
+    EXPECT(bad.why.index == play::suppon);
+  }
+}
+
 // A run of the play, which watches the simulated scenery and counts the calls.
 struct Run {
   struct Record {
@@ -213,6 +224,7 @@ int main() {
   a_cue_runs_after_the_sheet_is_freed();
   a_repeated_stop_needs_another_answer();
   mistakes_are_thrown();
+  a_machine_of_no_known_kind_is_a_bad_sheet();
   operators_are_warned_in_time_at_any_steady_pace();
   every_skip_leaves_the_last_scene_set();
   a_long_show_can_be_skipped_through();
