@@ -1,6 +1,7 @@
 // Tests the built library from C++.
 #include <cstdio>
 #include <cstdlib>
+#include <span>
 
 #include "play.hpp"
 #include "simulator.hpp"
@@ -105,6 +106,34 @@ static void a_machine_of_no_known_kind_is_a_bad_sheet() {
     EXPECT(false);
   } catch (const cues::BadSheet &bad) {
     EXPECT(bad.why.index == play::suppon);
+  }
+}
+
+// The library aborts on a value that its types can't hold, so the wrapper has to find those first.
+static void a_damaged_sheet_is_played_or_thrown() {
+  cues::Sheet sheet = play::sheet();
+  auto damage = [&](auto &item) {
+    for (unsigned char &byte : std::span(reinterpret_cast<unsigned char *>(&item), sizeof item)) {
+      unsigned char was = byte;
+      for (unsigned char value : {0, 1, 4, 0x7f, 0x80, 0xff}) {
+        byte = value;
+        try {
+          cues::Simulator(sheet).step();
+        } catch (const cues::BadSheet &) {
+        }
+      }
+      byte = was;
+    }
+  };
+
+  for (auto &operator_ : sheet.operators) damage(operator_);
+  for (auto &machine : sheet.machines) damage(machine);
+  for (auto &clash : sheet.clashes) damage(clash);
+  for (auto &mark : sheet.script) damage(mark);
+  for (auto &cue : sheet.cues) damage(cue);
+  for (auto &scene : sheet.scenes) {
+    damage(scene.start);
+    for (auto &machine : scene.machines) damage(machine);
   }
 }
 
@@ -224,6 +253,7 @@ int main() {
   a_cue_runs_after_the_sheet_is_freed();
   a_repeated_stop_needs_another_answer();
   mistakes_are_thrown();
+  a_damaged_sheet_is_played_or_thrown();
   a_machine_of_no_known_kind_is_a_bad_sheet();
   operators_are_warned_in_time_at_any_steady_pace();
   every_skip_leaves_the_last_scene_set();
