@@ -98,7 +98,7 @@ For any sheet that's accepted, and any order of reports:
 
 **Mistakes**
 - A sheet is accepted exactly if it's playable, as src/sheet_rules.stet defines that. A request is refused only for the reason that's given, and then changes nothing.
-- The library doesn't panic. Running out of memory, or a `kind` that's not in its enum, still aborts the process.
+- The library doesn't panic. Running out of memory still aborts the process. So does a `kind` that's not in its enum, if you call the C functions without `cues::Caller`.
 
 The generated header lists Caller's `every pub method` claims as "not proved", even in a release. That label is wrong: they're proved in each method, as `stet prove --list-claims` shows, and a method that breaks one fails the release. A header from `stet build` lists every claim that way, and rightly, since only `stet prove` and `stet release` prove them.
 

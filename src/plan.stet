@@ -22,6 +22,8 @@ pub type Mistake =
   | cue_has_unknown_machine
   | cue_angle_out_of_range
   | cue_turns_with_lift_out
+  // Only C++ can write such a sheet, so it's cue_caller.hpp that finds this.
+  | machine_has_unknown_kind
 
 // `index` is the position of the machine, clash, mark, scene or cue that `mistake` names.
 pub data BadSheet { mistake: Mistake, index: Int }

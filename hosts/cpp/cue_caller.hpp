@@ -46,6 +46,13 @@ class Caller {
  public:
   // The library keeps its own copy of the sheet.
   explicit Caller(const Sheet &sheet) {
+    // The library would abort on a kind that isn't in its enum.
+    for (size_t index = 0; index < sheet.machines.size(); index++) {
+      if (sheet.machines[index].kind > cuecaller_Kind_curtain) {
+        throw BadSheet({cuecaller_Mistake_machine_has_unknown_kind, int64_t(index)});
+      }
+    }
+
     std::vector<cuecaller_Scene> scenes;
     for (const Scene &scene : sheet.scenes) {
       scenes.push_back({scene.start, lend<cuecaller_IntList>(scene.machines)});

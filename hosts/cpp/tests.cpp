@@ -105,6 +105,7 @@ static void a_machine_of_no_known_kind_is_a_bad_sheet() {
     cues::Caller caller(sheet);
     EXPECT(false);
   } catch (const cues::BadSheet &bad) {
+    EXPECT(bad.why.mistake == cuecaller_Mistake_machine_has_unknown_kind);
     EXPECT(bad.why.index == play::suppon);
   }
 }
