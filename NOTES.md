@@ -7,7 +7,13 @@ SPEC.md is a brief, so these were decided here. The owner may want them otherwis
 - **What if such a lift slips during a turn?** The library can't brake, so it calls a stop. The turn resumes once the lift is back and the operator has answered again. A resume doesn't count as a second firing.
 - **Which answer counts after a stop?** Only one since the last stop, which is the safer reading: a revolve that's still moving is told to stop again, and that cancels the answer. The answer may come before the lift is back. An answer for a cue that hasn't had its go outlasts a stop.
 - **Should slow actors put off a standby?** Only as each late line or beat does. What's still to come is never given more than its planned time, so operators stand by for longer when the actors drag: 45 seconds for a 15-second warning, at two and a half times the plan. Counting on a slow pace would shorten that wait, but leaves no warning when the actors go back to the plan.
+- **Should clapper beats set the pace?** Only lines do. So a passage of beats alone that's played in half its time can cut a 15-second warning to 5. Timing beats too would mend that, but a quick roll of the clappers would bring standbys forward.
+- **Should a beat that never comes hold up standbys?** It does, since it looks like a stall. If the next line comes on time, a cue on that line may get no warning. Waiting only for late lines would mend that, and make standbys early when the actors do stall before a beat.
+- **What if the actors go back?** The earlier line is ignored, but its beats aren't: they count as those of the furthest line reached, and can release its cues early. Beats could be ignored until the next new line, but a line that's reported late would then lose real ones.
 - **Which movements conflict?** Two of one machine, a turn and a movement of an edge lift, and any pair of machines that the sheet lists as a clash. An operator may work two machines at once unless the sheet lists them.
+- **Should a clash stop a movement?** It only holds back a go or a resume. If a clashing machine is moved by hand during a cue, nothing is called, since only revolves get stops.
+- **When is a small movement over?** At the first report of rest within tolerance. So a cue for less than its machine's tolerance can be done before its operator starts, and a conflicting cue can then go. Waiting for a report of movement would instead hold up a machine that has no need to move.
+- **Should a cut bring back a skipped cue?** It doesn't, since a skip is final. A missed cue is skipped as `already_in_place` if an unfinished one has the same target, even one that's stopped. If that's then cut, nothing sets the machine. Keeping both would cost a spare standby and go.
 - **What does "the next scene still need"?** Each scene lists the machines that it uses. A missed movement is kept if the scene that the actor lands in, or a later one, uses the machine before it's next moved. An edge lift's return to the floor is also kept if a turn is waiting for it.
 - **May an edge lift move at any angle of the revolve?** Yes, as long as the revolve is at rest. If a lift only lines up at one angle, the scenes that use it have to list the revolve too.
 
@@ -28,6 +34,9 @@ SPEC.md is a brief, so these were decided here. The owner may want them otherwis
 - Nothing times out. A cue that's never answered, or never arrives, holds up the cues that conflict with it until the stage manager cuts it. A running cue has to be stopped by its operator first.
 - After a stopped cue is cut, its machine doesn't count as at rest until it's reported so again. If it was last reported moving, it still counts as moving.
 - An answer that's repeated, or is for a cue that's running or over, is ignored. One that comes before the standby is refused.
+- A lift that slips and is reported level again before the next `calls` causes no stop.
+- If an edge lift starts off the floor and the sheet turns the stage before levelling it, both cues wait until the lift is moved by hand or the turn is cut.
+- A cue that's stopped when the show ends can still be answered and resumed.
 - A skip in the script also reconsiders the cues that were already late. Without one, late cues all run.
 - A scene needs a machine's starting position too, so a missed "lift down" is kept for a scene that opens with that lift rising.
 - A revolve's target is an angle from 0 to 359, and its operator chooses the direction. A full circle takes two cues.

@@ -92,7 +92,7 @@ For any sheet that's accepted, and any order of reports:
 
 **Skips**
 - When the actors skip ahead, a missed cue is kept exactly if a remaining scene or turn needs it and its machine won't be at the target anyway. Any other is skipped, for a true reason.
-- At each point of the remaining scenes, the cues that are left put the scene's machines where they'd have been with none skipped, or leave them within their tolerance of there. Nor does skipping leave an edge lift off the floor for a turn.
+- At each point of the remaining scenes, the cues that are left put the scene's machines where they'd have been without that skip, or leave them within their tolerance of there. Nor does skipping leave an edge lift off the floor for a turn.
 - The only other ways to skip a cue are `cut`, which skips just the one named, and `end_show`, after which every cue has been fired or skipped.
 - No cue has two goes, or both a go and a skip. A skip is announced once, with its reason.
 
@@ -105,7 +105,8 @@ The generated header lists Caller's `every pub method` claims as "not proved", e
 ## Where the proofs stop
 
 - The library knows only what it's told, so it's for rehearsal, and is no substitute for a real stage's interlocks.
-- A warning can be shorter than asked for after a skip, a sudden rush or a long gap between `calls`, or near the top of the show. The go then waits for the answer.
+- A warning can be shorter than asked for after a skip or a dropped beat, near the top of the show, or when the actors go quicker than both the plan and their measured pace. Beats aren't timed, so that includes any quick passage without lines. It can also be short by the time between two `calls`. The go then waits for the answer.
+- A cue has arrived once its machine is reported at rest within tolerance of the target, even if it hasn't yet moved. And a beat doesn't say which one it is, so a stray one can release a cue early.
 - Each skip is judged by the reports and the cues as they stand at that moment. A cue that's cut, or a machine that's moved by hand, can still leave a scene unset or a turn waiting.
 - Nothing says that a show finishes, since an operator may never answer and a machine may never arrive.
 
