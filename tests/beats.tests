@@ -1,0 +1,122 @@
+// Plays short passages frame by frame, with the slips that actors and clapper players make.
+
+import ../cuecaller { Call, Caller }
+import ../src/prompter { Progress }
+import ../src/sheet { Cue, Machine, Mark, Operator, Point, Scene, Sheet, top }
+
+const revolve = 0
+const curtain = 1
+
+// Each mark is a line, a beat and the second that it's planned for.
+fn sheet_of(marks: [(u32, u32, u32)], cues: [Cue]) -> Sheet {
+  Sheet {
+    operators: List.filled(2, Operator { warning_ms: 15_000 }),
+    machines: [
+      Machine { kind: :revolve, operator: revolve },
+      Machine { kind: :curtain, operator: curtain },
+    ],
+    script: marks.map(((line, beat, second)) => Mark {
+      point: Point { line, beat },
+      planned_ms: second * 1000,
+    }),
+    scenes: [Scene { start: top, machines: [revolve, curtain] }],
+    cues,
+  }
+}
+
+type Run {
+  sheet: Sheet,
+  caller: Caller,
+  next_frame_ms: u32 = 0,
+  // Each call so far, and when it came.
+  log: List<(u32, Call)> = [],
+}
+
+fn Run.new(sheet: Sheet) -> Run {
+  var caller = Caller.new(sheet)
+  for machine in [revolve, curtain] { caller.report_position(machine, 0, false) }
+  Run { sheet, caller }
+}
+
+// Runs the frames before this second. Operators answer each standby at once.
+fn Run.wait_for(edit self, second: u32) {
+  while @next_frame_ms < second * 1000 {
+    for call in @caller.calls(@next_frame_ms) {
+      @log.push((@next_frame_ms, call))
+      if call is :standby(cue) { @caller.report_ready(@sheet.cues[cue].machine, cue) }
+    }
+
+    @next_frame_ms += 100
+  }
+}
+
+fn Run.line_at(edit self, second: u32, line: u32) -> Progress {
+  @wait_for(second)
+  @caller.report_line(second * 1000, line)
+}
+
+fn Run.beat_at(edit self, second: u32) -> Progress {
+  @wait_for(second)
+  @caller.report_beat(second * 1000)
+}
+
+// Returns the calls up to this second, and forgets them.
+fn Run.calls_until(edit self, second: u32) -> List<(u32, Call)> {
+  @wait_for(second)
+  replace(edit @log, [])
+}
+
+// The turn is on line 2's first beat, and the curtain on its second. Both have been answered.
+fn at_line_2() -> Run {
+  var run = Run.new(
+    sheet_of(
+      [(1, 0, 10), (1, 1, 12), (2, 0, 20), (2, 1, 30), (2, 2, 32), (3, 0, 40)],
+      [
+        Cue { point: Point { line: 2, beat: 1 }, machine: revolve, target: 180 },
+        Cue { point: Point { line: 2, beat: 2 }, machine: curtain, target: 100 },
+      ],
+    )
+  )
+
+  expect run.line_at(10, 1) == :advanced
+  expect run.beat_at(12) == :advanced
+  expect run.line_at(20, 2) == :advanced
+  expect run.calls_until(21) == [(15_000, :standby(0)), (17_000, :standby(1))]
+  run
+}
+
+test "a beat of an earlier line doesn't fire a later line's cue" {
+  var run = at_line_2()
+  expect run.line_at(22, 1) == :ignored
+  expect run.beat_at(24) == :ignored
+  expect run.calls_until(30) == [] and run.caller.why_held(0) == :not_due
+  expect run.line_at(30, 2) == :ignored
+  expect run.beat_at(40) == :advanced
+  expect run.calls_until(60) == [(40_000, :go(0))]
+}
+
+test "a repeated line's beats are counted from 1 again" {
+  var run = at_line_2()
+  expect run.beat_at(30) == :advanced
+  expect run.line_at(31, 2) == :ignored
+  expect run.beat_at(33) == :ignored
+  expect run.beat_at(35) == :advanced
+  expect run.calls_until(60) == [(30_000, :go(0)), (35_000, :go(1))]
+}
+
+test "cues whose beats were ignored go on the next new line" {
+  var run = at_line_2()
+  expect run.line_at(22, 1) == :ignored
+  for second in [24, 30, 32] { expect run.beat_at(u32(second)) == :ignored }
+  expect run.line_at(40, 3) == :skipped_ahead
+  expect run.calls_until(60) == [(40_000, :go(0)), (40_000, :go(1))]
+}
+
+test "a refused report doesn't disturb the count of beats" {
+  var run = at_line_2()
+  expect run.line_at(22, 99) fails :unknown_line
+  expect run.caller.report_line(0, 1) fails :clock_went_back
+  expect run.caller.report_beat(0) fails :clock_went_back
+  expect run.beat_at(30) == :advanced
+  expect run.calls_until(60) == [(30_000, :go(0))]
+}
