@@ -136,6 +136,7 @@ export fn Caller.new(sheet: Sheet) -> Caller fails BadSheet {
     result.plan.sheet == sheet
       and result.now_ms == 0
       and result.prompter.place() == top
+      and result.prompter.count == top
       and result.prompter.heard_ms() == 0
       and result.prompter.pace() == 100
       and result.statuses.all(status => status is :waiting)
@@ -171,11 +172,14 @@ export fn Caller.report_line(edit self, now_ms: Millis, line: u32) -> Progress f
 
   claim if succeeds {
     if result is :ignored {
-      @prompter == old @prompter
+      @prompter.differs_only_in_count(old @prompter)
     } else {
       @prompter.place() == Point { line } and @prompter.heard_ms() == now_ms
     }
   }
+
+  // **Reached.** Beats are counted afresh from any line that's reported, even one that's ignored.
+  claim if succeeds { @prompter.count == Point { line } }
 
   // **Warned.** The pace is measured from one line to the next.
   claim if succeeds and result is not :ignored {
@@ -223,7 +227,15 @@ export fn Caller.report_beat(edit self, now_ms: Millis) -> Progress fails Refusa
         and is_next_beat(from, @prompter.place())
         and @prompter.heard_ms() == now_ms
     } else {
-      result is :ignored and @prompter == old @prompter
+      result is :ignored and @prompter.differs_only_in_count(old @prompter)
+    }
+  }
+
+  // **Reached.** Every beat is counted, and it releases no cue but those that are on that beat.
+  claim if succeeds { @prompter.has_counted_beat(old @prompter) }
+  claim every cue in @plan.sheet.cues {
+    if has_reached(@prompter.place(), cue.point) {
+      has_reached(from, cue.point) or is_next_beat(old @prompter.count, cue.point)
     }
   }
 

@@ -26,6 +26,8 @@ pub type Prompter {
   last_line: Heard? = none,
   latest_pace: Pace = planned_pace,
   previous_pace: Pace = planned_pace,
+  // The line that was last reported, even if it was ignored, and how many beats have come since.
+  pub readonly count: Point = top,
 }
 
 pub fn Prompter.new() -> Prompter { Prompter {} }
@@ -88,12 +90,22 @@ pub spec fn Prompter.has_same_timing(self, other: Prompter) -> Bool {
   @last_line == other.last_line and @latest_pace == other.latest_pace and @pace() == other.pace()
 }
 
+pub spec fn Prompter.differs_only_in_count(self, other: Prompter) -> Bool {
+  self == Prompter { ..other, count: @count }
+}
+
+// The count goes up by one, until it's past any beat that a script could have.
+pub spec fn Prompter.has_counted_beat(self, before: Prompter) -> Bool {
+  @count.line == before.count.line and @count.beat == min(before.count.beat + 1, u32.max_value())
+}
+
 // Returns none if the script has no such line.
 pub fn Prompter.hear_line(edit self, script: [Mark], line: u32, now_ms: Millis) -> Progress? {
   proved require @is_following(script)
   claim @is_following(script)
   claim (result is not none) == has_mark(script, Point { line })
-  claim if result is none | some(:ignored) { self == old self }
+  claim if result is none { self == old self } else { @count == Point { line } }
+  claim if result is some(:ignored) { @differs_only_in_count(old self) }
   claim if result is some(:advanced | :skipped_ahead) {
     @place() == Point { line } and @heard_ms() == now_ms
   }
@@ -107,6 +119,7 @@ pub fn Prompter.hear_line(edit self, script: [Mark], line: u32, now_ms: Millis) 
   proof marks_only_go_forward(script)
   point = Point { line }
   index = try script.find_where(mark => mark.point == point)
+  @count = point
   if not @place().is_before(point) { return :ignored }
 
   heard = Heard { mark: script[index], at_ms: now_ms }
@@ -126,14 +139,15 @@ pub fn Prompter.hear_line(edit self, script: [Mark], line: u32, now_ms: Millis) 
 pub fn Prompter.hear_beat(edit self, script: [Mark], now_ms: Millis) -> Progress {
   proved require @is_following(script)
   claim @is_following(script)
-  claim @has_same_timing(old self)
+  claim @has_same_timing(old self) and @has_counted_beat(old self)
   claim if has_next_beat(script, (old self).place()) {
     result is :advanced and is_next_beat((old self).place(), @place()) and @heard_ms() == now_ms
   } else {
-    result is :ignored and self == old self
+    result is :ignored and @differs_only_in_count(old self)
   }
 
   proof marks_only_go_forward(script)
+  if @count.beat.checked_add(1) is some(beat) { @count.beat = beat }
   mark = script.get(@next) else return :ignored
   if mark.point.beat == 0 { return :ignored }
 

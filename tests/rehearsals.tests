@@ -204,6 +204,42 @@ test "slips, cuts and second thoughts never make a movement unsafe or lose a cue
   expect stage.fired_or_skipped.size == stage.sheet.cues.size
 }
 
+test "however the actors go back and the clappers stray, a beat fires only its own cues" (
+  seed: u32,
+) {
+  var rng = random.new(seed)
+  var stage = Stage.new(random_show(edit rng))
+  script = copy stage.sheet.script
+  var count = top
+  for _ in 0..100 {
+    if rng.below(2) == 0 {
+      count.beat += 1
+      if script.get(stage.marks_done)?.point == count {
+        stage.perform(stage.marks_done)
+      } else {
+        expect stage.caller.report_beat(stage.now_ms) == :ignored
+      }
+    } else {
+      // The line may be earlier, repeated, the next one or a skip.
+      index = stage.marks_done + 1 - rng.below(6)
+      point = script.get(index)?.point else continue
+      if point.beat > 0 { continue }
+
+      count = copy point
+      if index >= stage.marks_done {
+        stage.perform(index)
+      } else {
+        expect stage.caller.report_line(stage.now_ms, point.line) == :ignored
+      }
+    }
+
+    stage.frame(edit rng, 1)
+  }
+
+  for _ in 0..stage.sheet.cues.size + 3 { stage.frame(edit rng, 1) }
+  stage.expect_scene_set()
+}
+
 test "at the planned pace, each operator gets just the warning that they asked for" (seed: u32) {
   var rng = random.new(seed)
   var stage = Stage.new(random_show(edit rng))
