@@ -9,7 +9,6 @@ SPEC.md is a brief, so these were decided here. The owner may want them otherwis
 - **Should slow actors put off a standby?** Only as each late line or beat does. What's still to come is never given more than its planned time, so operators stand by for longer when the actors drag: 45 seconds for a 15-second warning, at two and a half times the plan. Counting on a slow pace would shorten that wait, but leaves no warning when the actors go back to the plan.
 - **Should clapper beats set the pace?** Only lines do. So a passage of beats alone that's played in half its time can cut a 15-second warning to 5. Timing beats too would mend that, but a quick roll of the clappers would bring standbys forward.
 - **Should a beat that never comes hold up standbys?** It does, since it looks like a stall. If the next line comes on time, a cue on that line may get no warning. Waiting only for late lines would mend that, and make standbys early when the actors do stall before a beat.
-- **What if the actors go back?** The earlier line is ignored, but its beats aren't: they count as those of the furthest line reached, and can release its cues early. Beats could be ignored until the next new line, but a line that's reported late would then lose real ones.
 - **Which movements conflict?** Two of one machine, a turn and a movement of an edge lift, and any pair of machines that the sheet lists as a clash. An operator may work two machines at once unless the sheet lists them.
 - **Should a clash stop a movement?** It only holds back a go or a resume. If a clashing machine is moved by hand during a cue, nothing is called, since only revolves get stops.
 - **When is a small movement over?** At the first report of rest within tolerance. So a cue for less than its machine's tolerance can be done before its operator starts, and a conflicting cue can then go. Waiting for a report of movement would instead hold up a machine that has no need to move.
@@ -25,11 +24,13 @@ SPEC.md is a brief, so these were decided here. The owner may want them otherwis
 5. Each operator is warned in time if the actors keep their measured pace, or are no quicker than the plan.
 6. After an actor skips ahead, the scenes that are left find the machines that they use where the sheet would have put them.
 7. A cue that's due, answered and safe isn't kept waiting.
+8. A beat releases a cue only if it's that cue's own beat, counted from the last line that was reported.
 
 ## Other rules
 - The pace is the quicker of the last two gaps between consecutive lines, and is kept between a quarter of the planned time and four times it.
 - The countdown to a standby stops while the next line or beat is overdue.
-- A line that's repeated, or earlier than the last one, is ignored. So is a beat where the script has none. To go back and rehearse a passage again, make a new caller.
+- A line that's repeated, or earlier than the furthest one, is ignored: it leaves the place, the pace, the countdown and the cues alone. To go back and rehearse a passage again, make a new caller.
+- A beat belongs to the line that was last reported, even one that was ignored, but not one that was refused. Beats are counted from 1 after each such report, or before any, from the top of the show. A beat moves the place only if, by that count, it's the script's next beat after the furthest place reached. Any other is ignored.
 - A line that comes before the beats that should precede it counts as skipping those beats.
 - Nothing times out. A cue that's never answered, or never arrives, holds up the cues that conflict with it until the stage manager cuts it. A running cue has to be stopped by its operator first.
 - After a stopped cue is cut, its machine doesn't count as at rest until it's reported so again. If it was last reported moving, it still counts as moving.

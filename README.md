@@ -54,7 +54,7 @@ int main() {
 }
 ```
 
-Operators, machines and cues are numbered from 0, by their places in the sheet. Times are milliseconds since the top of the show, in 32 bits. A cue goes on a line, or on a numbered clapper beat after it. **Each scene has to list every machine whose position matters to it,** or a missed movement of that machine may be skipped. src/sheet.stet describes the sheet, and hosts/cpp/play.hpp is a full one.
+Operators, machines and cues are numbered from 0, by their places in the sheet. Times are milliseconds since the top of the show, in 32 bits. A cue goes on a line, or on a numbered clapper beat after it. Beats are counted from the line that you last reported, so report each line once, before its beats. **Each scene has to list every machine whose position matters to it,** or a missed movement of that machine may be skipped. src/sheet.stet describes the sheet, and hosts/cpp/play.hpp is a full one.
 
 | You report | With |
 |-|-|
@@ -86,7 +86,8 @@ For any sheet that's accepted, and any order of reports:
 - A cue that's due, answered and has none of that in its way gets its go from the next `calls`. Otherwise `why_held` gives a true reason.
 
 **The script and standbys**
-- A line moves the actors' place to that line, and a beat to the next beat if the script has one there. The place never goes back, and no other request moves it.
+- A line moves the actors' place to that line. The place never goes back, and only a line or a beat moves it.
+- Beats are counted from the last line that was reported, even an earlier or repeated one. A beat moves the place exactly if, by that count, it's the script's next beat. So it releases no cue but those that are on that beat.
 - A cue that isn't skipped gets one standby, from the first `calls` at which it's due or is expected within its operator's warning time. The estimate uses the quicker of the last two gaps between consecutive lines, or the planned pace if that's quicker still.
 - So `calls` leaves no operator unwarned with less time than they asked for, as long as the actors keep their measured pace, or are no quicker than the plan.
 
@@ -106,7 +107,9 @@ The generated header lists Caller's `every pub method` claims as "not proved", e
 
 - The library knows only what it's told, so it's for rehearsal, and is no substitute for a real stage's interlocks.
 - A warning can be shorter than asked for after a skip or a dropped beat, near the top of the show, or when the actors go quicker than both the plan and their measured pace. Beats aren't timed, so that includes any quick passage without lines. It can also be short by the time between two `calls`. The go then waits for the answer.
-- A cue has arrived once its machine is reported at rest within tolerance of the target, even if it hasn't yet moved. And a beat doesn't say which one it is, so a stray one can release a cue early.
+- A cue has arrived once its machine is reported at rest within tolerance of the target, even if it hasn't yet moved.
+- A beat doesn't say which one it is, so a stray one on the current line is counted, and can release a cue early.
+- A line that's reported late or twice can't be told from an actor going back. Real beats may then be ignored, and their cues wait for the next new line, which counts as a skip.
 - Each skip is judged by the reports and the cues as they stand at that moment. A cue that's cut, or a machine that's moved by hand, can still leave a scene unset or a turn waiting.
 - Nothing says that a show finishes, since an operator may never answer and a machine may never arrive.
 

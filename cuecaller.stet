@@ -111,7 +111,7 @@ pub type Caller {
     }
   }
   claim every pub method except [calls] { @is_skip_announced == old @is_skip_announced }
-  // **Reached.** Only a line or a beat changes the actors' place, or their pace.
+  // **Reached.** Only a line or a beat changes the actors' place, their pace or the count of beats.
   claim every pub method except [report_line, report_beat] { @prompter == old @prompter }
   claim every pub method except [report_line, report_beat, calls] { @now_ms == old @now_ms }
   // **Answered.** Only `report_ready` answers one.
@@ -214,15 +214,17 @@ export fn Caller.report_line(edit self, now_ms: Millis, line: u32) -> Progress f
   progress
 }
 
-// The clappers have been struck.
+// The clappers have been struck. The beat belongs to the line that was last reported, even if that
+// was ignored, and is itself ignored unless that makes it the script's next beat.
 export fn Caller.report_beat(edit self, now_ms: Millis) -> Progress fails Refusal {
   claim if now_ms < old @now_ms { fails :clock_went_back } else { succeeds and @now_ms == now_ms }
   claim @statuses == old @statuses and @prompter.has_same_timing(old @prompter)
 
-  // **Reached.** A beat moves the place on by one beat, if the script has one there.
+  // **Reached.** A beat moves the place on by one beat, if the count had got to that place and the
+  // script has a beat there.
   spec from = old @prompter.place()
   claim if succeeds {
-    if has_next_beat(@plan.sheet.script, from) {
+    if old @prompter.count == from and has_next_beat(@plan.sheet.script, from) {
       result is :advanced
         and is_next_beat(from, @prompter.place())
         and @prompter.heard_ms() == now_ms

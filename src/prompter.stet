@@ -135,21 +135,22 @@ pub fn Prompter.hear_line(edit self, script: [Mark], line: u32, now_ms: Millis) 
   progress
 }
 
-// A beat doesn't say which one it is, so it only counts where the script expects one.
+// A beat doesn't say which one it is, so it only moves the place if, by the count, it's the one
+// that the script expects.
 pub fn Prompter.hear_beat(edit self, script: [Mark], now_ms: Millis) -> Progress {
   proved require @is_following(script)
   claim @is_following(script)
   claim @has_same_timing(old self) and @has_counted_beat(old self)
-  claim if has_next_beat(script, (old self).place()) {
+  claim if old @count == (old self).place() and has_next_beat(script, (old self).place()) {
     result is :advanced and is_next_beat((old self).place(), @place()) and @heard_ms() == now_ms
   } else {
     result is :ignored and @differs_only_in_count(old self)
   }
 
   proof marks_only_go_forward(script)
-  if @count.beat.checked_add(1) is some(beat) { @count.beat = beat }
+  @count.beat = @count.beat.checked_add(1) else return :ignored
   mark = script.get(@next) else return :ignored
-  if mark.point.beat == 0 { return :ignored }
+  if mark.point != @count { return :ignored }
 
   (@next, @last_mark) = (@next + 1, Heard { mark, at_ms: now_ms })
   :advanced
