@@ -120,3 +120,45 @@ test "a refused report doesn't disturb the count of beats" {
   expect run.beat_at(30) == :advanced
   expect run.calls_until(60) == [(30_000, :go(0))]
 }
+
+// The curtain opens on line 1's second beat, the turn is on line 2, and the curtain closes on
+// line 3.
+fn at_line_1() -> Run {
+  var run = Run.new(
+    sheet_of(
+      [(1, 0, 10), (1, 1, 12), (1, 2, 30), (2, 0, 60), (3, 0, 100)],
+      [
+        Cue { point: Point { line: 1, beat: 2 }, machine: curtain, target: 100 },
+        Cue { point: Point { line: 2 }, machine: revolve, target: 180 },
+        Cue { point: Point { line: 3 }, machine: curtain, target: 0 },
+      ],
+    )
+  )
+
+  expect run.line_at(10, 1) == :advanced
+  run
+}
+
+test "dropped beats don't put off a standby" {
+  var run = at_line_1()
+
+  // Both are dropped, or else the second is taken for the first.
+  if each(false, true) { expect run.beat_at(30) == :advanced }
+  expect run.line_at(60, 2) == :skipped_ahead
+  expect run.calls_until(80)
+    == [(15_000, :standby(0)), (45_000, :standby(1)), (60_000, :go(0)), (60_000, :go(1))]
+}
+
+test "early beats bring a standby forward" {
+  var run = at_line_1()
+  expect run.beat_at(11) == :advanced
+  expect run.beat_at(20) == :advanced
+  expect run.calls_until(80) == [(14_000, :standby(0)), (20_000, :go(0)), (35_000, :standby(1))]
+}
+
+test "the countdown waits for a late line, and not for the beats before it" {
+  var run = at_line_1()
+  expect run.calls_until(200) == [(15_000, :standby(0)), (45_000, :standby(1))]
+  expect run.line_at(200, 2) == :skipped_ahead
+  expect run.calls_until(240) == [(200_000, :go(0)), (200_000, :go(1)), (225_000, :standby(2))]
+}
