@@ -488,6 +488,25 @@ export fn Caller.calls(edit self, now_ms: Millis) -> List<Call> fails Refusal {
     }
   }
 
+  // **Warned.** For a cue on a line, both of those hold of the lines alone, whatever the clappers
+  // have done.
+  claim if succeeds and not @prompter.is_line_overdue(@plan.sheet.script, now_ms) {
+    every cue, status in @statuses {
+      if status is :waiting and @is_on_line(cue) {
+        @prompter.line_on_pace_ms(@plan.cue_times[cue]) - now_ms > @warning_of(cue)
+      }
+    }
+  }
+
+  claim if succeeds {
+    every cue, status in @statuses {
+      if status is :waiting and @is_on_line(cue) {
+        @prompter.line_unhurried_ms(@plan.sheet.script, @plan.cue_times[cue], now_ms) - now_ms
+          > @warning_of(cue)
+      }
+    }
+  }
+
   // **Once.** A skip is announced by the first `calls` after it, and by no other.
   claim if succeeds {
     every cue, was in old @statuses {

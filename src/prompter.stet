@@ -2,7 +2,7 @@
 
 must not panic
 
-import ./rules { has_mark, has_mark_between, has_next_beat, has_reached, is_next_beat }
+import ./rules { has_mark, has_mark_between, has_next_beat, has_reached, is_next_beat, line_after }
 import ./sheet { Mark, Millis, Point, top }
 import ./sheet_rules { mark_after, marks_only_go_forward, script_is_in_order }
 
@@ -19,10 +19,12 @@ const slowest_pace = 400
 
 data Heard { mark: Mark, at_ms: Millis }
 
+const top_of_show = Heard { mark: Mark { point: top, planned_ms: 0 }, at_ms: 0 }
+
 pub type Prompter {
   // The position in the script of the mark that should come next.
   next: Size = 0,
-  last_mark: Heard = Heard { mark: Mark { point: top, planned_ms: 0 }, at_ms: 0 },
+  last_mark: Heard = top_of_show,
   last_line: Heard? = none,
   latest_pace: Pace = planned_pace,
   previous_pace: Pace = planned_pace,
@@ -178,6 +180,28 @@ pub spec fn Prompter.is_overdue(self, script: [Mark], now_ms: Millis) -> Bool {
 pub spec fn Prompter.unhurried_ms(self, script: [Mark], planned_ms: Millis, now_ms: Millis) -> Int {
   next = script.get(@next) else return now_ms
   next_ms = max(now_ms, @last_mark.at_ms + next.planned_ms - @last_mark.mark.planned_ms)
+  next_ms + planned_ms - next.planned_ms
+}
+
+// The next three are like those, but go by the lines alone, so no beat can change their answers.
+pub spec fn Prompter.line_on_pace_ms(self, planned_ms: Millis) -> Int {
+  last = @last_line else top_of_show
+  last.at_ms + (planned_ms - last.mark.planned_ms) * @pace() / 100
+}
+
+pub spec fn Prompter.is_line_overdue(self, script: [Mark], now_ms: Millis) -> Bool {
+  line_after(script, @place().line) is some(next) and now_ms > @line_on_pace_ms(next.planned_ms)
+}
+
+pub spec fn Prompter.line_unhurried_ms(
+  self,
+  script: [Mark],
+  planned_ms: Millis,
+  now_ms: Millis,
+) -> Int {
+  last = @last_line else top_of_show
+  next = line_after(script, @place().line) else return now_ms
+  next_ms = max(now_ms, last.at_ms + next.planned_ms - last.mark.planned_ms)
   next_ms + planned_ms - next.planned_ms
 }
 

@@ -33,6 +33,10 @@ pub spec fn has_next_beat(script: [Mark], place: Point) -> Bool {
   any mark in script { is_next_beat(place, mark.point) }
 }
 
+pub spec fn line_after(script: [Mark], line: u32) -> Mark? {
+  script.first_where(mark => mark.point.beat == 0 and mark.point.line > line)
+}
+
 pub spec fn has_mark_between(script: [Mark], from: Point, to: Point) -> Bool {
   any mark in script {
     not has_reached(from, mark.point) and not has_reached(mark.point, to)

@@ -10,6 +10,8 @@ spec fn Caller.operator_of(self, cue: Int) -> Int {
   @plan.sheet.machines.get(@machine_of(cue))?.operator else -1
 }
 
+spec fn Caller.is_on_line(self, cue: Int) -> Bool { @plan.sheet.cues.get(cue)?.point.beat == 0 }
+
 spec fn Caller.has_its_turn(self, cue: Int) -> Bool {
   every earlier, status in @statuses {
     if earlier < cue and must_be_apart(@plan.sheet, @machine_of(cue), @machine_of(earlier)) {

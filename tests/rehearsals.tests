@@ -263,3 +263,33 @@ test "at the planned pace, each operator gets just the warning that they asked f
     expect warned_ms.get(index) == max(Int(planned_ms) - warning_ms, 0)
   }
 }
+
+test "whatever the clappers do, unhurried lines give their cues a full warning" (seed: u32) {
+  var rng = random.new(seed)
+  sheet = random_show(edit rng).sheet
+  var caller = Caller.new(sheet), warned_ms = Map<Int, u32>()
+  var now_ms: u32 = 0, delay_ms: u32 = 0
+  for mark in sheet.script {
+    if mark.point.beat > 0 { continue }
+
+    // The clappers are silent until this line, or are struck at random.
+    beat_chance = rng.below(3)
+    if rng.below(3) == 0 { delay_ms += u32(rng.below(20) * 1000) }
+    loop {
+      if rng.below(4) < beat_chance { _ = caller.report_beat(now_ms) }
+      for call in caller.calls(now_ms) {
+        if call is :standby(index) { warned_ms[index] = now_ms }
+      }
+
+      if now_ms == mark.planned_ms + delay_ms { break }
+      now_ms += 1000
+    }
+
+    _ = caller.report_line(now_ms, mark.point.line)
+    for index, cue in sheet.cues {
+      if cue.point != mark.point { continue }
+      warning_ms = sheet.operators[sheet.machines[cue.machine].operator].warning_ms
+      expect warned_ms.get(index) is some(at_ms) and at_ms <= max(Int(now_ms) - warning_ms, 0)
+    }
+  }
+}
