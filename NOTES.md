@@ -8,7 +8,6 @@ SPEC.md is a brief, so these were decided here. The owner may want them otherwis
 - **Which answer counts after a stop?** Only one since the last stop, which is the safer reading: a revolve that's still moving is told to stop again, and that cancels the answer. The answer may come before the lift is back. An answer for a cue that hasn't had its go outlasts a stop.
 - **Should slow actors put off a standby?** Only as each late line or beat does. What's still to come is never given more than its planned time, so operators stand by for longer when the actors drag: 45 seconds for a 15-second warning, at two and a half times the plan. Counting on a slow pace would shorten that wait, but leaves no warning when the actors go back to the plan.
 - **Should clapper beats set the pace?** Only lines do. So a passage of beats alone that's played in half its time can cut a 15-second warning to 5. Timing beats too would mend that, but a quick roll of the clappers would bring standbys forward.
-- **Should a beat that never comes hold up standbys?** It does, since it looks like a stall. If the next line comes on time, a cue on that line may get no warning. Waiting only for late lines would mend that, and make standbys early when the actors do stall before a beat.
 - **Which movements conflict?** Two of one machine, a turn and a movement of an edge lift, and any pair of machines that the sheet lists as a clash. An operator may work two machines at once unless the sheet lists them.
 - **Should a clash stop a movement?** It only holds back a go or a resume. If a clashing machine is moved by hand during a cue, nothing is called, since only revolves get stops.
 - **When is a small movement over?** At the first report of rest within tolerance. So a cue for less than its machine's tolerance can be done before its operator starts, and a conflicting cue can then go. Waiting for a report of movement would instead hold up a machine that has no need to move.
@@ -21,14 +20,15 @@ SPEC.md is a brief, so these were decided here. The owner may want them otherwis
 2. The stage is never told to turn while a lift that crosses its edge is out of position, and it's told to stop if one gets out of position.
 3. Conflicting movements never run together, and they run in the sheet's order.
 4. Each cue is fired once or listed as skipped with a reason: never both, never twice, and by the end of the show never neither.
-5. Each operator is warned in time if the actors keep their measured pace, or are no quicker than the plan.
+5. Each operator is warned in time if the actors keep their measured pace, or are no quicker than the plan. For a cue on a line, they need only skip no line and speak their lines that way, whatever the clappers do.
 6. After an actor skips ahead, the scenes that are left find the machines that they use where the sheet would have put them.
 7. A cue that's due, answered and safe isn't kept waiting.
 8. A beat releases a cue only if it's that cue's own beat, counted from the last line that was reported.
 
 ## Other rules
 - The pace is the quicker of the last two gaps between consecutive lines, and is kept between a quarter of the planned time and four times it.
-- The countdown to a standby stops while the next line or beat is overdue.
+- A cue's time is reckoned from the last line that moved the place (or the top of the show), and from the last beat that has moved it since, if there is one. Both use the same pace, and the sooner counts. So an early beat brings a standby forward, and a late or missing one never makes it later than the lines alone would.
+- The countdown to a standby stops only while the next line is overdue by that reckoning, and never for a beat. If the actors stall before a beat, operators stand by for longer.
 - A line that's repeated, or earlier than the furthest one, is ignored: it leaves the place, the pace, the countdown and the cues alone. To go back and rehearse a passage again, make a new caller.
 - A beat belongs to the line that was last reported, even one that was ignored, but not one that was refused. Beats are counted from 1 after each such report, or before any, from the top of the show. A beat moves the place only if, by that count, it's the script's next beat after the furthest place reached. Any other is ignored.
 - A line that comes before the beats that should precede it counts as skipping those beats.

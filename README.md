@@ -89,7 +89,8 @@ For any sheet that's accepted, and any order of reports:
 - A line moves the actors' place to that line. The place never goes back, and only a line or a beat moves it.
 - Beats are counted from the last line that was reported, even an earlier or repeated one. A beat moves the place exactly if, by that count, it's the script's next beat. So it releases no cue but those that are on that beat.
 - A cue that isn't skipped gets one standby, from the first `calls` at which it's due or is expected within its operator's warning time. The estimate uses the quicker of the last two gaps between consecutive lines, or the planned pace if that's quicker still.
-- So `calls` leaves no operator unwarned with less time than they asked for, as long as the actors keep their measured pace, or are no quicker than the plan.
+- A cue's time is reckoned from the last line that moved the place, and from the last beat that has moved it since. The sooner counts. The countdown stops while the next line is overdue, and never for a beat.
+- So `calls` leaves no operator unwarned with less time than they asked for, as long as the actors keep their measured pace, or are no quicker than the plan. For a cue on a line, only their lines matter, whatever the clappers do.
 
 **Skips**
 - When the actors skip ahead, a missed cue is kept exactly if a remaining scene or turn needs it and its machine won't be at the target anyway. Any other is skipped, for a true reason.
@@ -106,9 +107,9 @@ The generated header lists Caller's `every pub method` claims as "not proved", e
 ## Where the proofs stop
 
 - The library knows only what it's told, so it's for rehearsal, and is no substitute for a real stage's interlocks.
-- A warning can be shorter than asked for after a skip or a dropped beat, near the top of the show, or when the actors go quicker than both the plan and their measured pace. Beats aren't timed, so that includes any quick passage without lines. It can also be short by the time between two `calls`. The go then waits for the answer.
+- A warning can be shorter than asked for after a skipped line, near the top of the show, or when the actors go quicker than both the plan and their measured pace. Beats aren't timed, so that includes any quick passage without lines. It can also be short by the time between two `calls`. The go then waits for the answer.
 - A cue has arrived once its machine is reported at rest within tolerance of the target, even if it hasn't yet moved.
-- A beat doesn't say which one it is, so a stray one on the current line is counted, and can release a cue early.
+- A beat doesn't say which one it is, so a stray one on the current line is counted, and can release a cue early or cut its warning short.
 - A line that's reported late or twice can't be told from an actor going back. Real beats may then be ignored, and their cues wait for the next new line, which counts as a skip.
 - Each skip is judged by the reports and the cues as they stand at that moment. A cue that's cut, or a machine that's moved by hand, can still leave a scene unset or a turn waiting.
 - Nothing says that a show finishes, since an operator may never answer and a machine may never arrive.
@@ -116,6 +117,7 @@ The generated header lists Caller's `every pub method` claims as "not proved", e
 ## What's only tested
 
 - That a whole show, with several skips and a slow crew, gets through its cues and sets each scene. Random theatres and sheets are rehearsed for that.
+- That the warnings add up over a whole show with dropped and stray beats. The proofs cover one `calls` at a time.
 - Which mistake and index a `BadSheet` names, the order of one frame's calls, and that `pace_percent` returns the measured pace.
 - All of the C++, and the generated code between it and the library.
 

@@ -149,7 +149,7 @@ export fn Caller.new(sheet: Sheet) -> Caller fails BadSheet {
     statuses: List.filled(sheet.cues.size, Status.waiting),
     is_skip_announced: List.filled(sheet.cues.size, false),
     readings: List.filled(sheet.machines.size, Reading.unknown),
-    prompter: Prompter.new(),
+    prompter: Prompter.new(sheet.script),
   }
 }
 

@@ -24,6 +24,8 @@ const top_of_show = Heard { mark: Mark { point: top, planned_ms: 0 }, at_ms: 0 }
 pub type Prompter {
   // The position in the script of the mark that should come next.
   next: Size = 0,
+  // The same for the next line. It's kept so that each estimate needn't search past the beats.
+  next_line: Size,
   last_mark: Heard = top_of_show,
   last_line: Heard? = none,
   latest_pace: Pace = planned_pace,
@@ -32,13 +34,23 @@ pub type Prompter {
   pub readonly count: Point = top,
 }
 
-pub fn Prompter.new() -> Prompter { Prompter {} }
+pub fn Prompter.new(script: [Mark]) -> Prompter { Prompter { next_line: find_line(script, 0) } }
 
-// Its place is in this script, and `next` is the mark after it.
+// The position of the first line from `start` on, or the script's size if there's none.
+fn find_line(script: [Mark], start: Size) -> Size {
+  for index in start..script.size {
+    if script[index].point.beat == 0 { return index }
+  }
+
+  script.size
+}
+
+// Its place is in this script, and `next` and `next_line` are the mark and the line after it.
 pub spec fn Prompter.is_following(self, script: [Mark]) -> Bool {
   script_is_in_order(script)
     and @next <= script.size
     and @last_mark.mark == mark_after(script, @next)
+    and script.get(@next_line) == line_after(script, @place().line)
     and match @last_line {
       some(last) => last.mark.point == Point { line: @place().line } and script.has(last.mark)
       none => @place().line == 0
@@ -134,6 +146,7 @@ pub fn Prompter.hear_line(edit self, script: [Mark], line: u32, now_ms: Millis) 
 
   progress: Progress = if index == @next { :advanced } else { :skipped_ahead }
   (@next, @last_mark, @last_line) = (index + 1, heard, heard)
+  @next_line = find_line(script, @next)
   progress
 }
 
@@ -205,17 +218,34 @@ pub spec fn Prompter.line_unhurried_ms(
   next_ms + planned_ms - next.planned_ms
 }
 
-// Like `on_pace_ms`, but a slow pace isn't counted on, and an overdue mark is taken to come now,
-// which puts off all the rest.
+// The sooner of two reckonings, from the last line and from the last beat since, if there is one.
 pub spec fn Prompter.expected_ms(self, script: [Mark], planned_ms: Millis, now_ms: Millis) -> Int {
-  next = script.get(@next) else return now_ms
-  pace = min(@pace(), 100)
-  next_ms = @last_mark.at_ms + (next.planned_ms - @last_mark.mark.planned_ms) * pace / 100
-  max(now_ms, next_ms) + (planned_ms - next.planned_ms) * pace / 100
+  min(
+    @reckoned_ms(script, @last_line else top_of_show, planned_ms, now_ms),
+    @reckoned_ms(script, @last_mark, planned_ms, now_ms),
+  )
 }
 
-// A mark that's still to come is planned no sooner than the next one. So a quicker pace can only
-// make its estimate earlier, as can rounding down in two parts.
+// A slow pace isn't counted on. An overdue line is taken to come now, which puts off all that
+// follows it, and an overdue beat puts off nothing.
+spec fn Prompter.reckoned_ms(
+  self,
+  script: [Mark],
+  from: Heard,
+  planned_ms: Millis,
+  now_ms: Millis,
+) -> Int {
+  pace = min(@pace(), 100)
+  if line_after(script, @place().line) is some(next) and next.planned_ms <= planned_ms {
+    next_ms = from.at_ms + (next.planned_ms - from.mark.planned_ms) * pace / 100
+    return max(now_ms, next_ms) + (planned_ms - next.planned_ms) * pace / 100
+  }
+
+  max(now_ms, from.at_ms + (planned_ms - from.mark.planned_ms) * pace / 100)
+}
+
+// A mark that's still to come is planned no sooner than the next one, nor a line than the next
+// line. So a quicker pace can only make its estimate earlier, as can rounding down in two parts.
 pub proof fn estimates_are_early(prompter: Prompter, script: [Mark], now_ms: Millis) {
   require prompter.is_following(script)
   claim every mark in script {
@@ -226,6 +256,15 @@ pub proof fn estimates_are_early(prompter: Prompter, script: [Mark], now_ms: Mil
           or expected <= prompter.on_pace_ms(mark.planned_ms)))
   }
 
+  claim every mark in script {
+    expected = prompter.expected_ms(script, mark.planned_ms, now_ms)
+    if mark.point.beat == 0 and not has_reached(prompter.place(), mark.point) {
+      expected <= prompter.line_unhurried_ms(script, mark.planned_ms, now_ms)
+        and (prompter.is_line_overdue(script, now_ms)
+          or expected <= prompter.line_on_pace_ms(mark.planned_ms))
+    }
+  }
+
   proof marks_only_go_forward(script)
   prove every mark in script {
     has_reached(prompter.place(), mark.point)
@@ -234,15 +273,30 @@ pub proof fn estimates_are_early(prompter: Prompter, script: [Mark], now_ms: Mil
   }
 }
 
-// Estimates the time until a mark that hasn't been heard. The countdown stops while the next mark
-// is overdue, so that a stalled actor doesn't put the rest of the show on standby.
+// Estimates the time until a mark that hasn't been heard. An early beat brings that forward. A late
+// one can't put it off, since the clapper player may just have missed a beat.
 pub fn Prompter.ms_until(self, script: [Mark], planned_ms: Millis, now_ms: Millis) -> Int {
+  proved require @is_following(script)
   claim now_ms + result == @expected_ms(script, planned_ms, now_ms)
 
-  next = script.get(@next) else return 0
-  waited = Int(now_ms) - @last_mark.at_ms
-  until_next = max(@at_pace(@last_mark.mark.planned_ms, next.planned_ms) - waited, 0)
-  until_next + @at_pace(next.planned_ms, planned_ms)
+  min(
+    @countdown(script, @last_line else top_of_show, planned_ms, now_ms),
+    @countdown(script, @last_mark, planned_ms, now_ms),
+  )
+}
+
+// The countdown stops while the next line is overdue, so that a stalled actor doesn't put the rest
+// of the show on standby. For a beat that comes before that line, it runs down to 0.
+fn Prompter.countdown(
+  self,
+  script: [Mark],
+  from: Heard,
+  planned_ms: Millis,
+  now_ms: Millis,
+) -> Int {
+  stop_ms = min(script.get(@next_line)?.planned_ms else planned_ms, planned_ms)
+  waited = Int(now_ms) - from.at_ms
+  max(@at_pace(from.mark.planned_ms, stop_ms) - waited, 0) + @at_pace(stop_ms, planned_ms)
 }
 
 // Slow actors may be back at the planned pace by their next line, so no more time is allowed than

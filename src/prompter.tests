@@ -4,13 +4,13 @@ const script: List<Mark> = sheet_with([]).script
 
 // Takes each line's number, and the second at which it's spoken.
 fn after_lines(lines: [(u32, u32)]) -> Prompter {
-  var prompter = Prompter.new()
+  var prompter = Prompter.new(script)
   for (number, second) in lines { _ = prompter.hear_line(script, number, second * 1000) }
   prompter
 }
 
 test "lines move the place forward, and never back" {
-  var prompter = Prompter.new()
+  var prompter = Prompter.new(script)
   expect prompter.hear_line(script, 1, 0) == :advanced
   expect prompter.hear_line(script, 3, 0) == :skipped_ahead
   expect prompter.hear_line(script, each(2, 3), 0) == :ignored
@@ -53,7 +53,7 @@ test "an early start, a skip and lines planned together say nothing about the pa
   expect after_lines([(1, 10), (9, 20)]).pace() == 100
 
   together = [Mark { point: line(1), planned_ms: 0 }, Mark { point: line(2), planned_ms: 0 }]
-  var prompter = Prompter.new()
+  var prompter = Prompter.new(together)
   for mark in together { _ = prompter.hear_line(together, mark.point.line, 0) }
   expect prompter.pace() == 100
 }
@@ -63,4 +63,32 @@ test "the estimate counts down at the actors' pace, and waits for a late line" {
   expect prompter.ms_until(script, 60_000, 15_000) == 20_000
   expect prompter.ms_until(script, 60_000, 18_000) == 17_000
   expect prompter.ms_until(script, 60_000, each(20_000, 900_000)) == 15_000
+}
+
+test "the estimate is the sooner of those from the last line and the last beat" {
+  var prompter = after_lines([(3, 35), (4, 40)])
+  expect prompter.ms_until(script, 60_000, 40_000) == 10_000
+
+  // At this pace the beats are due at 41 and 42 seconds. The first is early, and the second late.
+  _ = prompter.hear_beat(script, 40_200)
+  expect prompter.ms_until(script, 60_000, 43_000) == 6200
+  expect prompter.ms_until(script, 60_000, each(44_200, 900_000)) == 5000
+  _ = prompter.hear_beat(script, 43_000)
+  expect prompter.ms_until(script, 60_000, 43_000) == 7000
+  expect prompter.ms_until(script, 60_000, each(45_000, 900_000)) == 5000
+}
+
+test "the countdown doesn't wait for beats before the first line, or after the last" {
+  points = [
+    Point { line: 0, beat: 1 },
+    line(1),
+    Point { line: 1, beat: 1 },
+    Point { line: 1, beat: 2 },
+  ]
+  marks = List.filled_by(4, index => Mark { point: points[index], planned_ms: u32(index * 30_000) })
+  var prompter = Prompter.new(marks)
+  expect prompter.ms_until(marks, 30_000, 20_000) == 10_000
+  expect prompter.ms_until(marks, 90_000, each(30_000, 100_000)) == 60_000
+  _ = prompter.hear_line(marks, 1, 100_000)
+  expect prompter.ms_until(marks, 90_000, 150_000) == 10_000
 }

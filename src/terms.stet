@@ -100,5 +100,13 @@ proof fn warnings_are_in_time(caller: Caller) {
     }
   }
 
+  claim every cue, planned_ms in caller.plan.cue_times {
+    if caller.is_on_line(cue) and not caller.is_time_to_warn(cue, now_ms) {
+      prompter.line_unhurried_ms(script, planned_ms, now_ms) - now_ms > caller.warning_of(cue)
+        and (prompter.is_line_overdue(script, now_ms)
+          or prompter.line_on_pace_ms(planned_ms) - now_ms > caller.warning_of(cue))
+    }
+  }
+
   proof estimates_are_early(prompter, script, now_ms)
 }
