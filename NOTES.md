@@ -1,19 +1,7 @@
 # Notes
 
 ## Open questions
-SPEC.md is a brief, so these were decided here. The owner may want them otherwise.
-
-- **What is "out of position"?** A lift that crosses the revolve's edge is in position only while its last report has it at rest and level with the floor, within its tolerance. One that has never been reported is out of position.
-- **What if such a lift slips during a turn?** The library can't brake, so it calls a stop. The turn resumes once the lift is back and the operator has answered again. A resume doesn't count as a second firing.
-- **Which answer counts after a stop?** Only one since the last stop, which is the safer reading: a revolve that's still moving is told to stop again, and that cancels the answer. The answer may come before the lift is back. An answer for a cue that hasn't had its go outlasts a stop.
-- **Should slow actors put off a standby?** Only as each late line or beat does. What's still to come is never given more than its planned time, so operators stand by for longer when the actors drag: 45 seconds for a 15-second warning, at two and a half times the plan. Counting on a slow pace would shorten that wait, but leaves no warning when the actors go back to the plan.
-- **Should clapper beats set the pace?** Only lines do. So a passage of beats alone that's played in half its time can cut a 15-second warning to 5. Timing beats too would mend that, but a quick roll of the clappers would bring standbys forward.
-- **Which movements conflict?** Two of one machine, a turn and a movement of an edge lift, and any pair of machines that the sheet lists as a clash. An operator may work two machines at once unless the sheet lists them.
-- **Should a clash stop a movement?** It only holds back a go or a resume. If a clashing machine is moved by hand during a cue, nothing is called, since only revolves get stops.
-- **When is a small movement over?** At the first report of rest within tolerance. So a cue for less than its machine's tolerance can be done before its operator starts, and a conflicting cue can then go. Waiting for a report of movement would instead hold up a machine that has no need to move.
-- **Should a cut bring back a skipped cue?** It doesn't, since a skip is final. A missed cue is skipped as `already_in_place` if an unfinished one has the same target, even one that's stopped. If that's then cut, nothing sets the machine. Keeping both would cost a spare standby and go.
-- **What does "the next scene still need"?** Each scene lists the machines that it uses. A missed movement is kept if the scene that the actor lands in, or a later one, uses the machine before it's next moved. An edge lift's return to the floor is also kept if a turn is waiting for it.
-- **May an edge lift move at any angle of the revolve?** Yes, as long as the revolve is at rest. If a lift only lines up at one angle, the scenes that use it have to list the revolve too.
+None.
 
 ## Rules that must always hold
 1. No movement gets a go until its own operator has answered its standby, and the actors have reached it. None resumes until they've answered since its last stop.
@@ -26,18 +14,28 @@ SPEC.md is a brief, so these were decided here. The owner may want them otherwis
 8. A beat releases a cue only if it's that cue's own beat, counted from the last line that was reported.
 
 ## Other rules
-- The pace is the quicker of the last two gaps between consecutive lines, and is kept between a quarter of the planned time and four times it.
+- The pace is the quicker of the last two gaps between consecutive lines, and is kept between a quarter of the planned time and four times it. Only lines set it, and never beats.
+- What's still to come is never given more than its planned time, so standbys come earlier when the actors drag.
 - A cue's time is reckoned from the last line that moved the place (or the top of the show), and from the last beat that has moved it since, if there is one. Both use the same pace, and the sooner counts. So an early beat brings a standby forward, and a late or missing one never makes it later than the lines alone would.
 - The countdown to a standby stops only while the next line is overdue by that reckoning, and never for a beat. If the actors stall before a beat, operators stand by for longer.
 - A line that's repeated, or earlier than the furthest one, is ignored: it leaves the place, the pace, the countdown and the cues alone. To go back and rehearse a passage again, make a new caller.
 - A beat belongs to the line that was last reported, even one that was ignored, but not one that was refused. Beats are counted from 1 after each such report, or before any, from the top of the show. A beat moves the place only if, by that count, it's the script's next beat after the furthest place reached. Any other is ignored.
 - A line that comes before the beats that should precede it counts as skipping those beats.
+- A lift that crosses the revolve's edge is in position only while its last report has it at rest and level with the floor, within its tolerance. One that has never been reported is out of position.
+- If such a lift slips during a turn, the library calls a stop. The turn resumes once the lift is back and the operator has answered again. A resume doesn't count as a second firing.
+- A revolve that's still moving is told to stop again, and each stop cancels the answer so far. The answer may come before the lift is back. An answer for a cue that hasn't had its go outlasts a stop.
+- An edge lift may move at any angle of the revolve, as long as the revolve is at rest. If a lift only lines up at one angle, the scenes that use it have to list the revolve too.
+- The movements that conflict are two of one machine, a turn and a movement of an edge lift, and those of any pair of machines that the sheet lists as a clash. An operator may work two machines at once unless the sheet lists them.
+- A clash only holds back a go or a resume. It never stops a movement, since only revolves get stops.
+- A movement is over at the first report of rest within tolerance of its target, even if the machine hasn't moved.
 - Nothing times out. A cue that's never answered, or never arrives, holds up the cues that conflict with it until the stage manager cuts it. A running cue has to be stopped by its operator first.
 - After a stopped cue is cut, its machine doesn't count as at rest until it's reported so again. If it was last reported moving, it still counts as moving.
 - An answer that's repeated, or is for a cue that's running or over, is ignored. One that comes before the standby is refused.
 - A lift that slips and is reported level again before the next `calls` causes no stop.
 - If an edge lift starts off the floor and the sheet turns the stage before levelling it, both cues wait until the lift is moved by hand or the turn is cut.
 - A cue that's stopped when the show ends can still be answered and resumed.
+- Each scene lists the machines that it uses. A missed movement is kept if the scene that the actor lands in, or a later one, uses the machine before it's next moved. An edge lift's return to the floor is also kept if a turn is waiting for it.
+- A missed cue is skipped as `already_in_place` if an unfinished one has the same target, even one that's stopped. A skip is final, so cutting that one doesn't bring it back.
 - A skip in the script also reconsiders the cues that were already late. Without one, late cues all run.
 - A scene needs a machine's starting position too, so a missed "lift down" is kept for a scene that opens with that lift rising.
 - A revolve's target is an angle from 0 to 359, and its operator chooses the direction. A full circle takes two cues.

@@ -107,11 +107,14 @@ The generated header lists Caller's `every pub method` claims as "not proved", e
 ## Where the proofs stop
 
 - The library knows only what it's told, so it's for rehearsal, and is no substitute for a real stage's interlocks.
-- A warning can be shorter than asked for after a skipped line, near the top of the show, or when the actors go quicker than both the plan and their measured pace. Beats aren't timed, so that includes any quick passage without lines. It can also be short by the time between two `calls`. The go then waits for the answer.
-- A cue has arrived once its machine is reported at rest within tolerance of the target, even if it hasn't yet moved.
+- A warning can be shorter than asked for after a skipped line, near the top of the show, or when the actors go quicker than both the plan and their measured pace. Only lines set the pace, so that includes any quick passage without lines: beats that are played in half their time can cut a 15-second warning to 5. It can also be short by the time between two `calls`. The go then waits for the answer.
+- A standby can come well before it's needed. Operators stand by for longer when the actors stall before a beat, or drag: 45 seconds for a 15-second warning, at two and a half times the plan.
+- A cue has arrived once its machine is reported at rest within tolerance of the target, even if it hasn't yet moved. So a very small movement can be done before its operator starts, and a conflicting cue can then go.
+- The library can't brake, and calls a stop only for a revolve while an edge lift is out. If a clashing machine is moved by hand during a cue, nothing is called.
+- An edge lift may be moved at any angle of a resting revolve. If it only lines up at one angle, the scenes that use it have to list the revolve too.
 - A beat doesn't say which one it is, so a stray one on the current line is counted, and can release a cue early or cut its warning short.
 - A line that's reported late or twice can't be told from an actor going back. Real beats may then be ignored, and their cues wait for the next new line, which counts as a skip.
-- Each skip is judged by the reports and the cues as they stand at that moment. A cue that's cut, or a machine that's moved by hand, can still leave a scene unset or a turn waiting.
+- Each skip is judged by the reports and the cues as they stand at that moment. A cue that's cut, or a machine that's moved by hand, can still leave a scene unset or a turn waiting. A skip is final, so if a cue is skipped as `already_in_place` because of an unfinished one, and that's then cut, nothing sets the machine.
 - Nothing says that a show finishes, since an operator may never answer and a machine may never arrive.
 
 ## What's only tested
@@ -121,4 +124,4 @@ The generated header lists Caller's `every pub method` claims as "not proved", e
 - Which mistake and index a `BadSheet` names, the order of one frame's calls, and that `pace_percent` returns the measured pace.
 - All of the C++, and the generated code between it and the library.
 
-NOTES.md has the decisions that the brief left open.
+NOTES.md has the rules that the brief doesn't give.
