@@ -250,6 +250,35 @@ static void a_long_show_can_be_skipped_through() {
   EXPECT(stage.machines[play::revolve].position == lines % 360);
 }
 
+// Line 1 has 10,000 beats, each with a cue. Half are struck, and then struck again after the line is
+// repeated. Only one more follows.
+static void a_long_roll_of_beats_can_be_repeated_and_dropped() {
+  constexpr uint32_t beats = 10'000, struck_ms = 600'000, line_2_ms = 1'100'000;
+  cues::Sheet sheet = one_turn();
+  sheet.cues.clear();
+  for (uint32_t beat = 1; beat <= beats; beat++) {
+    sheet.script.push_back({{1, beat}, 10'000 + beat * 100});
+    sheet.cues.push_back({{1, beat}, 0, 90});
+  }
+  sheet.script.push_back({{2, 0}, line_2_ms});
+  sheet.cues.push_back({{2, 0}, 0, 180});
+
+  cues::Caller caller(sheet);
+  auto strike = [&](uint32_t count, cuecaller_Progress progress) {
+    while (count-- > 0) EXPECT(caller.report_beat(struck_ms) == progress);
+  };
+
+  caller.report_line(10'000, 1);
+  strike(beats / 2, cuecaller_Progress_advanced);
+  EXPECT(caller.report_line(struck_ms, 1) == cuecaller_Progress_ignored);
+  strike(beats / 2, cuecaller_Progress_ignored);
+  strike(1, cuecaller_Progress_advanced);
+
+  EXPECT(caller.calls(line_2_ms - 15'001).size() == beats);
+  auto calls = caller.calls(line_2_ms - 15'000);
+  EXPECT(calls.size() == 1 && calls[0].kind == cuecaller_Call_standby && calls[0].standby == beats);
+}
+
 int main() {
   a_cue_runs_after_the_sheet_is_freed();
   a_repeated_stop_needs_another_answer();
@@ -259,5 +288,6 @@ int main() {
   operators_are_warned_in_time_at_any_steady_pace();
   every_skip_leaves_the_last_scene_set();
   a_long_show_can_be_skipped_through();
+  a_long_roll_of_beats_can_be_repeated_and_dropped();
   std::puts("The C++ tests passed.");
 }
