@@ -86,10 +86,10 @@ For any sheet that's accepted, and any order of reports:
 - A cue that's due, answered and has none of that in its way gets its go from the next `calls`. Otherwise `why_held` gives a true reason.
 
 **The script and standbys**
-- A line moves the actors' place to that line. The place never goes back, and only a line or a beat moves it.
+- A line moves the actors' place to that line, unless they've got there already. The place never goes back, and only a line or a beat moves it.
 - Beats are counted from the last line that was reported, even an earlier or repeated one. A beat moves the place exactly if, by that count, it's the script's next beat. So it releases no cue but those that are on that beat.
 - A cue that isn't skipped gets one standby, from the first `calls` at which it's due or is expected within its operator's warning time. The estimate uses the quicker of the last two gaps between consecutive lines, or the planned pace if that's quicker still.
-- A cue's time is reckoned from the last line that moved the place, and from the last beat that has moved it since. The sooner counts. The countdown stops while the next line is overdue, and never for a beat.
+- A cue's time is reckoned from the last line that moved the place (or the top of the show), and from the last beat that has moved it since. The sooner counts. The countdown stops while the next line is overdue, and never for a beat.
 - So `calls` leaves no operator unwarned with less time than they asked for, as long as the actors keep their measured pace, or are no quicker than the plan. For a cue on a line, only their lines matter, whatever the clappers do.
 
 **Skips**
