@@ -1,24 +1,26 @@
 # Notes
 
 ## Open questions
-None.
+- Should an answer name its take? An answer names only its cue. One that's reported before the cue's new standby never counts, but one that the host delays until after it can't be told from a new answer. For now `report_ready` is as it was, and the host has to drop the answers that it's holding when it asks for a take.
 
 ## Rules that must always hold
-1. No movement gets a go until its own operator has answered its standby, and the actors have reached it. None resumes until they've answered since its last stop.
+1. No movement gets a go until its own operator has answered its standby, and if it's one of the sheet's cues, the actors have reached it. None resumes until they've answered since its last stop. An answer from an earlier take releases nothing.
 2. The stage is never told to turn while a lift that crosses its edge is out of position, and it's told to stop if one gets out of position.
-3. Conflicting movements never run together, and they run in the sheet's order.
-4. Each cue is fired once or listed as skipped with a reason: never both, never twice, and by the end of the show never neither.
-5. Each operator is warned in time if the actors keep their measured pace, or are no quicker than the plan. For a cue on a line, they need only skip no line and speak their lines that way, whatever the clappers do.
+3. Conflicting movements never run together, and they run in the sheet's order, or in a reset, in the order of its list.
+4. In each take, each cue is fired once or listed as skipped with a reason: never both, never twice, and by the end of the show never neither. Only a new take starts a cue afresh, and it loses no skip that's still to be announced.
+5. Each operator is warned in time if the actors keep their measured pace, or are no quicker than the plan. For a cue on a line, they need only skip no line and speak their lines that way, whatever the clappers do. A take's first cues are warned at "stage set", which may be less than they asked for.
 6. After an actor skips ahead, the scenes that are left find the machines that they use where the sheet would have put them.
 7. A cue that's due, answered and safe isn't kept waiting.
-8. A beat releases a cue only if it's that cue's own beat, counted from the last line that was reported.
+8. A beat releases a cue only if it's that cue's own beat, counted from the last line that was reported. "Stage set" starts the count afresh.
+9. "Stage set" is called once for a reset, as soon as its movements are over and every machine rests at its setting. A machine that had a movement cut in that reset need only be at rest. Until then, none of the sheet's cues gets a standby or a go.
+10. Reset movements obey every safety rule that cues do.
 
 ## Other rules
 - The pace is the quicker of the last two gaps between consecutive lines, and is kept between a quarter of the planned time and four times it. Only lines set it, and never beats.
 - What's still to come is never given more than its planned time, so standbys come earlier when the actors drag.
 - A cue's time is reckoned from the last line that moved the place (or the top of the show), and from the last beat that has moved it since, if there is one. Both use the same pace, and the sooner counts. So an early beat brings a standby forward, and a late or missing one never makes it later than the lines alone would.
 - The countdown to a standby stops only while the next line is overdue by that reckoning, and never for a beat. If the actors stall before a beat, operators stand by for longer.
-- A line that's repeated, or earlier than the furthest one, is ignored: it leaves the place, the pace, the countdown and the cues alone. To go back and rehearse a passage again, make a new caller.
+- A line that's repeated, or earlier than the furthest one, is ignored: it leaves the place, the pace, the countdown and the cues alone. It never starts a take.
 - A beat belongs to the line that was last reported, even one that was ignored, but not one that was refused. Beats are counted from 1 after each such report, or before any, from the top of the show. A beat moves the place only if, by that count, it's the script's next beat after the furthest place reached. Any other is ignored.
 - A line that comes before the beats that should precede it counts as skipping those beats.
 - A lift that crosses the revolve's edge is in position only while its last report has it at rest and level with the floor, within its tolerance. One that has never been reported is out of position.
@@ -39,4 +41,16 @@ None.
 - A skip in the script also reconsiders the cues that were already late. Without one, late cues all run.
 - A scene needs a machine's starting position too, so a missed "lift down" is kept for a scene that opens with that lift rising.
 - A revolve's target is an angle from 0 to 359, and its operator chooses the direction. A full circle takes two cues.
-- A sheet is refused if it plans a turn while its own cues leave an edge lift off the floor. If it has several revolves, every edge lift holds them all.
+- A sheet is refused if it plans a turn while its own cues or its opening positions leave an edge lift off the floor, by however little. If it has several revolves, every edge lift holds them all.
+- A revolve's opening position is an angle from 0 to 359. Opening positions only decide settings, so the first run of a show doesn't check that the machines are at them.
+- A take is from a line or from the top, and never from a beat. A take from the first line isn't one from the top, since the cues before that line count toward its settings.
+- A take is refused for an unknown line first, then for a movement that's running or stopped, and then for a machine that isn't known to be at rest.
+- A take skips the pending cues before its line, and any pending reset movements. Each cue from its line on is waiting again, so an answer to it is refused until its new standby.
+- If a cue is stood down by one take and skipped by another before the next `calls`, both skips are announced.
+- A reset lists three groups, each in the sheet's order of machines: the edge lifts that are out of position go to the floor if any revolve has to turn, the revolves turn, and the other machines go to their settings. A lift from the first group is in the third too, unless its setting is exactly the floor. Otherwise a machine that's within tolerance of its setting isn't moved.
+- A reset's list is fixed when the take is asked for. If a machine is then moved by hand, the reset waits until it's put back or the take is asked for again.
+- "Stage set" waits for a machine that has a reset movement to come, even if it's at its setting now.
+- One of the sheet's cues can be cut during a reset. It stays cut for that take, and doesn't excuse its machine from its setting.
+- During a reset, a line or a beat is ignored, but an unknown line or a clock that goes back is still refused. The old pace is reported until "stage set".
+- If the show is ended during a reset, no machine is waited for, and lines and beats are ignored until another take's "stage set". A reset movement that's under way is still watched, and can be resumed.
+- After "stage set", the take's line is overdue until it's spoken, and the pace is measured from that line on. In a take from the top, planned times count from "stage set".
