@@ -34,7 +34,7 @@ Build this like the demo, adding `-Ihosts/cpp`.
 int main() {
   cues::Caller caller(cues::Sheet{
       .operators = {{.warning_ms = 15'000}},
-      .machines = {{.kind = cuecaller_Kind_revolve, .operator_ = 0, .tolerance = 1}},
+      .machines = {{.kind = cuecaller_Kind_revolve, .operator_ = 0, .tolerance = 1, .opening = 0}},
       .clashes = {},
       .script = {{.point = {.line = 1, .beat = 0}, .planned_ms = 20'000}},
       .scenes = {{.start = {.line = 0, .beat = 0}, .machines = {0}}},

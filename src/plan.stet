@@ -24,6 +24,7 @@ pub type Mistake =
   | cue_turns_with_lift_out
   // Only C++ can write such a sheet, so it's cue_caller.hpp that finds this.
   | machine_has_unknown_kind
+  | machine_angle_out_of_range
 
 // `index` is the position of the machine, clash, mark, scene or cue that `mistake` names.
 pub data BadSheet { mistake: Mistake, index: Int }
@@ -71,6 +72,10 @@ fn check_machines(sheet: Sheet) fails BadSheet {
   for index, machine in sheet.machines {
     if not 0 <= machine.operator < sheet.operators.size {
       fail BadSheet { mistake: :machine_has_unknown_operator, index }
+    }
+
+    if machine.kind is :revolve and not 0 <= machine.opening < full_turn {
+      fail BadSheet { mistake: :machine_angle_out_of_range, index }
     }
   }
 
@@ -158,7 +163,9 @@ fn check_turns(sheet: Sheet) fails BadSheet {
   proved require every cue in sheet.cues { 0 <= cue.machine < sheet.machines.size }
   claim succeeds == turns_are_clear(sheet)
 
-  var is_away = List.filled(sheet.machines.size, false)
+  var is_away =
+    sheet.machines.map(machine => machine.kind is :edge_lift and machine.opening != floor_level)
+
   for index, cue in sheet.cues {
     invariant every lift, away in is_away { away == is_sent_away(sheet, lift, index) }
 

@@ -75,3 +75,19 @@ test "a turn can't be planned while an edge lift is away" {
   _ = Plan.new(sheet_with([away, cue(2, edge_lift, 0), cue(2, revolve, 90)]))
   _ = Plan.new(sheet_with([cue(1, trap, -900), cue(2, revolve, 90)]))
 }
+
+test "a revolve opens at a real angle, and other machines anywhere" {
+  var sheet = sheet_with([])
+  for edit machine in sheet.machines { machine.opening = each(-1, 360) }
+  expect_mistake(sheet, :machine_angle_out_of_range, revolve)
+  sheet.machines[revolve].opening = each(0, 359)
+  _ = Plan.new(sheet)
+}
+
+test "an edge lift that opens off the floor has to be levelled before a turn" {
+  var sheet = sheet_with([cue(1, trap, 0), cue(2, revolve, 90)])
+  sheet.machines[edge_lift].opening = each(-2400, 1)
+  expect_mistake(sheet, :cue_turns_with_lift_out, 1)
+  sheet.cues[0].machine = edge_lift
+  _ = Plan.new(sheet)
+}

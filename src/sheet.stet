@@ -36,6 +36,8 @@ pub data Machine {
   operator: Int,
   // How far from a position the machine may come to rest, and still count as being there.
   tolerance: u32 = 0,
+  // Where the machine belongs before its first cue.
+  opening: Position = 0,
 }
 
 // Two machines that mustn't move together. A revolve and an edge lift needn't be listed.

@@ -17,6 +17,9 @@ spec fn is_machine(sheet: Sheet, machine: Int) -> Bool { 0 <= machine < sheet.ma
 
 pub spec fn machines_are_valid(sheet: Sheet) -> Bool {
   (every machine in sheet.machines { 0 <= machine.operator < sheet.operators.size })
+    and (every machine in sheet.machines {
+      if machine.kind is :revolve { 0 <= machine.opening < 360 }
+    })
     and every clash in sheet.clashes {
       is_machine(sheet, clash.first) and is_machine(sheet, clash.second)
     }
@@ -88,9 +91,12 @@ pub spec fn is_planned_at(script: [Mark], point: Point, planned_ms: Millis) -> B
     or any mark in script { mark.point == point and mark.planned_ms == planned_ms }
 }
 
-// The sheet's first `count` cues leave this edge lift off the floor.
+// This edge lift is off the floor after the sheet's first `count` cues.
 pub spec fn is_sent_away(sheet: Sheet, lift: Int, count: Int) -> Bool {
-  if count <= 0 or count > sheet.cues.size { return false }
+  if count > sheet.cues.size { return false }
+  if count <= 0 {
+    return is_edge_lift(sheet, lift) and sheet.machines[lift].opening != floor_level
+  }
 
   cue = sheet.cues[count - 1]
   if cue.machine != lift { return is_sent_away(sheet, lift, count - 1) }

@@ -26,8 +26,9 @@ class Simulator {
   // How long the operators take to answer.
   uint32_t answer_ms = 2000;
 
-  explicit Simulator(const Sheet &sheet)
-      : sheet(sheet), caller(sheet), machines(sheet.machines.size()) {}
+  explicit Simulator(const Sheet &sheet) : sheet(sheet), caller(sheet) {
+    for (const auto &machine : sheet.machines) machines.push_back({machine.opening, machine.opening});
+  }
 
   // An actor speaks a line, or the clappers are struck.
   cuecaller_Progress perform(cuecaller_Point point) {

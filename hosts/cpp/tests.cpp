@@ -27,7 +27,7 @@ static bool is_refused(cuecaller_Refusal why, Action action) {
 static cues::Sheet one_turn() {
   return {
       .operators = {{.warning_ms = 15'000}},
-      .machines = {{.kind = cuecaller_Kind_revolve, .operator_ = 0, .tolerance = 1}},
+      .machines = {{.kind = cuecaller_Kind_revolve, .operator_ = 0, .tolerance = 1, .opening = 0}},
       .clashes = {},
       .script = {{.point = {1, 0}, .planned_ms = 10'000}},
       .scenes = {{.start = {0, 0}, .machines = {0}}},
@@ -55,7 +55,8 @@ static void a_cue_runs_after_the_sheet_is_freed() {
 
 static void a_repeated_stop_needs_another_answer() {
   cues::Sheet sheet = one_turn();
-  sheet.machines.push_back({.kind = cuecaller_Kind_edge_lift, .operator_ = 0, .tolerance = 0});
+  sheet.machines.push_back(
+      {.kind = cuecaller_Kind_edge_lift, .operator_ = 0, .tolerance = 0, .opening = 0});
   cues::Caller caller(sheet);
   auto only_call_is = [&](auto kind) {
     auto calls = caller.calls(0);
