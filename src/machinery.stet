@@ -8,6 +8,8 @@ import ./sheet { Machine, Position, Sheet, floor_level, full_turn }
 // What a machine last reported.
 pub type Reading = unknown | moving | resting(Position)
 
+pub data Movement { machine: Int, target: Position }
+
 pub fn rests_at(machine: Machine, reading: Reading, target: Position) -> Bool {
   claim result == (reading is :resting(at) and is_near(machine, at, target))
 

@@ -69,6 +69,17 @@ pub spec fn is_near(machine: Machine, position: Position, target: Position) -> B
   }
 }
 
+pub spec fn is_resting_at(
+  sheet: Sheet,
+  readings: [Reading],
+  machine: Int,
+  target: Position,
+) -> Bool {
+  0 <= machine < sheet.machines.size
+    and readings.get(machine) is some(:resting(position))
+    and is_near(sheet.machines[machine], position, target)
+}
+
 // This machine crosses the revolve's edge, and wasn't last reported still and level with the floor.
 pub spec fn is_lift_out(sheet: Sheet, readings: [Reading], lift: Int) -> Bool {
   is_edge_lift(sheet, lift)
