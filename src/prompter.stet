@@ -4,7 +4,9 @@ must not panic
 
 import ./rules { has_mark, has_mark_between, has_next_beat, has_reached, is_next_beat, line_after }
 import ./sheet { Mark, Millis, Point, top }
-import ./sheet_rules { mark_after, marks_only_go_forward, script_is_in_order }
+import ./sheet_rules {
+  is_in_script, is_planned_at, mark_after, marks_only_go_forward, script_is_in_order,
+}
 
 // What a line or a beat did to the place in the script.
 pub type Progress = advanced | skipped_ahead | ignored
@@ -19,22 +21,50 @@ const slowest_pace = 400
 
 data Heard { mark: Mark, at_ms: Millis }
 
-const top_of_show = Heard { mark: Mark { point: top, planned_ms: 0 }, at_ms: 0 }
-
 pub type Prompter {
   // The position in the script of the mark that should come next.
-  next: Size = 0,
+  next: Size,
   // The same for the next line. It's kept so that each estimate needn't search past the beats.
   next_line: Size,
-  last_mark: Heard = top_of_show,
+  // Where and when the take began, which stands in for the last mark and line until there are any.
+  start: Heard,
+  last_mark: Heard,
   last_line: Heard? = none,
   latest_pace: Pace = planned_pace,
   previous_pace: Pace = planned_pace,
   // The line that was last reported, even if it was ignored, and how many beats have come since.
-  pub readonly count: Point = top,
+  pub readonly count: Point,
 }
 
-pub fn Prompter.new(script: [Mark]) -> Prompter { Prompter { next_line: find_line(script, 0) } }
+// Begins a take at `now_ms`, just before this line. Line 0 is the top of the show.
+pub fn Prompter.new(script: [Mark], line: u32 = 0, now_ms: Millis = 0) -> Prompter {
+  proved require script_is_in_order(script) and is_in_script(script, Point { line })
+  claim result.is_following(script) and result.is_starting(script, line, now_ms)
+
+  proof marks_only_go_forward(script)
+  var next: Size = 0, mark = Mark { point: top, planned_ms: 0 }
+  if script.find_where(each => each.point == Point { line }) is some(index) {
+    // The start has the line's own planned time, so the line is overdue from now on.
+    point = script.get(index - 1)?.point else top
+    (next, mark) = (index, Mark { point, planned_ms: script[index].planned_ms })
+  }
+
+  start = Heard { mark, at_ms: now_ms }
+  Prompter { next, next_line: find_line(script, next), start, last_mark: start, count: mark.point }
+}
+
+// A take from this line began at `now_ms`. Nothing has been heard or timed, the actors are at the
+// top or just before the line, and the rest of the plan is counted from now.
+pub spec fn Prompter.is_starting(self, script: [Mark], line: u32, now_ms: Millis) -> Bool {
+  point = Point { line }
+  @last_line is none
+    and @last_mark == @start
+    and @heard_ms() == now_ms
+    and @latest_pace == @pace() == 100
+    and @count == @place()
+    and is_planned_at(script, point, @start.mark.planned_ms)
+    and if line == 0 { @place() == top } else { progress_to(script, @place(), point) is :advanced }
+}
 
 // The position of the first line from `start` on, or the script's size if there's none.
 fn find_line(script: [Mark], start: Size) -> Size {
@@ -49,15 +79,25 @@ fn find_line(script: [Mark], start: Size) -> Size {
 pub spec fn Prompter.is_following(self, script: [Mark]) -> Bool {
   script_is_in_order(script)
     and @next <= script.size
-    and @last_mark.mark == mark_after(script, @next)
+    and (@last_mark.mark == mark_after(script, @next) or @awaits_first_line(script))
     and script.get(@next_line) == line_after(script, @place().line)
     and match @last_line {
       some(last) => last.mark.point == Point { line: @place().line } and script.has(last.mark)
-      none => @place().line == 0
+      none => (@place().line == 0 and @start.mark.planned_ms == 0) or @awaits_first_line(script)
     }
 }
 
-// When the last mark was heard.
+// The take is from a line, which is the next mark and is overdue.
+spec fn Prompter.awaits_first_line(self, script: [Mark]) -> Bool {
+  @last_line is none
+    and @last_mark == @start
+    and @place() == mark_after(script, @next).point
+    and script.get(@next) is some(first)
+    and first.point.beat == 0
+    and first.planned_ms == @start.mark.planned_ms
+}
+
+// When the last mark was heard, or else when the take began.
 pub spec fn Prompter.heard_ms(self) -> Millis { @last_mark.at_ms }
 
 // The furthest that the actors have got.
@@ -101,7 +141,10 @@ pub spec fn Prompter.has_timed(
 }
 
 pub spec fn Prompter.has_same_timing(self, other: Prompter) -> Bool {
-  @last_line == other.last_line and @latest_pace == other.latest_pace and @pace() == other.pace()
+  @start == other.start
+    and @last_line == other.last_line
+    and @latest_pace == other.latest_pace
+    and @pace() == other.pace()
 }
 
 pub spec fn Prompter.differs_only_in_count(self, other: Prompter) -> Bool {
@@ -198,7 +241,7 @@ pub spec fn Prompter.unhurried_ms(self, script: [Mark], planned_ms: Millis, now_
 
 // The next three are like those, but go by the lines alone, so no beat can change their answers.
 pub spec fn Prompter.line_on_pace_ms(self, planned_ms: Millis) -> Int {
-  last = @last_line else top_of_show
+  last = @last_line else @start
   last.at_ms + (planned_ms - last.mark.planned_ms) * @pace() / 100
 }
 
@@ -212,7 +255,7 @@ pub spec fn Prompter.line_unhurried_ms(
   planned_ms: Millis,
   now_ms: Millis,
 ) -> Int {
-  last = @last_line else top_of_show
+  last = @last_line else @start
   next = line_after(script, @place().line) else return now_ms
   next_ms = max(now_ms, last.at_ms + next.planned_ms - last.mark.planned_ms)
   next_ms + planned_ms - next.planned_ms
@@ -221,7 +264,7 @@ pub spec fn Prompter.line_unhurried_ms(
 // The sooner of two reckonings, from the last line and from the last beat since, if there is one.
 pub spec fn Prompter.expected_ms(self, script: [Mark], planned_ms: Millis, now_ms: Millis) -> Int {
   min(
-    @reckoned_ms(script, @last_line else top_of_show, planned_ms, now_ms),
+    @reckoned_ms(script, @last_line else @start, planned_ms, now_ms),
     @reckoned_ms(script, @last_mark, planned_ms, now_ms),
   )
 }
@@ -271,6 +314,14 @@ pub proof fn estimates_are_early(prompter: Prompter, script: [Mark], now_ms: Mil
       or (script.get(prompter.next) is some(next)
         and prompter.last_mark.mark.planned_ms <= next.planned_ms <= mark.planned_ms)
   }
+
+  spec last_line = prompter.last_line else prompter.start
+  prove every mark in script {
+    if mark.point.beat == 0 and not has_reached(prompter.place(), mark.point) {
+      line_after(script, prompter.place().line) is some(next)
+        and last_line.mark.planned_ms <= next.planned_ms <= mark.planned_ms
+    }
+  }
 }
 
 // Estimates the time until a mark that hasn't been heard. An early beat brings that forward. A late
@@ -280,7 +331,7 @@ pub fn Prompter.ms_until(self, script: [Mark], planned_ms: Millis, now_ms: Milli
   claim now_ms + result == @expected_ms(script, planned_ms, now_ms)
 
   min(
-    @countdown(script, @last_line else top_of_show, planned_ms, now_ms),
+    @countdown(script, @last_line else @start, planned_ms, now_ms),
     @countdown(script, @last_mark, planned_ms, now_ms),
   )
 }

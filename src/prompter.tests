@@ -92,3 +92,28 @@ test "the countdown doesn't wait for beats before the first line, or after the l
   _ = prompter.hear_line(marks, 1, 100_000)
   expect prompter.ms_until(marks, 90_000, 150_000) == 10_000
 }
+
+test "a take begins just before its line, which is overdue until it's spoken" {
+  var prompter = Prompter.new(script, 5, 3000)
+  expect prompter.place() == Point { line: 4, beat: 2 }
+  expect prompter.ms_until(script, 70_000, each(3000, 900_000)) == 20_000
+  expect prompter.hear_beat(script, 900_000) == :ignored
+  expect prompter.hear_line(script, 4, 900_000) == :ignored
+  for _ in 0..3 { expect prompter.hear_beat(script, 900_000) == :ignored }
+  expect prompter.hear_line(script, 5, 900_000) == :advanced
+  expect prompter.ms_until(script, 70_000, 904_000) == 16_000
+}
+
+test "a take's pace is measured from its first line on" {
+  number: u32 = each(1, 3)
+  var prompter = Prompter.new(script, number, 90_000)
+  expect prompter.hear_line(script, number, 91_000) == :advanced and prompter.pace() == 100
+  expect prompter.hear_line(script, number + 1, 96_000) == :advanced and prompter.pace() == 50
+}
+
+test "a take from the top counts planned times from its start" {
+  prompter = Prompter.new(script, 0, 90_000)
+  expect prompter.place() == top
+  expect prompter.ms_until(script, 30_000, 94_000) == 26_000
+  expect prompter.ms_until(script, 30_000, each(100_000, 900_000)) == 20_000
+}
