@@ -8,7 +8,7 @@ part src/decisions, src/terms
 
 import ./src/catch_up { skip_needless_cues }
 import ./src/catch_up_rules { keeps_scenes_set, keeps_turns_clear, status_after_skip }
-import ./src/machinery { Reading, conflict, lift_out_of_position, rests_at }
+import ./src/machinery { Movement, Reading, conflict, lift_out_of_position, rests_at }
 import ./src/plan { BadSheet, Plan }
 import ./src/prompter { Progress, Prompter, estimates_are_early, progress_to }
 import ./src/rules {
@@ -64,6 +64,7 @@ pub type Refusal =
 pub type Caller {
   plan: Plan,
   // One for each cue.
+  movements: List<Movement>,
   statuses: List<Status>,
   is_skip_announced: List<Bool>,
   // One for each machine.
@@ -71,7 +72,11 @@ pub type Caller {
   prompter: Prompter,
   now_ms: Millis = 0,
 }
-  claim @statuses.size == @is_skip_announced.size == @plan.sheet.cues.size
+  claim @movements.size == @statuses.size == @is_skip_announced.size == @plan.sheet.cues.size
+  claim every movement in @movements { 0 <= movement.machine < @plan.sheet.machines.size }
+  claim every index, cue in @plan.sheet.cues {
+    @movements[index] == Movement { machine: cue.machine, target: cue.target }
+  }
   claim @readings.size == @plan.sheet.machines.size
   claim @prompter.is_following(@plan.sheet.script)
   // **Apart.** A fired cue has nothing unsettled ahead of it that it conflicts with. So of two
@@ -85,7 +90,7 @@ pub type Caller {
       if was_fired(was) { is_settled(@statuses[cue]) == is_settled(was) }
     }
   }
-  claim every pub method { @plan == old @plan }
+  claim every pub method { @plan == old @plan and @movements == old @movements }
   claim every pub method {
     if fails { self == old self }
   }
@@ -146,6 +151,7 @@ export fn Caller.new(sheet: Sheet) -> Caller fails BadSheet {
 
   Caller {
     plan: Plan.new(sheet),
+    movements: sheet.cues.map(cue => Movement { machine: cue.machine, target: cue.target }),
     statuses: List.filled(sheet.cues.size, Status.waiting),
     is_skip_announced: List.filled(sheet.cues.size, false),
     readings: List.filled(sheet.machines.size, Reading.unknown),
@@ -319,7 +325,7 @@ export fn Caller.report_not_ready(edit self, operator: Int, cue: Int) fails Refu
 }
 
 fn Caller.check_operator(self, operator: Int, cue: Int) fails Refusal {
-  machine = @plan.sheet.cues.get(cue)?.machine else fail :unknown_cue
+  machine = @movement(cue).machine
   if @plan.sheet.machines[machine].operator != operator { fail :wrong_operator }
 }
 
@@ -339,7 +345,7 @@ export fn Caller.report_position(edit self, machine: Int, position: Position, is
       == if is_under_way(was)
           and @machine_of(cue) == machine
           and not is_moving
-          and is_near(@plan.sheet.machines[machine], position, @plan.sheet.cues[cue].target) {
+          and is_near(@plan.sheet.machines[machine], position, @movements[cue].target) {
             :done
           } else {
             was
@@ -350,11 +356,11 @@ export fn Caller.report_position(edit self, machine: Int, position: Position, is
   reading: Reading = if is_moving { :moving } else { :resting(position) }
   @readings[machine] = reading
 
-  for index, cue in @plan.sheet.cues {
-    if cue.machine == machine
-        and @statuses[index].is_under_way()
-        and rests_at(reported, reading, cue.target) {
-      @statuses[index] = :done
+  for cue, movement in @movements {
+    if movement.machine == machine
+        and @statuses[cue].is_under_way()
+        and rests_at(reported, reading, movement.target) {
+      @statuses[cue] = :done
     }
   }
 }
@@ -396,7 +402,7 @@ export fn Caller.cut(edit self, cue: Int) fails Refusal {
 
       // A report of rest may be from before the machine set off. One of movement has to stand,
       // since a moving revolve may need a stop.
-      machine = @plan.sheet.cues[cue].machine
+      machine = @movements[cue].machine
       if @readings[machine] is :resting(_) { @readings[machine] = :unknown }
     }
     :running | :done | :abandoned | :skipped(_) => fail :too_late_to_cut
@@ -562,6 +568,13 @@ export fn Caller.calls(edit self, now_ms: Millis) -> List<Call> fails Refusal {
   @is_skip_announced = next.map(status => status is :skipped(_))
   @statuses = next
   calls
+}
+
+// Which machine a cue moves, and where to.
+export fn Caller.movement(self, cue: Int) -> Movement fails Refusal {
+  claim if @has_cue(cue) { succeeds and result == @movements[cue] } else { fails :unknown_cue }
+
+  @movements.get(cue) else fail :unknown_cue
 }
 
 // How far a cue has got.

@@ -13,7 +13,7 @@ fn Caller.speak(edit self, line: u32) { _ = @report_line(@now_ms, line) }
 fn Caller.call(edit self) -> List<Call> { @calls(@now_ms) }
 
 // In the sample theatre, an operator has the same number as their machine.
-fn Caller.answer(edit self, cue: Int) { @report_ready(@plan.sheet.cues[cue].machine, cue) }
+fn Caller.answer(edit self, cue: Int) { @report_ready(@movement(cue).machine, cue) }
 
 // Starts a show, speaks line 1, and answers every cue's standby.
 fn answered(sheet: Sheet) -> Caller {
@@ -26,6 +26,7 @@ fn answered(sheet: Sheet) -> Caller {
 
 test "a cue is warned, answered, fired on its line and done on arrival" {
   var caller = start(sheet_with([cue(2, trap, -900)]))
+  expect caller.movement(0) == Movement { machine: trap, target: -900 }
   expect caller.calls(4999) == []
   expect caller.calls(5000) == [:standby(0)]
   caller.answer(0)
@@ -327,6 +328,7 @@ test "a bad request is refused, and changes nothing" {
   expect caller.report_ready(trap, unknown) fails :unknown_cue
   expect caller.report_not_ready(trap, unknown) fails :unknown_cue
   expect caller.cut(unknown) fails :unknown_cue
+  expect caller.movement(unknown) fails :unknown_cue
   expect caller.status(unknown) fails :unknown_cue
   expect caller.why_held(unknown) fails :unknown_cue
   expect caller == before

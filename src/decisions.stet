@@ -11,7 +11,7 @@ fn Caller.next_status(self, cue: Int) -> Status {
     :waiting if @needs_warning(cue) => :standing_by
     :ready | :ready_to_resume if @hold(cue) is none => :running
     // A stop that's repeated cancels any answer to the one before it.
-    :running | :ready_to_resume if @needs_stop(@plan.sheet.cues[cue].machine) => :stopped
+    :running | :ready_to_resume if @needs_stop(@movements[cue].machine) => :stopped
     else => @statuses[cue]
   }
 }
@@ -27,7 +27,7 @@ fn Caller.needs_warning(self, cue: Int) -> Bool {
   claim result == @is_time_to_warn(cue, @now_ms)
 
   sheet = @plan.sheet
-  operator = sheet.operators[sheet.machines[sheet.cues[cue].machine].operator]
+  operator = sheet.operators[sheet.machines[@movements[cue].machine].operator]
   @is_due(cue)
     or @prompter.ms_until(sheet.script, @plan.cue_times[cue], @now_ms) <= operator.warning_ms
 }
@@ -41,9 +41,9 @@ fn Caller.hold(self, cue: Int) -> Hold? {
   if @statuses[cue] is not (:ready | :ready_to_resume) { return :unanswered }
 
   sheet = @plan.sheet
-  machine = sheet.cues[cue].machine
+  machine = @movements[cue].machine
   for earlier in 0..cue {
-    if not @statuses[earlier].is_over() and conflict(sheet, machine, sheet.cues[earlier].machine) {
+    if not @statuses[earlier].is_over() and conflict(sheet, machine, @movements[earlier].machine) {
       return :behind_cue(earlier)
     }
   }
@@ -98,8 +98,8 @@ fn Caller.has_running_cue(self, machine: Int) -> Bool {
   claim result
     == any cue, status in @statuses { status is :running and @machine_of(cue) == machine }
 
-  for index, cue in @plan.sheet.cues {
-    if cue.machine == machine and @statuses[index] is :running { return true }
+  for cue, movement in @movements {
+    if movement.machine == machine and @statuses[cue] is :running { return true }
   }
 
   false

@@ -2,9 +2,9 @@
 
 part of cuecaller
 
-spec fn Caller.has_cue(self, cue: Int) -> Bool { 0 <= cue < @plan.sheet.cues.size }
+spec fn Caller.has_cue(self, cue: Int) -> Bool { 0 <= cue < @movements.size }
 
-spec fn Caller.machine_of(self, cue: Int) -> Int { @plan.sheet.cues.get(cue)?.machine else -1 }
+spec fn Caller.machine_of(self, cue: Int) -> Int { @movements.get(cue)?.machine else -1 }
 
 spec fn Caller.operator_of(self, cue: Int) -> Int {
   @plan.sheet.machines.get(@machine_of(cue))?.operator else -1

@@ -107,6 +107,10 @@ class Caller {
 
   void end_show() { cuecaller_Caller_end_show(&handle); }
 
+  cuecaller_Movement movement(int64_t cue) const {
+    return checked(cuecaller_Caller_movement(&handle, cue)).ok;
+  }
+
   cuecaller_Status status(int64_t cue) const {
     return checked(cuecaller_Caller_status(&handle, cue)).ok;
   }

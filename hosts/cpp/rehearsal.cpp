@@ -10,9 +10,10 @@ static void say(const Simulator &stage, const std::string &text) {
   std::printf("%6.1f s  %s\n", stage.now_ms / 1000.0, text.c_str());
 }
 
-static std::string movement(const cues::Sheet &sheet, int64_t cue) {
-  return "cue " + std::to_string(cue) + ", " + play::machine_names[sheet.cues[cue].machine] +
-         " to " + std::to_string(sheet.cues[cue].target);
+static std::string movement(const cues::Caller &caller, int64_t cue) {
+  auto [machine, target] = caller.movement(cue);
+  return "cue " + std::to_string(cue) + ", " + play::machine_names[machine] + " to " +
+         std::to_string(target);
 }
 
 static const char *describe(cuecaller_SkipReason reason) {
@@ -26,21 +27,21 @@ static const char *describe(cuecaller_SkipReason reason) {
   std::abort();
 }
 
-static std::string describe(const cues::Sheet &sheet, const cues::Call &call) {
+static std::string describe(const cues::Caller &caller, const cues::Call &call) {
   switch (call.kind) {
-    case cuecaller_Call_standby: return "standby " + movement(sheet, call.standby);
-    case cuecaller_Call_go: return "GO      " + movement(sheet, call.go);
-    case cuecaller_Call_resume: return "RESUME  " + movement(sheet, call.resume);
+    case cuecaller_Call_standby: return "standby " + movement(caller, call.standby);
+    case cuecaller_Call_go: return "GO      " + movement(caller, call.go);
+    case cuecaller_Call_resume: return "RESUME  " + movement(caller, call.resume);
     case cuecaller_Call_stop: return std::string("STOP    ") + play::machine_names[call.stop];
     case cuecaller_Call_skip:
-      return "skip    " + movement(sheet, call.skip.cue) + ": " + describe(call.skip.reason);
+      return "skip    " + movement(caller, call.skip.cue) + ": " + describe(call.skip.reason);
   }
   std::abort();
 }
 
 static void wait(Simulator &stage, uint32_t seconds) {
   for (uint32_t end_ms = stage.now_ms + seconds * 1000; stage.now_ms < end_ms;) {
-    for (const cues::Call &call : stage.step()) say(stage, "    " + describe(stage.sheet, call));
+    for (const cues::Call &call : stage.step()) say(stage, "    " + describe(stage.caller, call));
   }
 }
 

@@ -45,7 +45,7 @@ class Simulator {
 
     for (const Answer &answer : answers) {
       if (answer.at_ms > now_ms) continue;
-      caller.report_ready(sheet.machines[sheet.cues[answer.cue].machine].operator_, answer.cue);
+      caller.report_ready(sheet.machines[caller.movement(answer.cue).machine].operator_, answer.cue);
     }
     std::erase_if(answers, [&](const Answer &answer) { return answer.at_ms <= now_ms; });
 
@@ -82,7 +82,10 @@ class Simulator {
 
   void answer_soon(int64_t cue) { answers.push_back({cue, now_ms + answer_ms}); }
 
-  void start(int64_t cue) { machines[sheet.cues[cue].machine].target = sheet.cues[cue].target; }
+  void start(int64_t cue) {
+    cuecaller_Movement movement = caller.movement(cue);
+    machines[movement.machine].target = movement.target;
+  }
 
   void stop(int64_t revolve) {
     machines[revolve].target = machines[revolve].position;
