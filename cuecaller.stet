@@ -4,19 +4,21 @@
 // A panic would abort the host's process.
 must not panic
 
-part src/decisions, src/terms
+part src/decisions, src/takes, src/terms
 
 import ./src/catch_up { skip_needless_cues }
 import ./src/catch_up_rules { keeps_scenes_set, keeps_turns_clear, status_after_skip }
 import ./src/machinery { Movement, Reading, conflict, lift_out_of_position, rests_at }
 import ./src/plan { BadSheet, Plan }
 import ./src/prompter { Progress, Prompter, estimates_are_early, progress_to }
+import ./src/reset { list_reset, settings_at }
+import ./src/reset_rules { clears_each_turn, is_reset_for, reaches_settings, setting_of }
 import ./src/rules {
   edge_is_clear, has_mark, has_next_beat, has_reached, is_answered, is_lift_out, is_near,
   is_next_beat, is_pending, is_revolve, is_settled, is_under_way, must_be_apart, was_fired,
 }
 import ./src/sheet { Millis, Point, Position, Sheet, top }
-import ./src/sheet_rules { is_playable }
+import ./src/sheet_rules { is_in_script, is_playable }
 import ./src/status { SkipReason, Status }
 
 pub data Skip { cue: Int, reason: SkipReason }
@@ -38,7 +40,7 @@ pub type Call =
 
 // Why a cue can't go yet.
 pub type Hold =
-  // The actors haven't reached it.
+  // The actors haven't reached it, or the stage is being reset.
   | not_due
   // Its operator hasn't answered.
   | unanswered
@@ -59,63 +61,100 @@ pub type Refusal =
   | no_standby_yet
   // Only a cue that's unfired or stopped can be cut.
   | too_late_to_cut
+  // A take can't begin while a movement is running or stopped.
+  | movement_under_way
+  // A take can't begin until every machine is known to be at rest.
+  | machine_not_at_rest
 
-// One run of a show.
+type Phase = playing | resetting(Reset)
+
+data Reset {
+  // The line that the take is from, or 0 for the top.
+  line: u32,
+  // One for each machine.
+  settings: List<Position>,
+  // The number of this reset's first movement. The others follow it.
+  first: Size,
+}
+
+// One run of a show, with any number of takes.
 pub type Caller {
   plan: Plan,
-  // One for each cue.
+  // One for each of the sheet's cues, and then for each reset movement that has been listed.
   movements: List<Movement>,
   statuses: List<Status>,
+  // A skip that's in `owed_skips` counts as announced here.
   is_skip_announced: List<Bool>,
+  // The skips that the next `calls` announces for a new take, which may have replaced their
+  // statuses.
+  owed_skips: List<Skip> = [],
   // One for each machine.
   readings: List<Reading>,
   prompter: Prompter,
+  phase: Phase = :playing,
   now_ms: Millis = 0,
 }
-  claim @movements.size == @statuses.size == @is_skip_announced.size == @plan.sheet.cues.size
+  claim @movements.size == @statuses.size == @is_skip_announced.size
+  claim @movements.size >= @plan.sheet.cues.size
   claim every movement in @movements { 0 <= movement.machine < @plan.sheet.machines.size }
   claim every index, cue in @plan.sheet.cues {
     @movements[index] == Movement { machine: cue.machine, target: cue.target }
   }
   claim @readings.size == @plan.sheet.machines.size
   claim @prompter.is_following(@plan.sheet.script)
+  claim if @phase is :resetting(reset) { @is_current(reset) }
+  // **Set.** The sheet's cues aren't even on standby during a reset, and no reset movement outlasts
+  // one.
+  claim every cue, status in @statuses {
+    if @is_reset_movement(cue) {
+      @phase is not :playing or is_settled(status)
+    } else {
+      @phase is :playing or status is :waiting or is_settled(status)
+    }
+  }
   // **Apart.** A fired cue has nothing unsettled ahead of it that it conflicts with. So of two
   // conflicting cues, at most one is ever under way.
   claim every cue in 0..@statuses.size {
     if was_fired(@statuses[cue]) { @has_its_turn(cue) }
   }
   // **Apart.** A fired cue stays in the way until its machine arrives or it's cut.
-  claim every pub method except [report_position, cut] {
+  claim every pub method except [report_position, cut, new_take] {
     every cue, was in old @statuses {
       if was_fired(was) { is_settled(@statuses[cue]) == is_settled(was) }
     }
   }
-  claim every pub method { @plan == old @plan and @movements == old @movements }
+  claim every pub method { @plan == old @plan }
+  claim every pub method except [new_take] { @movements == old @movements and @phase == old @phase }
   claim every pub method {
     if fails { self == old self }
   }
-  // **Once.** Nothing makes a fired or skipped cue pending again.
-  claim every pub method {
+  // **Once.** Only a new take makes a fired or skipped cue pending again.
+  claim every pub method except [new_take] {
     every cue, was in old @statuses {
       (if was_fired(was) { was_fired(@statuses[cue]) })
         and (if is_settled(was) { @statuses[cue] == was })
     }
   }
+  claim every pub method except [calls, new_take] {
+    every cue, was in old @statuses { was_fired(@statuses[cue]) == was_fired(was) }
+  }
   // **Answered.** Only `calls` puts a cue on standby or sets it running.
   claim every pub method except [calls] {
     every cue, was in old @statuses {
-      was_fired(@statuses[cue]) == was_fired(was)
+      (if was_fired(@statuses[cue]) { was_fired(was) })
         and (if @statuses[cue] is :running { was is :running })
         and (if was is :waiting { @statuses[cue] is :waiting | :skipped(_) })
     }
   }
   // **Once.** Only the actors, the stage manager or the end of the show can skip a cue.
-  claim every pub method except [report_line, cut, end_show] {
+  claim every pub method except [report_line, cut, end_show, new_take] {
     every cue, was in old @statuses {
       if @statuses[cue] is :skipped(_) { @statuses[cue] == was }
     }
   }
-  claim every pub method except [calls] { @is_skip_announced == old @is_skip_announced }
+  claim every pub method except [calls, new_take] {
+    @is_skip_announced == old @is_skip_announced and @owed_skips == old @owed_skips
+  }
   // **Reached.** Only a line or a beat changes the actors' place, their pace or the count of beats.
   claim every pub method except [report_line, report_beat] { @prompter == old @prompter }
   claim every pub method except [report_line, report_beat, calls] { @now_ms == old @now_ms }
@@ -146,6 +185,8 @@ export fn Caller.new(sheet: Sheet) -> Caller fails BadSheet {
       and result.prompter.pace() == 100
       and result.statuses.all(status => status is :waiting)
       and not result.is_skip_announced.has(true)
+      and result.owed_skips.is_empty()
+      and result.phase is :playing
       and result.readings.all(reading => reading is :unknown)
   }
 
@@ -160,7 +201,7 @@ export fn Caller.new(sheet: Sheet) -> Caller fails BadSheet {
 }
 
 // An actor has spoken this line. If that skips part of the script, the missed cues that are still
-// needed become due, and the others are skipped.
+// needed become due, and the others are skipped. It's ignored during a reset.
 export fn Caller.report_line(edit self, now_ms: Millis, line: u32) -> Progress fails Refusal {
   claim if now_ms < old @now_ms {
     fails :clock_went_back
@@ -170,9 +211,12 @@ export fn Caller.report_line(edit self, now_ms: Millis, line: u32) -> Progress f
     succeeds and @now_ms == now_ms
   }
 
+  // **Set.** A line is ignored during a reset.
+  claim if succeeds and @phase is not :playing { result is :ignored and @prompter == old @prompter }
+
   // **Reached.** A line moves the place to that line, unless the actors had got there already.
   spec from = old @prompter.place()
-  claim if succeeds {
+  claim if succeeds and @phase is :playing {
     result == progress_to(@plan.sheet.script, from, Point { line })
   }
 
@@ -185,7 +229,7 @@ export fn Caller.report_line(edit self, now_ms: Millis, line: u32) -> Progress f
   }
 
   // **Reached.** Beats are counted afresh from any line that's reported, even one that's ignored.
-  claim if succeeds { @prompter.count == Point { line } }
+  claim if succeeds and @phase is :playing { @prompter.count == Point { line } }
 
   // **Warned.** The pace is measured from one line to the next.
   claim if succeeds and result is not :ignored {
@@ -196,40 +240,51 @@ export fn Caller.report_line(edit self, now_ms: Millis, line: u32) -> Progress f
 
   // **Caught up.** A missed cue is kept exactly if it's needed, and any reason that's given is
   // true.
+  spec before = (old self).cue_statuses()
   claim if succeeds and result is :skipped_ahead {
-    every cue, status in @statuses {
+    every cue, status in @cue_statuses() {
       status
-        == status_after_skip(@plan.sheet, old @statuses, @statuses, @readings, Point { line }, cue)
+        == status_after_skip(@plan.sheet, before, @cue_statuses(), @readings, Point { line }, cue)
     }
   }
 
   // **Caught up.** No scene that's left finds a machine out of place because of what's skipped, and
   // no turn waits for an edge lift because of it.
   claim if succeeds and result is :skipped_ahead {
-    keeps_scenes_set(@plan.sheet, old @statuses, @statuses, @readings, Point { line })
-      and keeps_turns_clear(@plan.sheet, old @statuses, @statuses, @readings)
+    keeps_scenes_set(@plan.sheet, before, @cue_statuses(), @readings, Point { line })
+      and keeps_turns_clear(@plan.sheet, before, @cue_statuses(), @readings)
   }
 
   if now_ms < @now_ms { fail :clock_went_back }
+  if @phase is not :playing {
+    if not @has_line(line) { fail :unknown_line }
+    @now_ms = now_ms
+    return :ignored
+  }
+
   progress = @prompter.hear_line(@plan.sheet.script, line, now_ms) else fail :unknown_line
   @now_ms = now_ms
   if progress is :skipped_ahead {
-    skip_needless_cues(@plan, edit @statuses, @readings, @prompter.place())
+    skip_needless_cues(@plan, edit @statuses[..@plan.sheet.cues.size], @readings, @prompter.place())
   }
 
   progress
 }
 
 // The clappers have been struck. The beat belongs to the line that was last reported, even if that
-// was ignored, and is itself ignored unless that makes it the script's next beat.
+// was ignored, and is itself ignored unless that makes it the script's next beat. It's ignored
+// during a reset too.
 export fn Caller.report_beat(edit self, now_ms: Millis) -> Progress fails Refusal {
   claim if now_ms < old @now_ms { fails :clock_went_back } else { succeeds and @now_ms == now_ms }
   claim @statuses == old @statuses and @prompter.has_same_timing(old @prompter)
 
+  // **Set.** A beat is ignored during a reset.
+  claim if succeeds and @phase is not :playing { result is :ignored and @prompter == old @prompter }
+
   // **Reached.** A beat moves the place on by one beat, if the count had got to that place and the
   // script has a beat there.
   spec from = old @prompter.place()
-  claim if succeeds {
+  claim if succeeds and @phase is :playing {
     if old @prompter.count == from and has_next_beat(@plan.sheet.script, from) {
       result is :advanced
         and is_next_beat(from, @prompter.place())
@@ -240,7 +295,7 @@ export fn Caller.report_beat(edit self, now_ms: Millis) -> Progress fails Refusa
   }
 
   // **Reached.** Every beat is counted, and it releases no cue but those that are on that beat.
-  claim if succeeds { @prompter.has_counted_beat(old @prompter) }
+  claim if succeeds and @phase is :playing { @prompter.has_counted_beat(old @prompter) }
   claim every cue in @plan.sheet.cues {
     if has_reached(@prompter.place(), cue.point) {
       has_reached(from, cue.point) or is_next_beat(old @prompter.count, cue.point)
@@ -249,7 +304,7 @@ export fn Caller.report_beat(edit self, now_ms: Millis) -> Progress fails Refusa
 
   if now_ms < @now_ms { fail :clock_went_back }
   @now_ms = now_ms
-  @prompter.hear_beat(@plan.sheet.script, now_ms)
+  if @phase is :playing { @prompter.hear_beat(@plan.sheet.script, now_ms) } else { :ignored }
 }
 
 // An operator answers a cue's standby, or is ready to carry on after a stop.
@@ -422,8 +477,83 @@ export fn Caller.end_show(edit self) {
   }
 }
 
-// Returns what to tell the crew now, and takes it as told. Any stops come first, and the rest are
-// in the sheet's order.
+// The stage manager asks for a new take from this line, or with 0, from the top. Returns the
+// numbers of the movements that reset the stage for it, in order. They're called just as cues are.
+export fn Caller.new_take(edit self, line: u32) -> List<Int> fails Refusal {
+  claim if not is_in_script(@plan.sheet.script, Point { line }) {
+    fails :unknown_line
+  } else if any was in old @statuses { is_under_way(was) } {
+    fails :movement_under_way
+  } else if any reading in @readings { reading is not :resting(_) } {
+    fails :machine_not_at_rest
+  } else {
+    succeeds
+  }
+
+  // **Once, answered.** Each cue from the line on starts afresh, and no other is left pending.
+  claim if succeeds {
+    every cue, was in old @statuses {
+      @statuses[cue]
+        == if @is_from(cue, Point { line }) {
+          :waiting
+        } else if is_pending(was) {
+          :skipped(:new_take)
+        } else {
+          was
+        }
+    }
+  }
+
+  // **Once.** No operator is left standing by, and no skip is lost or announced twice.
+  claim if succeeds {
+    every skip: Skip {
+      @owed_skips.count_of(skip)
+        == (old @owed_skips).count_of(skip) + Int((old self).is_owed_by_take(skip, Point { line }))
+    }
+  }
+
+  claim if succeeds {
+    every cue, status in @statuses { @is_skip_announced[cue] == (status is :skipped(_)) }
+  }
+
+  // **Set.** The movements get new numbers, and bring each machine to its setting.
+  spec count = old @movements.size
+  claim (old @movements).is_prefix_of(@movements)
+  claim if succeeds {
+    result.size == @movements.size - count
+      and every index, cue in result { cue == count + index and @statuses[cue] is :waiting }
+  }
+
+  claim if succeeds {
+    @phase is :resetting(reset)
+      and reset.line == line
+      and reset.first == count
+      and is_reset_for(@plan.sheet, @readings, reset.settings, @movements[count..])
+      and reaches_settings(@plan.sheet, @readings, reset.settings, @movements[count..])
+      and clears_each_turn(@plan.sheet, @readings, @movements[count..])
+  }
+
+  start = Point { line }
+  if start != top and not @has_line(line) { fail :unknown_line }
+  if @statuses.any(status => status.is_under_way()) { fail :movement_under_way }
+  if @readings.any(reading => reading is not :resting(_)) { fail :machine_not_at_rest }
+
+  settings = settings_at(@plan, start)
+  listed = list_reset(@plan.sheet, @readings, settings)
+  first = @movements.size
+  statuses = List.filled_by(first, cue => @status_in_take(cue, start))
+    + List.filled(listed.size, Status.waiting)
+
+  @owed_skips += @skips_for_take(start)
+  @is_skip_announced = statuses.map(status => status is :skipped(_))
+  @statuses = statuses
+  @movements += listed
+  @phase = :resetting(Reset { line, settings, first })
+  List.filled_by(listed.size, index => first + index)
+}
+
+// Returns what to tell the crew now, and takes it as told. Any stops come first, then the skips up
+// to a new take, and the rest are in order of their numbers.
 export fn Caller.calls(edit self, now_ms: Millis) -> List<Call> fails Refusal {
   claim if now_ms < old @now_ms { fails :clock_went_back } else { succeeds and @now_ms == now_ms }
 
@@ -469,13 +599,13 @@ export fn Caller.calls(edit self, now_ms: Millis) -> List<Call> fails Refusal {
   // their pace, none is unwarned with less time left than they asked for.
   claim if succeeds {
     every cue, status in @statuses {
-      if status is :waiting {
-        not has_reached(@prompter.place(), @plan.sheet.cues[cue].point)
-      }
+      if status is :waiting { not @has_come(cue) }
     }
   }
 
-  claim if succeeds and not @prompter.is_overdue(@plan.sheet.script, now_ms) {
+  claim if succeeds
+      and @phase is :playing
+      and not @prompter.is_overdue(@plan.sheet.script, now_ms) {
     every cue, status in @statuses {
       if status is :waiting {
         @prompter.on_pace_ms(@plan.cue_times[cue]) - now_ms > @warning_of(cue)
@@ -485,7 +615,7 @@ export fn Caller.calls(edit self, now_ms: Millis) -> List<Call> fails Refusal {
 
   // **Warned.** Whatever the actors have done so far, they can only leave an operator short of
   // warning by going quicker than the plan.
-  claim if succeeds {
+  claim if succeeds and @phase is :playing {
     every cue, status in @statuses {
       if status is :waiting {
         @prompter.unhurried_ms(@plan.sheet.script, @plan.cue_times[cue], now_ms) - now_ms
@@ -496,7 +626,9 @@ export fn Caller.calls(edit self, now_ms: Millis) -> List<Call> fails Refusal {
 
   // **Warned.** For a cue on a line, both of those hold of the lines alone, whatever the clappers
   // have done.
-  claim if succeeds and not @prompter.is_line_overdue(@plan.sheet.script, now_ms) {
+  claim if succeeds
+      and @phase is :playing
+      and not @prompter.is_line_overdue(@plan.sheet.script, now_ms) {
     every cue, status in @statuses {
       if status is :waiting and @is_on_line(cue) {
         @prompter.line_on_pace_ms(@plan.cue_times[cue]) - now_ms > @warning_of(cue)
@@ -504,7 +636,7 @@ export fn Caller.calls(edit self, now_ms: Millis) -> List<Call> fails Refusal {
     }
   }
 
-  claim if succeeds {
+  claim if succeeds and @phase is :playing {
     every cue, status in @statuses {
       if status is :waiting and @is_on_line(cue) {
         @prompter.line_unhurried_ms(@plan.sheet.script, @plan.cue_times[cue], now_ms) - now_ms
@@ -521,12 +653,14 @@ export fn Caller.calls(edit self, now_ms: Millis) -> List<Call> fails Refusal {
     }
   }
 
+  claim if succeeds { @owed_skips.is_empty() }
   claim if succeeds {
     every skip: Skip {
-      times(result, :skip(skip)) == Int(
-        old @statuses.get(skip.cue) == :skipped(skip.reason)
-          and not (old @is_skip_announced)[skip.cue]
-      )
+      times(result, :skip(skip))
+        == (old @owed_skips).count_of(skip) + Int(
+          old @statuses.get(skip.cue) == :skipped(skip.reason)
+            and not (old @is_skip_announced)[skip.cue]
+        )
     }
   }
 
@@ -560,11 +694,12 @@ export fn Caller.calls(edit self, now_ms: Millis) -> List<Call> fails Refusal {
   @now_ms = now_ms
 
   next = List.filled_by(@statuses.size, cue => @next_status(cue))
-  proof warnings_are_in_time(self)
+  proof if @phase is :playing { warnings_are_in_time(self) }
   stops = @stops()
   announcements = @announcements(next)
   proof counts_add_up(stops, announcements)
-  calls = stops + announcements
+  calls = stops + @owed_skips.map(skip => Call.skip(skip)) + announcements
+  @owed_skips.clear()
   @is_skip_announced = next.map(status => status is :skipped(_))
   @statuses = next
   calls

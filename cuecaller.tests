@@ -364,3 +364,84 @@ test "a request from the wrong operator, too early or too late changes nothing" 
   for index in 0..4 { expect caller.cut(index) fails :too_late_to_cut }
   expect caller == before
 }
+
+test "a take is refused until nothing is under way and every machine rests" {
+  var caller = answered(sheet_with([cue(1, trap, -900)]))
+  expect caller.call() == [:go(0)]
+  expect caller.new_take(13) fails :unknown_line
+  expect caller.new_take(1) fails :movement_under_way
+  caller.report_not_ready(trap, 0)
+  expect caller.new_take(1) fails :movement_under_way
+  caller.answer(0)
+  expect caller.new_take(1) fails :movement_under_way
+
+  caller.cut(0)
+  expect caller.new_take(1) fails :machine_not_at_rest
+  caller.report_position(trap, -400, true)
+  before = copy caller
+  expect caller.new_take(1) fails :machine_not_at_rest and caller == before
+  caller.report_position(trap, -400, false)
+  expect caller.new_take(1) == [1] and caller.status(0) == :waiting
+}
+
+test "a take starts every cue from its line afresh, and stands down those that were warned" {
+  var caller = midway()
+  caller.report_position(trap, 4000, false)
+  expect caller.new_take(0) == [7] and caller.movement(7) == Movement { machine: trap, target: 0 }
+  for index in 0..7 {
+    expect caller.status(index) == :waiting and caller.why_held(index) == :not_due
+    expect caller.report_ready(trap, index) fails :no_standby_yet
+  }
+
+  expect caller.call() == [skipped(4, :new_take), skipped(5, :new_take), :standby(7)]
+}
+
+test "a take skips what's pending before its line, and leaves what's over" {
+  var caller = midway()
+  caller.report_position(trap, 4000, false)
+  expect caller.new_take(10) == [7]
+  expect caller.call() == [4, 5, 6].map(index => skipped(index, :new_take)) + [:standby(7)]
+  expect [0, 1, 2].map(index => caller.status(index)) == [:done, :abandoned, :skipped(:cut)]
+  expect caller.call() == []
+}
+
+test "takes that follow each other lose no skip, and reuse no number" {
+  var caller = answered(sheet_with([cue(1, trap, -900), cue(1, curtain, 100)]))
+  caller.cut(1)
+  expect caller.new_take(1) == []
+  expect caller.new_take(2) == [2, 3]
+  expect caller.new_take(2) == [4, 5]
+  expect caller.call()
+    == [skipped(0, :new_take), skipped(1, :cut)]
+      + [0, 1, 2, 3].map(index => skipped(index, :new_take))
+      + [:standby(4), :standby(5)]
+  expect caller.movement(2) == caller.movement(4) and caller.status(2) == :skipped(:new_take)
+}
+
+test "reset movements are answered and held as cues are, in their own order" {
+  var caller =
+    start(sheet_with([cue(1, revolve, 90), cue(1, edge_lift, -900), cue(2, edge_lift, 0)]))
+  caller.report_position(edge_lift, 500, false)
+  expect caller.new_take(2) == [3, 4, 5]
+  expect caller.report_ready(edge_lift, 3) fails :no_standby_yet
+  _ = caller.call()
+  expect caller.report_ready(revolve, 3) fails :wrong_operator
+  for index in [4, 5] { caller.answer(index) }
+  expect caller.call() == []
+  expect [3, 4, 5].map(index => caller.why_held(index))
+    == [:unanswered, :behind_cue(3), :behind_cue(3)]
+
+  caller.cut(3)
+  expect caller.call() == [skipped(3, :cut)] and caller.why_held(4) == :lift_out(edge_lift)
+  caller.report_position(edge_lift, 0, false)
+  expect caller.call() == [:go(4)]
+}
+
+test "during a reset, lines and beats are ignored, and the sheet's cues wait" {
+  var caller = start(sheet_with([cue(1, trap, -900), cue(4, curtain, 100)]))
+  expect caller.new_take(4) == [2]
+  expect caller.report_line(40_000, 4) == :ignored and caller.report_beat(42_000) == :ignored
+  expect caller.report_line(42_000, each(0, 13)) fails :unknown_line
+  expect caller.report_line(41_000, 4) fails :clock_went_back
+  expect caller.call() == [skipped(0, :new_take), :standby(2)] and caller.why_held(1) == :not_due
+}

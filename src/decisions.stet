@@ -19,17 +19,20 @@ fn Caller.next_status(self, cue: Int) -> Status {
 fn Caller.is_due(self, cue: Int) -> Bool {
   proved require 0 <= cue < @statuses.size
 
-  not @prompter.place().is_before(@plan.sheet.cues[cue].point)
+  planned = @plan.sheet.cues.get(cue) else return true  // A reset movement is due at once.
+  @phase is :playing and not @prompter.place().is_before(planned.point)
 }
 
 fn Caller.needs_warning(self, cue: Int) -> Bool {
   proved require 0 <= cue < @statuses.size
   claim result == @is_time_to_warn(cue, @now_ms)
 
+  if @is_due(cue) { return true }
+  if @phase is not :playing { return false }
+
   sheet = @plan.sheet
   operator = sheet.operators[sheet.machines[@movements[cue].machine].operator]
-  @is_due(cue)
-    or @prompter.ms_until(sheet.script, @plan.cue_times[cue], @now_ms) <= operator.warning_ms
+  @prompter.ms_until(sheet.script, @plan.cue_times[cue], @now_ms) <= operator.warning_ms
 }
 
 fn Caller.hold(self, cue: Int) -> Hold? {
@@ -42,7 +45,10 @@ fn Caller.hold(self, cue: Int) -> Hold? {
 
   sheet = @plan.sheet
   machine = @movements[cue].machine
-  for earlier in 0..cue {
+
+  // A reset movement doesn't wait for the sheet's cues, which come after it.
+  first = if cue < sheet.cues.size { 0 } else { sheet.cues.size }
+  for earlier in first..cue {
     if not @statuses[earlier].is_over() and conflict(sheet, machine, @movements[earlier].machine) {
       return :behind_cue(earlier)
     }

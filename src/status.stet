@@ -13,6 +13,8 @@ pub type SkipReason =
   | cut
   // The show ended before it could go.
   | show_ended
+  // The stage manager asked for a new take.
+  | new_take
 
 pub type Status =
   // Its operator hasn't been warned yet.
@@ -31,7 +33,7 @@ pub type Status =
   | done
   // It has had its go, and was cut after it was stopped.
   | abandoned
-  // It will never have a go.
+  // It won't have a go in this take.
   | skipped(SkipReason)
 
 // Whether the cue has neither had its go nor been skipped.
@@ -40,5 +42,5 @@ pub fn Status.is_pending(self) -> Bool { self is :waiting | :standing_by | :read
 // Whether the cue has had its go, and its machine hasn't arrived.
 pub fn Status.is_under_way(self) -> Bool { self is :running | :stopped | :ready_to_resume }
 
-// Whether the cue is out of the way for good.
+// Whether the cue is out of the way for the rest of this take.
 pub fn Status.is_over(self) -> Bool { self is :done | :abandoned | :skipped(_) }

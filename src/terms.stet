@@ -12,9 +12,30 @@ spec fn Caller.operator_of(self, cue: Int) -> Int {
 
 spec fn Caller.is_on_line(self, cue: Int) -> Bool { @plan.sheet.cues.get(cue)?.point.beat == 0 }
 
+// The statuses of the sheet's cues, without those of the reset movements.
+spec fn Caller.cue_statuses(self) -> [Status] { @statuses[..@plan.sheet.cues.size] }
+
+spec fn Caller.is_reset_movement(self, cue: Int) -> Bool {
+  @plan.sheet.cues.size <= cue < @movements.size
+}
+
+// A reset movement is due at once, and one of the sheet's cues when the actors reach it in a take.
+spec fn Caller.has_come(self, cue: Int) -> Bool {
+  @is_reset_movement(cue)
+    or (@phase is :playing
+      and @plan.sheet.cues.get(cue) is some(planned)
+      and has_reached(@prompter.place(), planned.point))
+}
+
+// The sheet's cues have their order, and the reset movements have theirs.
+spec fn Caller.is_ahead_of(self, earlier: Int, cue: Int) -> Bool {
+  0 <= earlier < cue and @is_reset_movement(earlier) == @is_reset_movement(cue)
+}
+
 spec fn Caller.has_its_turn(self, cue: Int) -> Bool {
   every earlier, status in @statuses {
-    if earlier < cue and must_be_apart(@plan.sheet, @machine_of(cue), @machine_of(earlier)) {
+    if @is_ahead_of(earlier, cue)
+        and must_be_apart(@plan.sheet, @machine_of(cue), @machine_of(earlier)) {
       is_settled(status)
     }
   }
@@ -24,20 +45,20 @@ spec fn Caller.warning_of(self, cue: Int) -> Int {
   @plan.sheet.operators.get(@operator_of(cue))?.warning_ms else 0
 }
 
-// The actors have reached the cue, or are expected there within its operator's warning time.
+// The cue is due, or the actors are expected there within its operator's warning time.
 spec fn Caller.is_time_to_warn(self, cue: Int, now_ms: Millis) -> Bool {
   @has_cue(cue)
-    and (has_reached(@prompter.place(), @plan.sheet.cues[cue].point)
-      or @prompter.expected_ms(@plan.sheet.script, @plan.cue_times[cue], now_ms)
-        <= now_ms + @warning_of(cue))
+    and (@has_come(cue)
+      or (@phase is :playing
+        and @prompter.expected_ms(@plan.sheet.script, @plan.cue_times[cue], now_ms)
+          <= now_ms + @warning_of(cue)))
 }
 
 // The cue is due and answered, and nothing is in its way.
 spec fn Caller.may_go(self, cue: Int) -> Bool {
   0 <= cue < @statuses.size
-    and cue < @plan.sheet.cues.size
     and is_answered(@statuses[cue])
-    and has_reached(@prompter.place(), @plan.sheet.cues[cue].point)
+    and @has_come(cue)
     and @has_its_turn(cue)
     and (if is_revolve(@plan.sheet, @machine_of(cue)) { edge_is_clear(@plan.sheet, @readings) })
     and every other, reading in @readings {
@@ -48,9 +69,9 @@ spec fn Caller.may_go(self, cue: Int) -> Bool {
 spec fn Caller.is_held_by(self, cue: Int, hold: Hold) -> Bool {
   machine = @machine_of(cue)
   @has_cue(cue) and match hold {
-    :not_due => not has_reached(@prompter.place(), @plan.sheet.cues[cue].point)
+    :not_due => not @has_come(cue)
     :unanswered => not is_answered(@statuses[cue])
-    :behind_cue(earlier) => 0 <= earlier < cue
+    :behind_cue(earlier) => @is_ahead_of(earlier, cue)
       and not is_settled(@statuses[earlier])
       and must_be_apart(@plan.sheet, machine, @machine_of(earlier))
     :lift_out(lift) =>
@@ -65,6 +86,35 @@ spec fn Caller.must_stop(self, machine: Int) -> Bool {
     and not edge_is_clear(@plan.sheet, @readings)
     and (@readings.get(machine) == :moving
       or any cue, status in @statuses { status is :running and @machine_of(cue) == machine })
+}
+
+// It's one of the sheet's cues, and is at `start` or after it.
+spec fn Caller.is_from(self, cue: Int, start: Point) -> Bool {
+  @plan.sheet.cues.get(cue) is some(planned) and has_reached(planned.point, start)
+}
+
+// A take from `start` finds this skip unannounced, or else it drops the cue or stands it down.
+spec fn Caller.is_owed_by_take(self, skip: Skip, start: Point) -> Bool {
+  status = @statuses.get(skip.cue) else return false
+  if status is :skipped(reason) {
+    return reason == skip.reason and @is_skip_announced.get(skip.cue) == false
+  }
+
+  skip.reason is :new_take
+    and is_pending(status)
+    and not (status is :waiting and @is_from(skip.cue, start))
+}
+
+// The reset has the settings for its line, and the movements of earlier resets are over.
+spec fn Caller.is_current(self, reset: Reset) -> Bool {
+  start = Point { line: reset.line }
+  is_in_script(@plan.sheet.script, start)
+    and reset.settings.size == @plan.sheet.machines.size
+    and (every machine, setting in reset.settings {
+      setting == setting_of(@plan.sheet, machine, start)
+    })
+    and @plan.sheet.cues.size <= reset.first <= @statuses.size
+    and every cue in @plan.sheet.cues.size..reset.first { is_settled(@statuses[cue]) }
 }
 
 spec fn times(calls: [Call], call: Call) -> Int { calls.count(each => each == call) }
@@ -85,6 +135,8 @@ proof fn counts_add_up(stops: [Call], others: [Call]) {
 }
 
 proof fn warnings_are_in_time(caller: Caller) {
+  require caller.phase is :playing
+
   spec prompter = caller.prompter
   spec script = caller.plan.sheet.script
   spec now_ms = caller.now_ms

@@ -23,6 +23,7 @@ static const char *describe(cuecaller_SkipReason reason) {
     case cuecaller_SkipReason_already_in_place: return "it's already there";
     case cuecaller_SkipReason_cut: return "it was cut";
     case cuecaller_SkipReason_show_ended: return "the show is over";
+    case cuecaller_SkipReason_new_take: return "there's a new take";
   }
   std::abort();
 }
