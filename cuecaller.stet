@@ -15,7 +15,8 @@ import ./src/reset { list_reset, settings_at }
 import ./src/reset_rules { clears_each_turn, is_reset_for, reaches_settings, setting_of }
 import ./src/rules {
   edge_is_clear, has_mark, has_next_beat, has_reached, is_answered, is_lift_out, is_near,
-  is_next_beat, is_pending, is_revolve, is_settled, is_under_way, must_be_apart, was_fired,
+  is_next_beat, is_pending, is_resting_at, is_revolve, is_settled, is_under_way, must_be_apart,
+  was_fired,
 }
 import ./src/sheet { Millis, Point, Position, Sheet, top }
 import ./src/sheet_rules { is_in_script, is_playable }
@@ -37,6 +38,8 @@ pub type Call =
   | resume(Int)
   // This cue won't go, so its operator can stand down.
   | skip(Skip)
+  // The reset is over, so the actors can begin the take.
+  | stage_set
 
 // Why a cue can't go yet.
 pub type Hold =
@@ -66,7 +69,11 @@ pub type Refusal =
   // A take can't begin until every machine is known to be at rest.
   | machine_not_at_rest
 
-type Phase = playing | resetting(Reset)
+type Phase =
+  | playing
+  | resetting(Reset)
+  // The show was ended during a reset, so the stage won't be called set.
+  | called_off
 
 data Reset {
   // The line that the take is from, or 0 for the top.
@@ -124,7 +131,9 @@ pub type Caller {
     }
   }
   claim every pub method { @plan == old @plan }
-  claim every pub method except [new_take] { @movements == old @movements and @phase == old @phase }
+  claim every pub method except [new_take] { @movements == old @movements }
+  // **Set.** Only `new_take` begins a reset, and only `calls` or the end of the show ends one.
+  claim every pub method except [new_take, calls, end_show] { @phase == old @phase }
   claim every pub method {
     if fails { self == old self }
   }
@@ -155,8 +164,9 @@ pub type Caller {
   claim every pub method except [calls, new_take] {
     @is_skip_announced == old @is_skip_announced and @owed_skips == old @owed_skips
   }
-  // **Reached.** Only a line or a beat changes the actors' place, their pace or the count of beats.
-  claim every pub method except [report_line, report_beat] { @prompter == old @prompter }
+  // **Reached.** Only a line, a beat or "stage set" changes the actors' place, their pace or the
+  // count of beats.
+  claim every pub method except [report_line, report_beat, calls] { @prompter == old @prompter }
   claim every pub method except [report_line, report_beat, calls] { @now_ms == old @now_ms }
   // **Answered.** Only `report_ready` answers one.
   claim every pub method except [report_ready] {
@@ -464,7 +474,8 @@ export fn Caller.cut(edit self, cue: Int) fails Refusal {
   }
 }
 
-// Skips every cue that hasn't been fired. Movements that are under way are still watched.
+// Skips every cue and reset movement that hasn't been fired. Movements that are under way are still
+// watched.
 export fn Caller.end_show(edit self) {
   // **Once.** No cue is left over.
   claim every status in @statuses { was_fired(status) or status is :skipped(_) }
@@ -472,6 +483,10 @@ export fn Caller.end_show(edit self) {
     @statuses[cue] == if is_pending(was) { :skipped(:show_ended) } else { was }
   }
 
+  // **Set.** A reset is called off.
+  claim @phase == if old @phase is :playing { :playing } else { :called_off }
+
+  if @phase is :resetting(_) { @phase = :called_off }
   for edit status in @statuses {
     if status.is_pending() { status = :skipped(:show_ended) }
   }
@@ -553,7 +568,8 @@ export fn Caller.new_take(edit self, line: u32) -> List<Int> fails Refusal {
 }
 
 // Returns what to tell the crew now, and takes it as told. Any stops come first, then the skips up
-// to a new take, and the rest are in order of their numbers.
+// to a new take, and the rest are in order of their numbers. "Stage set" comes after all of the
+// skips, and before the standbys.
 export fn Caller.calls(edit self, now_ms: Millis) -> List<Call> fails Refusal {
   claim if now_ms < old @now_ms { fails :clock_went_back } else { succeeds and @now_ms == now_ms }
 
@@ -690,13 +706,42 @@ export fn Caller.calls(edit self, now_ms: Millis) -> List<Call> fails Refusal {
     }
   }
 
+  // **Set.** The stage is called set exactly when no machine is awaited, and that begins the take.
+  claim if succeeds { times(result, :stage_set) == Int((old self).is_stage_set()) }
+  claim if succeeds {
+    if old @phase is :resetting(reset) and result.has(:stage_set) {
+      @phase is :playing and @prompter.is_starting(@plan.sheet.script, reset.line, now_ms)
+    } else {
+      @phase == old @phase and @prompter == old @prompter
+    }
+  }
+
+  // **Set.** The actors never begin with scenery moving or out of place, unless its movement was
+  // cut.
+  claim if succeeds and old @phase is :resetting(reset) and @phase is :playing {
+    every machine, reading in @readings {
+      reading is :resting(_)
+        and ((old self).has_cut(reset, machine)
+          or (setting_of(@plan.sheet, machine, Point { line: reset.line }) is some(setting)
+            and is_resting_at(@plan.sheet, @readings, machine, setting)))
+    }
+  }
+
   if now_ms < @now_ms { fail :clock_went_back }
   @now_ms = now_ms
+
+  var is_set = false
+  if @phase is :resetting(reset) and @waiting_for().is_empty() {
+    @prompter = Prompter.new(@plan.sheet.script, reset.line, now_ms)
+    @phase = :playing
+    is_set = true
+  }
 
   next = List.filled_by(@statuses.size, cue => @next_status(cue))
   proof if @phase is :playing { warnings_are_in_time(self) }
   stops = @stops()
-  announcements = @announcements(next)
+  var announcements = @announcements(next)
+  if is_set { announcements = with_stage_set(announcements) }
   proof counts_add_up(stops, announcements)
   calls = stops + @owed_skips.map(skip => Call.skip(skip)) + announcements
   @owed_skips.clear()
@@ -705,7 +750,15 @@ export fn Caller.calls(edit self, now_ms: Millis) -> List<Call> fails Refusal {
   calls
 }
 
-// Which machine a cue moves, and where to.
+// The machines that "stage set" is waiting for. There are none outside a reset.
+export fn Caller.waiting_for(self) -> List<Int> {
+  claim every machine: Int { result.has(machine) == @is_awaited(machine) }
+
+  :resetting(reset) = @phase else return []
+  List.filled_by(@readings.size, machine => machine).filter(machine => not @is_set(reset, machine))
+}
+
+// Which machine a cue or a reset movement moves, and where to.
 export fn Caller.movement(self, cue: Int) -> Movement fails Refusal {
   claim if @has_cue(cue) { succeeds and result == @movements[cue] } else { fails :unknown_cue }
 

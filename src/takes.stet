@@ -39,3 +39,28 @@ fn Caller.skips_for_take(self, start: Point) -> List<Skip> {
 
   skips
 }
+
+// Whether the reset is done with this machine.
+fn Caller.is_set(self, reset: Reset, machine: Int) -> Bool {
+  proved require @phase == :resetting(reset) and 0 <= machine < @readings.size
+  claim result == not @is_awaited(machine)
+
+  var was_cut = false
+  for cue in reset.first..@movements.size {
+    if @movements[cue].machine != machine { continue }
+    if not @statuses[cue].is_over() { return false }
+    if @statuses[cue] is :abandoned | :skipped(:cut) { was_cut = true }
+  }
+
+  if was_cut { return @readings[machine] is :resting(_) }
+  rests_at(@plan.sheet.machines[machine], @readings[machine], reset.settings[machine])
+}
+
+// Operators are stood down before the stage is called set, and warned for the new take after it.
+fn with_stage_set(calls: [Call]) -> List<Call> {
+  claim every call: Call {
+    times(result, call) == times(calls, call) + Int(call is :stage_set)
+  }
+
+  calls.filter(call => call is :skip(_)) + [:stage_set] + calls.filter(call => call is not :skip(_))
+}

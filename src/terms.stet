@@ -117,13 +117,38 @@ spec fn Caller.is_current(self, reset: Reset) -> Bool {
     and every cue in @plan.sheet.cues.size..reset.first { is_settled(@statuses[cue]) }
 }
 
+// One of this reset's movements of the machine was cut, before its go or after a stop.
+spec fn Caller.has_cut(self, reset: Reset, machine: Int) -> Bool {
+  any cue, status in @statuses {
+    cue >= reset.first and @machine_of(cue) == machine and status is :skipped(:cut) | :abandoned
+  }
+}
+
+// In a reset, the machine has a movement that isn't over, or doesn't rest where it should.
+spec fn Caller.is_awaited(self, machine: Int) -> Bool {
+  :resetting(reset) = @phase else return false
+  setting = reset.settings.get(machine) else return false
+  if any cue, status in @statuses {
+    @is_reset_movement(cue) and @machine_of(cue) == machine and not is_settled(status)
+  } {
+    return true
+  }
+
+  if @has_cut(reset, machine) { return @readings.get(machine) is not some(:resting(_)) }
+  not is_resting_at(@plan.sheet, @readings, machine, setting)
+}
+
+spec fn Caller.is_stage_set(self) -> Bool {
+  @phase is :resetting(_) and every machine in 0..@readings.size { not @is_awaited(machine) }
+}
+
 spec fn times(calls: [Call], call: Call) -> Int { calls.count(each => each == call) }
 
 spec fn cue_of(call: Call) -> Int {
   match call {
     :standby(cue) | :go(cue) | :resume(cue) => cue
     :skip(skip) => skip.cue
-    :stop(_) => -1
+    :stop(_) | :stage_set => -1
   }
 }
 

@@ -85,6 +85,7 @@ fn Stage.frame(edit self, edit rng: random.Rng, slowness: Int) {
         @begin(index)
       }
       :skip(skip) => @close(skip.cue)
+      :stage_set => panic("no take was asked for")
       :stop(machine) => {
         if @is_moving(machine) { @coasting.add(machine) }
         for index in @moving.keys() + @halted.keys() {

@@ -36,6 +36,7 @@ static std::string describe(const cues::Caller &caller, const cues::Call &call) 
     case cuecaller_Call_stop: return std::string("STOP    ") + play::machine_names[call.stop];
     case cuecaller_Call_skip:
       return "skip    " + movement(caller, call.skip.cue) + ": " + describe(call.skip.reason);
+    case cuecaller_Call_stage_set: return "STAGE SET";
   }
   std::abort();
 }

@@ -77,6 +77,7 @@ class Simulator {
       case cuecaller_Call_resume: return start(call.resume);
       case cuecaller_Call_stop: return stop(call.stop);
       case cuecaller_Call_skip: return;
+      case cuecaller_Call_stage_set: return;
     }
   }
 
