@@ -1,16 +1,14 @@
-// Makes random shows that can be played from where their machines start.
+// Makes random shows that can be played from their opening positions.
 
 import random
 import ../src/sheet {
   Clash, Cue, Kind, Machine, Mark, Operator, Point, Position, Scene, Sheet, top,
 }
 
-pub data Show { sheet: Sheet, starts: List<Position> }
-
 // There are few, so that a machine is often sent where it already is.
 const positions: [Position; 3] = [0, 90, 180]
 
-pub fn random_show(edit rng: random.Rng) -> Show {
+pub fn random_show(edit rng: random.Rng) -> Sheet {
   operators =
     List.filled_by(1 + rng.below(3), _ => Operator { warning_ms: u32(rng.below(30) * 1000) })
 
@@ -22,6 +20,7 @@ pub fn random_show(edit rng: random.Rng) -> Show {
     kind,
     operator: rng.below(operators.size),
     tolerance: u32(rng.below(6)),
+    opening: positions[rng.below(3)],
   })
 
   clashes = List.filled_by(rng.below(4), _ => Clash {
@@ -29,12 +28,11 @@ pub fn random_show(edit rng: random.Rng) -> Show {
     second: rng.below(kinds.size),
   })
 
-  starts = List.filled_by(kinds.size, _ => positions[rng.below(3)])
   script = random_script(edit rng)
   points = [top] + script.map(mark => mark.point)
   scenes = random_scenes(edit rng, points, kinds.size)
-  cues = random_cues(edit rng, points, kinds, starts)
-  Show { sheet: Sheet { operators, machines, clashes, script, scenes, cues }, starts }
+  cues = random_cues(edit rng, points, kinds, machines.map(machine => machine.opening))
+  Sheet { operators, machines, clashes, script, scenes, cues }
 }
 
 // Line numbers have gaps, beats may come before the first line, and marks may be planned together.

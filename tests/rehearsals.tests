@@ -3,12 +3,11 @@
 import random
 import ../cuecaller { Caller }
 import ../src/sheet { Point, Position, Sheet, top }
-import ./random_shows { Show, random_show }
+import ./random_shows { random_show }
 
 type Stage {
   sheet: Sheet,
   caller: Caller,
-  starts: List<Position>,
   positions: List<Position>,
   // How many of the script's marks are behind the actors.
   marks_done: Int = 0,
@@ -21,16 +20,23 @@ type Stage {
   halted: Set<Int> = Set(),
   coasting: Set<Int> = Set(),
   fired_or_skipped: Set<Int> = Set(),
+  // The cues that have had a standby, and neither a go nor a skip since.
+  warned: Set<Int> = Set(),
+  // The movements of the latest reset, and until the stage is called set, where its machines
+  // belong.
+  reset: List<Int> = [],
+  settings: Map<Int, Position>? = none,
 }
 
-fn Stage.new(show: Show) -> Stage {
+fn Stage.new(sheet: Sheet) -> Stage {
   Stage {
-    sheet: show.sheet,
-    caller: Caller.new(show.sheet),
-    starts: show.starts,
-    positions: show.starts,
+    sheet,
+    caller: Caller.new(sheet),
+    positions: sheet.machines.map(machine => machine.opening),
   }
 }
+
+fn Stage.machine_of(self, index: Int) -> Int { @caller.movement(index).machine }
 
 fn Stage.has_reached(self, point: Point) -> Bool {
   point == top or @sheet.script[..@marks_done].any(mark => mark.point == point)
@@ -38,12 +44,10 @@ fn Stage.has_reached(self, point: Point) -> Bool {
 
 fn Stage.is_at_end(self) -> Bool { @marks_done == @sheet.script.size }
 
-fn Stage.operator_of(self, index: Int) -> Int {
-  @sheet.machines[@sheet.cues[index].machine].operator
-}
+fn Stage.operator_of(self, index: Int) -> Int { @sheet.machines[@machine_of(index)].operator }
 
 fn Stage.is_moving(self, machine: Int) -> Bool {
-  @coasting.has(machine) or @moving.any(index => @sheet.cues[index].machine == machine)
+  @coasting.has(machine) or @moving.any(index => @machine_of(index) == machine)
 }
 
 fn Stage.edge_lifts(self) -> List<Int> {
@@ -63,7 +67,7 @@ fn Stage.frame(edit self, edit rng: random.Rng, slowness: Int) {
 
   for index in @moving.keys() {
     if rng.below(slowness) > 0 { continue }
-    @positions[@sheet.cues[index].machine] = @sheet.cues[index].target
+    @positions[@machine_of(index)] = @caller.movement(index).target
     _ = @moving.swap_remove(index)
   }
 
@@ -75,7 +79,11 @@ fn Stage.frame(edit self, edit rng: random.Rng, slowness: Int) {
   @now_ms += 1000
   for call in @caller.calls(@now_ms) {
     match call {
-      :standby(index) => @asked.add(index)
+      :standby(index) => {
+        expect not @warned.has(index) and @reset.has(index) == (@settings is not none)
+        @warned.add(index)
+        @asked.add(index)
+      }
       :go(index) => {
         @close(index)
         @begin(index)
@@ -85,11 +93,11 @@ fn Stage.frame(edit self, edit rng: random.Rng, slowness: Int) {
         @begin(index)
       }
       :skip(skip) => @close(skip.cue)
-      :stage_set => panic("no take was asked for")
+      :stage_set => @begin_take()
       :stop(machine) => {
         if @is_moving(machine) { @coasting.add(machine) }
         for index in @moving.keys() + @halted.keys() {
-          if @sheet.cues[index].machine == machine { @halt(index) }
+          if @machine_of(index) == machine { @halt(index) }
         }
       }
     }
@@ -99,7 +107,7 @@ fn Stage.frame(edit self, edit rng: random.Rng, slowness: Int) {
 }
 
 fn Stage.expect_safe(self) {
-  if @moving.any(index => @sheet.machines[@sheet.cues[index].machine].kind is :revolve) {
+  if @moving.any(index => @sheet.machines[@machine_of(index)].kind is :revolve) {
     for lift in @edge_lifts() { expect @positions[lift] == 0 and not @is_moving(lift) }
   }
 
@@ -111,13 +119,14 @@ fn Stage.expect_safe(self) {
 fn Stage.close(edit self, index: Int) {
   expect not @fired_or_skipped.has(index)
   @fired_or_skipped.add(index)
+  _ = @warned.swap_remove(index)
 }
 
 fn Stage.begin(edit self, index: Int) {
-  cue = @sheet.cues[index]
-  expect @answered.has(index) and @has_reached(cue.point)
-  expect not @is_moving(cue.machine)
-  if @edge_lifts().has(cue.machine) { expect @coasting.is_empty() }
+  expect @answered.has(index)
+  expect @reset.has(index) or (@settings is none and @has_reached(@sheet.cues[index].point))
+  expect not @is_moving(@machine_of(index))
+  if @edge_lifts().has(@machine_of(index)) { expect @coasting.is_empty() }
   _ = @answered.swap_remove(index)
   _ = @halted.swap_remove(index)
   @moving.add(index)
@@ -139,6 +148,11 @@ fn Stage.perform(edit self, index: Int) {
     @caller.report_beat(@now_ms)
   }
 
+  if @settings is not none {
+    expect progress == :ignored
+    return
+  }
+
   expect progress == if index == @marks_done { :advanced } else { :skipped_ahead }
   @marks_done = index + 1
 }
@@ -151,10 +165,42 @@ fn Stage.speak(edit self, edit rng: random.Rng) {
   @perform(if @sheet.script.get(later)?.point.beat == 0 { later } else { @marks_done })
 }
 
+// Asks for a take from the top or from any line, and runs the frame that announces it.
+fn Stage.ask_for_take(edit self, edit rng: random.Rng) {
+  starts = [top] + @sheet.script.map(mark => mark.point).filter(point => point.beat == 0)
+  start = starts[rng.below(starts.size)]
+  @reset = @caller.new_take(start.line)
+  expect @moving.is_empty() and @coasting.is_empty()
+
+  var settings = Map<Int, Position>()
+  for index, machine in @sheet.machines { settings[index] = machine.opening }
+  for cue in @sheet.cues {
+    if cue.point.line < start.line { settings[cue.machine] = cue.target }
+  }
+
+  @settings = settings
+  @marks_done = @sheet.script.count(mark => mark.point.line < start.line)
+  (@asked, @answered, @halted) = (Set(), Set(), Set())
+  @frame(edit rng, 1)
+  for index, cue in @sheet.cues {
+    if cue.point.line >= start.line {
+      _ = @fired_or_skipped.swap_remove(index)
+    } else {
+      expect @fired_or_skipped.has(index)
+    }
+  }
+}
+
+fn Stage.begin_take(edit self) {
+  settings = @settings.take() else panic("the stage isn't being reset")
+  expect @moving.is_empty() and @coasting.is_empty() and @warned.is_empty()
+  for machine, setting in settings { expect @positions[machine] == setting }
+}
+
 // Once the crew has caught up, no cue that's due is stuck, and the scene's machines are where
 // they'd be if every cue so far had run.
 fn Stage.expect_scene_set(self) {
-  var planned = copy @starts
+  var planned = @sheet.machines.map(machine => machine.opening)
   for index, due in @sheet.cues {
     if not @has_reached(due.point) { break }
     expect @fired_or_skipped.has(index)
@@ -267,7 +313,7 @@ test "at the planned pace, each operator gets just the warning that they asked f
 
 test "whatever the clappers do, unhurried lines give their cues a full warning" (seed: u32) {
   var rng = random.new(seed)
-  sheet = random_show(edit rng).sheet
+  sheet = random_show(edit rng)
   var caller = Caller.new(sheet), warned_ms = Map<Int, u32>()
   var now_ms: u32 = 0, delay_ms: u32 = 0
   for mark in sheet.script {
@@ -293,4 +339,74 @@ test "whatever the clappers do, unhurried lines give their cues a full warning" 
       expect warned_ms.get(index) is some(at_ms) and at_ms <= max(Int(now_ms) - warning_ms, 0)
     }
   }
+}
+
+test "wherever takes begin, the stage is called set and each scene ends up set" (seed: u32) {
+  var rng = random.new(seed)
+  var stage = Stage.new(random_show(edit rng))
+  for _ in 0..4 {
+    // The actors get a little way, and may be stopped while the crew is behind.
+    for _ in 0..rng.below(5) {
+      stage.speak(edit rng)
+      stage.frame(edit rng, 3)
+    }
+
+    while not stage.moving.is_empty() { stage.frame(edit rng, 2) }
+    if rng.below(4) == 0 { stage.caller.end_show() }
+    stage.positions[rng.below(stage.positions.size)] = 45
+    for machine, position in stage.positions {
+      stage.caller.report_position(machine, position, false)
+    }
+
+    stage.ask_for_take(edit rng)
+    for _ in 0..stage.reset.size + 1 { stage.frame(edit rng, 1) }
+    expect stage.settings is none
+
+    stage.speak(edit rng)
+    for _ in 0..stage.sheet.cues.size + 3 { stage.frame(edit rng, 1) }
+    stage.expect_scene_set()
+  }
+}
+
+test "slips and cuts never make a reset unsafe, or have it called set too soon" (seed: u32) {
+  var rng = random.new(seed)
+  var stage = Stage.new(random_show(edit rng))
+  lifts = stage.edge_lifts()
+  var count = stage.sheet.cues.size
+  for _ in 0..150 {
+    stage.frame(edit rng, 2)
+    index = rng.choice(stage.answered.keys() + stage.moving.keys())
+    match (rng.below(16), index) {
+      (0 | 1, _) => stage.speak(edit rng)
+      (2, _) => stage.positions[rng.below(stage.positions.size)] = 45
+      (3 | 4, _) => for lift in lifts { stage.positions[lift] = 0 }
+      (5, some(chosen)) if not stage.moving.has(chosen) => {
+        stage.caller.cut(chosen) catch :too_late_to_cut { continue }
+        machine = stage.machine_of(chosen)
+        if stage.reset.has(chosen) and edit stage.settings is some(settings) {
+          _ = settings.swap_remove(machine)
+        }
+      }
+      (6, some(chosen)) => {
+        stage.caller.report_not_ready(stage.operator_of(chosen), chosen)
+        stage.halt(chosen)
+      }
+      (7 | 8, _) => {
+        stage.ask_for_take(edit rng) catch _ {
+          expect not (stage.moving.is_empty()
+            and stage.halted.is_empty()
+            and stage.coasting.is_empty())
+          continue
+        }
+
+        expect stage.reset == List.filled_by(stage.reset.size, at => count + at)
+        count += stage.reset.size
+      }
+      else => {}
+    }
+  }
+
+  stage.caller.end_show()
+  stage.frame(edit rng, 1)
+  expect stage.fired_or_skipped.size == count
 }
