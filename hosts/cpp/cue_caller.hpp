@@ -1,9 +1,11 @@
 // A C++ face for the generated header. It frees what the library makes, and throws what it refuses.
 #pragma once
 
+#include <memory>
 #include <optional>
 #include <stdexcept>
 #include <string>
+#include <type_traits>
 #include <vector>
 
 #include "cuecaller.h"
@@ -41,7 +43,7 @@ struct Refused : std::runtime_error {
       : runtime_error("cuecaller_Refusal " + std::to_string(why)), why(why) {}
 };
 
-// One run of a show. Use it from one thread at a time.
+// One run of a show, with any number of takes. Use it from one thread at a time.
 class Caller {
  public:
   // The library keeps its own copy of the sheet.
@@ -96,16 +98,21 @@ class Caller {
   }
 
   std::vector<Call> calls(uint32_t now_ms) {
-    struct Owned {
-      cuecaller_CallList list;
-      ~Owned() { cuecaller_drop_CallList(&list); }
-    } owned{checked(cuecaller_Caller_calls(&handle, now_ms)).ok};
-    return {owned.list.data, owned.list.data + owned.list.size};
+    return consume(checked(cuecaller_Caller_calls(&handle, now_ms)).ok, cuecaller_drop_CallList);
   }
 
   void cut(int64_t cue) { checked(cuecaller_Caller_cut(&handle, cue)); }
 
   void end_show() { cuecaller_Caller_end_show(&handle); }
+
+  // Line 0 is the top of the show. Returns the numbers of the reset movements.
+  std::vector<int64_t> new_take(uint32_t line) {
+    return consume(checked(cuecaller_Caller_new_take(&handle, line)).ok, cuecaller_drop_IntList);
+  }
+
+  std::vector<int64_t> waiting_for() const {
+    return consume(cuecaller_Caller_waiting_for(&handle), cuecaller_drop_IntList);
+  }
 
   cuecaller_Movement movement(int64_t cue) const {
     return checked(cuecaller_Caller_movement(&handle, cue)).ok;
@@ -129,6 +136,13 @@ class Caller {
   template <class List, class Item>
   static List lend(const std::vector<Item> &items) {
     return {const_cast<Item *>(items.data()), items.size(), 0};
+  }
+
+  // Copies a list that the library made, and frees it even if the copy throws.
+  template <class List, class Item = std::remove_pointer_t<decltype(List::data)>>
+  static std::vector<Item> consume(List list, void (*drop)(List *)) {
+    std::unique_ptr<List, decltype(drop)> owner(&list, drop);
+    return {list.data, list.data + list.size};
   }
 
   // Every result lists `ok` and then `failed`, so one constant serves for them all.

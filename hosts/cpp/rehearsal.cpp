@@ -1,4 +1,5 @@
 // Rehearses the play with actors who rush and skip a scene, and a lift that slips during a turn.
+// Then it takes the scene change that they skipped, twice.
 #include <cstdio>
 
 #include "play.hpp"
@@ -12,7 +13,8 @@ static void say(const Simulator &stage, const std::string &text) {
 
 static std::string movement(const cues::Caller &caller, int64_t cue) {
   auto [machine, target] = caller.movement(cue);
-  return "cue " + std::to_string(cue) + ", " + play::machine_names[machine] + " to " +
+  std::string kind = size_t(cue) < play::sheet().cues.size() ? "cue " : "reset ";
+  return kind + std::to_string(cue) + ", " + play::machine_names[machine] + " to " +
          std::to_string(target);
 }
 
@@ -41,10 +43,24 @@ static std::string describe(const cues::Caller &caller, const cues::Call &call) 
   std::abort();
 }
 
-static void wait(Simulator &stage, uint32_t seconds) {
-  for (uint32_t end_ms = stage.now_ms + seconds * 1000; stage.now_ms < end_ms;) {
-    for (const cues::Call &call : stage.step()) say(stage, "    " + describe(stage.caller, call));
+// Runs one frame, and returns whether the stage was called set in it.
+static bool step(Simulator &stage) {
+  bool is_set = false;
+  for (const cues::Call &call : stage.step()) {
+    say(stage, "    " + describe(stage.caller, call));
+    is_set |= call.kind == cuecaller_Call_stage_set;
   }
+  return is_set;
+}
+
+static void wait(Simulator &stage, uint32_t seconds) {
+  for (uint32_t end_ms = stage.now_ms + seconds * 1000; stage.now_ms < end_ms;) step(stage);
+}
+
+static void take_from(Simulator &stage, uint32_t number) {
+  say(stage, "new take from line " + std::to_string(number));
+  stage.new_take(number);
+  while (!step(stage)) continue;
 }
 
 static void beat(Simulator &stage, uint32_t after_seconds) {
@@ -83,4 +99,11 @@ int main() {
   stage.caller.end_show();
   wait(stage, 1);
   say(stage, "end of the show");
+
+  for (int take = 0; take < 2; take++) {
+    take_from(stage, 4);
+    line(stage, 15, 4);
+    beat(stage, 3);
+    line(stage, 17, 5);
+  }
 }

@@ -28,3 +28,33 @@
  106.0 s  clappers
  106.1 s      GO      cue 7, curtain to 0
  112.0 s  end of the show
+ 112.0 s  new take from line 4
+ 112.1 s      standby reset 8, great lift to 0
+ 112.1 s      standby reset 9, revolve to 0
+ 112.1 s      standby reset 10, great lift to -2400
+ 112.1 s      standby reset 11, curtain to 100
+ 114.1 s      GO      reset 8, great lift to 0
+ 114.1 s      GO      reset 11, curtain to 100
+ 116.5 s      GO      reset 9, revolve to 0
+ 128.5 s      GO      reset 10, great lift to -2400
+ 133.3 s      STAGE SET
+ 133.3 s      standby cue 2, great lift to 0
+ 133.3 s      standby cue 3, revolve to 120
+ 148.3 s  line 4
+ 151.3 s  clappers
+ 151.4 s      GO      cue 2, great lift to 0
+ 156.2 s      GO      cue 3, revolve to 120
+ 168.3 s  line 5
+ 168.3 s  new take from line 4
+ 168.4 s      standby reset 12, revolve to 0
+ 168.4 s      standby reset 13, great lift to -2400
+ 170.4 s      GO      reset 12, revolve to 0
+ 176.4 s      GO      reset 13, great lift to -2400
+ 181.2 s      STAGE SET
+ 181.2 s      standby cue 2, great lift to 0
+ 181.2 s      standby cue 3, revolve to 120
+ 196.2 s  line 4
+ 199.2 s  clappers
+ 199.3 s      GO      cue 2, great lift to 0
+ 204.1 s      GO      cue 3, revolve to 120
+ 216.2 s  line 5

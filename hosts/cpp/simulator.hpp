@@ -15,6 +15,8 @@ class Simulator {
   struct Machine {
     int32_t position = 0;
     int32_t target = 0;
+    // The cue or reset movement that last set it going.
+    std::optional<int64_t> cue = std::nullopt;
     bool is_moving() const { return position != target; }
   };
 
@@ -33,6 +35,13 @@ class Simulator {
   // An actor speaks a line, or the clappers are struck.
   cuecaller_Progress perform(cuecaller_Point point) {
     return point.beat == 0 ? caller.report_line(now_ms, point.line) : caller.report_beat(now_ms);
+  }
+
+  // The stage manager asks for a take. The answers that are on their way belong to the old one.
+  std::vector<int64_t> new_take(uint32_t line) {
+    std::vector<int64_t> reset = caller.new_take(line);
+    answers.clear();
+    return reset;
   }
 
   // Runs one frame, and returns what the crew was told in it.
@@ -86,14 +95,13 @@ class Simulator {
   void start(int64_t cue) {
     cuecaller_Movement movement = caller.movement(cue);
     machines[movement.machine].target = movement.target;
+    machines[movement.machine].cue = cue;
   }
 
   void stop(int64_t revolve) {
     machines[revolve].target = machines[revolve].position;
-    for (size_t cue = 0; cue < sheet.cues.size(); cue++) {
-      if (sheet.cues[cue].machine != revolve) continue;
-      if (caller.status(cue).kind == cuecaller_Status_stopped) answer_soon(cue);
-    }
+    std::optional<int64_t> cue = machines[revolve].cue;
+    if (cue && caller.status(*cue).kind == cuecaller_Status_stopped) answer_soon(*cue);
   }
 };
 

@@ -221,9 +221,52 @@ static void every_skip_leaves_the_last_scene_set() {
   }
 }
 
+// Runs frames until the stage is called set, and returns how many goes that took.
+static size_t run_reset(cues::Simulator &stage) {
+  size_t goes = 0;
+  for (int frame = 0; frame < 1000; frame++) {
+    for (const cues::Call &call : stage.step()) {
+      if (call.kind == cuecaller_Call_stage_set) return goes;
+      goes += call.kind == cuecaller_Call_go;
+    }
+  }
+  EXPECT(false);
+}
+
+static void a_reset_survives_a_slip_during_its_turn() {
+  using Numbers = std::vector<int64_t>;
+  cues::Simulator stage(play::sheet());
+  EXPECT(is_refused(cuecaller_Refusal_machine_not_at_rest, [&] { stage.new_take(5); }));
+  stage.step();
+  EXPECT(stage.new_take(5) == (Numbers{8, 9}));
+  EXPECT(stage.caller.movement(8).machine == play::revolve && stage.caller.movement(8).target == 120);
+  EXPECT(stage.caller.waiting_for() == (Numbers{play::revolve, play::curtain}));
+
+  while (stage.machines[play::revolve].position < 60) stage.step();
+  stage.machines[play::great_lift].target = -100;
+  stage.step();
+  EXPECT(stage.caller.status(8).kind == cuecaller_Status_stopped);
+  EXPECT(is_refused(cuecaller_Refusal_movement_under_way, [&] { stage.new_take(5); }));
+
+  stage.machines[play::great_lift].target = play::level;
+  EXPECT(run_reset(stage) == 0 && stage.machines[play::revolve].position == 120);
+  EXPECT(stage.caller.waiting_for().empty());
+}
+
+static void a_slow_answer_does_not_reach_the_next_take() {
+  cues::Simulator stage(one_turn());
+  EXPECT(stage.step().size() == 1);
+  while (stage.now_ms < stage.answer_ms) stage.step();
+
+  EXPECT(stage.new_take(1).empty() && run_reset(stage) == 0);
+  stage.perform({1, 0});
+  EXPECT(stage.step().empty() && stage.caller.why_held(0)->kind == cuecaller_Hold_unanswered);
+}
+
 // Far more than a day's programme: a line and a cue every 2 seconds, for over 5 hours.
-static void a_long_show_can_be_skipped_through() {
-  constexpr uint32_t lines = 10'000;
+constexpr uint32_t lines = 10'000;
+
+static cues::Sheet long_show() {
   cues::Sheet sheet = play::sheet();
   sheet.script.clear();
   sheet.cues.clear();
@@ -234,8 +277,11 @@ static void a_long_show_can_be_skipped_through() {
     if (line % 3 == 1) sheet.cues.push_back({{line, 0}, play::revolve, int32_t(line % 360)});
     else sheet.cues.push_back({{line, 0}, play::great_lift, line % 3 == 2 ? play::below : 0});
   }
+  return sheet;
+}
 
-  cues::Simulator stage(sheet);
+static void a_long_show_can_be_skipped_through() {
+  cues::Simulator stage(long_show());
   stage.step();  // This reports that the lift is level, so it needn't be brought back.
   stage.perform({lines, 0});
   size_t goes = 0, skips = 0;
@@ -249,6 +295,20 @@ static void a_long_show_can_be_skipped_through() {
   // The turn on the last line, and the one that sets its starting angle.
   EXPECT(goes == 2 && skips == lines - 2);
   EXPECT(stage.machines[play::revolve].position == lines % 360);
+}
+
+static void a_long_show_can_be_taken_from_either_end() {
+  cues::Simulator stage(long_show());
+  stage.step();
+  for (int round = 0; round < 10; round++) {
+    // Line 9997 turns the revolve, and line 9998 lowers the lift.
+    EXPECT(stage.new_take(9999).size() == 2 && run_reset(stage) == 2);
+    EXPECT(stage.machines[play::revolve].position == 9997 % 360);
+    EXPECT(stage.machines[play::great_lift].position == play::below);
+
+    EXPECT(stage.new_take(0).front() == lines + round * 4 + 2 && run_reset(stage) == 2);
+    for (const auto &machine : stage.machines) EXPECT(machine.position == 0);
+  }
 }
 
 // Line 1 has 10,000 beats, each with a cue. Half are struck, and then struck again after the line is
@@ -288,7 +348,10 @@ int main() {
   a_machine_of_no_known_kind_is_a_bad_sheet();
   operators_are_warned_in_time_at_any_steady_pace();
   every_skip_leaves_the_last_scene_set();
+  a_reset_survives_a_slip_during_its_turn();
+  a_slow_answer_does_not_reach_the_next_take();
   a_long_show_can_be_skipped_through();
+  a_long_show_can_be_taken_from_either_end();
   a_long_roll_of_beats_can_be_repeated_and_dropped();
   std::puts("The C++ tests passed.");
 }
