@@ -730,24 +730,34 @@ export fn Caller.calls(edit self, now_ms: Millis) -> List<Call> fails Refusal {
   if now_ms < @now_ms { fail :clock_went_back }
   @now_ms = now_ms
 
-  var is_set = false
-  if @phase is :resetting(reset) and @waiting_for().is_empty() {
-    @prompter = Prompter.new(@plan.sheet.script, reset.line, now_ms)
-    @phase = :playing
-    is_set = true
-  }
-
+  is_set = @begin_take_if_set()
   next = List.filled_by(@statuses.size, cue => @next_status(cue))
   proof if @phase is :playing { warnings_are_in_time(self) }
-  stops = @stops()
-  var announcements = @announcements(next)
-  if is_set { announcements = with_stage_set(announcements) }
-  proof counts_add_up(stops, announcements)
-  calls = stops + @owed_skips.map(skip => Call.skip(skip)) + announcements
+  calls = in_order(@stops(), @owed_skips, @announcements(next), is_set)
   @owed_skips.clear()
   @is_skip_announced = next.map(status => status is :skipped(_))
   @statuses = next
   calls
+}
+
+// Ends the reset if no machine is awaited, and returns whether it did.
+fn Caller.begin_take_if_set(edit self) -> Bool {
+  claim result == (old self).is_stage_set()
+  claim if result {
+    old @phase is :resetting(reset)
+      and @prompter.is_starting(@plan.sheet.script, reset.line, @now_ms)
+      and self == Caller { ..old self, prompter: @prompter, phase: :playing }
+  } else {
+    self == old self
+  }
+
+  :resetting(reset) = @phase else return false
+  if not @waiting_for().is_empty() { return false }
+
+  prove every movement in @movements { not @is_awaited(movement.machine) }
+  @prompter = Prompter.new(@plan.sheet.script, reset.line, @now_ms)
+  @phase = :playing
+  true
 }
 
 // The machines that "stage set" is waiting for. There are none outside a reset.
@@ -755,7 +765,16 @@ export fn Caller.waiting_for(self) -> List<Int> {
   claim every machine: Int { result.has(machine) == @is_awaited(machine) }
 
   :resetting(reset) = @phase else return []
-  List.filled_by(@readings.size, machine => machine).filter(machine => not @is_set(reset, machine))
+  var machines = List<Int>()
+  for machine in 0..@readings.size {
+    invariant every other: Int {
+      machines.has(other) == (other < machine and @is_awaited(other))
+    }
+
+    if not @is_set(reset, machine) { machines.push(machine) }
+  }
+
+  machines
 }
 
 // Which machine a cue or a reset movement moves, and where to.

@@ -324,6 +324,22 @@ pub proof fn estimates_are_early(prompter: Prompter, script: [Mark], now_ms: Mil
   }
 }
 
+// Until a take's line is spoken, it's expected at any moment, and what follows it at the planned
+// pace.
+pub proof fn first_line_is_overdue(prompter: Prompter, script: [Mark], line: u32, now_ms: Millis) {
+  require line > 0 and now_ms >= prompter.heard_ms()
+  require prompter.is_following(script) and prompter.is_starting(script, line, prompter.heard_ms())
+  claim every first in script {
+    every planned_ms: Millis {
+      if first.point == Point { line } and planned_ms >= first.planned_ms {
+        prompter.expected_ms(script, planned_ms, now_ms) == now_ms + planned_ms - first.planned_ms
+      }
+    }
+  }
+
+  proof marks_only_go_forward(script)
+}
+
 // Estimates the time until a mark that hasn't been heard. An early beat brings that forward. A late
 // one can't put it off, since the clapper player may just have missed a beat.
 pub fn Prompter.ms_until(self, script: [Mark], planned_ms: Millis, now_ms: Millis) -> Int {

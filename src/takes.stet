@@ -55,12 +55,3 @@ fn Caller.is_set(self, reset: Reset, machine: Int) -> Bool {
   if was_cut { return @readings[machine] is :resting(_) }
   rests_at(@plan.sheet.machines[machine], @readings[machine], reset.settings[machine])
 }
-
-// Operators are stood down before the stage is called set, and warned for the new take after it.
-fn with_stage_set(calls: [Call]) -> List<Call> {
-  claim every call: Call {
-    times(result, call) == times(calls, call) + Int(call is :stage_set)
-  }
-
-  calls.filter(call => call is :skip(_)) + [:stage_set] + calls.filter(call => call is not :skip(_))
-}

@@ -152,10 +152,23 @@ spec fn cue_of(call: Call) -> Int {
   }
 }
 
-proof fn counts_add_up(stops: [Call], others: [Call]) {
-  require every call in stops { call is :stop(_) }
+// **Apart.** Two conflicting movements are never both under way, whether they're cues, reset
+// movements or one of each.
+pub proof fn conflicts_never_overlap(caller: Caller, first: Int, second: Int) {
+  require 0 <= first < second < caller.statuses.size
+  require is_under_way(caller.statuses[first]) and is_under_way(caller.statuses[second])
+  claim not must_be_apart(caller.plan.sheet, caller.machine_of(second), caller.machine_of(first))
+}
+
+proof fn skips_and_others_add_up(calls: [Call]) {
   claim every call: Call {
-    if call is not :stop(_) { times(stops + others, call) == times(others, call) }
+    times(calls.filter(each => each is :skip(_)), call)
+      == if call is :skip(_) { times(calls, call) } else { 0 }
+  }
+
+  claim every call: Call {
+    times(calls.filter(each => each is not :skip(_)), call)
+      == if call is :skip(_) { 0 } else { times(calls, call) }
   }
 }
 
