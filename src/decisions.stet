@@ -27,12 +27,13 @@ fn Caller.needs_warning(self, cue: Int) -> Bool {
   proved require 0 <= cue < @statuses.size
   claim result == @is_time_to_warn(cue, @now_ms)
 
-  if @is_due(cue) { return true }
+  sheet = @plan.sheet
+  if cue >= sheet.cues.size { return true }
   if @phase is not :playing { return false }
 
-  sheet = @plan.sheet
-  operator = sheet.operators[sheet.machines[@movements[cue].machine].operator]
-  @prompter.ms_until(sheet.script, @plan.cue_times[cue], @now_ms) <= operator.warning_ms
+  operator = sheet.operators[sheet.machines[sheet.cues[cue].machine].operator]
+  @is_due(cue)
+    or @prompter.ms_until(sheet.script, @plan.cue_times[cue], @now_ms) <= operator.warning_ms
 }
 
 fn Caller.hold(self, cue: Int) -> Hold? {

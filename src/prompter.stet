@@ -80,6 +80,7 @@ pub spec fn Prompter.is_following(self, script: [Mark]) -> Bool {
   script_is_in_order(script)
     and @next <= script.size
     and (@last_mark.mark == mark_after(script, @next) or @awaits_first_line(script))
+    and (if @place().beat == 0 { @last_mark == (@last_line else @start) })
     and script.get(@next_line) == line_after(script, @place().line)
     and match @last_line {
       some(last) => last.mark.point == Point { line: @place().line } and script.has(last.mark)
@@ -346,10 +347,9 @@ pub fn Prompter.ms_until(self, script: [Mark], planned_ms: Millis, now_ms: Milli
   proved require @is_following(script)
   claim now_ms + result == @expected_ms(script, planned_ms, now_ms)
 
-  min(
-    @countdown(script, @last_line else @start, planned_ms, now_ms),
-    @countdown(script, @last_mark, planned_ms, now_ms),
-  )
+  by_mark = @countdown(script, @last_mark, planned_ms, now_ms)
+  if @place().beat == 0 { return by_mark }
+  min(by_mark, @countdown(script, @last_line else @start, planned_ms, now_ms))
 }
 
 // The countdown stops while the next line is overdue, so that a stalled actor doesn't put the rest
