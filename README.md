@@ -1,6 +1,6 @@
 # Stage machinery cue caller
 
-A library that calls standbys and go signals for a kabuki stage's revolve, lifts and curtains. Your C++ simulator keeps the clock and moves the scenery. The library follows the actors' pace, warns each operator, and releases each movement once it's answered and safe. When an actor skips ahead, it keeps the missed movements that the remaining scenes need, and lists the others as skipped.
+A library that calls standbys and go signals for a kabuki stage's revolve, lifts and curtains. Your C++ simulator keeps the clock and moves the scenery. The library follows the actors' pace, warns each operator, and releases each movement once it's answered and safe. When an actor skips ahead, it keeps the missed movements that the remaining scenes need, and lists the others as skipped. To rehearse a passage again, it calls the movements that reset the stage.
 
 ## Run the demo
 
@@ -22,6 +22,18 @@ The actors jump from line 3 to line 9, and then a lift slips during the turn:
       65.1 s      STOP    revolve
       69.0 s  the crew winds it back
       69.2 s      RESUME  cue 5, revolve to 240
+
+After the show, they take the scene change that they skipped, twice:
+
+     168.3 s  new take from line 4
+     168.4 s      standby reset 12, revolve to 0
+     168.4 s      standby reset 13, great lift to -2400
+     170.4 s      GO      reset 12, revolve to 0
+     176.4 s      GO      reset 13, great lift to -2400
+     181.2 s      STAGE SET
+     181.2 s      standby cue 2, great lift to 0
+     181.2 s      standby cue 3, revolve to 120
+     196.2 s  line 4
 
 ## Call it
 
@@ -54,7 +66,7 @@ int main() {
 }
 ```
 
-Operators, machines and cues are numbered from 0, by their places in the sheet. Times are milliseconds since the top of the show, in 32 bits. A cue goes on a line, or on a numbered clapper beat after it. Beats are counted from the line that you last reported, so report each line once, before its beats. **Each scene has to list every machine whose position matters to it,** or a missed movement of that machine may be skipped. src/sheet.stet describes the sheet, and hosts/cpp/play.hpp is a full one.
+Operators, machines and cues are numbered from 0, by their places in the sheet. Times are milliseconds since the top of the show, in 32 bits, and your clock runs on through any takes. A cue goes on a line, or on a numbered clapper beat after it. Beats are counted from the line that you last reported, so report each line once, before its beats. **Each scene has to list every machine whose position matters to it,** or a missed movement of that machine may be skipped. src/sheet.stet describes the sheet, and hosts/cpp/play.hpp is a full one.
 
 | You report | With |
 |-|-|
@@ -62,6 +74,7 @@ Operators, machines and cues are numbered from 0, by their places in the sheet. 
 | An operator's answer, or their taking it back | `report_ready`, `report_not_ready` |
 | Where a machine is, and whether it's moving | `report_position` |
 | That the stage manager drops a cue, or the show is over | `cut`, `end_show` |
+| That the stage manager wants a new take | `new_take` |
 
 | `calls` returns | Which means |
 |-|-|
@@ -70,33 +83,51 @@ Operators, machines and cues are numbered from 0, by their places in the sheet. 
 | `stop` | Stop this revolve now. Its operator has to answer again before a `resume` |
 | `resume` | Carry on with a stopped movement |
 | `skip` | The cue won't go, for the reason given |
+| `stage_set` | The reset is over, so the actors can begin the take |
 
 **Only an answer since the last `stop` counts.** A stop is repeated for as long as the lift is out and the revolve is reported moving, and each one cancels any answer so far. So have the operator answer once the revolve is at rest, which may be before the lift is back. A stop doesn't cancel the answer for a cue that hasn't had its go.
 
-A real host has to obey all five calls, as hosts/cpp/simulator.hpp does. `status` says how far a cue has got, and `why_held` what it's waiting for. A bad sheet throws `cues::BadSheet`, and a bad request `cues::Refused`.
+A real host has to obey all of these calls, as hosts/cpp/simulator.hpp does. `status` says how far a cue has got, and `why_held` what it's waiting for. A bad sheet throws `cues::BadSheet`, and a bad request `cues::Refused`.
+
+## Take a passage again
+
+`new_take(line)` asks for a take from any line, earlier or later, even after the show has ended. Line 0 means the top. It's refused while a movement is running or stopped, or a machine isn't known to be at rest.
+
+1. **The cues are sorted out.** Those that are pending before the line are skipped as `new_take`. Those from the line on start afresh, and if one was on standby or answered, the same skip stands its operator down. **Drop any answers that you haven't yet reported,** since they belong to the old take.
+2. **The stage is reset.** A machine's *setting* is the target of its last cue before the line, or else its `opening` in the sheet. `new_take` returns the numbers of the movements that bring the machines there, which carry on from the sheet's cues. They're called, answered and cut as cues are, so look up any call's machine and target with `movement`, and not in your sheet. Lines and beats are ignored meanwhile.
+3. **`stage_set` is called,** once those movements are over and every machine rests at its setting. One that had a movement cut need only be at rest. `waiting_for` lists the machines that are holding it up. If one was moved by hand, ask for the take again.
+
+The actors are then just before the line, and the pace is measured afresh. Cues that are planned within their operator's warning of the line get their standbys straight after `stage_set`, so **the first cues' warnings may be short if the actors start at once.** A take from the top runs as a new show would, with planned times counted from `stage_set`.
 
 ## What's proved
 
 For any sheet that's accepted, and any order of reports:
 
-**Goes and stops**
-- A cue gets no go until its standby has been called, its own operator has answered, and the actors have reached it. A stopped one gets no resume until they've answered since the last stop.
+**Goes and stops.** These hold for reset movements too, which are due at once.
+- A cue gets no go until its standby has been called, its own operator has answered, and it's due. One of the sheet's cues is due when the actors have reached it. A stopped one gets no resume until they've answered since the last stop.
 - A revolve gets no go or resume unless every lift that crosses its edge was last reported still and level. While one isn't, `calls` tells each revolve to stop that was last reported moving or has a running cue.
-- A cue gets no go until each earlier cue that conflicts with it has arrived, been skipped, or been cut after a stop, and each conflicting machine was last reported at rest. After a stopped cue is cut, its machine has to be reported at rest again.
+- A cue gets no go until each earlier cue that conflicts with it has arrived, been skipped, or been cut after a stop, and each conflicting machine was last reported at rest. After a stopped cue is cut, its machine has to be reported at rest again. Two conflicting movements are never both under way.
 - A cue that's due, answered and has none of that in its way gets its go from the next `calls`. Otherwise `why_held` gives a true reason.
 
-**The script and standbys**
-- A line moves the actors' place to that line, unless they've got there already. The place never goes back, and only a line or a beat moves it.
+**The script and standbys,** outside a reset
+- A line moves the actors' place to that line, unless they've got there already. Within a take, the place never goes back, and only a line or a beat moves it.
 - Beats are counted from the last line that was reported, even an earlier or repeated one. A beat moves the place exactly if, by that count, it's the script's next beat. So it releases no cue but those that are on that beat.
-- A cue that isn't skipped gets one standby, from the first `calls` at which it's due or is expected within its operator's warning time. The estimate uses the quicker of the last two gaps between consecutive lines, or the planned pace if that's quicker still.
-- A cue's time is reckoned from the last line that moved the place (or the top of the show), and from the last beat that has moved it since. The sooner counts. The countdown stops while the next line is overdue, and never for a beat.
+- A cue that isn't skipped gets one standby in a take, from the first `calls` at which it's due or is expected within its operator's warning time. The estimate uses the quicker of the last two gaps between consecutive lines, or the planned pace if that's quicker still.
+- A cue's time is reckoned from the last line that moved the place (or the start of the take), and from the last beat that has moved it since. The sooner counts. The countdown stops while the next line is overdue, and never for a beat.
 - So `calls` leaves no operator unwarned with less time than they asked for, as long as the actors keep their measured pace, or are no quicker than the plan. For a cue on a line, only their lines matter, whatever the clappers do.
 
 **Skips**
 - When the actors skip ahead, a missed cue is kept exactly if a remaining scene or turn needs it and its machine won't be at the target anyway. Any other is skipped, for a true reason.
 - At each point of the remaining scenes, the cues that are left put the scene's machines where they'd have been without that skip, or leave them within their tolerance of there. Nor does skipping leave an edge lift off the floor for a turn.
-- The only other ways to skip a cue are `cut`, which skips just the one named, and `end_show`, after which every cue has been fired or skipped.
-- No cue has two goes, or both a go and a skip. A skip is announced once, with its reason.
+- The only other ways to skip a cue are `cut`, which skips just the one named, `new_take`, and `end_show`, after which every cue has been fired or skipped.
+- In one take, no cue has two goes, or both a go and a skip. A skip is announced once, with its reason, even if a new take comes first.
+
+**Takes**
+- A take makes every cue from its line on wait for a new standby and a new answer, and stands down each operator who was warned. It skips any other cue or reset movement that's pending, and leaves the rest.
+- The reset lists exactly the movements that NOTES.md describes, in that order, under numbers that haven't been used. Their targets leave each machine at its setting, or within tolerance of it, and each edge lift level for each turn. Each gets its standby from the next `calls`.
+- During a reset, lines and beats are ignored, and none of the sheet's cues is on standby or under way.
+- `stage_set` comes once, from the first `calls` at which the reset's movements are over and every machine was last reported at rest at its setting, or just at rest if it had a movement cut in that reset. `waiting_for` lists exactly the machines that aren't. After `end_show`, it doesn't come without another take.
+- From that call, the actors are at the top or just before the take's line, and the pace is the planned one. Until that line is spoken, it's expected at any moment.
 
 **Mistakes**
 - A sheet is accepted exactly if it's playable, as src/sheet_rules.stet defines that. A request is refused only for the reason that's given, and then changes nothing.
@@ -107,7 +138,7 @@ The generated header lists Caller's `every pub method` claims as "not proved", e
 ## Where the proofs stop
 
 - The library knows only what it's told, so it's for rehearsal, and is no substitute for a real stage's interlocks.
-- A warning can be shorter than asked for after a skipped line, near the top of the show, or when the actors go quicker than both the plan and their measured pace. Only lines set the pace, so that includes any quick passage without lines: beats that are played in half their time can cut a 15-second warning to 5. It can also be short by the time between two `calls`. The go then waits for the answer.
+- A warning can be shorter than asked for after a skipped line, near the top of the show or the start of a take, or when the actors go quicker than both the plan and their measured pace. Only lines set the pace, so that includes any quick passage without lines: beats that are played in half their time can cut a 15-second warning to 5. It can also be short by the time between two `calls`. The go then waits for the answer.
 - A standby can come well before it's needed. Operators stand by for longer when the actors stall before a beat, or drag: 45 seconds for a 15-second warning, at two and a half times the plan.
 - A cue has arrived once its machine is reported at rest within tolerance of the target, even if it hasn't yet moved. So a very small movement can be done before its operator starts, and a conflicting cue can then go.
 - The library can't brake, and calls a stop only for a revolve while an edge lift is out. If a clashing machine is moved by hand during a cue, nothing is called.
@@ -115,13 +146,15 @@ The generated header lists Caller's `every pub method` claims as "not proved", e
 - A beat doesn't say which one it is, so a stray one on the current line is counted, and can release a cue early or cut its warning short.
 - A line that's reported late or twice can't be told from an actor going back. Real beats may then be ignored, and their cues wait for the next new line, which counts as a skip.
 - Each skip is judged by the reports and the cues as they stand at that moment. A cue that's cut, or a machine that's moved by hand, can still leave a scene unset or a turn waiting. A skip is final, so if a cue is skipped as `already_in_place` because of an unfinished one, and that's then cut, nothing sets the machine.
-- Nothing says that a show finishes, since an operator may never answer and a machine may never arrive.
+- An answer names only its cue. If you hold one back from an earlier take until after the cue's new standby, it counts as a new one.
+- A reset is listed once, from the reports as they stand. If an edge lift then slips, or its movement to the floor is cut, the turn waits until the lift is levelled by hand, the turn is cut or the take is asked for again.
+- Nothing says that a show or a reset finishes, since an operator may never answer and a machine may never arrive.
 
 ## What's only tested
 
-- That a whole show, with several skips and a slow crew, gets through its cues and sets each scene. Random theatres and sheets are rehearsed for that.
+- That a whole show, with several skips and a slow crew, gets through its cues and sets each scene. Random theatres and sheets are rehearsed for that, and to see that a reset gets to `stage_set`.
 - That the warnings add up over a whole show with dropped and stray beats. The proofs cover one `calls` at a time.
-- Which mistake and index a `BadSheet` names, the order of one frame's calls, and that `pace_percent` returns the measured pace.
+- Which mistake and index a `BadSheet` names, the order of one frame's calls and of `waiting_for`, and that `pace_percent` returns the measured pace.
 - All of the C++, and the generated code between it and the library.
 
 NOTES.md has the rules that the brief doesn't give.
