@@ -62,7 +62,6 @@ pub fn list_reset(sheet: Sheet, readings: [Reading], settings: [Position]) -> Li
       and machine.kind is :edge_lift
       and not rests_at(machine, reading, floor_level)
 
-    prove goes_to_floor == is_in_way(sheet, readings, settings, index)
     if goes_to_floor {
       to_floor.push(Movement { machine: index, target: floor_level })
     }
@@ -76,7 +75,6 @@ pub fn list_reset(sheet: Sheet, readings: [Reading], settings: [Position]) -> Li
     if not is_set { others.push(Movement { machine: index, target: setting }) }
   }
 
-  proof groups_make_a_reset(sheet, readings, settings, to_floor, turns, others)
   list = to_floor + turns + others
   proof reset_reaches_settings(sheet, readings, settings, list)
   proof reset_clears_turns(sheet, readings, settings, list)

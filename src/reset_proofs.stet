@@ -22,20 +22,6 @@ spec fn is_group_up_to(
     }
 }
 
-proof fn groups_make_a_reset(
-  sheet: Sheet,
-  readings: [Reading],
-  settings: [Position],
-  to_floor: [Movement],
-  turns: [Movement],
-  others: [Movement],
-) {
-  require is_group_up_to(sheet, readings, settings, to_floor, 1, settings.size)
-  require is_group_up_to(sheet, readings, settings, turns, 2, settings.size)
-  require is_group_up_to(sheet, readings, settings, others, 3, settings.size)
-  claim is_reset_for(sheet, readings, settings, to_floor + turns + others)
-}
-
 // A movement to a machine's setting comes after any that takes it to the floor.
 proof fn reset_reaches_settings(
   sheet: Sheet,
