@@ -111,7 +111,7 @@ For any sheet that's accepted, and any order of reports:
 
 **The script and standbys,** outside a reset
 - A line moves the actors' place to that line, unless they've got there already. Within a take, the place never goes back, and only a line or a beat moves it.
-- Beats are counted from the last line that was reported, even an earlier or repeated one. A beat moves the place exactly if, by that count, it's the script's next beat. So it releases no cue but those that are on that beat.
+- Beats are counted from the last line that was reported, even an earlier or repeated one, and afresh after `stage_set`. A beat moves the place exactly if, by that count, it's the script's next beat. So it releases no cue but those that are on that beat.
 - A cue that isn't skipped gets one standby in a take, from the first `calls` at which it's due or is expected within its operator's warning time. The estimate uses the quicker of the last two gaps between consecutive lines, or the planned pace if that's quicker still.
 - A cue's time is reckoned from the last line that moved the place (or the start of the take), and from the last beat that has moved it since. The sooner counts. The countdown stops while the next line is overdue, and never for a beat.
 - So `calls` leaves no operator unwarned with less time than they asked for, as long as the actors keep their measured pace, or are no quicker than the plan. For a cue on a line, only their lines matter, whatever the clappers do.
