@@ -26,9 +26,9 @@ inline cues::Sheet sheet() {
       .operators = {{.warning_ms = 15'000}, {.warning_ms = 10'000}, {.warning_ms = 5000}},
       .machines = {
           {.kind = cuecaller_Kind_revolve, .operator_ = revolve_crew, .tolerance = 1, .opening = 0},
-          {.kind = cuecaller_Kind_edge_lift, .operator_ = lift_crew, .tolerance = 5, .opening = level},
-          {.kind = cuecaller_Kind_lift, .operator_ = lift_crew, .tolerance = 5, .opening = level},
-          {.kind = cuecaller_Kind_curtain, .operator_ = curtain_hand, .tolerance = 0, .opening = closed},
+          {.kind = cuecaller_Kind_edge_lift, .operator_ = lift_crew, .tolerance = 5, .opening = 0},
+          {.kind = cuecaller_Kind_lift, .operator_ = lift_crew, .tolerance = 5, .opening = 0},
+          {.kind = cuecaller_Kind_curtain, .operator_ = curtain_hand, .tolerance = 0, .opening = 0},
       },
       .clashes = {{great_lift, suppon}},  // One crew can't work both at once.
       .script = script,

@@ -29,7 +29,7 @@ class Simulator {
   uint32_t answer_ms = 2000;
 
   explicit Simulator(const Sheet &sheet) : sheet(sheet), caller(sheet) {
-    for (const auto &machine : sheet.machines) machines.push_back({machine.opening, machine.opening});
+    for (const auto &each : sheet.machines) machines.push_back({each.opening, each.opening});
   }
 
   // An actor speaks a line, or the clappers are struck.

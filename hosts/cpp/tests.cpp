@@ -239,7 +239,8 @@ static void a_reset_survives_a_slip_during_its_turn() {
   EXPECT(is_refused(cuecaller_Refusal_machine_not_at_rest, [&] { stage.new_take(5); }));
   stage.step();
   EXPECT(stage.new_take(5) == (Numbers{8, 9}));
-  EXPECT(stage.caller.movement(8).machine == play::revolve && stage.caller.movement(8).target == 120);
+  EXPECT(stage.caller.movement(8).machine == play::revolve);
+  EXPECT(stage.caller.movement(8).target == 120);
   EXPECT(stage.caller.waiting_for() == (Numbers{play::revolve, play::curtain}));
 
   while (stage.machines[play::revolve].position < 60) stage.step();
