@@ -1,10 +1,10 @@
 # Notes
 
 ## Open questions
-- Should an answer name its take? An answer names only its cue. One that's reported before the cue's new standby never counts, but one that the host delays until after it can't be told from a new answer. For now `report_ready` is as it was, and the host has to drop the answers that it's holding when it asks for a take.
+None.
 
 ## Rules that must always hold
-1. No movement gets a go until its own operator has answered its standby, and if it's one of the sheet's cues, the actors have reached it. None resumes until they've answered since its last stop. An answer from an earlier take releases nothing.
+1. No movement gets a go until its own operator has answered its standby, and if it's one of the sheet's cues, the actors have reached it. None resumes until they've answered since its last stop. An answer that was reported in an earlier take releases nothing.
 2. The stage is never told to turn while a lift that crosses its edge is out of position, and it's told to stop if one gets out of position.
 3. Conflicting movements never run together, and they run in the sheet's order, or in a reset, in the order of its list.
 4. In each take, each cue is fired once or listed as skipped with a reason: never both, never twice, and by the end of the show never neither. Only a new take starts a cue afresh, and it loses no skip that's still to be announced.
@@ -33,6 +33,7 @@
 - Nothing times out. A cue that's never answered, or never arrives, holds up the cues that conflict with it until the stage manager cuts it. A running cue has to be stopped by its operator first.
 - After a stopped cue is cut, its machine doesn't count as at rest until it's reported so again. If it was last reported moving, it still counts as moving.
 - An answer that's repeated, or is for a cue that's running or over, is ignored. One that comes before the standby is refused.
+- A report needn't name its take, so an answer names only its cue. One that's reported before the cue's new standby never counts, and one that's reported after it counts as new. The host has to drop the answers that it's holding when it asks for a take.
 - A lift that slips and is reported level again before the next `calls` causes no stop.
 - If an edge lift starts off the floor and the sheet turns the stage before levelling it, both cues wait until the lift is moved by hand or the turn is cut.
 - A cue that's stopped when the show ends can still be answered and resumed.
