@@ -1,19 +1,22 @@
 # Notes
 
 ## Open questions
-None.
+- Is it right that a late hand-over can hold up a cue? The ticket doesn't say what becomes of a standby or an answer that's already been given. Rules 1 and 5 are kept, so the relief gets a standby of their own, and the go or resume waits for their answer. If the cue is nearer than their warning time, they're warned at once, and the go isn't put off to make up the rest.
+- Should a hand-over bring calls of its own? For now none stands the old operator down, since a skip would say that the cue won't go, and none tells the relief of a movement that's running or stopped. The host asked for the hand-over, so it tells them both.
 
 ## Rules that must always hold
-1. No movement gets a go until its own operator has answered its standby, and if it's one of the sheet's cues, the actors have reached it. None resumes until they've answered since its last stop. An answer that was reported in an earlier take releases nothing.
+1. No movement gets a go until its own operator has answered its standby, and if it's one of the sheet's cues, the actors have reached it. None resumes until they've answered since its last stop. An answer that was reported in an earlier take, or before the machine changed hands, releases nothing.
 2. The stage is never told to turn while a lift that crosses its edge is out of position, and it's told to stop if one gets out of position.
 3. Conflicting movements never run together, and they run in the sheet's order, or in a reset, in the order of its list.
 4. In each take, each cue is fired once or listed as skipped with a reason: never both, never twice, and by the end of the show never neither. Only a new take starts a cue afresh, and it loses no skip that's still to be announced.
-5. Each operator is warned in time if the actors keep their measured pace, or are no quicker than the plan. For a cue on a line, they need only skip no line and speak their lines that way, whatever the clappers do. A take's first cues are warned at "stage set", which may be less than they asked for.
+5. Each operator is warned in time if the actors keep their measured pace, or are no quicker than the plan. For a cue on a line, they need only skip no line and speak their lines that way, whatever the clappers do. A take's first cues are warned at "stage set", which may be less than they asked for. So may the warning of a relief who takes over close to a cue, which comes at once.
 6. After an actor skips ahead, the scenes that are left find the machines that they use where the sheet would have put them.
 7. A cue that's due, answered and safe isn't kept waiting.
 8. A beat releases a cue only if it's that cue's own beat, counted from the last line that was reported. "Stage set" starts the count afresh.
 9. "Stage set" is called once for a reset, as soon as its movements are over and every machine rests at its setting. A machine that had a movement cut in that reset need only be at rest. Until then, none of the sheet's cues gets a standby or a go.
 10. Reset movements obey every safety rule that cues do.
+11. Each machine has exactly one operator, for cues and reset movements alike. It's the sheet's until the machine is handed over, and a hand-over changes no other machine's.
+12. A hand-over lasts, through any takes, until that machine's next one.
 
 ## Other rules
 - The pace is the quicker of the last two gaps between consecutive lines, and is kept between a quarter of the planned time and four times it. Only lines set it, and never beats.
@@ -55,3 +58,6 @@ None.
 - During a reset, a line or a beat is ignored, but an unknown line or a clock that goes back is still refused. The old pace is reported until "stage set".
 - If the show is ended during a reset, no machine is waited for, and lines and beats are ignored until another take's "stage set". A reset movement that's under way is still watched, and can be resumed.
 - After "stage set", the take's line is overdue until it's spoken, and the pace is measured from that line on. In a take from the top, planned times count from "stage set".
+- A machine can be handed to any of the sheet's operators at any point, even one who works other machines. It's refused for an unknown machine first, and then for an unknown operator. Handing it to the operator who has it changes nothing.
+- When a machine changes hands, its movements that were on standby or answered are waiting again, so an answer is refused until the new standby. That holds even if it's handed straight back.
+- A movement that's running carries on through a hand-over. One that's stopped gets no new standby, and resumes only after the relief has answered.
