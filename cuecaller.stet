@@ -97,6 +97,8 @@ pub type Caller {
   owed_skips: List<Skip> = [],
   // One for each machine.
   readings: List<Reading>,
+  // Who works each machine now. The sheet only says who starts on it.
+  worked_by: List<Int>,
   prompter: Prompter,
   phase: Phase = :playing,
   now_ms: Millis = 0,
@@ -108,6 +110,9 @@ pub type Caller {
     @movements[index] == Movement { machine: cue.machine, target: cue.target }
   }
   claim @readings.size == @plan.sheet.machines.size
+  // **Worked.** Each machine has exactly one of the sheet's operators.
+  claim @worked_by.size == @plan.sheet.machines.size
+  claim every operator in @worked_by { 0 <= operator < @plan.sheet.operators.size }
   claim @prompter.is_following(@plan.sheet.script)
   claim if @phase is :resetting(reset) { @is_current(reset) }
   // **Set.** The sheet's cues aren't even on standby during a reset, and no reset movement outlasts
@@ -200,12 +205,18 @@ export fn Caller.new(sheet: Sheet) -> Caller fails BadSheet {
       and result.readings.all(reading => reading is :unknown)
   }
 
+  // **Worked.** Each machine starts with the operator that the sheet gives it.
+  claim if succeeds {
+    every index, machine in sheet.machines { result.worked_by[index] == machine.operator }
+  }
+
   Caller {
     plan: Plan.new(sheet),
     movements: sheet.cues.map(cue => Movement { machine: cue.machine, target: cue.target }),
     statuses: List.filled(sheet.cues.size, Status.waiting),
     is_skip_announced: List.filled(sheet.cues.size, false),
     readings: List.filled(sheet.machines.size, Reading.unknown),
+    worked_by: sheet.machines.map(machine => machine.operator),
     prompter: Prompter.new(sheet.script),
   }
 }
@@ -391,7 +402,7 @@ export fn Caller.report_not_ready(edit self, operator: Int, cue: Int) fails Refu
 
 fn Caller.check_operator(self, operator: Int, cue: Int) fails Refusal {
   machine = @movement(cue).machine
-  if @plan.sheet.machines[machine].operator != operator { fail :wrong_operator }
+  if @worked_by[machine] != operator { fail :wrong_operator }
 }
 
 // Says where a machine is. The report stands until the next one, so report every machine in every
@@ -782,6 +793,17 @@ export fn Caller.movement(self, cue: Int) -> Movement fails Refusal {
   claim if @has_cue(cue) { succeeds and result == @movements[cue] } else { fails :unknown_cue }
 
   @movements.get(cue) else fail :unknown_cue
+}
+
+// The operator who works this machine now, and so gets its calls.
+export fn Caller.who_works(self, machine: Int) -> Int fails Refusal {
+  claim if 0 <= machine < @plan.sheet.machines.size {
+    succeeds and result == @worked_by[machine]
+  } else {
+    fails :unknown_machine
+  }
+
+  @worked_by.get(machine) else fail :unknown_machine
 }
 
 // How far a cue has got.

@@ -323,6 +323,7 @@ test "a bad request is refused, and changes nothing" {
   expect caller.report_beat(999) fails :clock_went_back
   expect caller.report_line(2000, 13) fails :unknown_line
   expect caller.report_position(each(-1, 4), 0, false) fails :unknown_machine
+  for machine in [-1, 4] { expect caller.who_works(machine) fails :unknown_machine }
 
   unknown = each(-1, 1)
   expect caller.report_ready(trap, unknown) fails :unknown_cue
@@ -444,4 +445,12 @@ test "during a reset, lines and beats are ignored, and the sheet's cues wait" {
   expect caller.report_line(42_000, each(0, 13)) fails :unknown_line
   expect caller.report_line(41_000, 4) fails :clock_went_back
   expect caller.call() == [skipped(0, :new_take), :standby(2)] and caller.why_held(1) == :not_due
+}
+
+test "each machine starts with the sheet's operator" {
+  var sheet = sheet_with([])
+  sheet.machines[revolve].operator = trap
+  caller = Caller.new(sheet)
+  expect [revolve, edge_lift, trap, curtain].map(machine => caller.who_works(machine))
+    == [trap, edge_lift, trap, curtain]
 }

@@ -31,7 +31,7 @@ fn Caller.needs_warning(self, cue: Int) -> Bool {
   if cue >= sheet.cues.size { return true }
   if @phase is not :playing { return false }
 
-  operator = sheet.operators[sheet.machines[sheet.cues[cue].machine].operator]
+  operator = sheet.operators[@worked_by[sheet.cues[cue].machine]]
   @is_due(cue)
     or @prompter.ms_until(sheet.script, @plan.cue_times[cue], @now_ms) <= operator.warning_ms
 }

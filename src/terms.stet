@@ -6,9 +6,7 @@ spec fn Caller.has_cue(self, cue: Int) -> Bool { 0 <= cue < @movements.size }
 
 spec fn Caller.machine_of(self, cue: Int) -> Int { @movements.get(cue)?.machine else -1 }
 
-spec fn Caller.operator_of(self, cue: Int) -> Int {
-  @plan.sheet.machines.get(@machine_of(cue))?.operator else -1
-}
+spec fn Caller.operator_of(self, cue: Int) -> Int { @worked_by.get(@machine_of(cue)) else -1 }
 
 spec fn Caller.is_on_line(self, cue: Int) -> Bool { @plan.sheet.cues.get(cue)?.point.beat == 0 }
 
