@@ -68,6 +68,7 @@ pub type Refusal =
   | movement_under_way
   // A take can't begin until every machine is known to be at rest.
   | machine_not_at_rest
+  | unknown_operator
 
 type Phase =
   | playing
@@ -136,6 +137,8 @@ pub type Caller {
     }
   }
   claim every pub method { @plan == old @plan }
+  // **Worked.** A hand-over lasts, through any takes, until the next one.
+  claim every pub method except [hand_over] { @worked_by == old @worked_by }
   claim every pub method except [new_take] { @movements == old @movements }
   // **Set.** Only `new_take` begins a reset, and only `calls` or the end of the show ends one.
   claim every pub method except [new_take, calls, end_show] { @phase == old @phase }
@@ -576,6 +579,64 @@ export fn Caller.new_take(edit self, line: u32) -> List<Int> fails Refusal {
   @movements += listed
   @phase = :resetting(Reset { line, settings, first })
   List.filled_by(listed.size, index => first + index)
+}
+
+// The stage manager hands a machine to one of the sheet's operators. A movement that's running
+// carries on, but any other needs the relief's own answer, and if it hasn't had its go, a new
+// standby.
+export fn Caller.hand_over(edit self, machine: Int, operator: Int) fails Refusal {
+  claim if not 0 <= machine < @plan.sheet.machines.size {
+    fails :unknown_machine
+  } else if not 0 <= operator < @plan.sheet.operators.size {
+    fails :unknown_operator
+  } else {
+    succeeds
+  }
+
+  // **Worked.** Only this machine changes hands, and nothing changes if it's theirs already.
+  claim if succeeds {
+    every index, was in old @worked_by {
+      @worked_by[index] == if index == machine { operator } else { was }
+    }
+  }
+
+  claim if old @worked_by.get(machine) == operator { self == old self }
+
+  // The machine's standbys and answers lapse, and every other status stays.
+  claim every cue, was in old @statuses {
+    @statuses[cue]
+      == if @operator_of(cue) == (old self).operator_of(cue) {
+        was
+      } else if is_pending(was) {
+        :waiting
+      } else if was is :ready_to_resume {
+        :stopped
+      } else {
+        was
+      }
+  }
+
+  // **Answered, warned.** Nobody is taken to have given another's answer, or had another's standby.
+  claim every cue, status in @statuses {
+    if is_answered(status) or status is :standing_by {
+      @operator_of(cue) == (old self).operator_of(cue)
+    }
+  }
+
+  relieved = @who_works(machine)
+  if not 0 <= operator < @plan.sheet.operators.size { fail :unknown_operator }
+  if operator == relieved { return }
+
+  @worked_by[machine] = operator
+  for cue, movement in @movements {
+    if movement.machine != machine { continue }
+
+    match @statuses[cue] {
+      :standing_by | :ready => @statuses[cue] = :waiting
+      :ready_to_resume => @statuses[cue] = :stopped
+      :waiting | :running | :stopped | :done | :abandoned | :skipped(_) => {}
+    }
+  }
 }
 
 // Returns what to tell the crew now, and takes it as told. Any stops come first, then the skips up

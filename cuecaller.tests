@@ -12,8 +12,7 @@ fn Caller.speak(edit self, line: u32) { _ = @report_line(@now_ms, line) }
 
 fn Caller.call(edit self) -> List<Call> { @calls(@now_ms) }
 
-// In the sample theatre, an operator has the same number as their machine.
-fn Caller.answer(edit self, cue: Int) { @report_ready(@movement(cue).machine, cue) }
+fn Caller.answer(edit self, cue: Int) { @report_ready(@who_works(@movement(cue).machine), cue) }
 
 // Starts a show, speaks line 1, and answers every cue's standby.
 fn answered(sheet: Sheet) -> Caller {
@@ -323,7 +322,11 @@ test "a bad request is refused, and changes nothing" {
   expect caller.report_beat(999) fails :clock_went_back
   expect caller.report_line(2000, 13) fails :unknown_line
   expect caller.report_position(each(-1, 4), 0, false) fails :unknown_machine
-  for machine in [-1, 4] { expect caller.who_works(machine) fails :unknown_machine }
+  for stranger in [-1, 4] {
+    expect caller.who_works(stranger) fails :unknown_machine
+    expect caller.hand_over(stranger, trap) fails :unknown_machine
+    expect caller.hand_over(trap, stranger) fails :unknown_operator
+  }
 
   unknown = each(-1, 1)
   expect caller.report_ready(trap, unknown) fails :unknown_cue
@@ -453,4 +456,74 @@ test "each machine starts with the sheet's operator" {
   caller = Caller.new(sheet)
   expect [revolve, edge_lift, trap, curtain].map(machine => caller.who_works(machine))
     == [trap, edge_lift, trap, curtain]
+}
+
+test "a hand-over takes back the machine's standbys and answers, and its movement carries on" {
+  var caller = midway()
+  before = copy caller
+  caller.hand_over(trap, trap)
+  expect caller == before
+  caller.hand_over(revolve, trap)
+  expect caller.statuses == before.statuses
+
+  caller.hand_over(trap, curtain)
+  expect caller.worked_by == [trap, edge_lift, curtain, curtain]
+  expect caller.statuses
+    == [:done, :abandoned, :skipped(:cut), :running, :waiting, :waiting, :waiting]
+  expect caller.call() == [:standby(4), :standby(5)]
+}
+
+test "a cue that the old operator answered waits for the relief's standby and answer" {
+  var caller = answered(sheet_with([cue(1, trap, -900), cue(1, curtain, 100)]))
+  caller.hand_over(trap, curtain)
+  expect caller.report_ready(curtain, 0) fails :no_standby_yet
+  expect caller.call() == [:standby(0), :go(1)]
+  expect caller.report_ready(trap, 0) fails :wrong_operator
+  expect caller.call() == [] and caller.why_held(0) == :unanswered
+  caller.report_ready(curtain, 0)
+  expect caller.call() == [:go(0)]
+}
+
+test "a relief's standby comes at their own warning time, even if the old operator had one" {
+  var sheet = sheet_with([cue(2, trap, -900)])
+  sheet.operators[curtain].warning_ms = 4000
+  var caller = start(sheet)
+  expect caller.calls(5000) == [:standby(0)]
+  caller.hand_over(trap, curtain)
+  _ = caller.report_line(10_000, 1)
+  expect caller.calls(15_999) == [] and caller.calls(16_000) == [:standby(0)]
+}
+
+test "a machine that's handed straight back has to be answered for again" {
+  var caller = answered(sheet_with([cue(1, trap, -900)]))
+  for operator in [curtain, trap] { caller.hand_over(trap, operator) }
+  expect caller.call() == [:standby(0)] and caller.call() == []
+}
+
+test "only the relief can stop a running movement, or have a stopped one resume" {
+  var caller = answered(sheet_with([cue(1, revolve, 90)]))
+  expect caller.call() == [:go(0)]
+  if each(true, false) { caller.end_show() }
+  caller.hand_over(revolve, trap)
+  expect caller.report_not_ready(revolve, 0) fails :wrong_operator
+  caller.report_not_ready(trap, 0)
+  caller.report_ready(trap, 0)
+
+  caller.hand_over(revolve, curtain)
+  expect caller.call() == [] and caller.why_held(0) == :unanswered
+  caller.report_ready(curtain, 0)
+  expect caller.call() == [:resume(0)]
+}
+
+test "a reset movement that changes hands is called again, and the stage isn't set without it" {
+  var caller = start(sheet_with([cue(1, trap, -900)]))
+  expect caller.new_take(2) == [1]
+  _ = caller.call()
+  caller.answer(1)
+  caller.hand_over(trap, curtain)
+  expect caller.call() == [:standby(1)] and caller.waiting_for() == [trap]
+  caller.report_ready(curtain, 1)
+  expect caller.call() == [:go(1)]
+  caller.report_position(trap, -900, false)
+  expect caller.call() == [:stage_set]
 }
