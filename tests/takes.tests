@@ -2,10 +2,10 @@
 
 import ../cuecaller { Call, Caller, Skip }
 import ../src/plan { BadSheet }
-import ../src/prompter { Progress }
 import ../src/samples { cue, curtain, edge_lift, line, revolve, sheet_with, trap }
-import ../src/sheet { Clash, Cue, Mark, Point, Position, Sheet }
+import ../src/sheet { Clash, Cue, Mark, Point, Sheet }
 import ../src/status { SkipReason }
+import ./runs { Run }
 
 // Lines 1 to 6 are 20 seconds apart, and line 3 has a beat at 63 seconds.
 fn scene_change() -> Sheet {
@@ -27,84 +27,11 @@ fn scene_change() -> Sheet {
   sheet
 }
 
-type Run {
-  caller: Caller,
-  positions: List<Position>,
-  // When each moving machine will arrive, and where.
-  arrivals: Map<Int, (u32, Position)> = Map(),
-  is_answering: Bool = true,
-  next_frame_ms: u32 = 0,
-  // Each call so far, and when it came.
-  log: List<(u32, Call)> = [],
-}
-
-fn Run.new() -> Run {
-  sheet = scene_change()
-  Run { caller: Caller.new(sheet), positions: sheet.machines.map(machine => machine.opening) }
-}
-
-// Runs the frames before this second. Operators answer each standby at once, and a movement takes
-// 2 seconds.
-fn Run.wait_for(edit self, second: u32) {
-  while @next_frame_ms < second * 1000 {
-    now_ms = @next_frame_ms
-    for machine in 0..@positions.size {
-      if @arrivals.get(machine) is some((at_ms, target)) and at_ms <= now_ms {
-        @positions[machine] = target
-        _ = @arrivals.swap_remove(machine)
-      }
-
-      @caller.report_position(machine, @positions[machine], @arrivals.has(machine))
-    }
-
-    for call in @caller.calls(now_ms) { @obey(call, now_ms) }
-    @next_frame_ms += 100
-  }
-}
-
-fn Run.obey(edit self, call: Call, now_ms: u32) {
-  @log.push((now_ms, call))
-  match call {
-    :standby(index) => if @is_answering {
-      @caller.report_ready(@caller.movement(index).machine, index)
-    }
-    :go(index) | :resume(index) => {
-      movement = @caller.movement(index)
-      @arrivals[movement.machine] = (now_ms + 2000, movement.target)
-    }
-    :stop(machine) => _ = @arrivals.swap_remove(machine)
-    :skip(_) | :stage_set => {}
-  }
-}
-
-fn Run.line_at(edit self, second: u32, number: u32) -> Progress {
-  @wait_for(second)
-  @caller.report_line(second * 1000, number)
-}
-
-fn Run.beat_at(edit self, second: u32) -> Progress {
-  @wait_for(second)
-  @caller.report_beat(second * 1000)
-}
-
-// Returns each reset movement's number, machine and target.
-fn Run.take_at(edit self, second: u32, number: u32) -> List<(Int, Int, Position)> {
-  @wait_for(second)
-  listed = @caller.new_take(number)
-  listed.map(index => (index, @caller.movement(index).machine, @caller.movement(index).target))
-}
-
-// Returns the calls up to this second, and forgets them.
-fn Run.calls_until(edit self, second: u32) -> List<(u32, Call)> {
-  @wait_for(second)
-  replace(edit @log, [])
-}
-
 fn skipped(index: Int, reason: SkipReason) -> Call { :skip(Skip { cue: index, reason }) }
 
 // The show has run as planned through line 4, and it's 90 seconds.
 fn after_line_4() -> Run {
-  var run = Run.new()
+  var run = Run.new(scene_change())
   for number in 1..=4 {
     expect run.line_at(u32(number * 20), u32(number)) == :advanced
     if number == 3 { expect run.beat_at(63) == :advanced }
@@ -205,7 +132,7 @@ test "a cut is still announced after a take, and the old answer doesn't count" {
 }
 
 test "a take can be from a line that the show hasn't reached" {
-  var run = Run.new()
+  var run = Run.new(scene_change())
   expect run.take_at(0, 6) fails :machine_not_at_rest
   for second in [0, 1] { expect run.take_at(u32(second), 99) fails :unknown_line }
   expect run.take_at(1, 6) == [(6, revolve, 180), (7, edge_lift, 1200), (8, trap, -2400)]
@@ -300,7 +227,7 @@ test "operators are stood down before the stage is called set" {
 }
 
 test "the pace is forgotten when the stage is set" {
-  var run = Run.new()
+  var run = Run.new(scene_change())
   expect run.line_at(20, 1) == :advanced and run.line_at(30, 2) == :advanced
   expect run.take_at(31, 3) == [] and run.caller.pace_percent() == 50
   expect run.calls_until(60).last_items(3) == stage_set_at(31_000)
