@@ -19,10 +19,12 @@ pub fn Run.new(sheet: Sheet) -> Run {
   Run { caller: Caller.new(sheet), positions: sheet.machines.map(machine => machine.opening) }
 }
 
-// Runs the frames before this second. Operators answer each standby at once, and a movement takes
+pub fn Run.wait_for(edit self, second: u32) { @wait_for_ms(second * 1000) }
+
+// Runs the frames before this time. Operators answer each standby at once, and a movement takes
 // 2 seconds.
-pub fn Run.wait_for(edit self, second: u32) {
-  while @next_frame_ms < second * 1000 {
+pub fn Run.wait_for_ms(edit self, end_ms: u32) {
+  while @next_frame_ms < end_ms {
     now_ms = @next_frame_ms
     for machine in 0..@positions.size {
       if @arrivals.get(machine) is some((at_ms, target)) and at_ms <= now_ms {
