@@ -9,6 +9,8 @@ type Stage {
   sheet: Sheet,
   caller: Caller,
   positions: List<Position>,
+  // Who is at each machine.
+  crew: List<Int>,
   // How many of the script's marks are behind the actors.
   marks_done: Int = 0,
   now_ms: u32 = 0,
@@ -33,6 +35,7 @@ fn Stage.new(sheet: Sheet) -> Stage {
     sheet,
     caller: Caller.new(sheet),
     positions: sheet.machines.map(machine => machine.opening),
+    crew: sheet.machines.map(machine => machine.operator),
   }
 }
 
@@ -44,7 +47,7 @@ fn Stage.has_reached(self, point: Point) -> Bool {
 
 fn Stage.is_at_end(self) -> Bool { @marks_done == @sheet.script.size }
 
-fn Stage.operator_of(self, index: Int) -> Int { @sheet.machines[@machine_of(index)].operator }
+fn Stage.operator_of(self, index: Int) -> Int { @crew[@machine_of(index)] }
 
 fn Stage.is_moving(self, machine: Int) -> Bool {
   @coasting.has(machine) or @moving.any(index => @machine_of(index) == machine)
@@ -56,15 +59,18 @@ fn Stage.edge_lifts(self) -> List<Int> {
     .filter(machine => @sheet.machines[machine].kind is :edge_lift)
 }
 
-// Each answer, arrival and end of a coast happens in this frame with a chance of one in `slowness`.
-fn Stage.frame(edit self, edit rng: random.Rng, slowness: Int) {
+fn Stage.answer(edit self, edit rng: random.Rng, slowness: Int) {
   for index in @asked.keys() {
     if rng.below(slowness) > 0 { continue }
     @caller.report_ready(@operator_of(index), index)
     _ = @asked.swap_remove(index)
     @answered.add(index)
   }
+}
 
+// Each answer, arrival and end of a coast happens in this frame with a chance of one in `slowness`.
+fn Stage.frame(edit self, edit rng: random.Rng, slowness: Int) {
+  @answer(edit rng, slowness)
   for index in @moving.keys() {
     if rng.below(slowness) > 0 { continue }
     @positions[@machine_of(index)] = @caller.movement(index).target
@@ -195,6 +201,20 @@ fn Stage.begin_take(edit self) {
   settings = @settings.take() else panic("the stage isn't being reset")
   expect @moving.is_empty() and @coasting.is_empty() and @warned.is_empty()
   for machine, setting in settings { expect @positions[machine] == setting }
+}
+
+// Hands any machine to any operator. A relief has heard no standby, and given no answer.
+fn Stage.hand_over(edit self, edit rng: random.Rng) {
+  (machine, operator) = (rng.below(@crew.size), rng.below(@sheet.operators.size))
+  @caller.hand_over(machine, operator)
+  if replace(edit @crew[machine], operator) == operator { return }
+
+  for index in @warned.keys() + @halted.keys() {
+    if @machine_of(index) != machine { continue }
+    _ = @warned.swap_remove(index)
+    _ = @answered.swap_remove(index)
+    if @halted.has(index) { @asked.add(index) } else { _ = @asked.swap_remove(index) }
+  }
 }
 
 // Once the crew has caught up, no cue that's due is stuck, and the scene's machines are where
@@ -409,4 +429,32 @@ test "slips and cuts never make a reset unsafe, or have it called set too soon" 
   stage.caller.end_show()
   stage.frame(edit rng, 1)
   expect stage.fired_or_skipped.size == count
+}
+
+test "however the crew swap posts, only a machine's own operator releases it" (seed: u32) {
+  var rng = random.new(seed)
+  var stage = Stage.new(random_show(edit rng))
+  for _ in 0..150 {
+    stage.frame(edit rng, 2)
+    match (rng.below(12), rng.choice(stage.moving.keys())) {
+      (0 | 1, _) => stage.speak(edit rng)
+      (2, _) if stage.moving.is_empty() and stage.halted.is_empty() => stage.ask_for_take(edit rng)
+      (3..=5, some(chosen)) => {
+        stage.caller.report_not_ready(stage.operator_of(chosen), chosen)
+        stage.halt(chosen)
+      }
+      else => {}
+    }
+
+    // A hand-over may come between an answer and the go that it would have released.
+    stage.answer(edit rng, 2)
+    if rng.below(2) == 0 { stage.hand_over(edit rng) }
+    for machine, operator in stage.crew { expect stage.caller.who_works(machine) == operator }
+  }
+
+  for _ in 0..stage.reset.size + stage.sheet.cues.size + 3 { stage.frame(edit rng, 1) }
+  expect stage.settings is none
+  stage.speak(edit rng)
+  for _ in 0..stage.sheet.cues.size + 3 { stage.frame(edit rng, 1) }
+  stage.expect_scene_set()
 }
