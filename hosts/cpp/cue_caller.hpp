@@ -110,6 +110,14 @@ class Caller {
     return consume(checked(cuecaller_Caller_new_take(&handle, line)).ok, cuecaller_drop_IntList);
   }
 
+  void hand_over(int64_t machine, int64_t operator_) {
+    checked(cuecaller_Caller_hand_over(&handle, machine, operator_));
+  }
+
+  int64_t who_works(int64_t machine) const {
+    return checked(cuecaller_Caller_who_works(&handle, machine)).ok;
+  }
+
   std::vector<int64_t> waiting_for() const {
     return consume(cuecaller_Caller_waiting_for(&handle), cuecaller_drop_IntList);
   }

@@ -44,6 +44,19 @@ class Simulator {
     return reset;
   }
 
+  // The stage manager hands a machine over. The old operator's answers that are on their way lapse,
+  // and the relief is told of a stopped movement, since no call will name it.
+  void hand_over(int64_t machine, int64_t operator_) {
+    int64_t relieved = caller.who_works(machine);
+    caller.hand_over(machine, operator_);
+    if (operator_ == relieved) return;
+
+    std::erase_if(answers, [&](const Answer &answer) {
+      return caller.movement(answer.cue).machine == machine;
+    });
+    answer_if_stopped(machine);
+  }
+
   // Runs one frame, and returns what the crew was told in it.
   std::vector<Call> step() {
     now_ms += frame_ms;
@@ -53,8 +66,7 @@ class Simulator {
     }
 
     for (const Answer &answer : answers) {
-      if (answer.at_ms > now_ms) continue;
-      caller.report_ready(sheet.machines[caller.movement(answer.cue).machine].operator_, answer.cue);
+      if (answer.at_ms <= now_ms) caller.report_ready(answer.operator_, answer.cue);
     }
     std::erase_if(answers, [&](const Answer &answer) { return answer.at_ms <= now_ms; });
 
@@ -65,6 +77,7 @@ class Simulator {
 
  private:
   struct Answer {
+    int64_t operator_;
     int64_t cue;
     uint32_t at_ms;
   };
@@ -90,7 +103,14 @@ class Simulator {
     }
   }
 
-  void answer_soon(int64_t cue) { answers.push_back({cue, now_ms + answer_ms}); }
+  void answer_soon(int64_t cue) {
+    answers.push_back({caller.who_works(caller.movement(cue).machine), cue, now_ms + answer_ms});
+  }
+
+  void answer_if_stopped(int64_t machine) {
+    std::optional<int64_t> cue = machines[machine].cue;
+    if (cue && caller.status(*cue).kind == cuecaller_Status_stopped) answer_soon(*cue);
+  }
 
   void start(int64_t cue) {
     cuecaller_Movement movement = caller.movement(cue);
@@ -100,8 +120,7 @@ class Simulator {
 
   void stop(int64_t revolve) {
     machines[revolve].target = machines[revolve].position;
-    std::optional<int64_t> cue = machines[revolve].cue;
-    if (cue && caller.status(*cue).kind == cuecaller_Status_stopped) answer_soon(*cue);
+    answer_if_stopped(revolve);
   }
 };
 

@@ -88,6 +88,9 @@ static void mistakes_are_thrown() {
   EXPECT(is_refused(cuecaller_Refusal_unknown_cue, [&] { caller.status(INT64_MIN); }));
   EXPECT(is_refused(cuecaller_Refusal_unknown_cue, [&] { caller.why_held(INT64_MAX); }));
   EXPECT(is_refused(cuecaller_Refusal_unknown_line, [&] { caller.report_line(0, UINT32_MAX); }));
+  EXPECT(is_refused(cuecaller_Refusal_unknown_machine, [&] { caller.who_works(INT64_MIN); }));
+  EXPECT(is_refused(cuecaller_Refusal_unknown_machine, [&] { caller.hand_over(INT64_MAX, 1); }));
+  EXPECT(is_refused(cuecaller_Refusal_unknown_operator, [&] { caller.hand_over(0, INT64_MIN); }));
   caller.report_beat(UINT32_MAX);
   EXPECT(is_refused(cuecaller_Refusal_clock_went_back, [&] { caller.calls(0); }));
 
@@ -264,6 +267,58 @@ static void a_slow_answer_does_not_reach_the_next_take() {
   EXPECT(stage.step().empty() && stage.caller.why_held(0)->kind == cuecaller_Hold_unanswered);
 }
 
+// Runs frames until there's a call of this kind, and returns how long that took.
+static uint32_t ms_until(cues::Simulator &stage, int kind) {
+  uint32_t start_ms = stage.now_ms;
+  for (int frame = 0; frame < 1000; frame++) {
+    for (const cues::Call &call : stage.step()) {
+      if (call.kind == kind) return stage.now_ms - start_ms;
+    }
+  }
+  EXPECT(false);
+}
+
+static void a_slow_answer_lapses_only_if_its_machine_changes_hands() {
+  struct Case {
+    int64_t machine, operator_;
+    uint32_t go_ms;
+  };
+
+  // The first answer is 1 second away. A relief is warned in the next frame, and takes 2 seconds.
+  for (auto [machine, operator_, go_ms] : {Case{0, 1, 2100}, Case{0, 0, 1000}, Case{1, 1, 1000}}) {
+    cues::Sheet sheet = one_turn();
+    sheet.operators.push_back({.warning_ms = 5000});
+    sheet.machines.push_back(
+        {.kind = cuecaller_Kind_curtain, .operator_ = 0, .tolerance = 0, .opening = 0});
+    cues::Simulator stage(sheet);
+    stage.perform({1, 0});
+    ms_until(stage, cuecaller_Call_standby);
+    for (int frame = 0; frame < 10; frame++) stage.step();
+
+    stage.hand_over(machine, operator_);
+    EXPECT(stage.caller.who_works(machine) == operator_);
+    EXPECT(ms_until(stage, cuecaller_Call_go) == go_ms);
+  }
+}
+
+// The old operator's answer is on its way after 1 frame, and has been reported after 30.
+static void the_relief_answers_for_a_stopped_turn() {
+  for (int frames : {1, 30}) {
+    cues::Simulator stage(play::sheet());
+    stage.step();
+    stage.new_take(5);
+    while (stage.machines[play::revolve].position < 60) stage.step();
+    stage.machines[play::great_lift].target = -100;
+    ms_until(stage, cuecaller_Call_stop);
+    for (int frame = 0; frame < frames; frame++) stage.step();
+
+    stage.hand_over(play::revolve, play::curtain_hand);
+    stage.machines[play::great_lift].target = play::level;
+    EXPECT(ms_until(stage, cuecaller_Call_resume) == stage.answer_ms);
+    EXPECT(run_reset(stage) == 0 && stage.machines[play::revolve].position == 120);
+  }
+}
+
 // Far more than a day's programme: a line and a cue every 2 seconds, for over 5 hours.
 constexpr uint32_t lines = 10'000;
 
@@ -312,6 +367,29 @@ static void a_long_show_can_be_taken_from_either_end() {
   }
 }
 
+// An operator who wants a day's warning is on standby for every turn at once.
+static void a_long_show_can_change_hands() {
+  cues::Sheet sheet = long_show();
+  sheet.operators.push_back({.warning_ms = 86'400'000});
+  cues::Simulator stage(sheet);
+  auto turns_warned = [&] {
+    return std::ranges::count_if(stage.step(), [&](const cues::Call &call) {
+      EXPECT(call.kind == cuecaller_Call_standby);
+      return stage.caller.movement(call.standby).machine == play::revolve;
+    });
+  };
+
+  stage.step();
+  for (int round = 0; round < 10; round++) {
+    stage.hand_over(play::revolve, sheet.operators.size() - 1);
+    EXPECT(turns_warned() == lines / 3 + 1);
+
+    // Only the turns on lines 1, 4 and 7 are within 15 seconds.
+    stage.hand_over(play::revolve, play::revolve_crew);
+    EXPECT(turns_warned() == 3);
+  }
+}
+
 // Line 1 has 10,000 beats, each with a cue. Half are struck, and then struck again after the line is
 // repeated. Only one more follows.
 static void a_long_roll_of_beats_can_be_repeated_and_dropped() {
@@ -351,8 +429,11 @@ int main() {
   every_skip_leaves_the_last_scene_set();
   a_reset_survives_a_slip_during_its_turn();
   a_slow_answer_does_not_reach_the_next_take();
+  a_slow_answer_lapses_only_if_its_machine_changes_hands();
+  the_relief_answers_for_a_stopped_turn();
   a_long_show_can_be_skipped_through();
   a_long_show_can_be_taken_from_either_end();
+  a_long_show_can_change_hands();
   a_long_roll_of_beats_can_be_repeated_and_dropped();
   std::puts("The C++ tests passed.");
 }
