@@ -75,10 +75,11 @@ Operators, machines and cues are numbered from 0, by their places in the sheet. 
 | Where a machine is, and whether it's moving | `report_position` |
 | That the stage manager drops a cue, or the show is over | `cut`, `end_show` |
 | That the stage manager wants a new take | `new_take` |
+| That the stage manager gives a machine to another operator | `hand_over` |
 
 | `calls` returns | Which means |
 |-|-|
-| `standby` | Warn the cue's operator, who has to answer |
+| `standby` | Warn the operator that `who_works` gives for the cue's machine, who has to answer |
 | `go` | Start the cue's movement |
 | `stop` | Stop this revolve now. Its operator has to answer again before a `resume` |
 | `resume` | Carry on with a stopped movement |
@@ -99,6 +100,20 @@ A real host has to obey all of these calls, as hosts/cpp/simulator.hpp does. `st
 
 The actors are then just before the line, and the pace is measured afresh. Cues that are planned within their operator's warning of the line get their standbys straight after `stage_set`, so **the first cues' warnings may be short if the actors start at once.** A take from the top runs as a new show would, with planned times counted from `stage_set`.
 
+## Hand a machine to a relief operator
+
+`hand_over(machine, operator)` gives a machine to any of the sheet's operators, at any point: in a scene, during a reset or after the show has ended. The sheet only says who starts on it, so **ask `who_works(machine)` whom to call.** Both are refused for an unknown machine, and `hand_over` for an unknown operator too.
+
+The machine is then the relief's, for cues and reset movements alike, through any takes, until its next hand-over. Their warning time sets its standbys, and anyone else who answers for it or takes an answer back is refused as `wrong_operator`. The relief may work other machines too. Handing a machine to the operator who has it changes nothing.
+
+| A movement of that machine that's | After it changes hands |
+|-|-|
+| On standby, or answered | Waits for a new standby, at the relief's warning time or at once if that's past, and then for their answer |
+| Running | Carries on |
+| Stopped | Resumes only after the relief has answered, even if the old operator had. It gets no new standby |
+
+**No call announces a hand-over.** So stand the old operator down yourself, drop their answers for that machine that you haven't yet reported, and tell the relief of a movement that's running or stopped. `Simulator::hand_over` does that for the simulator's crew.
+
 ## What's proved
 
 For any sheet that's accepted, and any order of reports:
@@ -112,7 +127,7 @@ For any sheet that's accepted, and any order of reports:
 **The script and standbys,** outside a reset
 - A line moves the actors' place to that line, unless they've got there already. Within a take, the place never goes back, and only a line or a beat moves it.
 - Beats are counted from the last line that was reported, even an earlier or repeated one, and afresh after `stage_set`. A beat moves the place exactly if, by that count, it's the script's next beat. So it releases no cue but those that are on that beat.
-- A cue that isn't skipped gets one standby in a take, from the first `calls` at which it's due or is expected within its operator's warning time. The estimate uses the quicker of the last two gaps between consecutive lines, or the planned pace if that's quicker still.
+- A cue that isn't skipped gets one standby in a take, from the first `calls` at which it's due or is expected within its operator's warning time. It gets another, by the same rule, only if its machine changes hands between that standby and its go. The estimate uses the quicker of the last two gaps between consecutive lines, or the planned pace if that's quicker still.
 - A cue's time is reckoned from the last line that moved the place (or the start of the take), and from the last beat that has moved it since. The sooner counts. The countdown stops while the next line is overdue, and never for a beat.
 - So `calls` leaves no operator unwarned with less time than they asked for, as long as the actors keep their measured pace, or are no quicker than the plan. For a cue on a line, only their lines matter, whatever the clappers do.
 
@@ -123,11 +138,17 @@ For any sheet that's accepted, and any order of reports:
 - In one take, no cue has two goes, or both a go and a skip. A skip is announced once, with its reason, even if a new take comes first.
 
 **Takes**
-- A take makes every cue from its line on wait for a new standby and a new answer, and stands down each operator who was warned. It skips any other cue or reset movement that's pending, and leaves the rest.
+- A take makes every cue from its line on wait for a new standby and a new answer, and stands down the operator of each that's on standby or answered. It skips any other cue or reset movement that's pending, and leaves the rest.
 - The reset lists exactly the movements that NOTES.md describes, in that order, under numbers that haven't been used. Their targets leave each machine at its setting, or within tolerance of it, and each edge lift level for each turn. Each gets its standby from the next `calls`.
 - During a reset, lines and beats are ignored, and none of the sheet's cues is on standby or under way.
 - `stage_set` comes once, from the first `calls` at which the reset's movements are over and every machine was last reported at rest at its setting, or just at rest if it had a movement cut in that reset. `waiting_for` lists exactly the machines that aren't. After `end_show`, it doesn't come without another take.
 - From that call, the actors are at the top or just before the take's line, and the pace is the planned one. Until that line is spoken, it's expected at any moment.
+
+**Hand-overs**
+- Each machine has exactly one of the sheet's operators, and `who_works` gives them. It starts with the one that the sheet names, and only a hand-over of that machine changes that, so one lasts through any takes.
+- That's the operator whom all of these rules mean. Their warning time sets the machine's standbys, and anyone else's answer, or taking back of one, is refused.
+- A hand-over is accepted whenever the machine and the operator are known. If the machine is theirs already, nothing changes.
+- Otherwise the machine's standbys and answers lapse, so nothing goes or resumes on an answer from before it changed hands. A running movement stays running, and no other machine's cues change.
 
 **Mistakes**
 - A sheet is accepted exactly if it's playable, as src/sheet_rules.stet defines that. A request is refused only for the reason that's given, and then changes nothing.
@@ -138,7 +159,7 @@ The generated header lists Caller's `every pub method` claims as "not proved", e
 ## Where the proofs stop
 
 - The library knows only what it's told, so it's for rehearsal, and is no substitute for a real stage's interlocks.
-- A warning can be shorter than asked for after a skipped line, near the top of the show or the start of a take, or when the actors go quicker than both the plan and their measured pace. Only lines set the pace, so that includes any quick passage without lines: beats that are played in half their time can cut a 15-second warning to 5. It can also be short by the time between two `calls`. The go then waits for the answer.
+- A warning can be shorter than asked for after a skipped line, near the top of the show or the start of a take, for a relief who takes over close to a cue, or when the actors go quicker than both the plan and their measured pace. Only lines set the pace, so that includes any quick passage without lines: beats that are played in half their time can cut a 15-second warning to 5. It can also be short by the time between two `calls`. The go then waits for the answer.
 - A standby can come well before it's needed. Operators stand by for longer when the actors stall before a beat, or drag: 45 seconds for a 15-second warning, at two and a half times the plan.
 - A cue has arrived once its machine is reported at rest within tolerance of the target, even if it hasn't yet moved. So a very small movement can be done before its operator starts, and a conflicting cue can then go.
 - The library can't brake, and calls a stop only for a revolve while an edge lift is out. If a clashing machine is moved by hand during a cue, nothing is called.
@@ -146,13 +167,13 @@ The generated header lists Caller's `every pub method` claims as "not proved", e
 - A beat doesn't say which one it is, so a stray one on the current line is counted, and can release a cue early or cut its warning short.
 - A line that's reported late or twice can't be told from an actor going back. Real beats may then be ignored, and their cues wait for the next new line, which counts as a skip.
 - Each skip is judged by the reports and the cues as they stand at that moment. A cue that's cut, or a machine that's moved by hand, can still leave a scene unset or a turn waiting. A skip is final, so if a cue is skipped as `already_in_place` because of an unfinished one, and that's then cut, nothing sets the machine.
-- An answer names only its cue. If you hold one back from an earlier take until after the cue's new standby, it counts as a new one.
+- An answer names only its cue. If you hold one back from an earlier take until after the cue's new standby, it counts as a new one. The same goes for one that you hold while a machine is handed away and back.
 - A reset is listed once, from the reports as they stand. If an edge lift then slips, or its movement to the floor is cut, the turn waits until the lift is levelled by hand, the turn is cut or the take is asked for again.
 - Nothing says that a show or a reset finishes, since an operator may never answer and a machine may never arrive.
 
 ## What's only tested
 
-- That a whole show, with several skips and a slow crew, gets through its cues and sets each scene. Random theatres and sheets are rehearsed for that, and to see that a reset gets to `stage_set`.
+- That a whole show, with several skips and a slow crew, gets through its cues and sets each scene. Random theatres and sheets are rehearsed for that, and to see that a reset gets to `stage_set`, with and without hand-overs.
 - That the warnings add up over a whole show with dropped and stray beats. The proofs cover one `calls` at a time.
 - Which mistake and index a `BadSheet` names, the order of one frame's calls and of `waiting_for`, and that `pace_percent` returns the measured pace.
 - All of the C++, and the generated code between it and the library.
