@@ -33,6 +33,7 @@ pub type Kind = revolve | lift | edge_lift | curtain
 
 pub data Machine {
   kind: Kind,
+  // Who works the machine until it's handed over.
   operator: Int,
   // How far from a position the machine may come to rest, and still count as being there.
   tolerance: u32 = 0,
