@@ -116,39 +116,42 @@ The machine is then the relief's, for cues and reset movements alike, through an
 
 ## What's proved
 
-For any sheet that's accepted, and any order of reports:
+These rules hold for any sheet that's accepted, and any order of reports. They go by what you've reported, so an answer dates from when you report it.
 
-**Goes and stops.** These hold for reset movements too, which are due at once.
-- A cue gets no go until its standby has been called, its own operator has answered, and it's due. One of the sheet's cues is due when the actors have reached it. A stopped one gets no resume until they've answered since the last stop.
+**Goes and stops.** These hold for reset movements too, which are due at once. Two movements *conflict* if they're of the same machine, of a revolve and an edge lift, or of machines that the sheet lists as a clash.
+- A cue gets no go until its standby has been called, its own operator has answered, and it's due. One of the sheet's cues is due when the actors have reached it. A stopped cue gets no resume until its operator has answered since the last stop.
 - A revolve gets no go or resume unless every lift that crosses its edge was last reported still and level. While one isn't, `calls` tells each revolve to stop that was last reported moving or has a running cue.
-- A cue gets no go until each earlier cue that conflicts with it has arrived, been skipped, or been cut after a stop, and each conflicting machine was last reported at rest. After a stopped cue is cut, its machine has to be reported at rest again. Two conflicting movements are never both under way.
+- A cue gets no go until each earlier cue that conflicts with it has arrived, been skipped, or been cut after a stop, and its own machine and each conflicting one were last reported at rest. After a stopped cue is cut, its machine has to be reported at rest again. Two conflicting movements are never both under way.
 - A cue that's due, answered and has none of that in its way gets its go from the next `calls`. Otherwise `why_held` gives a true reason.
 
 **The script and standbys,** outside a reset
 - A line moves the actors' place to that line, unless they've got there already. Within a take, the place never goes back, and only a line or a beat moves it.
 - Beats are counted from the last line that was reported, even an earlier or repeated one, and afresh after `stage_set`. A beat moves the place exactly if, by that count, it's the script's next beat. So it releases no cue but those that are on that beat.
-- A cue that isn't skipped gets one standby in a take, from the first `calls` at which it's due or is expected within its operator's warning time. It gets another, by the same rule, only if its machine changes hands between that standby and its go. The estimate uses the quicker of the last two gaps between consecutive lines, or the planned pace if that's quicker still.
+- A cue that isn't skipped gets one standby in a take, from the first `calls` at which it's due or is expected within its operator's warning time. It gets another, by the same rule, only if its machine changes hands between that standby and its go.
+- The *measured pace* is the quicker of the last two gaps between consecutive lines, but never more than four times as quick as the plan. Cues are expected at that pace, or at the planned one if that's quicker.
 - A cue's time is reckoned from the last line that moved the place (or the start of the take), and from the last beat that has moved it since. The sooner counts. The countdown stops while the next line is overdue, and never for a beat.
-- So `calls` leaves no operator unwarned with less time than they asked for, as long as the actors keep their measured pace, or are no quicker than the plan. For a cue on a line, only their lines matter, whatever the clappers do.
+- So if the actors keep their measured pace, or are no quicker than the plan, a standby comes no later than the first `calls` within its operator's warning time. For a cue on a line, only their lines matter, whatever the clappers do. That isn't always a full warning, as the next section says.
 
 **Skips**
-- When the actors skip ahead, a missed cue is kept exactly if a remaining scene or turn needs it and its machine won't be at the target anyway. Any other is skipped, for a true reason.
-- At each point of the remaining scenes, the cues that are left put the scene's machines where they'd have been without that skip, or leave them within their tolerance of there. Nor does skipping leave an edge lift off the floor for a turn.
+- When the actors skip ahead, even by one beat, each cue before their new line that's still to go counts as missed, including one that was already due.
+- A missed cue is needed if a remaining scene lists its machine and would find it where that cue puts it, or if the cue levels an edge lift for a turn that's kept. It's kept exactly if it's needed and its machine won't be at the target anyway. Any other is skipped, for a true reason.
+- Once the cues that are left have run up to any point of a remaining scene, the machines that it lists are where they'd have been without that skip, within tolerance. The actors may get there before the scenery does.
+- An edge lift that would have been level for a turn still is after a skip.
 - The only other ways to skip a cue are `cut`, which skips just the one named, `new_take`, and `end_show`, after which every cue has been fired or skipped.
-- In one take, no cue has two goes, or both a go and a skip. A skip is announced once, with its reason, even if a new take comes first.
+- In one take, no cue has two goes, or both a go and a skip. A skip is announced once, with its reason, by the next `calls`. Just after `new_take`, that includes the old take's skips, so **a cue that you hear skipped then may still go in the new take.** `status` says whether it's still skipped.
 
 **Takes**
 - A take makes every cue from its line on wait for a new standby and a new answer, and stands down the operator of each that's on standby or answered. It skips any other cue or reset movement that's pending, and leaves the rest.
 - The reset lists exactly the movements that NOTES.md describes, in that order, under numbers that haven't been used. Their targets leave each machine at its setting, or within tolerance of it, and each edge lift level for each turn. Each gets its standby from the next `calls`.
 - During a reset, lines and beats are ignored, and none of the sheet's cues is on standby or under way.
-- `stage_set` comes once, from the first `calls` at which the reset's movements are over and every machine was last reported at rest at its setting, or just at rest if it had a movement cut in that reset. `waiting_for` lists exactly the machines that aren't. After `end_show`, it doesn't come without another take.
-- From that call, the actors are at the top or just before the take's line, and the pace is the planned one. Until that line is spoken, it's expected at any moment.
+- `stage_set` comes once, from the first `calls` at which the reset's movements are over and every machine was last reported at rest at its setting, or just at rest if it had a movement cut in that reset. After `end_show`, it doesn't come without another take. `waiting_for` lists exactly the machines that are holding it up.
+- From `stage_set`, the actors are at the top or just before the take's line, and the pace is the planned one. Until that line is spoken, it's expected at any moment.
 
 **Hand-overs**
 - Each machine has exactly one of the sheet's operators, and `who_works` gives them. It starts with the one that the sheet names, and only a hand-over of that machine changes that, so one lasts through any takes.
 - That's the operator whom all of these rules mean. Their warning time sets the machine's standbys, and anyone else's answer, or taking back of one, is refused.
 - A hand-over is accepted whenever the machine and the operator are known. If the machine is theirs already, nothing changes.
-- Otherwise the machine's standbys and answers lapse, so nothing goes or resumes on an answer from before it changed hands. A running movement stays running, and no other machine's cues change.
+- When a machine changes hands, its standbys and answers lapse, so nothing goes or resumes on an answer that was reported before then. A running movement stays running, and no other machine's cues change.
 
 **Mistakes**
 - A sheet is accepted exactly if it's playable, as src/sheet_rules.stet defines that. A request is refused only for the reason that's given, and then changes nothing.
@@ -159,7 +162,7 @@ The generated header lists Caller's `every pub method` claims as "not proved", e
 ## Where the proofs stop
 
 - The library knows only what it's told, so it's for rehearsal, and is no substitute for a real stage's interlocks.
-- A warning can be shorter than asked for after a skipped line, near the top of the show or the start of a take, for a relief who takes over close to a cue, or when the actors go quicker than both the plan and their measured pace. Only lines set the pace, so that includes any quick passage without lines: beats that are played in half their time can cut a 15-second warning to 5. It can also be short by the time between two `calls`. The go then waits for the answer.
+- A warning can be shorter than asked for after a skipped line, near the top of the show or the start of a take, for a relief who takes over close to a cue, or when the actors go quicker than both the plan and their measured pace. That includes a steady run at more than four times the planned speed. Only lines set the pace, so it also includes any quick passage without lines: beats that are played in half their time can cut a 15-second warning to 5. It can also be short by the time between two `calls`. The go then waits for the answer.
 - A standby can come well before it's needed. Operators stand by for longer when the actors stall before a beat, or drag: 45 seconds for a 15-second warning, at two and a half times the plan.
 - A cue has arrived once its machine is reported at rest within tolerance of the target, even if it hasn't yet moved. So a very small movement can be done before its operator starts, and a conflicting cue can then go.
 - The library can't brake, and calls a stop only for a revolve while an edge lift is out. If a clashing machine is moved by hand during a cue, nothing is called.
@@ -167,7 +170,8 @@ The generated header lists Caller's `every pub method` claims as "not proved", e
 - A beat doesn't say which one it is, so a stray one on the current line is counted, and can release a cue early or cut its warning short.
 - A line that's reported late or twice can't be told from an actor going back. Real beats may then be ignored, and their cues wait for the next new line, which counts as a skip.
 - Each skip is judged by the reports and the cues as they stand at that moment. A cue that's cut, or a machine that's moved by hand, can still leave a scene unset or a turn waiting. A skip is final, so if a cue is skipped as `already_in_place` because of an unfinished one, and that's then cut, nothing sets the machine.
-- An answer names only its cue. If you hold one back from an earlier take until after the cue's new standby, it counts as a new one. The same goes for one that you hold while a machine is handed away and back.
+- A skip only keeps the positions that scenes and turns need. If the actors miss a curtain's closing, a turn behind it and its opening, the stage may turn with the curtain open.
+- An answer names only its cue, and not the call that it answers. So if you report an old one while that cue is on standby or stopped, it counts as new, and can release it. That goes for one from an earlier take, from before the last stop, or from before the machine was handed away and back.
 - A reset is listed once, from the reports as they stand. If an edge lift then slips, or its movement to the floor is cut, the turn waits until the lift is levelled by hand, the turn is cut or the take is asked for again.
 - Nothing says that a show or a reset finishes, since an operator may never answer and a machine may never arrive.
 
