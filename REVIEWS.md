@@ -31,3 +31,30 @@ These were seen too. They're long-standing limits in README.md and NOTES.md, and
 - A clashing curtain was moved by hand during a turn, and nothing was called.
 - A turn was skipped as `already_in_place` behind a stopped one, which was then cut. The revolve stayed at 20 degrees.
 - An edge lift that was out of position at the top of the show, or slipped during a reset, left the turn waiting with no call to say so.
+
+## 2027-01-09, at 18cb309
+**No bug found.**
+
+### What was tried
+The last review mostly played shows in the simulator. This one looked at disorderly hosts, at what README.md says is only tested, and at how the library lives in a host. All of it was from C++, against a release.
+- 60 million requests in no sensible order, on 100,000 random sheets, beside a model of NOTES.md's rules. They included answers taken back, cuts, `end_show`, takes, hand-overs, wrong numbers, missing reports, and clocks that went back or reached their limit. The two agreed on every refusal, status and pace, and on the order of each frame's calls and of `waiting_for`. The model was written after reading the code, so it could share a misreading.
+- Every route through short random scripts, 138,260 in all: any choice of lines, with all beats or none, and with the actors waiting for the scenery or hurrying on. However many skips there were, the scenery settled where the sheet has it for that scene, and each cue was fired or skipped once.
+- Each of the 14 mistakes in a sheet, planted in the demo's play. Each is named at its index, but see gap 8.
+- A sheet that's overwritten and freed once its caller is made, callers on four threads at once, global and thread-local ones, a fork, and the library inside a plug-in. Valgrind found no leak or bad access, and its only reports of races were in GCC's code for exceptions.
+- Size. After 3,000 takes, a frame takes 0.05 ms and the heap is under 0.5 MB. With 200 machines and 9,900 clashes, a reset's slowest frame takes 1 ms.
+
+### More gaps for the owner to decide
+Each was seen, and the rules allow it. Lines are planned 40 s apart, and operators want 15 s of warning, unless it says otherwise.
+
+1. **One bad time ends all calls, including stops.** During a turn, report a beat at 41,000,000 ms in place of 41,000. It's accepted, and each `calls` at the true time is then refused as `clock_went_back`, even after `new_take`. An edge lift slipped, and a host that carried on past the refusals turned the stage to 180. The host has to move its clock on, or start a new caller.
+2. **A dropped beat can leave a hole in the floor.** A lift goes down on line 1 and comes back on its beat, and line 2 starts a scene that doesn't list it. If the beat is dropped, the return is skipped as `not_needed`, and the scene is played with the lift 2.4 m down. README.md says to list each machine that matters, but an author may not think of a lift that the scene never uses.
+3. **A dropped beat can skip cues on a line that was spoken.** Line 1 has a long turn, and behind it an edge lift going down and up, all answered. Its beat has no cue, and line 2 comes during the turn. With the beat, all three run. Without it, both lift cues are skipped.
+4. **A wrong line number can't be taken back.** Line 4 was reported at 5 s, and line 1 a second later was ignored. The cues of lines 1 to 3 all went at 7.1 s. Only cuts or a take stop that.
+5. **A take forgets cuts.** Cut a cue because its lift is faulty, and a take from a later line lists that same movement in the reset. Cut one during a reset and ask for the take again, as README.md advises for a machine that was moved by hand, and it goes on its line. Both still need their operator's answer.
+6. **One quick exchange can bring a standby minutes early.** Lines 1 and 2 are planned 1 s apart and spoken 0.3 s apart, and a turn is on line 3, at 300 s. Its standby came at 82 s. README.md gives only stalls and dragging as causes of an early standby.
+7. **Reports and answers never grow old.** A turn went on an answer that was nearly an hour old, with the edge lift last reported an hour before.
+8. **A mistyped line is blamed on the next cue.** Give the demo's cue 4 line 70 in place of 7, and the sheet is refused as `cue_out_of_order` at cue 5, though line 70 isn't in the script.
+
+These older limits were seen too.
+- A turn was stopped at 38 degrees and cut, and the edge lift behind it went at once. Listing the revolve in the scene, as README.md advises for a lift that lines up at one angle, doesn't prevent that.
+- A turn that came to rest 2 degrees past its target, with a tolerance of 1, stayed running, with no call to say so. A cut was refused, and so was a take, even after `end_show`. Its operator has to correct it, or take their answer back so that it can be cut.
