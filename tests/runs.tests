@@ -2,7 +2,18 @@
 
 import ../cuecaller { Call, Caller }
 import ../src/prompter { Progress }
-import ../src/sheet { Position, Sheet }
+import ../src/samples { line, sheet_with }
+import ../src/sheet { Cue, Mark, Point, Position, Sheet }
+
+pub const first_beat = Point { line: 1, beat: 1 }
+
+// The sample theatre, with lines 1 to 4 planned 40 seconds apart, and a beat at 43 seconds.
+pub fn four_lines(cues: [Cue]) -> Sheet {
+  var script =
+    List.filled_by(4, at => Mark { point: line(u32(at + 1)), planned_ms: u32(at + 1) * 40_000 })
+  script.insert(1, Mark { point: first_beat, planned_ms: 43_000 })
+  Sheet { ..sheet_with(cues), script }
+}
 
 pub type Run {
   pub caller: Caller,
@@ -10,6 +21,11 @@ pub type Run {
   // When each moving machine will arrive, and where.
   arrivals: Map<Int, (u32, Position)> = Map(),
   pub is_answering: Bool = true,
+  // How long the operators take to answer a standby, and when each answer on its way will come.
+  pub answer_ms: u32 = 0,
+  answers: List<(u32, Int)> = [],
+  // How long a cue's movement takes, if it isn't 2 seconds.
+  pub durations_ms: Map<Int, u32> = Map(),
   next_frame_ms: u32 = 0,
   // Each call so far, and when it came.
   log: List<(u32, Call)> = [],
@@ -19,10 +35,17 @@ pub fn Run.new(sheet: Sheet) -> Run {
   Run { caller: Caller.new(sheet), positions: sheet.machines.map(machine => machine.opening) }
 }
 
+// Plays up to line 1 at 40 seconds, with operators who take 2 seconds to answer.
+pub fn at_line_1(sheet: Sheet) -> Run {
+  var run = Run.new(sheet)
+  run.answer_ms = 2000
+  expect run.line_at(40, 1) == :advanced
+  run
+}
+
 pub fn Run.wait_for(edit self, second: u32) { @wait_for_ms(second * 1000) }
 
-// Runs the frames before this time. Operators answer each standby at once, and a movement takes
-// 2 seconds.
+// Runs the frames before this time.
 pub fn Run.wait_for_ms(edit self, end_ms: u32) {
   while @next_frame_ms < end_ms {
     now_ms = @next_frame_ms
@@ -35,20 +58,27 @@ pub fn Run.wait_for_ms(edit self, end_ms: u32) {
       @caller.report_position(machine, @positions[machine], @arrivals.has(machine))
     }
 
+    @report_answers(now_ms)
     for call in @caller.calls(now_ms) { @obey(call, now_ms) }
+    @report_answers(now_ms)
     @next_frame_ms += 100
+  }
+}
+
+fn Run.report_answers(edit self, now_ms: u32) {
+  while @answers.first() is some((at_ms, index)) and at_ms <= now_ms {
+    @caller.report_ready(@caller.who_works(@caller.movement(index).machine), index)
+    _ = @answers.remove(0)
   }
 }
 
 fn Run.obey(edit self, call: Call, now_ms: u32) {
   @log.push((now_ms, call))
   match call {
-    :standby(index) => if @is_answering {
-      @caller.report_ready(@caller.who_works(@caller.movement(index).machine), index)
-    }
+    :standby(index) => if @is_answering { @answers.push((now_ms + @answer_ms, index)) }
     :go(index) | :resume(index) => {
       movement = @caller.movement(index)
-      @arrivals[movement.machine] = (now_ms + 2000, movement.target)
+      @arrivals[movement.machine] = (now_ms + (@durations_ms.get(index) else 2000), movement.target)
     }
     :stop(machine) => _ = @arrivals.swap_remove(machine)
     :skip(_) | :stage_set => {}
