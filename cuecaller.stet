@@ -643,7 +643,8 @@ export fn Caller.hand_over(edit self, machine: Int, operator: Int) fails Refusal
 // to a new take, and the rest are in order of their numbers. "Stage set" comes after all of the
 // skips, and before the standbys.
 export fn Caller.calls(edit self, now_ms: Millis) -> List<Call> fails Refusal {
-  claim if now_ms < old @now_ms { fails :clock_went_back } else { succeeds and @now_ms == now_ms }
+  // **Interlock.** No time is refused, so no wrong one can withhold a stop or any other call.
+  claim succeeds and @now_ms == now_ms
 
   // **Answered, apart, and not kept waiting.** A cue gets one go or resume if it may go, and none
   // otherwise.
