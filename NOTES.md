@@ -6,10 +6,10 @@
 
 ## Rules that must always hold
 1. No movement gets a go until its own operator has answered its standby, and if it's one of the sheet's cues, the actors have reached it. None resumes until they've answered since its last stop. An answer that was reported in an earlier take, or before the machine changed hands, releases nothing.
-2. The stage is never told to turn while a lift that crosses its edge is out of position, and it's told to stop if one gets out of position.
+2. The stage is never told to turn while a lift that crosses its edge is out of position, and it's told to stop if one gets out of position. Asking for calls is never refused, so no wrong time withholds a stop.
 3. Conflicting movements never run together, and they run in the sheet's order, or in a reset, in the order of its list.
 4. In each take, each cue is fired once or listed as skipped with a reason: never both, never twice, and by the end of the show never neither. Only a new take starts a cue afresh, and it loses no skip that's still to be announced.
-5. Each operator is warned in time if the actors keep their measured pace, or are no quicker than the plan. For a cue on a line, they need only skip no line and speak their lines that way, whatever the clappers do. A take's first cues are warned at "stage set", which may be less than they asked for. So may the warning of a relief who takes over close to a cue, which comes at once.
+5. Each operator is warned in time if the host's times are right, and the actors keep their measured pace, or are no quicker than the plan. For a cue on a line, they need only skip no line and speak their lines that way, whatever the clappers do. A take's first cues are warned at "stage set", which may be less than they asked for. So may the warning of a relief who takes over close to a cue, which comes at once.
 6. After an actor skips ahead, the scenes that are left find the machines that they use where the sheet would have put them.
 7. A cue that's due, answered and safe isn't kept waiting.
 8. A beat releases a cue only if it's that cue's own beat, counted from the last line that was reported. "Stage set" starts the count afresh.
@@ -23,6 +23,7 @@
 - What's still to come is never given more than its planned time, so standbys come earlier when the actors drag.
 - A cue's time is reckoned from the last line that moved the place (or the top of the show), and from the last beat that has moved it since, if there is one. Both use the same pace, and the sooner counts. So an early beat brings a standby forward, and a late or missing one never makes it later than the lines alone would.
 - The countdown to a standby stops only while the next line is overdue by that reckoning, and never for a beat. If the actors stall before a beat, operators stand by for longer.
+- The library's clock is the time of the last line, beat or `calls` that it accepted. A line or a beat that's earlier is refused. A `calls` that's earlier sets the clock back, and any line, beat or "stage set" that was timed later counts as having come then. A pace that's been measured stays.
 - A line that's repeated, or earlier than the furthest one, is ignored: it leaves the place, the pace, the countdown and the cues alone. It never starts a take.
 - A beat belongs to the line that was last reported, even one that was ignored, but not one that was refused. Beats are counted from 1 after each such report, or before any, from the top of the show. A beat moves the place only if, by that count, it's the script's next beat after the furthest place reached. Any other is ignored.
 - A line that comes before the beats that should precede it counts as skipping those beats.
@@ -55,7 +56,7 @@
 - A reset's list is fixed when the take is asked for. If a machine is then moved by hand, the reset waits until it's put back or the take is asked for again.
 - "Stage set" waits for a machine that has a reset movement to come, even if it's at its setting now.
 - One of the sheet's cues can be cut during a reset. It stays cut for that take, and doesn't excuse its machine from its setting.
-- During a reset, a line or a beat is ignored, but an unknown line or a clock that goes back is still refused. The old pace is reported until "stage set".
+- During a reset, a line or a beat is ignored, but it's still refused if the line is unknown, or it's earlier than the clock. The old pace is reported until "stage set".
 - If the show is ended during a reset, no machine is waited for, and lines and beats are ignored until another take's "stage set". A reset movement that's under way is still watched, and can be resumed.
 - After "stage set", the take's line is overdue until it's spoken, and the pace is measured from that line on. In a take from the top, planned times count from "stage set".
 - A machine can be handed to any of the sheet's operators at any point, even one who works other machines. It's refused for an unknown machine first, and then for an unknown operator. Handing it to the operator who has it changes nothing.

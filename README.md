@@ -88,6 +88,8 @@ Operators, machines and cues are numbered from 0, by their places in the sheet. 
 
 **Only an answer since the last `stop` counts.** A stop is repeated for as long as the lift is out and the revolve is reported moving, and each one cancels any answer so far. So have the operator answer once the revolve is at rest, which may be before the lift is back. A stop doesn't cancel the answer for a cue that hasn't had its go.
 
+**`calls` is never refused.** If its time is earlier than the last one that the library accepted, the library's clock is set back to it, and any line, beat or `stage_set` that was timed later counts as having come then. A pace that's been measured stays. A line or a beat that's earlier than the clock is refused. So a wrong time never withholds a stop, but **it can make a standby early or late.**
+
 A real host has to obey all of these calls, as hosts/cpp/simulator.hpp does. `status` says how far a cue has got, and `why_held` what it's waiting for. A bad sheet throws `cues::BadSheet`, and a bad request `cues::Refused`.
 
 ## Take a passage again
@@ -120,7 +122,7 @@ These rules hold for any sheet that's accepted, and any order of reports. They g
 
 **Goes and stops.** These hold for reset movements too, which are due at once. Two movements *conflict* if they're of the same machine, of a revolve and an edge lift, or of machines that the sheet lists as a clash.
 - A cue gets no go until its standby has been called, its own operator has answered, and it's due. One of the sheet's cues is due when the actors have reached it. A stopped cue gets no resume until its operator has answered since the last stop.
-- A revolve gets no go or resume unless every lift that crosses its edge was last reported still and level. While one isn't, `calls` tells each revolve to stop that was last reported moving or has a running cue.
+- A revolve gets no go or resume unless every lift that crosses its edge was last reported still and level. While one isn't, `calls` tells each revolve to stop that was last reported moving or has a running cue, whatever time you give it.
 - A cue gets no go until each earlier cue that conflicts with it has arrived, been skipped, or been cut after a stop, and its own machine and each conflicting one were last reported at rest. After a stopped cue is cut, its machine has to be reported at rest again. Two conflicting movements are never both under way.
 - A cue that's due, answered and has none of that in its way gets its go from the next `calls`. Otherwise `why_held` gives a true reason.
 
@@ -130,6 +132,7 @@ These rules hold for any sheet that's accepted, and any order of reports. They g
 - A cue that isn't skipped gets one standby in a take, from the first `calls` at which it's due or is expected within its operator's warning time. It gets another, by the same rule, only if its machine changes hands between that standby and its go.
 - The *measured pace* is the quicker of the last two gaps between consecutive lines, but never more than four times as quick as the plan. Cues are expected at that pace, or at the planned one if that's quicker.
 - A cue's time is reckoned from the last line that moved the place (or the start of the take), and from the last beat that has moved it since. The sooner counts. The countdown stops while the next line is overdue, and never for a beat.
+- A `calls` that sets the clock back changes the times that were later than its own to that time, and leaves the other times, the place, the pace and the count of beats. Nothing ever counts as heard later than the clock.
 - So if the actors keep their measured pace, or are no quicker than the plan, a standby comes no later than the first `calls` within its operator's warning time. For a cue on a line, only their lines matter, whatever the clappers do. That isn't always a full warning, as the next section says.
 
 **Skips**
@@ -163,6 +166,7 @@ The generated header lists Caller's `every pub method` claims as "not proved", e
 
 - The library knows only what it's told, so it's for rehearsal, and is no substitute for a real stage's interlocks.
 - A warning can be shorter than asked for after a skipped line, near the top of the show or the start of a take, for a relief who takes over close to a cue, or when the actors go quicker than both the plan and their measured pace. That includes a steady run at more than four times the planned speed. Only lines set the pace, so it also includes any quick passage without lines: beats that are played in half their time can cut a 15-second warning to 5. It can also be short by the time between two `calls`. The go then waits for the answer.
+- The rules on standbys go by the times that you give. A wrong time can make a standby early or late, and can skew the pace that's measured.
 - A standby can come well before it's needed. Operators stand by for longer when the actors stall before a beat, or drag: 45 seconds for a 15-second warning, at two and a half times the plan.
 - A cue has arrived once its machine is reported at rest within tolerance of the target, even if it hasn't yet moved. So a very small movement can be done before its operator starts, and a conflicting cue can then go.
 - The library can't brake, and calls a stop only for a revolve while an edge lift is out. If a clashing machine is moved by hand during a cue, nothing is called.

@@ -56,6 +56,7 @@ pub type Hold =
 
 // Why a request was refused. A refusal changes nothing.
 pub type Refusal =
+  // A line or a beat was timed earlier than the clock.
   | clock_went_back
   | unknown_line
   | unknown_cue
@@ -115,6 +116,9 @@ pub type Caller {
   claim @worked_by.size == @plan.sheet.machines.size
   claim every operator in @worked_by { 0 <= operator < @plan.sheet.operators.size }
   claim @prompter.is_following(@plan.sheet.script)
+  // **Warned.** Nothing counts as heard later than the clock, so a wrong time that's far ahead
+  // can't put off a standby once the clock is right again.
+  claim @prompter.is_timed_by(@now_ms)
   claim if @phase is :resetting(reset) { @is_current(reset) }
   // **Set.** The sheet's cues aren't even on standby during a reset, and no reset movement outlasts
   // one.
@@ -173,7 +177,7 @@ pub type Caller {
     @is_skip_announced == old @is_skip_announced and @owed_skips == old @owed_skips
   }
   // **Reached.** Only a line, a beat or "stage set" changes the actors' place, their pace or the
-  // count of beats.
+  // count of beats, and only `calls` sets their times back.
   claim every pub method except [report_line, report_beat, calls] { @prompter == old @prompter }
   claim every pub method except [report_line, report_beat, calls] { @now_ms == old @now_ms }
   // **Answered.** Only `report_ready` answers one.
@@ -641,60 +645,47 @@ export fn Caller.hand_over(edit self, machine: Int, operator: Int) fails Refusal
 
 // Returns what to tell the crew now, and takes it as told. Any stops come first, then the skips up
 // to a new take, and the rest are in order of their numbers. "Stage set" comes after all of the
-// skips, and before the standbys.
-export fn Caller.calls(edit self, now_ms: Millis) -> List<Call> fails Refusal {
+// skips, and before the standbys. If the time is earlier than the clock, the clock is set back, and
+// any line, beat or "stage set" that was timed later counts as having come now.
+export fn Caller.calls(edit self, now_ms: Millis) -> List<Call> {
   // **Interlock.** No time is refused, so no wrong one can withhold a stop or any other call.
   claim succeeds and @now_ms == now_ms
 
   // **Answered, apart, and not kept waiting.** A cue gets one go or resume if it may go, and none
   // otherwise.
-  claim if succeeds {
-    every cue: Int {
-      times(result, :go(cue)) == Int((old self).may_go(cue) and old @statuses[cue] is :ready)
-    }
+  claim every cue: Int {
+    times(result, :go(cue)) == Int((old self).may_go(cue) and old @statuses[cue] is :ready)
   }
 
-  claim if succeeds {
-    every cue: Int {
-      times(result, :resume(cue))
-        == Int((old self).may_go(cue) and old @statuses[cue] is :ready_to_resume)
-    }
+  claim every cue: Int {
+    times(result, :resume(cue))
+      == Int((old self).may_go(cue) and old @statuses[cue] is :ready_to_resume)
   }
 
   // **Once.** A cue's status changes exactly when the crew is told.
-  claim if succeeds {
-    every cue, was in old @statuses {
-      times(result, :go(cue)) == Int(not was_fired(was) and was_fired(@statuses[cue]))
-        and (if was is not :running and @statuses[cue] is :running { (old self).may_go(cue) })
-    }
+  claim every cue, was in old @statuses {
+    times(result, :go(cue)) == Int(not was_fired(was) and was_fired(@statuses[cue]))
+      and (if was is not :running and @statuses[cue] is :running { (old self).may_go(cue) })
   }
 
-  claim if succeeds {
-    every cue, was in old @statuses {
-      times(result, :standby(cue)) == Int(was is :waiting and @statuses[cue] is not :waiting)
-        and (if was is :waiting { @statuses[cue] is :waiting | :standing_by })
-    }
+  claim every cue, was in old @statuses {
+    times(result, :standby(cue)) == Int(was is :waiting and @statuses[cue] is not :waiting)
+      and (if was is :waiting { @statuses[cue] is :waiting | :standing_by })
   }
 
   // **Warned.** A cue gets its standby as soon as it's time, and no sooner.
-  claim if succeeds {
-    every cue: Int {
-      times(result, :standby(cue))
-        == Int(@is_time_to_warn(cue, now_ms) and old @statuses[cue] is :waiting)
-    }
+  claim every cue: Int {
+    times(result, :standby(cue))
+      == Int(@is_time_to_warn(cue, now_ms) and old @statuses[cue] is :waiting)
   }
 
   // **Warned.** No operator is still unwarned when the actors reach their cue. If the actors keep
   // their pace, none is unwarned with less time left than they asked for.
-  claim if succeeds {
-    every cue, status in @statuses {
-      if status is :waiting { not @has_come(cue) }
-    }
+  claim every cue, status in @statuses {
+    if status is :waiting { not @has_come(cue) }
   }
 
-  claim if succeeds
-      and @phase is :playing
-      and not @prompter.is_overdue(@plan.sheet.script, now_ms) {
+  claim if @phase is :playing and not @prompter.is_overdue(@plan.sheet.script, now_ms) {
     every cue, status in @statuses {
       if status is :waiting {
         @prompter.on_pace_ms(@plan.cue_times[cue]) - now_ms > @warning_of(cue)
@@ -704,7 +695,7 @@ export fn Caller.calls(edit self, now_ms: Millis) -> List<Call> fails Refusal {
 
   // **Warned.** Whatever the actors have done so far, they can only leave an operator short of
   // warning by going quicker than the plan.
-  claim if succeeds and @phase is :playing {
+  claim if @phase is :playing {
     every cue, status in @statuses {
       if status is :waiting {
         @prompter.unhurried_ms(@plan.sheet.script, @plan.cue_times[cue], now_ms) - now_ms
@@ -715,9 +706,7 @@ export fn Caller.calls(edit self, now_ms: Millis) -> List<Call> fails Refusal {
 
   // **Warned.** For a cue on a line, both of those hold of the lines alone, whatever the clappers
   // have done.
-  claim if succeeds
-      and @phase is :playing
-      and not @prompter.is_line_overdue(@plan.sheet.script, now_ms) {
+  claim if @phase is :playing and not @prompter.is_line_overdue(@plan.sheet.script, now_ms) {
     every cue, status in @statuses {
       if status is :waiting and @is_on_line(cue) {
         @prompter.line_on_pace_ms(@plan.cue_times[cue]) - now_ms > @warning_of(cue)
@@ -725,7 +714,7 @@ export fn Caller.calls(edit self, now_ms: Millis) -> List<Call> fails Refusal {
     }
   }
 
-  claim if succeeds and @phase is :playing {
+  claim if @phase is :playing {
     every cue, status in @statuses {
       if status is :waiting and @is_on_line(cue) {
         @prompter.line_unhurried_ms(@plan.sheet.script, @plan.cue_times[cue], now_ms) - now_ms
@@ -735,31 +724,25 @@ export fn Caller.calls(edit self, now_ms: Millis) -> List<Call> fails Refusal {
   }
 
   // **Once.** A skip is announced by the first `calls` after it, and by no other.
-  claim if succeeds {
-    every cue, was in old @statuses {
-      @is_skip_announced[cue] == (was is :skipped(_))
-        and (@statuses[cue] is :skipped(_)) == (was is :skipped(_))
-    }
+  claim every cue, was in old @statuses {
+    @is_skip_announced[cue] == (was is :skipped(_))
+      and (@statuses[cue] is :skipped(_)) == (was is :skipped(_))
   }
 
-  claim if succeeds { @owed_skips.is_empty() }
-  claim if succeeds {
-    every skip: Skip {
-      times(result, :skip(skip))
-        == (old @owed_skips).count_of(skip) + Int(
-          old @statuses.get(skip.cue) == :skipped(skip.reason)
-            and not (old @is_skip_announced)[skip.cue]
-        )
-    }
+  claim @owed_skips.is_empty()
+  claim every skip: Skip {
+    times(result, :skip(skip))
+      == (old @owed_skips).count_of(skip) + Int(
+        old @statuses.get(skip.cue) == :skipped(skip.reason)
+          and not (old @is_skip_announced)[skip.cue]
+      )
   }
 
   // **Interlock.** While an edge lift is out, a turning revolve is told to stop, and no turn is
   // left running.
-  claim if succeeds {
-    every machine: Int { result.has(:stop(machine)) == (old self).must_stop(machine) }
-  }
+  claim every machine: Int { result.has(:stop(machine)) == (old self).must_stop(machine) }
 
-  claim if succeeds and not edge_is_clear(@plan.sheet, @readings) {
+  claim if not edge_is_clear(@plan.sheet, @readings) {
     every cue, status in @statuses {
       if is_revolve(@plan.sheet, @machine_of(cue)) { status is not :running }
     }
@@ -767,31 +750,27 @@ export fn Caller.calls(edit self, now_ms: Millis) -> List<Call> fails Refusal {
 
   // **Answered.** Every stop leaves its revolve's cue unanswered, so a resume needs an answer that
   // came after the last one. Nothing else here stops a cue or cancels an answer.
-  claim if succeeds {
-    every cue, was in old @statuses {
-      if is_under_way(was) and result.has(:stop(@machine_of(cue))) {
-        @statuses[cue] is :stopped
-      } else if (old self).may_go(cue) {
-        @statuses[cue] is :running
-      } else {
-        was is :waiting or @statuses[cue] == was
-      }
+  claim every cue, was in old @statuses {
+    if is_under_way(was) and result.has(:stop(@machine_of(cue))) {
+      @statuses[cue] is :stopped
+    } else if (old self).may_go(cue) {
+      @statuses[cue] is :running
+    } else {
+      was is :waiting or @statuses[cue] == was
     }
   }
 
   // **Set.** The stage is called set exactly when no machine is awaited, and that begins the take.
-  claim if succeeds { times(result, :stage_set) == Int((old self).is_stage_set()) }
-  claim if succeeds {
-    if old @phase is :resetting(reset) and result.has(:stage_set) {
-      @phase is :playing and @prompter.is_starting(@plan.sheet.script, reset.line, now_ms)
-    } else {
-      @phase == old @phase and @prompter == old @prompter
-    }
+  claim times(result, :stage_set) == Int((old self).is_stage_set())
+  claim if old @phase is :resetting(reset) and result.has(:stage_set) {
+    @phase is :playing and @prompter.is_starting(@plan.sheet.script, reset.line, now_ms)
+  } else {
+    @phase == old @phase and @prompter.is_set_back(old @prompter, now_ms)
   }
 
   // **Set.** The actors never begin with scenery moving or out of place, unless its movement was
   // cut.
-  claim if succeeds and old @phase is :resetting(reset) and @phase is :playing {
+  claim if old @phase is :resetting(reset) and @phase is :playing {
     every machine, reading in @readings {
       reading is :resting(_)
         and ((old self).has_cut(reset, machine)
@@ -800,7 +779,7 @@ export fn Caller.calls(edit self, now_ms: Millis) -> List<Call> fails Refusal {
     }
   }
 
-  if now_ms < @now_ms { fail :clock_went_back }
+  @prompter.set_back(now_ms)
   @now_ms = now_ms
 
   is_set = @begin_take_if_set()

@@ -317,7 +317,6 @@ test "a bad request is refused, and changes nothing" {
   var caller = start(sheet_with([cue(1, trap, -900)]))
   _ = caller.calls(1000)
   before = copy caller
-  expect caller.calls(999) fails :clock_went_back
   expect caller.report_line(999, 1) fails :clock_went_back
   expect caller.report_beat(999) fails :clock_went_back
   expect caller.report_line(2000, 13) fails :unknown_line

@@ -215,6 +215,34 @@ pub fn Prompter.hear_beat(edit self, script: [Mark], now_ms: Millis) -> Progress
   :advanced
 }
 
+// Nothing was heard or begun later than this.
+pub spec fn Prompter.is_timed_by(self, now_ms: Millis) -> Bool {
+  @start.at_ms <= now_ms and @last_mark.at_ms <= now_ms and (@last_line else @start).at_ms <= now_ms
+}
+
+// Each time that was later than `now_ms` is `now_ms`, and the place, pace and count are as before.
+pub spec fn Prompter.is_set_back(self, before: Prompter, now_ms: Millis) -> Bool {
+  self == Prompter {
+    ..before,
+    start: no_later_than(before.start, now_ms),
+    last_mark: no_later_than(before.last_mark, now_ms),
+    last_line: if before.last_line is some(last) { no_later_than(last, now_ms) } else { none },
+  }
+}
+
+spec fn no_later_than(heard: Heard, now_ms: Millis) -> Heard {
+  if heard.at_ms > now_ms { Heard { ..heard, at_ms: now_ms } } else { heard }
+}
+
+// Whatever was timed later than `now_ms` counts as having come then.
+pub fn Prompter.set_back(edit self, now_ms: Millis) {
+  claim @is_set_back(old self, now_ms)
+
+  @start.at_ms = min(@start.at_ms, now_ms)
+  @last_mark.at_ms = min(@last_mark.at_ms, now_ms)
+  if edit @last_line is some(last) { last.at_ms = min(last.at_ms, now_ms) }
+}
+
 fn pace_between(first: Heard, second: Heard) -> Pace? {
   planned = Int(second.mark.planned_ms) - first.mark.planned_ms
   if planned <= 0 { return none }

@@ -33,7 +33,7 @@ test "a line that's timed far ahead counts as coming at the next calls" {
   expect run.caller.report_line(45_000_000, 1) == :advanced
   expect run.caller.report_beat(45_000) fails :clock_went_back
   expect run.calls_until(80) == [(25_000, :standby(0)), (45_000, :go(0)), (70_000, :standby(1))]
-  expect run.line_at(80, 2) == :advanced and run.caller.pace_percent() == 87
+  expect run.line_at(80, 2) == :skipped_ahead and run.caller.pace_percent() == 87
 }
 
 test "a stage that's called set far ahead counts as set at the next calls" {

@@ -98,7 +98,7 @@ class Caller {
   }
 
   std::vector<Call> calls(uint32_t now_ms) {
-    return consume(checked(cuecaller_Caller_calls(&handle, now_ms)).ok, cuecaller_drop_CallList);
+    return consume(cuecaller_Caller_calls(&handle, now_ms), cuecaller_drop_CallList);
   }
 
   void cut(int64_t cue) { checked(cuecaller_Caller_cut(&handle, cue)); }

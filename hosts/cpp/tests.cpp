@@ -92,7 +92,9 @@ static void mistakes_are_thrown() {
   EXPECT(is_refused(cuecaller_Refusal_unknown_machine, [&] { caller.hand_over(INT64_MAX, 1); }));
   EXPECT(is_refused(cuecaller_Refusal_unknown_operator, [&] { caller.hand_over(0, INT64_MIN); }));
   caller.report_beat(UINT32_MAX);
-  EXPECT(is_refused(cuecaller_Refusal_clock_went_back, [&] { caller.calls(0); }));
+  EXPECT(is_refused(cuecaller_Refusal_clock_went_back, [&] { caller.report_beat(0); }));
+  caller.calls(0);  // This sets the clock back.
+  EXPECT(caller.report_line(0, 1) == cuecaller_Progress_advanced);
 
   try {
     cues::Caller empty(cues::Sheet{});
