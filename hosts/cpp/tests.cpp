@@ -321,6 +321,36 @@ static void the_relief_answers_for_a_stopped_turn() {
   }
 }
 
+// The play's theatre, with a turn to 180 on the only line, which is spoken at 40 seconds.
+static cues::Sheet turn_at_40_seconds() {
+  cues::Sheet sheet = play::sheet();
+  sheet.script = {{{1, 0}, 40'000}};
+  sheet.scenes.resize(1);
+  sheet.cues = {{{1, 0}, play::revolve, 180}};
+  return sheet;
+}
+
+static void a_turn_resumes_only_on_the_answer_to_its_last_stop() {
+  using Times = std::vector<uint32_t>;
+  cues::Simulator stage(turn_at_40_seconds());
+  Times goes, stops, resumes;
+  while (stage.now_ms < 60'000) {
+    for (const cues::Call &call : stage.step()) {
+      if (call.kind == cuecaller_Call_go) goes.push_back(stage.now_ms);
+      if (call.kind == cuecaller_Call_stop) stops.push_back(stage.now_ms);
+      if (call.kind == cuecaller_Call_resume) resumes.push_back(stage.now_ms);
+    }
+
+    if (stage.now_ms == 40'000) stage.perform({1, 0});
+    if (stage.now_ms == 41'000) stage.machines[play::great_lift].target = -50;
+    if (stage.now_ms == 42'900) stage.machines[play::revolve].target += 4;
+    if (stage.now_ms == 43'000) stage.machines[play::great_lift].target = play::level;
+  }
+
+  EXPECT(goes == Times{40'100} && stops == (Times{41'100, 43'000}) && resumes == Times{45'000});
+  EXPECT(stage.machines[play::revolve].position == 180);
+}
+
 // Far more than a day's programme: a line and a cue every 2 seconds, for over 5 hours.
 constexpr uint32_t lines = 10'000;
 
@@ -433,6 +463,7 @@ int main() {
   a_slow_answer_does_not_reach_the_next_take();
   a_slow_answer_lapses_only_if_its_machine_changes_hands();
   the_relief_answers_for_a_stopped_turn();
+  a_turn_resumes_only_on_the_answer_to_its_last_stop();
   a_long_show_can_be_skipped_through();
   a_long_show_can_be_taken_from_either_end();
   a_long_show_can_change_hands();
