@@ -1,6 +1,8 @@
 // Tests the built library from C++.
 #include <cstdio>
 #include <cstdlib>
+#include <map>
+#include <random>
 #include <span>
 
 #include "play.hpp"
@@ -351,6 +353,78 @@ static void a_turn_resumes_only_on_the_answer_to_its_last_stop() {
   EXPECT(stage.machines[play::revolve].position == 180);
 }
 
+// A run that knows when each movement's operator was last asked: by a standby, a stop, or being
+// handed the machine while it's stopped.
+struct AskedRun {
+  cues::Simulator stage;
+  std::map<int64_t, uint32_t> asked_ms = {};
+  int resumes = 0;
+
+  void ask_if_stopped(int64_t machine) {
+    for (auto &[cue, at_ms] : asked_ms) {
+      bool is_stopped = stage.caller.status(cue).kind == cuecaller_Status_stopped;
+      if (is_stopped && stage.caller.movement(cue).machine == machine) at_ms = stage.now_ms;
+    }
+  }
+
+  // An answer that counts sooner than it should is an old one, and one that's later has been lost.
+  void step() {
+    for (const cues::Call &call : stage.step()) {
+      if (call.kind == cuecaller_Call_standby) asked_ms[call.standby] = stage.now_ms;
+      if (call.kind == cuecaller_Call_stop) ask_if_stopped(call.stop);
+      resumes += call.kind == cuecaller_Call_resume;
+    }
+
+    for (auto [cue, at_ms] : asked_ms) {
+      bool has_had_time = stage.now_ms >= at_ms + stage.answer_ms;
+      switch (stage.caller.status(cue).kind) {
+        case cuecaller_Status_standing_by:
+        case cuecaller_Status_stopped: EXPECT(!has_had_time); break;
+        case cuecaller_Status_ready:
+        case cuecaller_Status_ready_to_resume:
+        case cuecaller_Status_running: EXPECT(has_had_time); break;
+      }
+    }
+  }
+};
+
+static void whatever_befalls_a_turn_each_answer_is_to_the_latest_call() {
+  cues::Sheet sheet = turn_at_40_seconds();
+  sheet.cues = {
+      {{1, 0}, play::revolve, 40},
+      {{1, 0}, play::curtain, play::open},
+      {{1, 0}, play::revolve, 0},
+  };
+
+  int resumes = 0;
+  for (uint32_t seed = 0; seed < 200; seed++) {
+    std::mt19937 random(seed);
+    AskedRun run{cues::Simulator(sheet)};
+    cues::Simulator &stage = run.stage;
+    stage.answer_ms = (1 + random() % 30) * stage.frame_ms;
+    for (int frame = 0; frame < 1000; frame++) {
+      run.step();
+      switch (random() % 40) {
+        case 0: stage.perform({1, 0}); break;
+        case 1: stage.machines[play::great_lift].target = -50; break;
+        case 2: case 3: stage.machines[play::great_lift].target = play::level; break;
+        case 4: case 5: stage.machines[play::revolve].target += 4; break;
+        case 6:
+          stage.hand_over(play::revolve, !stage.caller.who_works(play::revolve));
+          run.ask_if_stopped(play::revolve);
+          break;
+        case 7:
+          try {
+            stage.new_take(1);
+          } catch (const cues::Refused &) {  // Something is under way or moving.
+          }
+      }
+    }
+    resumes += run.resumes;
+  }
+  EXPECT(resumes > 200);
+}
+
 // Far more than a day's programme: a line and a cue every 2 seconds, for over 5 hours.
 constexpr uint32_t lines = 10'000;
 
@@ -463,6 +537,7 @@ int main() {
   a_slow_answer_does_not_reach_the_next_take();
   a_slow_answer_lapses_only_if_its_machine_changes_hands();
   the_relief_answers_for_a_stopped_turn();
+  whatever_befalls_a_turn_each_answer_is_to_the_latest_call();
   a_turn_resumes_only_on_the_answer_to_its_last_stop();
   a_long_show_can_be_skipped_through();
   a_long_show_can_be_taken_from_either_end();
