@@ -5,7 +5,7 @@
 - Should a hand-over bring calls of its own? For now none stands the old operator down, since a skip would say that the cue won't go, and none tells the relief of a movement that's running or stopped. The host asked for the hand-over, so it tells them both.
 
 ## Rules that must always hold
-1. No movement gets a go until its own operator has answered its standby, and if it's one of the sheet's cues, the actors have reached it. None resumes until they've answered since its last stop. An answer that was reported in an earlier take, or before the machine changed hands, releases nothing.
+1. No movement gets a go until its own operator has answered its standby, and if it's one of the sheet's cues, the actors have reached it. None resumes until they've answered since its last stop. An answer that was reported in an earlier take, or before the machine changed hands, releases nothing. The simulator's crew never resume on an answer to an earlier stop.
 2. The stage is never told to turn while a lift that crosses its edge is out of position, and it's told to stop if one gets out of position. Asking for calls is never refused, so no wrong time withholds a stop.
 3. Conflicting movements never run together, and they run in the sheet's order, or in a reset, in the order of its list.
 4. In each take, each cue is fired once or listed as skipped with a reason: never both, never twice, and by the end of the show never neither. Only a new take starts a cue afresh, and it loses no skip that's still to be announced.
@@ -29,7 +29,7 @@
 - A line that comes before the beats that should precede it counts as skipping those beats.
 - A lift that crosses the revolve's edge is in position only while its last report has it at rest and level with the floor, within its tolerance. One that has never been reported is out of position.
 - If such a lift slips during a turn, the library calls a stop. The turn resumes once the lift is back and the operator has answered again. A resume doesn't count as a second firing.
-- A revolve that's still moving is told to stop again, and each stop cancels the answer so far. The answer may come before the lift is back. An answer for a cue that hasn't had its go outlasts a stop.
+- A revolve that's still moving is told to stop again, and each stop cancels the answer so far. The answer may come before the lift is back. The host has to drop that movement's answers that are still on their way. An answer for a cue that hasn't had its go outlasts a stop.
 - An edge lift may move at any angle of the revolve, as long as the revolve is at rest. If a lift only lines up at one angle, the scenes that use it have to list the revolve too.
 - The movements that conflict are two of one machine, a turn and a movement of an edge lift, and those of any pair of machines that the sheet lists as a clash. An operator may work two machines at once unless the sheet lists them.
 - A clash only holds back a go or a resume. It never stops a movement, since only revolves get stops.

@@ -86,7 +86,7 @@ Operators, machines and cues are numbered from 0, by their places in the sheet. 
 | `skip` | The cue won't go, for the reason given |
 | `stage_set` | The reset is over, so the actors can begin the take |
 
-**Only an answer since the last `stop` counts.** A stop is repeated for as long as the lift is out and the revolve is reported moving, and each one cancels any answer so far. So have the operator answer once the revolve is at rest, which may be before the lift is back. A stop doesn't cancel the answer for a cue that hasn't had its go.
+**Only an answer since the last `stop` counts.** A stop is repeated for as long as the lift is out and the revolve is reported moving, and each one cancels any answer so far. So have the operator answer once the revolve is at rest, which may be before the lift is back. The library can't tell which stop an answer is to, so **at each stop, every host has to drop the answers for the stopped movement that it hasn't yet reported,** as the simulator does. Other answers stand, including one for a cue of that revolve that hasn't had its go.
 
 **`calls` is never refused.** If its time is earlier than the last one that the library accepted, the library's clock is set back to it, and any line, beat or `stage_set` that was timed later counts as having come then. A pace that's been measured stays. A line or a beat that's earlier than the clock is refused. So a wrong time never withholds a stop, but **it can make a standby early or late.**
 
@@ -184,6 +184,7 @@ The generated header lists Caller's `every pub method` claims as "not proved", e
 - That a whole show, with several skips and a slow crew, gets through its cues and sets each scene. Random theatres and sheets are rehearsed for that, and to see that a reset gets to `stage_set`, with and without hand-overs.
 - That the warnings add up over a whole show with dropped and stray beats. The proofs cover one `calls` at a time.
 - Which mistake and index a `BadSheet` names, the order of one frame's calls and of `waiting_for`, and that `pace_percent` returns the measured pace.
+- That the simulator's crew never resume on an answer to an earlier stop, and lose no other answer.
 - All of the C++, and the generated code between it and the library.
 
 NOTES.md has the rules that the brief doesn't give.

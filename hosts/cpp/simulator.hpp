@@ -107,9 +107,14 @@ class Simulator {
     answers.push_back({caller.who_works(caller.movement(cue).machine), cue, now_ms + answer_ms});
   }
 
+  // The operator answers afresh for a stopped movement. An answer for it that's still on its way is
+  // to an earlier stop, and the library would take it for a new one.
   void answer_if_stopped(int64_t machine) {
     std::optional<int64_t> cue = machines[machine].cue;
-    if (cue && caller.status(*cue).kind == cuecaller_Status_stopped) answer_soon(*cue);
+    if (!cue || caller.status(*cue).kind != cuecaller_Status_stopped) return;
+
+    std::erase_if(answers, [&](const Answer &answer) { return answer.cue == *cue; });
+    answer_soon(*cue);
   }
 
   void start(int64_t cue) {
