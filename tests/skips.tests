@@ -1,0 +1,37 @@
+// Plays short passages frame by frame, while the actors skip lines and the clappers drop a beat.
+
+import ../cuecaller { Call, Skip }
+import ../src/samples { cue, edge_lift, line, revolve, trap }
+import ../src/sheet { Cue, Scene, Sheet }
+import ../src/status { SkipReason }
+import ./runs { at_line_1, first_beat, four_lines }
+
+fn skipped(index: Int, reason: SkipReason) -> Call { :skip(Skip { cue: index, reason }) }
+
+// A second scene starts at line 2, and lists only the revolve.
+fn two_scenes(cues: [Cue]) -> Sheet {
+  var sheet = four_lines(cues)
+  sheet.scenes.push(Scene { start: line(2), machines: [revolve] })
+  sheet
+}
+
+test "a lift comes back to the floor for a scene that doesn't list it" {
+  lift = each(trap, edge_lift)
+  var run = at_line_1(two_scenes([
+    cue(1, lift, -2400),
+    Cue { point: first_beat, machine: lift, target: 0 },
+  ]))
+  expect run.calls_until(80) == [(25_000, :standby(0)), (28_000, :standby(1)), (40_000, :go(0))]
+  expect run.line_at(80, each(2, 3)) == :skipped_ahead
+  expect run.calls_until(90) == [(80_000, :go(1))] and run.positions[lift] == 0
+}
+
+test "a lift that never left the floor isn't moved" {
+  var run = at_line_1(two_scenes([cue(2, trap, -2400), cue(2, edge_lift, -2400), cue(3, trap, 0)]))
+  expect run.line_at(50, 4) == :skipped_ahead
+  expect run.calls_until(90) == [
+    (50_000, skipped(0, :superseded)),
+    (50_000, skipped(1, :not_needed)),
+    (50_000, skipped(2, :already_in_place)),
+  ]
+}
