@@ -7,7 +7,7 @@ must not panic
 part src/decisions, src/takes, src/terms
 
 import ./src/catch_up { skip_needless_cues }
-import ./src/catch_up_rules { keeps_scenes_set, keeps_turns_clear, status_after_skip }
+import ./src/catch_up_rules { keeps_floor_whole, keeps_scenes_set, keeps_turns_clear, status_after_skip }
 import ./src/machinery { Movement, Reading, conflict, lift_out_of_position, rests_at }
 import ./src/plan { BadSheet, Plan }
 import ./src/prompter { Progress, Prompter, estimates_are_early, progress_to }
@@ -281,6 +281,11 @@ export fn Caller.report_line(edit self, now_ms: Millis, line: u32) -> Progress f
   claim if succeeds and result is :skipped_ahead {
     keeps_scenes_set(@plan.sheet, before, @cue_statuses(), @readings, Point { line })
       and keeps_turns_clear(@plan.sheet, before, @cue_statuses(), @readings)
+  }
+
+  // **Caught up.** What's skipped leaves no hole in the floor.
+  claim if succeeds and result is :skipped_ahead {
+    keeps_floor_whole(@plan.sheet, before, @cue_statuses(), @readings, Point { line })
   }
 
   if now_ms < @now_ms { fail :clock_went_back }

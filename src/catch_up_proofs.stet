@@ -76,5 +76,6 @@ proof fn skipping_does_no_harm(
   require cues_are_in_order(sheet.cues)
   require is_decided_up_to(sheet, before, after, readings, place, 2, 0)
   claim keeps_scenes_set(sheet, before, after, readings, place)
+  claim keeps_floor_whole(sheet, before, after, readings, place)
   claim keeps_turns_clear(sheet, before, after, readings)
 }

@@ -2,7 +2,7 @@
 // don't call the code that they judge.
 
 import ./machinery { Reading }
-import ./rules { has_reached, is_edge_lift, is_near, is_pending, is_revolve, is_settled }
+import ./rules { has_reached, is_edge_lift, is_lift, is_near, is_pending, is_revolve, is_settled }
 import ./sheet { Point, Position, Sheet, floor_level }
 import ./status { Status }
 
@@ -137,6 +137,25 @@ pub spec fn keeps_scenes_set(
         and is_used_at(sheet, machine, point)
         and will_be_at(sheet, before, readings, machine, count, target) {
       will_be_at(sheet, after, readings, machine, count, target)
+    }
+  }
+}
+
+// At each point from `place` on, any lift will be level that would have been if nothing had been
+// skipped, whatever the scenes list.
+pub spec fn keeps_floor_whole(
+  sheet: Sheet,
+  before: [Status],
+  after: [Status],
+  readings: [Reading],
+  place: Point,
+) -> Bool {
+  every point: Point, lift: Int {
+    count = cues_before(sheet, point)
+    if has_reached(point, place)
+        and is_lift(sheet, lift)
+        and will_be_at(sheet, before, readings, lift, count, floor_level) {
+      will_be_at(sheet, after, readings, lift, count, floor_level)
     }
   }
 }

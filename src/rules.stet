@@ -51,6 +51,10 @@ pub spec fn is_edge_lift(sheet: Sheet, machine: Int) -> Bool {
   0 <= machine < sheet.machines.size and sheet.machines[machine].kind is :edge_lift
 }
 
+pub spec fn is_lift(sheet: Sheet, machine: Int) -> Bool {
+  0 <= machine < sheet.machines.size and sheet.machines[machine].kind is :lift | :edge_lift
+}
+
 pub spec fn must_be_apart(sheet: Sheet, a: Int, b: Int) -> Bool {
   a == b
     or (is_revolve(sheet, a) and is_edge_lift(sheet, b))

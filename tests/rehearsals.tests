@@ -218,7 +218,7 @@ fn Stage.hand_over(edit self, edit rng: random.Rng) {
 }
 
 // Once the crew has caught up, no cue that's due is stuck, and the scene's machines are where
-// they'd be if every cue so far had run.
+// they'd be if every cue so far had run. So is any lift that would be level.
 fn Stage.expect_scene_set(self) {
   var planned = @sheet.machines.map(machine => machine.opening)
   for index, due in @sheet.cues {
@@ -229,6 +229,9 @@ fn Stage.expect_scene_set(self) {
 
   scene = @sheet.scenes.last_where(scene => @has_reached(scene.start)) else panic("no first scene")
   for machine in scene.machines { expect @positions[machine] == planned[machine] }
+  for index, machine in @sheet.machines {
+    if machine.kind is :lift | :edge_lift and planned[index] == 0 { expect @positions[index] == 0 }
+  }
 }
 
 test "however the actors skip and the crew lags, each scene ends up set" (seed: u32) {
