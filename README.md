@@ -66,7 +66,7 @@ int main() {
 }
 ```
 
-Operators, machines and cues are numbered from 0, by their places in the sheet. Times are milliseconds since the top of the show, in 32 bits, and your clock runs on through any takes. A cue goes on a line, or on a numbered clapper beat after it. Beats are counted from the line that you last reported, so report each line once, before its beats. **Each scene has to list every machine whose position matters to it,** or a missed movement of that machine may be skipped. src/sheet.stet describes the sheet, and hosts/cpp/play.hpp is a full one.
+Operators, machines and cues are numbered from 0, by their places in the sheet. Times are milliseconds since the top of the show, in 32 bits, and your clock runs on through any takes. A cue goes on a line, or on a numbered clapper beat after it. Beats are counted from the line that you last reported, so report each line once, before its beats. **Each scene has to list every machine whose position matters to it,** or a missed movement of that machine may be skipped. A lift's movement exactly to the floor is needed whatever the scenes list. src/sheet.stet describes the sheet, and hosts/cpp/play.hpp is a full one.
 
 | You report | With |
 |-|-|
@@ -137,8 +137,8 @@ These rules hold for any sheet that's accepted, and any order of reports. They g
 
 **Skips**
 - When the actors skip ahead, even by one beat, each cue before their new line that's still to go counts as missed, including one that was already due.
-- A missed cue is needed if a remaining scene lists its machine and would find it where that cue puts it, or if the cue levels an edge lift for a turn that's kept. It's kept exactly if it's needed and its machine won't be at the target anyway. Any other is skipped, for a true reason.
-- Once the cues that are left have run up to any point of a remaining scene, the machines that it lists are where they'd have been without that skip, within tolerance. The actors may get there before the scenery does.
+- A missed cue is needed if a remaining scene lists its machine and would find it where that cue puts it, if it takes a lift of either kind exactly to the floor and no later missed cue moves that lift, or if it levels an edge lift for a turn that's kept. It's kept exactly if it's needed and its machine won't be at the target anyway. Any other is skipped, for a true reason.
+- Once the cues that are left have run up to any point of a remaining scene, the machines that it lists are where they'd have been without that skip, within tolerance. So is any lift that would have been level, listed or not. The actors may get there before the scenery does.
 - An edge lift that would have been level for a turn still is after a skip.
 - The only other ways to skip a cue are `cut`, which skips just the one named, `new_take`, and `end_show`, after which every cue has been fired or skipped.
 - In one take, no cue has two goes, or both a go and a skip. A skip is announced once, with its reason, by the next `calls`. Just after `new_take`, that includes the old take's skips, so **a cue that you hear skipped then may still go in the new take.** `status` says whether it's still skipped.
@@ -174,14 +174,15 @@ The generated header lists Caller's `every pub method` claims as "not proved", e
 - A beat doesn't say which one it is, so a stray one on the current line is counted, and can release a cue early or cut its warning short.
 - A line that's reported late or twice can't be told from an actor going back. Real beats may then be ignored, and their cues wait for the next new line, which counts as a skip.
 - Each skip is judged by the reports and the cues as they stand at that moment. A cue that's cut, or a machine that's moved by hand, can still leave a scene unset or a turn waiting. A skip is final, so if a cue is skipped as `already_in_place` because of an unfinished one, and that's then cut, nothing sets the machine.
-- A skip only keeps the positions that scenes and turns need. If the actors miss a curtain's closing, a turn behind it and its opening, the stage may turn with the curtain open.
+- A lift that no remaining scene lists is only brought back where the sheet has it level. If its return is superseded by a missed rise above the floor, both are skipped, and it stays down.
+- A skip only keeps the positions that scenes, turns and the floor need. If the actors miss a curtain's closing, a turn behind it and its opening, the stage may turn with the curtain open.
 - An answer names only its cue, and not the call that it answers. So if you report an old one while that cue is on standby or stopped, it counts as new, and can release it. That goes for one from an earlier take, from before the last stop, or from before the machine was handed away and back.
 - A reset is listed once, from the reports as they stand. If an edge lift then slips, or its movement to the floor is cut, the turn waits until the lift is levelled by hand, the turn is cut or the take is asked for again.
 - Nothing says that a show or a reset finishes, since an operator may never answer and a machine may never arrive.
 
 ## What's only tested
 
-- That a whole show, with several skips and a slow crew, gets through its cues and sets each scene. Random theatres and sheets are rehearsed for that, and to see that a reset gets to `stage_set`, with and without hand-overs.
+- That a whole show, with several skips and a slow crew, gets through its cues, sets each scene and has each lift level where the sheet does. Random theatres and sheets are rehearsed for that, and to see that a reset gets to `stage_set`, with and without hand-overs.
 - That the warnings add up over a whole show with dropped and stray beats. The proofs cover one `calls` at a time.
 - Which mistake and index a `BadSheet` names, the order of one frame's calls and of `waiting_for`, and that `pace_percent` returns the measured pace.
 - That the simulator's crew never resume on an answer to an earlier stop, and lose no other answer.

@@ -7,7 +7,9 @@ must not panic
 part src/decisions, src/takes, src/terms
 
 import ./src/catch_up { skip_needless_cues }
-import ./src/catch_up_rules { keeps_floor_whole, keeps_scenes_set, keeps_turns_clear, status_after_skip }
+import ./src/catch_up_rules {
+  keeps_floor_whole, keeps_scenes_set, keeps_turns_clear, status_after_skip,
+}
 import ./src/machinery { Movement, Reading, conflict, lift_out_of_position, rests_at }
 import ./src/plan { BadSheet, Plan }
 import ./src/prompter { Progress, Prompter, estimates_are_early, progress_to }

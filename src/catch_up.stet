@@ -6,7 +6,8 @@ part catch_up_proofs
 
 import ./catch_up_rules {
   is_needed_by_scene, is_needed_by_turn, is_replaced_before, is_scene_over, is_turn_left,
-  keeps_floor_whole, keeps_scenes_set, keeps_turns_clear, last_move, status_after_skip, will_be_at, will_move,
+  keeps_floor_whole, keeps_scenes_set, keeps_turns_clear, last_move, status_after_skip, will_be_at,
+  will_move,
 }
 import ./machinery { Reading, rests_at }
 import ./plan { Plan }
@@ -89,9 +90,9 @@ fn reason_to_skip(
     next += 1
   }
 
-  is_needed_for_turn = has_turn_between
-    and plan.sheet.machines[cue.machine].kind is :edge_lift
-    and cue.target == floor_level
+  kind = plan.sheet.machines[cue.machine].kind
+  levels_lift = kind is :lift | :edge_lift and cue.target == floor_level
+  is_needed_for_turn = has_turn_between and levels_lift and kind is :edge_lift
 
   // The cues are in order, so `next` stands for all of the machine's later movements.
   prove every point: Point {
@@ -102,7 +103,7 @@ fn reason_to_skip(
   if not is_needed_for_turn {
     until = cues.get(next)?.point
     if until is some(point) and point.is_before(place) { return :superseded }
-    if not is_used(plan.sheet, cue.machine, place, until) { return :not_needed }
+    if not (levels_lift or is_used(plan.sheet, cue.machine, place, until)) { return :not_needed }
   }
 
   if will_be_in_place(plan, statuses, readings, index) { :already_in_place } else { none }

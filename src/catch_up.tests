@@ -87,3 +87,18 @@ test "an edge lift that no scene uses still comes back for a turn that's yet to 
 
   expect show.jump_to(5) == [none, none]
 }
+
+test "only a lift's movement exactly to the floor is kept though no scene lists it" {
+  lift = each(edge_lift, trap)
+  show = Show {
+    cues: [cue(1, lift, 0), cue(1, curtain, 0), cue(1, revolve, 0)],
+    second_uses: [],
+    readings: [(lift, :resting(-900)), (curtain, :resting(100)), (revolve, :resting(90))],
+  }
+
+  expect show.jump_to(5) == [none, :not_needed, :not_needed]
+  expect Show { ..show, cues: [cue(1, lift, each(-1, 1))] }.jump_to(5) == [:not_needed]
+  expect Show { ..show, cues: [cue(1, lift, 0), cue(6, lift, -900)] }.jump_to(5) == [none, none]
+  expect Show { ..show, cues: [cue(1, lift, 0), cue(2, lift, 500)] }.jump_to(5)
+    == [:superseded, :not_needed]
+}

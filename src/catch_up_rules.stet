@@ -64,6 +64,14 @@ pub spec fn is_needed_by_scene(sheet: Sheet, statuses: [Status], cue: Int, place
     }
 }
 
+// The cue takes a lift exactly to the floor, and is its last movement before `place`.
+pub spec fn is_needed_by_floor(sheet: Sheet, statuses: [Status], cue: Int, place: Point) -> Bool {
+  0 <= cue < sheet.cues.size
+    and is_lift(sheet, sheet.cues[cue].machine)
+    and sheet.cues[cue].target == floor_level
+    and not is_replaced_before(sheet, statuses, cue, place)
+}
+
 // The cue brings an edge lift back to the floor, and is its last movement before a turn that's
 // kept.
 pub spec fn is_needed_by_turn(sheet: Sheet, before: [Status], after: [Status], cue: Int) -> Bool {
@@ -97,6 +105,7 @@ pub spec fn status_after_skip(
   if not is_pending(was) or has_reached(missed.point, place) { return was }
 
   if not (is_needed_by_scene(sheet, before, cue, place)
+      or is_needed_by_floor(sheet, before, cue, place)
       or is_needed_by_turn(sheet, before, after, cue)) {
     return :skipped(
       if is_replaced_before(sheet, before, cue, place) { :superseded } else { :not_needed }
