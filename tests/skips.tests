@@ -4,7 +4,7 @@ import ../cuecaller { Call, Skip }
 import ../src/samples { cue, edge_lift, line, revolve, trap }
 import ../src/sheet { Cue, Scene, Sheet }
 import ../src/status { SkipReason }
-import ./runs { at_line_1, first_beat, four_lines }
+import ./runs { Run, at_line_1, first_beat, four_lines }
 
 fn skipped(index: Int, reason: SkipReason) -> Call { :skip(Skip { cue: index, reason }) }
 
@@ -34,4 +34,42 @@ test "a lift that never left the floor isn't moved" {
     (50_000, skipped(1, :not_needed)),
     (50_000, skipped(2, :already_in_place)),
   ]
+}
+
+// It's 80 seconds, and the edge lift's trip down and up has been answered and is waiting behind a
+// turn that ends at 85.
+fn behind_long_turn(later_cues: [Cue] = []) -> Run {
+  cues = [cue(1, revolve, 180), cue(1, edge_lift, -2400), cue(1, edge_lift, 0)] + later_cues
+  var run = at_line_1(four_lines(cues))
+  run.durations_ms[0] = 45_000
+  expect run.calls_until(80).last() == (40_000, :go(0))
+  run
+}
+
+test "a dropped beat skips no cue whose line was spoken" {
+  var run = behind_long_turn()
+  expect run.line_at(80, 2) == :skipped_ahead
+  expect run.calls_until(100) == [(85_000, :go(1)), (87_000, :go(2))]
+}
+
+test "the cues on a dropped beat are still judged, by where the late ones leave their machines" {
+  var run = behind_long_turn([
+    Cue { point: first_beat, machine: edge_lift, target: 500 },
+    Cue { point: first_beat, machine: edge_lift, target: 0 },
+  ])
+
+  expect run.line_at(80, 2) == :skipped_ahead
+  expect run.calls_until(100) == [
+    (80_000, skipped(3, :superseded)),
+    (80_000, skipped(4, :already_in_place)),
+    (85_000, :go(1)),
+    (87_000, :go(2)),
+  ]
+}
+
+test "skipping a line reconsiders the cues that are late" {
+  var run = behind_long_turn()
+  expect run.line_at(80, 3) == :skipped_ahead
+  expect run.calls_until(100)
+    == [(80_000, skipped(1, :superseded)), (80_000, skipped(2, :already_in_place))]
 }
