@@ -16,9 +16,9 @@ import ./src/prompter { Progress, Prompter, estimates_are_early, progress_to }
 import ./src/reset { list_reset, settings_at }
 import ./src/reset_rules { clears_each_turn, is_reset_for, reaches_settings, setting_of }
 import ./src/rules {
-  edge_is_clear, has_mark, has_next_beat, has_reached, is_answered, is_lift_out, is_near,
-  is_next_beat, is_pending, is_resting_at, is_revolve, is_settled, is_under_way, must_be_apart,
-  was_fired,
+  edge_is_clear, has_line_between, has_mark, has_next_beat, has_reached, is_answered, is_lift_out,
+  is_near, is_next_beat, is_pending, is_resting_at, is_revolve, is_settled, is_under_way,
+  must_be_apart, was_fired,
 }
 import ./src/sheet { Millis, Point, Position, Sheet, top }
 import ./src/sheet_rules { is_in_script, is_playable }
@@ -267,6 +267,13 @@ export fn Caller.report_line(edit self, now_ms: Millis, line: u32) -> Progress f
   }
 
   claim if succeeds and result is not :skipped_ahead { @statuses == old @statuses }
+
+  // **Caught up.** If the actors leave out no line, no dropped beat costs them a cue that was due.
+  claim if not has_line_between(@plan.sheet.script, from, Point { line }) {
+    every cue, was in old @statuses {
+      if (old self).has_come(cue) { @statuses[cue] == was }
+    }
+  }
 
   // **Caught up.** A missed cue is kept exactly if it's needed, and any reason that's given is
   // true.

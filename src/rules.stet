@@ -43,6 +43,12 @@ pub spec fn has_mark_between(script: [Mark], from: Point, to: Point) -> Bool {
   }
 }
 
+pub spec fn has_line_between(script: [Mark], from: Point, to: Point) -> Bool {
+  any mark in script {
+    mark.point.beat == 0 and not has_reached(from, mark.point) and not has_reached(mark.point, to)
+  }
+}
+
 pub spec fn is_revolve(sheet: Sheet, machine: Int) -> Bool {
   0 <= machine < sheet.machines.size and sheet.machines[machine].kind is :revolve
 }
