@@ -136,7 +136,7 @@ These rules hold for any sheet that's accepted, and any order of reports. They g
 - So if the actors keep their measured pace, or are no quicker than the plan, a standby comes no later than the first `calls` within its operator's warning time. For a cue on a line, only their lines matter, whatever the clappers do. That isn't always a full warning, as the next section says.
 
 **Skips**
-- When the actors skip ahead, even by one beat, each cue before their new line that's still to go counts as missed, including one that was already due.
+- When the actors skip a line, each cue before their new line that's still to go counts as missed, including one that was already due. When they skip only beats, it's still a skip ahead, but only the cues on those beats are missed, and those that were already due all stay.
 - A missed cue is needed if a remaining scene lists its machine and would find it where that cue puts it, if it takes a lift of either kind exactly to the floor and no later missed cue moves that lift, or if it levels an edge lift for a turn that's kept. It's kept exactly if it's needed and its machine won't be at the target anyway. Any other is skipped, for a true reason.
 - Once the cues that are left have run up to any point of a remaining scene, the machines that it lists are where they'd have been without that skip, within tolerance. So is any lift that would have been level, listed or not. The actors may get there before the scenery does.
 - An edge lift that would have been level for a turn still is after a skip.

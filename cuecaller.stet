@@ -6,7 +6,7 @@ must not panic
 
 part src/decisions, src/takes, src/terms
 
-import ./src/catch_up { skip_needless_cues }
+import ./src/catch_up { Jump, skip_needless_cues }
 import ./src/catch_up_rules {
   keeps_floor_whole, keeps_scenes_set, keeps_turns_clear, status_after_skip,
 }
@@ -231,7 +231,8 @@ export fn Caller.new(sheet: Sheet) -> Caller fails BadSheet {
 }
 
 // An actor has spoken this line. If that skips part of the script, the missed cues that are still
-// needed become due, and the others are skipped. It's ignored during a reset.
+// needed become due, and the others are skipped. A cue that was due already counts as missed only
+// if a line is skipped. It's ignored during a reset.
 export fn Caller.report_line(edit self, now_ms: Millis, line: u32) -> Progress fails Refusal {
   claim if now_ms < old @now_ms {
     fails :clock_went_back
@@ -278,10 +279,10 @@ export fn Caller.report_line(edit self, now_ms: Millis, line: u32) -> Progress f
   // **Caught up.** A missed cue is kept exactly if it's needed, and any reason that's given is
   // true.
   spec before = (old self).cue_statuses()
+  spec reported = Jump { from, to: Point { line } }
   claim if succeeds and result is :skipped_ahead {
     every cue, status in @cue_statuses() {
-      status
-        == status_after_skip(@plan.sheet, before, @cue_statuses(), @readings, Point { line }, cue)
+      status == status_after_skip(@plan.sheet, before, @cue_statuses(), @readings, reported, cue)
     }
   }
 
@@ -304,10 +305,11 @@ export fn Caller.report_line(edit self, now_ms: Millis, line: u32) -> Progress f
     return :ignored
   }
 
+  jump = Jump { from: @prompter.place(), to: Point { line } }
   progress = @prompter.hear_line(@plan.sheet.script, line, now_ms) else fail :unknown_line
   @now_ms = now_ms
   if progress is :skipped_ahead {
-    skip_needless_cues(@plan, edit @statuses[..@plan.sheet.cues.size], @readings, @prompter.place())
+    skip_needless_cues(@plan, edit @statuses[..@plan.sheet.cues.size], @readings, jump)
   }
 
   progress

@@ -5,7 +5,7 @@ must not panic
 part catch_up_proofs
 
 import ./catch_up_rules {
-  is_needed_by_scene, is_needed_by_turn, is_replaced_before, is_scene_over, is_turn_left,
+  is_missed, is_needed_by_scene, is_needed_by_turn, is_replaced_before, is_scene_over, is_turn_left,
   keeps_floor_whole, keeps_scenes_set, keeps_turns_clear, last_move, status_after_skip, will_be_at,
   will_move,
 }
@@ -16,8 +16,11 @@ import ./sheet { Point, Sheet, floor_level }
 import ./sheet_rules { cues_are_in_order, scenes_are_in_order }
 import ./status { SkipReason, Status }
 
-// Skips the unfired cues before `place` that the rest of the show can do without.
-pub fn skip_needless_cues(plan: Plan, edit statuses: [Status], readings: [Reading], place: Point) {
+// Where the actors were before they skipped ahead, and the line that they've landed on.
+pub data Jump { from: Point, to: Point }
+
+// Skips the missed cues that the rest of the show can do without.
+pub fn skip_needless_cues(plan: Plan, edit statuses: [Status], readings: [Reading], jump: Jump) {
   proved require statuses.size == plan.sheet.cues.size
   proved require readings.size == plan.sheet.machines.size
 
@@ -26,51 +29,60 @@ pub fn skip_needless_cues(plan: Plan, edit statuses: [Status], readings: [Readin
     statuses[index] == was
       or (was is :waiting | :standing_by | :ready
         and statuses[index] is :skipped(_)
-        and not has_reached(plan.sheet.cues[index].point, place))
+        and is_missed(plan.sheet, jump, plan.sheet.cues[index].point))
   }
 
   // **Caught up.** A missed cue is kept exactly if it's needed, and any reason that's given is
   // true.
   claim every index, status in statuses {
-    status == status_after_skip(plan.sheet, old statuses, statuses, readings, place, index)
+    status == status_after_skip(plan.sheet, old statuses, statuses, readings, jump, index)
   }
 
-  claim keeps_scenes_set(plan.sheet, old statuses, statuses, readings, place)
-  claim keeps_floor_whole(plan.sheet, old statuses, statuses, readings, place)
+  claim keeps_scenes_set(plan.sheet, old statuses, statuses, readings, jump.to)
+  claim keeps_floor_whole(plan.sheet, old statuses, statuses, readings, jump.to)
   claim keeps_turns_clear(plan.sheet, old statuses, statuses, readings)
+
+  skips_line = plan.sheet.script.any(
+    mark => mark.point.beat == 0
+      and jump.from.is_before(mark.point)
+      and mark.point.is_before(jump.to)
+  )
 
   // The turns are settled first, because those that are kept decide what the edge lifts have to do.
   for pass, is_turn in [true, false] {
     for index, cue in plan.sheet.cues {
-      invariant is_decided_up_to(plan.sheet, old statuses, statuses, readings, place, pass, index)
+      invariant is_decided_up_to(plan.sheet, old statuses, statuses, readings, jump, pass, index)
 
       if (plan.sheet.machines[cue.machine].kind is :revolve) != is_turn { continue }
-      if not (statuses[index].is_pending() and cue.point.is_before(place)) { continue }
+      if not (statuses[index].is_pending() and cue.point.is_before(jump.to)) { continue }
 
-      proof later_cues_are_untouched(plan.sheet, old statuses, statuses, readings, place, index)
-      reason = reason_to_skip(plan, statuses, readings, place, index) else continue
+      // A cue that was due already isn't missed if only beats were left out.
+      if not (skips_line or jump.from.is_before(cue.point)) { continue }
+
+      proof later_cues_are_untouched(plan.sheet, old statuses, statuses, readings, jump, index)
+      reason = reason_to_skip(plan, statuses, readings, jump, index) else continue
       spec undecided = statuses
       statuses[index] = :skipped(reason)
-      proof decisions_stand(plan.sheet, old statuses, undecided, statuses, readings, place, index)
+      proof decisions_stand(plan.sheet, old statuses, undecided, statuses, readings, jump, index)
     }
   }
 
-  proof skipping_does_no_harm(plan.sheet, old statuses, statuses, readings, place)
+  proof skipping_does_no_harm(plan.sheet, old statuses, statuses, readings, jump)
 }
 
 fn reason_to_skip(
   plan: Plan,
   statuses: [Status],
   readings: [Reading],
-  place: Point,
+  jump: Jump,
   index: Int,
 ) -> SkipReason? {
   proved require 0 <= index < statuses.size and statuses.size == plan.sheet.cues.size
   proved require readings.size == plan.sheet.machines.size
 
   proved require is_pending(statuses[index])
-    and not has_reached(plan.sheet.cues[index].point, place)
-  claim status_after_skip(plan.sheet, statuses, statuses, readings, place, index)
+    and is_missed(plan.sheet, jump, plan.sheet.cues[index].point)
+  claim status_after_skip(plan.sheet, statuses, statuses, readings, jump, index)
     == if result is some(reason) { :skipped(reason) } else { statuses[index] }
 
   cues = plan.sheet.cues
@@ -102,8 +114,8 @@ fn reason_to_skip(
 
   if not is_needed_for_turn {
     until = cues.get(next)?.point
-    if until is some(point) and point.is_before(place) { return :superseded }
-    if not (levels_lift or is_used(plan.sheet, cue.machine, place, until)) { return :not_needed }
+    if until is some(point) and point.is_before(jump.to) { return :superseded }
+    if not (levels_lift or is_used(plan.sheet, cue.machine, jump.to, until)) { return :not_needed }
   }
 
   if will_be_in_place(plan, statuses, readings, index) { :already_in_place } else { none }

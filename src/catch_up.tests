@@ -1,11 +1,13 @@
 import ./samples { cue, curtain, edge_lift, line, revolve, sheet_with, trap }
-import ./sheet { Cue, Scene }
+import ./sheet { Cue, Scene, top }
 
 // A show whose scenes start at lines 0, 5 and 9. The first uses every machine.
 type Show {
   cues: List<Cue>,
   second_uses: List<Int> = [revolve, edge_lift, trap, curtain],
   third_uses: List<Int> = [],
+  // Where the actors are before they jump.
+  from: Point = top,
   // Any other cue is waiting, and any other machine is at rest at 0.
   statuses: List<(Int, Status)> = [],
   readings: List<(Int, Reading)> = [],
@@ -22,7 +24,8 @@ fn Show.jump_to(self, number: u32) -> List<SkipReason?> {
   for (index, status) in @statuses { statuses[index] = status }
   for (index, reading) in @readings { readings[index] = reading }
 
-  skip_needless_cues(Plan.new(sheet), edit statuses, readings, line(number))
+  jump = Jump { from: @from, to: line(number) }
+  skip_needless_cues(Plan.new(sheet), edit statuses, readings, jump)
   statuses.map(status => if status is :skipped(reason) { some(reason) } else { none })
 }
 
@@ -101,4 +104,14 @@ test "only a lift's movement exactly to the floor is kept though no scene lists 
   expect Show { ..show, cues: [cue(1, lift, 0), cue(6, lift, -900)] }.jump_to(5) == [none, none]
   expect Show { ..show, cues: [cue(1, lift, 0), cue(2, lift, 500)] }.jump_to(5)
     == [:superseded, :not_needed]
+}
+
+test "cues that were due are missed only if a line is skipped" {
+  beat = Point { line: 4, beat: 1 }
+  on_beat = [-900, 0].map(target => Cue { point: beat, machine: trap, target: i32(target) })
+  show = Show { cues: [cue(1, curtain, 100), cue(4, curtain, 0)] + on_beat, from: line(4) }
+  expect show.jump_to(5) == [none, none, :superseded, :already_in_place]
+  expect Show { ..show, from: beat }.jump_to(5) == [none, none, none, none]
+  expect Show { ..show, from: each(line(4), beat) }.jump_to(6)
+    == [:superseded, :already_in_place, :superseded, :already_in_place]
 }

@@ -16,14 +16,14 @@ spec fn is_decided_up_to(
   before: [Status],
   now: [Status],
   readings: [Reading],
-  place: Point,
+  jump: Jump,
   pass: Int,
   count: Int,
 ) -> Bool {
   before.size == now.size == sheet.cues.size and every cue, status in now {
     status
       == if is_decided(sheet, cue, pass, count) {
-        status_after_skip(sheet, before, now, readings, place, cue)
+        status_after_skip(sheet, before, now, readings, jump, cue)
       } else {
         before[cue]
       }
@@ -36,13 +36,13 @@ proof fn later_cues_are_untouched(
   before: [Status],
   now: [Status],
   readings: [Reading],
-  place: Point,
+  jump: Jump,
   cue: Int,
 ) {
   require 0 <= cue < now.size
-  require is_decided_up_to(sheet, before, now, readings, place, pass_of(sheet, cue), cue)
-  claim status_after_skip(sheet, now, now, readings, place, cue)
-    == status_after_skip(sheet, before, now, readings, place, cue)
+  require is_decided_up_to(sheet, before, now, readings, jump, pass_of(sheet, cue), cue)
+  claim status_after_skip(sheet, now, now, readings, jump, cue)
+    == status_after_skip(sheet, before, now, readings, jump, cue)
 }
 
 // Deciding this cue changes nothing that it, or a cue that was decided earlier, depends on.
@@ -52,15 +52,15 @@ proof fn decisions_stand(
   now: [Status],
   next: [Status],
   readings: [Reading],
-  place: Point,
+  jump: Jump,
   cue: Int,
 ) {
   require now.size == next.size == sheet.cues.size
   require every other, status in now { other == cue or next[other] == status }
   claim every other in 0..now.size {
     if is_decided(sheet, other, pass_of(sheet, cue), cue + 1) {
-      status_after_skip(sheet, before, next, readings, place, other)
-        == status_after_skip(sheet, before, now, readings, place, other)
+      status_after_skip(sheet, before, next, readings, jump, other)
+        == status_after_skip(sheet, before, now, readings, jump, other)
     }
   }
 }
@@ -71,11 +71,11 @@ proof fn skipping_does_no_harm(
   before: [Status],
   after: [Status],
   readings: [Reading],
-  place: Point,
+  jump: Jump,
 ) {
   require cues_are_in_order(sheet.cues)
-  require is_decided_up_to(sheet, before, after, readings, place, 2, 0)
-  claim keeps_scenes_set(sheet, before, after, readings, place)
-  claim keeps_floor_whole(sheet, before, after, readings, place)
+  require is_decided_up_to(sheet, before, after, readings, jump, 2, 0)
+  claim keeps_scenes_set(sheet, before, after, readings, jump.to)
+  claim keeps_floor_whole(sheet, before, after, readings, jump.to)
   claim keeps_turns_clear(sheet, before, after, readings)
 }

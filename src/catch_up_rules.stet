@@ -1,8 +1,11 @@
 // The terms that the claims use for what a skip in the script keeps. Like those in rules.stet, they
 // don't call the code that they judge.
 
+import ./catch_up { Jump }
 import ./machinery { Reading }
-import ./rules { has_reached, is_edge_lift, is_lift, is_near, is_pending, is_revolve, is_settled }
+import ./rules {
+  has_line_between, has_reached, is_edge_lift, is_lift, is_near, is_pending, is_revolve, is_settled,
+}
 import ./sheet { Point, Position, Sheet, floor_level }
 import ./status { Status }
 
@@ -90,25 +93,31 @@ pub spec fn is_turn_left(sheet: Sheet, statuses: [Status], cue: Int) -> Bool {
     and will_move(sheet, statuses, cue, turn.machine)
 }
 
-// What a cue's status has to be after the actors skip to `place`. `before` and `after` are all the
-// statuses, since whether one cue is needed depends on which others are kept.
+// The jump misses the cues at `point`. If they were due already, it has to leave out a line.
+pub spec fn is_missed(sheet: Sheet, jump: Jump, point: Point) -> Bool {
+  not has_reached(point, jump.to)
+    and (if has_reached(jump.from, point) { has_line_between(sheet.script, jump.from, jump.to) })
+}
+
+// What a cue's status has to be after the actors' jump. `before` and `after` are all the statuses,
+// since whether one cue is needed depends on which others are kept.
 pub spec fn status_after_skip(
   sheet: Sheet,
   before: [Status],
   after: [Status],
   readings: [Reading],
-  place: Point,
+  jump: Jump,
   cue: Int,
 ) -> Status {
   was = before.get(cue) else return :waiting
   missed = sheet.cues.get(cue) else return was
-  if not is_pending(was) or has_reached(missed.point, place) { return was }
+  if not (is_pending(was) and is_missed(sheet, jump, missed.point)) { return was }
 
-  if not (is_needed_by_scene(sheet, before, cue, place)
-      or is_needed_by_floor(sheet, before, cue, place)
+  if not (is_needed_by_scene(sheet, before, cue, jump.to)
+      or is_needed_by_floor(sheet, before, cue, jump.to)
       or is_needed_by_turn(sheet, before, after, cue)) {
     return :skipped(
-      if is_replaced_before(sheet, before, cue, place) { :superseded } else { :not_needed }
+      if is_replaced_before(sheet, before, cue, jump.to) { :superseded } else { :not_needed }
     )
   }
 

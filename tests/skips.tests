@@ -2,7 +2,7 @@
 
 import ../cuecaller { Call, Skip }
 import ../src/samples { cue, edge_lift, line, revolve, trap }
-import ../src/sheet { Cue, Scene, Sheet }
+import ../src/sheet { Cue, Mark, Point, Scene, Sheet }
 import ../src/status { SkipReason }
 import ./runs { Run, at_line_1, first_beat, four_lines }
 
@@ -72,4 +72,13 @@ test "skipping a line reconsiders the cues that are late" {
   expect run.line_at(80, 3) == :skipped_ahead
   expect run.calls_until(100)
     == [(80_000, skipped(1, :superseded)), (80_000, skipped(2, :already_in_place))]
+}
+
+test "a beat that's dropped before the first line skips no cue at the top of the show" {
+  var sheet = four_lines([cue(0, trap, -2400), cue(0, trap, 0)])
+  sheet.script.insert(0, Mark { point: Point { line: 0, beat: 1 }, planned_ms: 500 })
+  var run = Run.new(sheet)
+  run.answer_ms = 2000
+  expect run.line_at(1, 1) == :skipped_ahead
+  expect run.calls_until(10) == [(0, :standby(0)), (0, :standby(1)), (2000, :go(0)), (4000, :go(1))]
 }
