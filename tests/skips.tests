@@ -1,8 +1,8 @@
 // Plays short passages frame by frame, while the actors skip lines and the clappers drop a beat.
 
 import ../cuecaller { Call, Skip }
-import ../src/samples { cue, edge_lift, line, revolve, trap }
-import ../src/sheet { Cue, Mark, Point, Scene, Sheet }
+import ../src/samples { cue, curtain, edge_lift, line, revolve, trap }
+import ../src/sheet { Clash, Cue, Mark, Point, Scene, Sheet }
 import ../src/status { SkipReason }
 import ./runs { Run, at_line_1, first_beat, four_lines }
 
@@ -81,4 +81,50 @@ test "a beat that's dropped before the first line skips no cue at the top of the
   run.answer_ms = 2000
   expect run.line_at(1, 1) == :skipped_ahead
   expect run.calls_until(10) == [(0, :standby(0)), (0, :standby(1)), (2000, :go(0)), (4000, :go(1))]
+}
+
+// Line 2 closes the curtain, turns the stage and opens the curtain.
+fn scene_change(take sheet: Sheet, take clashes: List<Clash>) -> Sheet {
+  sheet.machines[curtain].opening = 100
+  Sheet { ..sheet, clashes, cues: [cue(2, curtain, 0), cue(2, revolve, 180), cue(2, curtain, 100)] }
+}
+
+const curtain_clash = Clash { first: curtain, second: revolve }
+
+test "a curtain that clashes with the revolve closes for a missed turn, and opens again" {
+  clash = each(curtain_clash, Clash { first: revolve, second: curtain })
+  var run = at_line_1(scene_change(each(four_lines([]), two_scenes([])), [clash]))
+  expect run.line_at(50, 3) == :skipped_ahead
+  expect run.calls_until(90) == [
+    (50_000, :standby(0)),
+    (50_000, :standby(1)),
+    (50_000, :standby(2)),
+    (52_000, :go(0)),
+    (54_000, :go(1)),
+    (56_000, :go(2)),
+  ]
+}
+
+test "any other curtain stays open for a missed turn" {
+  clashes: List<Clash> = each([], [Clash { first: curtain, second: trap }])
+  var run = at_line_1(scene_change(four_lines([]), clashes))
+  expect run.line_at(50, 3) == :skipped_ahead
+  expect run.calls_until(90) == [
+    (50_000, skipped(0, :superseded)),
+    (50_000, :standby(1)),
+    (50_000, skipped(2, :already_in_place)),
+    (52_000, :go(1)),
+  ]
+}
+
+test "a curtain doesn't close for a turn that was cut" {
+  var run = at_line_1(scene_change(four_lines([]), [curtain_clash]))
+  run.wait_for(45)
+  run.caller.cut(1)
+  expect run.line_at(50, 3) == :skipped_ahead
+  expect run.calls_until(90) == [
+    (45_000, skipped(1, :cut)),
+    (50_000, skipped(0, :superseded)),
+    (50_000, skipped(2, :already_in_place)),
+  ]
 }
