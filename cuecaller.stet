@@ -8,7 +8,8 @@ part src/decisions, src/takes, src/terms
 
 import ./src/catch_up { Jump, skip_needless_cues }
 import ./src/catch_up_rules {
-  keeps_floor_whole, keeps_scenes_set, keeps_turns_clear, status_after_skip,
+  keeps_curtains_for_turns, keeps_floor_whole, keeps_scenes_set, keeps_turns_clear,
+  status_after_skip,
 }
 import ./src/machinery { Movement, Reading, conflict, lift_out_of_position, rests_at }
 import ./src/plan { BadSheet, Plan }
@@ -293,9 +294,11 @@ export fn Caller.report_line(edit self, now_ms: Millis, line: u32) -> Progress f
       and keeps_turns_clear(@plan.sheet, before, @cue_statuses(), @readings)
   }
 
-  // **Caught up.** What's skipped leaves no hole in the floor.
+  // **Caught up.** What's skipped leaves no hole in the floor, and no turn in view that a curtain
+  // would have hidden.
   claim if succeeds and result is :skipped_ahead {
     keeps_floor_whole(@plan.sheet, before, @cue_statuses(), @readings, Point { line })
+      and keeps_curtains_for_turns(@plan.sheet, before, @cue_statuses(), @readings)
   }
 
   if now_ms < @now_ms { fail :clock_went_back }

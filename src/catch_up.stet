@@ -6,8 +6,8 @@ part catch_up_proofs
 
 import ./catch_up_rules {
   is_missed, is_needed_by_scene, is_needed_by_turn, is_replaced_before, is_scene_over, is_turn_left,
-  keeps_floor_whole, keeps_scenes_set, keeps_turns_clear, last_move, status_after_skip, will_be_at,
-  will_move,
+  keeps_curtains_for_turns, keeps_floor_whole, keeps_scenes_set, keeps_turns_clear, last_move,
+  status_after_skip, will_be_at, will_move,
 }
 import ./machinery { Reading, rests_at }
 import ./plan { Plan }
@@ -41,6 +41,7 @@ pub fn skip_needless_cues(plan: Plan, edit statuses: [Status], readings: [Readin
   claim keeps_scenes_set(plan.sheet, old statuses, statuses, readings, jump.to)
   claim keeps_floor_whole(plan.sheet, old statuses, statuses, readings, jump.to)
   claim keeps_turns_clear(plan.sheet, old statuses, statuses, readings)
+  claim keeps_curtains_for_turns(plan.sheet, old statuses, statuses, readings)
 
   skips_line = plan.sheet.script.any(
     mark => mark.point.beat == 0

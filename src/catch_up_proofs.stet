@@ -78,4 +78,5 @@ proof fn skipping_does_no_harm(
   claim keeps_scenes_set(sheet, before, after, readings, jump.to)
   claim keeps_floor_whole(sheet, before, after, readings, jump.to)
   claim keeps_turns_clear(sheet, before, after, readings)
+  claim keeps_curtains_for_turns(sheet, before, after, readings)
 }

@@ -5,8 +5,9 @@ import ./catch_up { Jump }
 import ./machinery { Reading }
 import ./rules {
   has_line_between, has_reached, is_edge_lift, is_lift, is_near, is_pending, is_revolve, is_settled,
+  must_be_apart,
 }
-import ./sheet { Point, Position, Sheet, floor_level }
+import ./sheet { Point, Position, Scene, Sheet, floor_level }
 import ./status { Status }
 
 // The cue will move this machine, or is moving it.
@@ -54,6 +55,19 @@ pub spec fn is_replaced_before(sheet: Sheet, statuses: [Status], cue: Int, point
 
 pub spec fn is_scene_over(sheet: Sheet, scene: Int, place: Point) -> Bool {
   sheet.scenes.get(scene + 1) is some(next) and has_reached(place, next.start)
+}
+
+// The machine is a curtain that the sheet lists as clashing with this revolve.
+pub spec fn is_curtain_for(sheet: Sheet, machine: Int, revolve: Int) -> Bool {
+  sheet.machines.get(machine)?.kind == :curtain
+    and is_revolve(sheet, revolve)
+    and must_be_apart(sheet, machine, revolve)
+}
+
+// Every scene counts as listing a curtain that clashes with a revolve.
+pub spec fn is_listed(sheet: Sheet, scene: Scene, machine: Int) -> Bool {
+  scene.machines.has(machine)
+    or any revolve in 0..sheet.machines.size { is_curtain_for(sheet, machine, revolve) }
 }
 
 // The scene that the actors land in, or a later one, would find the machine where this cue puts it.
@@ -132,7 +146,7 @@ pub spec fn is_used_at(sheet: Sheet, machine: Int, point: Point) -> Bool {
   any index, scene in sheet.scenes {
     has_reached(point, scene.start)
       and not is_scene_over(sheet, index, point)
-      and scene.machines.has(machine)
+      and is_listed(sheet, scene, machine)
   }
 }
 
@@ -192,6 +206,23 @@ pub spec fn keeps_turns_clear(
           and will_be_at(sheet, before, readings, lift, turn, floor_level) {
         will_be_at(sheet, after, readings, lift, turn, floor_level)
       }
+    }
+  }
+}
+
+// Each turn that's left will find its revolve's curtains where they'd have been if nothing had been
+// skipped.
+pub spec fn keeps_curtains_for_turns(
+  sheet: Sheet,
+  before: [Status],
+  after: [Status],
+  readings: [Reading],
+) -> Bool {
+  every turn: Int, curtain: Int, target: Position {
+    if is_turn_left(sheet, after, turn)
+        and is_curtain_for(sheet, curtain, sheet.cues[turn].machine)
+        and will_be_at(sheet, before, readings, curtain, turn, target) {
+      will_be_at(sheet, after, readings, curtain, turn, target)
     }
   }
 }

@@ -2,7 +2,7 @@
 
 import random
 import ../cuecaller { Caller }
-import ../src/sheet { Point, Position, Sheet, top }
+import ../src/sheet { Clash, Point, Position, Sheet, top }
 import ./random_shows { random_show }
 
 type Stage {
@@ -217,8 +217,28 @@ fn Stage.hand_over(edit self, edit rng: random.Rng) {
   }
 }
 
+// The curtains that the sheet lists as clashing with this machine, if it's a revolve.
+fn Stage.curtains_for(self, machine: Int) -> List<Int> {
+  if @sheet.machines[machine].kind is not :revolve { return [] }
+
+  pairs = @sheet.clashes.filter(clash => clash.first == machine or clash.second == machine)
+  others = pairs.map(clash => if clash.first == machine { clash.second } else { clash.first })
+  others.filter(other => @sheet.machines[other].kind is :curtain)
+}
+
+// Each turn that's under way has its curtains where they'd be if every cue before it had run.
+fn Stage.expect_turns_curtained(self) {
+  for index in @moving {
+    for curtain in @curtains_for(@machine_of(index)) {
+      last = @sheet.cues[..index].last_where(cue => cue.machine == curtain)
+      expect @positions[curtain] == (last?.target else @sheet.machines[curtain].opening)
+    }
+  }
+}
+
 // Once the crew has caught up, no cue that's due is stuck, and the scene's machines are where
-// they'd be if every cue so far had run. So is any lift that would be level.
+// they'd be if every cue so far had run. So is any lift that would be level, and any curtain that
+// clashes with a revolve.
 fn Stage.expect_scene_set(self) {
   var planned = @sheet.machines.map(machine => machine.opening)
   for index, due in @sheet.cues {
@@ -231,6 +251,7 @@ fn Stage.expect_scene_set(self) {
   for machine in scene.machines { expect @positions[machine] == planned[machine] }
   for index, machine in @sheet.machines {
     if machine.kind is :lift | :edge_lift and planned[index] == 0 { expect @positions[index] == 0 }
+    for curtain in @curtains_for(index) { expect @positions[curtain] == planned[curtain] }
   }
 }
 
@@ -244,6 +265,39 @@ test "however the actors skip and the crew lags, each scene ends up set" (seed: 
 
     for _ in 0..stage.sheet.cues.size + 3 { stage.frame(edit rng, 1) }
     stage.expect_scene_set()
+  }
+}
+
+test "however the actors skip and the crew lags, each turn finds its curtains in place" (
+  seed: u32,
+) {
+  var rng = random.new(seed)
+  var sheet = random_show(edit rng)
+
+  // The small lifts become curtains, and most curtains clash with each revolve.
+  for edit machine in sheet.machines {
+    if machine.kind is :lift { machine.kind = :curtain }
+  }
+
+  for first, one in sheet.machines {
+    for second, other in sheet.machines {
+      if (one.kind, other.kind) is (:curtain, :revolve) | (:revolve, :curtain)
+          and rng.below(2) == 0 {
+        sheet.clashes.push(Clash { first, second })
+      }
+    }
+  }
+
+  var stage = Stage.new(sheet)
+  while not stage.is_at_end() {
+    stage.speak(edit rng)
+    is_catching_up = stage.is_at_end() or rng.below(3) == 0
+    for _ in 0..(if is_catching_up { sheet.cues.size + 3 } else { rng.below(4) }) {
+      stage.frame(edit rng, if is_catching_up { 1 } else { 3 })
+      stage.expect_turns_curtained()
+    }
+
+    if is_catching_up { stage.expect_scene_set() }
   }
 }
 
