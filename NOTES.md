@@ -10,7 +10,7 @@
 3. Conflicting movements never run together, and they run in the sheet's order, or in a reset, in the order of its list.
 4. In each take, each cue is fired once or listed as skipped with a reason: never both, never twice, and by the end of the show never neither. Only a new take starts a cue afresh, and it loses no skip that's still to be announced.
 5. Each operator is warned in time if the host's times are right, and the actors keep their measured pace, or are no quicker than the plan. For a cue on a line, they need only skip no line and speak their lines that way, whatever the clappers do. A take's first cues are warned at "stage set", which may be less than they asked for. So may the warning of a relief who takes over close to a cue, which comes at once.
-6. After an actor skips ahead, the scenes that are left find the machines that they use where the sheet would have put them. Cuts and moves by hand aside, a skip never leaves a lift off the floor where the sheet has it level.
+6. After an actor skips ahead, the scenes that are left find the machines that they use where the sheet would have put them. Cuts and moves by hand aside, a skip never leaves a lift off the floor where the sheet has it level, nor a curtain that clashes with a revolve out of place for its turn.
 7. A cue that's due, answered and safe isn't kept waiting. A line that skips only beats never skips a cue that was already due.
 8. A beat releases a cue only if it's that cue's own beat, counted from the last line that was reported. "Stage set" starts the count afresh.
 9. "Stage set" is called once for a reset, as soon as its movements are over and every machine rests at its setting. A machine that had a movement cut in that reset need only be at rest. Until then, none of the sheet's cues gets a standby or a go.
@@ -43,6 +43,7 @@
 - A cue that's stopped when the show ends can still be answered and resumed.
 - Each scene lists the machines that it uses. A missed movement is kept if the scene that the actor lands in, or a later one, uses the machine before it's next moved.
 - A missed cue that takes a lift of either kind exactly to the floor is always needed, whatever the scenes list. It can still be skipped as `already_in_place`, or as `superseded` unless it's an edge lift's and a turn is waiting for it.
+- Every scene counts as listing a curtain that the sheet lists as clashing with a revolve. Its missed cue is also needed if a turn of that revolve that's kept or still to come lies between it and the curtain's next cue that isn't over. It's then skipped only as `already_in_place`.
 - A missed cue is skipped as `already_in_place` if an unfinished one has the same target, even one that's stopped. A skip is final, so cutting that one doesn't bring it back.
 - Skipping a line also reconsiders the cues that were already due. A line that skips only beats is still reported as a skip ahead, but only the cues on those beats count as missed. So unless a line is skipped, late cues all run.
 - A scene needs a machine's starting position too, so a missed "lift down" is kept for a scene that opens with that lift rising.

@@ -66,7 +66,7 @@ int main() {
 }
 ```
 
-Operators, machines and cues are numbered from 0, by their places in the sheet. Times are milliseconds since the top of the show, in 32 bits, and your clock runs on through any takes. A cue goes on a line, or on a numbered clapper beat after it. Beats are counted from the line that you last reported, so report each line once, before its beats. **Each scene has to list every machine whose position matters to it,** or a missed movement of that machine may be skipped. A lift's movement exactly to the floor is needed whatever the scenes list. src/sheet.stet describes the sheet, and hosts/cpp/play.hpp is a full one.
+Operators, machines and cues are numbered from 0, by their places in the sheet. Times are milliseconds since the top of the show, in 32 bits, and your clock runs on through any takes. A cue goes on a line, or on a numbered clapper beat after it. Beats are counted from the line that you last reported, so report each line once, before its beats. **Each scene has to list every machine whose position matters to it,** or a missed movement of that machine may be skipped. A lift's movement exactly to the floor is needed whatever the scenes list. **To have the stage turn behind a curtain even after a skip, list that curtain and the revolve as a clash.** The curtain then closes for each turn that's kept, as the sheet has it, and every scene counts as listing it, so that it opens again. src/sheet.stet describes the sheet, and hosts/cpp/play.hpp is a full one.
 
 | You report | With |
 |-|-|
@@ -137,9 +137,11 @@ These rules hold for any sheet that's accepted, and any order of reports. They g
 
 **Skips**
 - When the actors skip a line, each cue before their new line that's still to go counts as missed, including one that was already due. When they skip only beats, it's still a skip ahead, but only the cues on those beats are missed, and those that were already due all stay.
-- A missed cue is needed if a remaining scene lists its machine and would find it where that cue puts it, if it takes a lift of either kind exactly to the floor and no later missed cue moves that lift, or if it levels an edge lift for a turn that's kept. It's kept exactly if it's needed and its machine won't be at the target anyway. Any other is skipped, for a true reason.
+- A missed cue is needed if a remaining scene lists its machine and would find it where that cue puts it. Every scene counts as listing a curtain that clashes with a revolve, and a lift whose cue takes it exactly to the floor.
+- It's also needed if it's its machine's last movement before a turn that's kept or still to come, and it levels an edge lift or moves a curtain that clashes with that revolve.
+- A missed cue is kept exactly if it's needed and its machine won't be at the target anyway. Any other is skipped, for a true reason.
 - Once the cues that are left have run up to any point of a remaining scene, the machines that it lists are where they'd have been without that skip, within tolerance. So is any lift that would have been level, listed or not. The actors may get there before the scenery does.
-- An edge lift that would have been level for a turn still is after a skip.
+- An edge lift that would have been level for a turn still is after a skip, and a curtain that clashes with the revolve is where it would have been.
 - The only other ways to skip a cue are `cut`, which skips just the one named, `new_take`, and `end_show`, after which every cue has been fired or skipped.
 - In one take, no cue has two goes, or both a go and a skip. A skip is announced once, with its reason, by the next `calls`. Just after `new_take`, that includes the old take's skips, so **a cue that you hear skipped then may still go in the new take.** `status` says whether it's still skipped.
 
@@ -175,14 +177,14 @@ The generated header lists Caller's `every pub method` claims as "not proved", e
 - A line that's reported late or twice can't be told from an actor going back. Real beats may then be ignored, and their cues wait for the next new line, which counts as a skip.
 - Each skip is judged by the reports and the cues as they stand at that moment. A cue that's cut, or a machine that's moved by hand, can still leave a scene unset or a turn waiting. A skip is final, so if a cue is skipped as `already_in_place` because of an unfinished one, and that's then cut, nothing sets the machine.
 - A lift that no remaining scene lists is only brought back where the sheet has it level. If its return is superseded by a missed rise above the floor, both are skipped, and it stays down.
-- A skip only keeps the positions that scenes, turns and the floor need. If the actors miss a curtain's closing, a turn behind it and its opening, the stage may turn with the curtain open.
+- A skip only keeps the positions that scenes, turns and the floor need. If the actors miss a curtain's closing, a turn behind it and its opening, the stage turns with the curtain open unless the sheet lists the two as a clash. Even then, no turn checks where the curtain is, so it can be open if its cue is cut or it's moved by hand. A reset's turn doesn't close it.
 - An answer names only its cue, and not the call that it answers. So if you report an old one while that cue is on standby or stopped, it counts as new, and can release it. That goes for one from an earlier take, from before the last stop, or from before the machine was handed away and back.
 - A reset is listed once, from the reports as they stand. If an edge lift then slips, or its movement to the floor is cut, the turn waits until the lift is levelled by hand, the turn is cut or the take is asked for again.
 - Nothing says that a show or a reset finishes, since an operator may never answer and a machine may never arrive.
 
 ## What's only tested
 
-- That a whole show, with several skips and a slow crew, gets through its cues, sets each scene and has each lift level where the sheet does. Random theatres and sheets are rehearsed for that, and to see that a reset gets to `stage_set`, with and without hand-overs.
+- That a whole show, with several skips and a slow crew, gets through its cues, sets each scene, has each lift level where the sheet does, and has each clashing curtain in place for its turns. Random theatres and sheets are rehearsed for that, and to see that a reset gets to `stage_set`, with and without hand-overs.
 - That the warnings add up over a whole show with dropped and stray beats. The proofs cover one `calls` at a time.
 - Which mistake and index a `BadSheet` names, the order of one frame's calls and of `waiting_for`, and that `pace_percent` returns the measured pace.
 - That the simulator's crew never resume on an answer to an earlier stop, and lose no other answer.

@@ -9,10 +9,10 @@ import ./catch_up_rules {
   keeps_curtains_for_turns, keeps_floor_whole, keeps_scenes_set, keeps_turns_clear, last_move,
   status_after_skip, will_be_at, will_move,
 }
-import ./machinery { Reading, rests_at }
+import ./machinery { Reading, conflict, rests_at }
 import ./plan { Plan }
 import ./rules { has_reached, is_pending, is_revolve }
-import ./sheet { Point, Sheet, floor_level }
+import ./sheet { Cue, Point, Sheet, floor_level }
 import ./sheet_rules { cues_are_in_order, scenes_are_in_order }
 import ./status { SkipReason, Status }
 
@@ -49,7 +49,8 @@ pub fn skip_needless_cues(plan: Plan, edit statuses: [Status], readings: [Readin
       and mark.point.is_before(jump.to)
   )
 
-  // The turns are settled first, because those that are kept decide what the edge lifts have to do.
+  // The turns are settled first, because those that are kept decide what the edge lifts and the
+  // curtains have to do.
   for pass, is_turn in [true, false] {
     for index, cue in plan.sheet.cues {
       invariant is_decided_up_to(plan.sheet, old statuses, statuses, readings, jump, pass, index)
@@ -90,22 +91,10 @@ fn reason_to_skip(
   cue = cues[index]
 
   // The machine would stay where this cue puts it until `next`.
-  var next = index + 1, has_turn_between = false
-  while next < cues.size {
-    invariant has_turn_between
-      == any later in index + 1..next { is_turn_left(plan.sheet, statuses, later) }
-
-    if not statuses[next].is_over() {
-      if cues[next].machine == cue.machine { break }
-      if plan.sheet.machines[cues[next].machine].kind is :revolve { has_turn_between = true }
-    }
-
+  var next = index + 1
+  while next < cues.size and (cues[next].machine != cue.machine or statuses[next].is_over()) {
     next += 1
   }
-
-  kind = plan.sheet.machines[cue.machine].kind
-  levels_lift = kind is :lift | :edge_lift and cue.target == floor_level
-  is_needed_for_turn = has_turn_between and levels_lift and kind is :edge_lift
 
   // The cues are in order, so `next` stands for all of the machine's later movements.
   prove every point: Point {
@@ -113,13 +102,54 @@ fn reason_to_skip(
       == (next < cues.size and not has_reached(cues[next].point, point))
   }
 
-  if not is_needed_for_turn {
-    until = cues.get(next)?.point
-    if until is some(point) and point.is_before(jump.to) { return :superseded }
-    if not (levels_lift or is_used(plan.sheet, cue.machine, jump.to, until)) { return :not_needed }
+  until = cues.get(next)?.point
+  if until is some(point) and point.is_before(jump.to) {
+    if not prepares_turn(plan, statuses, index, next) { return :superseded }
+  } else if not (is_needed_anyway(plan, cue) or is_used(plan.sheet, cue.machine, jump.to, until)) {
+    return :not_needed
   }
 
   if will_be_in_place(plan, statuses, readings, index) { :already_in_place } else { none }
+}
+
+// Whether a turn that's left between this cue and `next` needs it, to level an edge lift or to
+// place a curtain that clashes with the revolve.
+fn prepares_turn(plan: Plan, statuses: [Status], index: Int, next: Int) -> Bool {
+  proved require 0 <= index < next <= statuses.size and statuses.size == plan.sheet.cues.size
+
+  sheet = plan.sheet
+  cue = sheet.cues[index]
+  kind = sheet.machines[cue.machine].kind
+  if not (kind is :curtain or (kind is :edge_lift and cue.target == floor_level)) { return false }
+
+  for later in index + 1..next {
+    machine = sheet.cues[later].machine
+    if sheet.machines[machine].kind is :revolve
+        and not statuses[later].is_over()
+        and conflict(sheet, cue.machine, machine) {
+      return true
+    }
+  }
+
+  false
+}
+
+// Whether the cue is needed whatever the scenes list, since it takes a lift to the floor, or moves
+// a curtain that clashes with a revolve.
+fn is_needed_anyway(plan: Plan, cue: Cue) -> Bool {
+  proved require 0 <= cue.machine < plan.sheet.machines.size
+
+  match plan.sheet.machines[cue.machine].kind {
+    :lift | :edge_lift => cue.target == floor_level
+    :curtain => {
+      for other, machine in plan.sheet.machines {
+        if machine.kind is :revolve and conflict(plan.sheet, cue.machine, other) { return true }
+      }
+
+      false
+    }
+    :revolve => false
+  }
 }
 
 // Whether a scene uses the machine anywhere from `place` to `until`, or to the end of the show.

@@ -1,11 +1,15 @@
 import ./samples { cue, curtain, edge_lift, line, revolve, sheet_with, trap }
-import ./sheet { Cue, Scene, top }
+import ./sheet { Clash, Cue, Machine, Scene, top }
 
-// A show whose scenes start at lines 0, 5 and 9. The first uses every machine.
+const inner_revolve = 4
+
+// A show with a second revolve, whose scenes start at lines 0, 5 and 9. The first uses the other
+// four machines.
 type Show {
   cues: List<Cue>,
   second_uses: List<Int> = [revolve, edge_lift, trap, curtain],
   third_uses: List<Int> = [],
+  clashes: List<Clash> = [],
   // Where the actors are before they jump.
   from: Point = top,
   // Any other cue is waiting, and any other machine is at rest at 0.
@@ -15,12 +19,13 @@ type Show {
 
 // Returns each cue's reason to be skipped, or none if it's kept.
 fn Show.jump_to(self, number: u32) -> List<SkipReason?> {
-  var sheet = sheet_with(@cues)
+  var sheet = Sheet { ..sheet_with(@cues), clashes: @clashes }
+  sheet.machines.push(Machine { kind: :revolve, operator: revolve })
   sheet.scenes.push(Scene { start: line(5), machines: @second_uses })
   sheet.scenes.push(Scene { start: line(9), machines: @third_uses })
 
   var statuses = List.filled(@cues.size, Status.waiting)
-  var readings = List.filled(4, Reading.resting(0))
+  var readings = List.filled(sheet.machines.size, Reading.resting(0))
   for (index, status) in @statuses { statuses[index] = status }
   for (index, reading) in @readings { readings[index] = reading }
 
@@ -114,4 +119,52 @@ test "cues that were due are missed only if a line is skipped" {
   expect Show { ..show, from: beat }.jump_to(5) == [none, none, none, none]
   expect Show { ..show, from: each(line(4), beat) }.jump_to(6)
     == [:superseded, :already_in_place, :superseded, :already_in_place]
+}
+
+test "a curtain is kept for a turn only of the revolve that it clashes with" {
+  show = Show {
+    cues: [cue(1, curtain, 100), cue(2, revolve, 90), cue(3, curtain, 50)],
+    second_uses: [revolve],
+    clashes: [Clash { first: curtain, second: revolve }],
+  }
+
+  expect show.jump_to(5) == [none, none, none]
+  expect Show { ..show, second_uses: [] }.jump_to(5) == [:superseded, :not_needed, none]
+  expect Show { ..show, clashes: [Clash { first: curtain, second: inner_revolve }] }.jump_to(5)
+    == [:superseded, none, none]
+  expect Show { ..show, clashes: [Clash { first: curtain, second: trap }] }.jump_to(5)
+    == [:superseded, none, :not_needed]
+}
+
+test "a curtain's cue serves the turns up to its next one that isn't over" {
+  show = Show {
+    cues: [
+      cue(1, curtain, 100),
+      cue(1, revolve, 90),
+      cue(2, curtain, 0),
+      cue(2, curtain, 100),
+      cue(3, revolve, 180),
+      cue(4, curtain, 0),
+    ],
+    clashes: [Clash { first: curtain, second: revolve }],
+  }
+
+  expect show.jump_to(5) == [:superseded, :superseded, :superseded, none, none, none]
+  expect Show { ..show, readings: [(curtain, :resting(100))] }.jump_to(5)
+    == [:superseded, :superseded, :superseded, :already_in_place, none, none]
+
+  // An earlier skip left the first cue to stand in for the fourth.
+  statuses: List<(Int, Status)> = [(2, :skipped(:superseded)), (3, :skipped(:already_in_place))]
+  expect Show { ..show, statuses }.jump_to(5)
+    == [none, :superseded, :superseded, :already_in_place, none, none]
+}
+
+test "a small lift that clashes with the revolve isn't kept for a turn" {
+  show = Show {
+    cues: [cue(1, trap, each(0, 500)), cue(2, revolve, 90), cue(3, trap, -900)],
+    second_uses: [revolve],
+    clashes: [Clash { first: trap, second: revolve }],
+  }
+
+  expect show.jump_to(5) == [:superseded, none, :not_needed]
 }

@@ -75,7 +75,7 @@ pub spec fn is_needed_by_scene(sheet: Sheet, statuses: [Status], cue: Int, place
   0 <= cue < sheet.cues.size
     and not is_replaced_before(sheet, statuses, cue, place)
     and any index, scene in sheet.scenes {
-      scene.machines.has(sheet.cues[cue].machine)
+      is_listed(sheet, scene, sheet.cues[cue].machine)
         and not is_scene_over(sheet, index, place)
         and not is_replaced_before(sheet, statuses, cue, scene.start)
     }
@@ -89,16 +89,16 @@ pub spec fn is_needed_by_floor(sheet: Sheet, statuses: [Status], cue: Int, place
     and not is_replaced_before(sheet, statuses, cue, place)
 }
 
-// The cue brings an edge lift back to the floor, and is its last movement before a turn that's
-// kept.
+// The cue is its machine's last movement before a turn that's kept or still to come, and either
+// levels an edge lift or moves a curtain for that revolve.
 pub spec fn is_needed_by_turn(sheet: Sheet, before: [Status], after: [Status], cue: Int) -> Bool {
-  0 <= cue < sheet.cues.size
-    and is_edge_lift(sheet, sheet.cues[cue].machine)
-    and sheet.cues[cue].target == floor_level
-    and any turn in cue + 1..sheet.cues.size {
-      is_turn_left(sheet, after, turn)
-        and last_move(sheet, before, sheet.cues[cue].machine, turn) == cue
-    }
+  missed = sheet.cues.get(cue) else return false
+  any turn in cue + 1..sheet.cues.size {
+    is_turn_left(sheet, after, turn)
+      and last_move(sheet, before, missed.machine, turn) == cue
+      and ((is_edge_lift(sheet, missed.machine) and missed.target == floor_level)
+        or is_curtain_for(sheet, missed.machine, sheet.cues[turn].machine))
+  }
 }
 
 pub spec fn is_turn_left(sheet: Sheet, statuses: [Status], cue: Int) -> Bool {

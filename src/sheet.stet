@@ -41,7 +41,9 @@ pub data Machine {
   opening: Position = 0,
 }
 
-// Two machines that mustn't move together. A revolve and an edge lift needn't be listed.
+// Two machines that mustn't move together. A revolve and an edge lift needn't be listed. A curtain
+// that clashes with a revolve is also put in place for its turns after a skip, and every scene
+// counts as listing it.
 pub data Clash { first: Int, second: Int }
 
 // A scene lasts until the next one starts.
