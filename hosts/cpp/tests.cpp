@@ -459,6 +459,37 @@ static void a_long_show_can_be_skipped_through() {
   EXPECT(stage.machines[play::revolve].position == lines % 360);
 }
 
+// Each turn is behind a curtain, and each line has a beat that's dropped.
+static void a_long_show_keeps_its_curtain_and_its_late_cues() {
+  cues::Sheet sheet = turn_at_40_seconds();
+  sheet.machines[play::curtain].opening = play::open;
+  sheet.clashes.push_back({play::curtain, play::revolve});
+  sheet.script.clear();
+  sheet.cues.clear();
+  for (uint32_t line = 1; line <= lines; line++) {
+    for (uint32_t beat : {0, 1}) sheet.script.push_back({{line, beat}, line * 20'000});
+    sheet.cues.push_back({{line, 0}, play::curtain, play::closed});
+    sheet.cues.push_back({{line, 0}, play::revolve, int32_t(line % 360)});
+    sheet.cues.push_back({{line, 0}, play::curtain, play::open});
+  }
+  sheet.script.push_back({{lines + 1, 0}, lines * 20'000});
+
+  cues::Simulator stage(sheet);
+  stage.step();
+  for (uint32_t line = 1; line <= 100; line++) stage.perform({line, 0});
+  for (const cues::Call &call : stage.step()) EXPECT(call.kind == cuecaller_Call_standby);
+
+  stage.perform({lines + 1, 0});
+  std::vector<int64_t> goes;
+  for (int frame = 0; frame < 300; frame++) {
+    for (const cues::Call &call : stage.step()) {
+      if (call.kind == cuecaller_Call_go) goes.push_back(call.go);
+    }
+  }
+
+  EXPECT(goes == (std::vector<int64_t>{3 * lines - 3, 3 * lines - 2, 3 * lines - 1}));
+}
+
 static void a_long_show_can_be_taken_from_either_end() {
   cues::Simulator stage(long_show());
   stage.step();
@@ -540,6 +571,7 @@ int main() {
   whatever_befalls_a_turn_each_answer_is_to_the_latest_call();
   a_turn_resumes_only_on_the_answer_to_its_last_stop();
   a_long_show_can_be_skipped_through();
+  a_long_show_keeps_its_curtain_and_its_late_cues();
   a_long_show_can_be_taken_from_either_end();
   a_long_show_can_change_hands();
   a_long_roll_of_beats_can_be_repeated_and_dropped();
