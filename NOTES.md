@@ -1,8 +1,7 @@
 # Notes
 
 ## Open questions
-- Is it right that a late hand-over can hold up a cue? The ticket doesn't say what becomes of a standby or an answer that's already been given. Rules 1 and 5 are kept, so the relief gets a standby of their own, and the go or resume waits for their answer. If the cue is nearer than their warning time, they're warned at once, and the go isn't put off to make up the rest.
-- Should a hand-over bring calls of its own? For now none stands the old operator down, since a skip would say that the cue won't go, and none tells the relief of a movement that's running or stopped. The host asked for the hand-over, so it tells them both.
+- Should a lift that's down come to the floor if the sheet has it raised, and no scene lists it? Say that the actors miss its return to the floor and then its rise. The return is superseded, as the ticket allows, and the rise isn't needed. So for now it stays down, and leaves a hole.
 
 ## Rules that must always hold
 1. No movement gets a go until its own operator has answered its standby, and if it's one of the sheet's cues, the actors have reached it. None resumes until they've answered since its last stop. An answer that was reported in an earlier take, or before the machine changed hands, releases nothing. The simulator's crew never resume on an answer to an earlier stop.
@@ -64,3 +63,5 @@
 - A machine can be handed to any of the sheet's operators at any point, even one who works other machines. It's refused for an unknown machine first, and then for an unknown operator. Handing it to the operator who has it changes nothing.
 - When a machine changes hands, its movements that were on standby or answered are waiting again, so an answer is refused until the new standby. That holds even if it's handed straight back.
 - A movement that's running carries on through a hand-over. One that's stopped gets no new standby, and resumes only after the relief has answered.
+- A late hand-over may hold up a cue until the relief answers. If the cue is nearer than their warning time, they're warned at once, and the go isn't put off to make up the rest.
+- A hand-over brings no call of its own. The host stands the old operator down, and tells the relief of a movement that's running or stopped.

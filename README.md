@@ -114,6 +114,8 @@ The machine is then the relief's, for cues and reset movements alike, through an
 | Running | Carries on |
 | Stopped | Resumes only after the relief has answered, even if the old operator had. It gets no new standby |
 
+A late hand-over may hold up a cue until the relief answers, and the go isn't put off to make up their warning.
+
 **No call announces a hand-over.** So stand the old operator down yourself, drop their answers for that machine that you haven't yet reported, and tell the relief of a movement that's running or stopped. `Simulator::hand_over` does that for the simulator's crew.
 
 ## What's proved
@@ -169,7 +171,7 @@ The generated header lists Caller's `every pub method` claims as "not proved", e
 - The library knows only what it's told, so it's for rehearsal, and is no substitute for a real stage's interlocks.
 - A warning can be shorter than asked for after a skipped line, near the top of the show or the start of a take, for a relief who takes over close to a cue, or when the actors go quicker than both the plan and their measured pace. That includes a steady run at more than four times the planned speed. Only lines set the pace, so it also includes any quick passage without lines: beats that are played in half their time can cut a 15-second warning to 5. It can also be short by the time between two `calls`. The go then waits for the answer.
 - The rules on standbys go by the times that you give. A wrong time can make a standby early or late, and can skew the pace that's measured.
-- A standby can come well before it's needed. Operators stand by for longer when the actors stall before a beat, or drag: 45 seconds for a 15-second warning, at two and a half times the plan.
+- A standby can come well before it's needed. Operators stand by for longer when the actors stall before a beat, or drag: 45 seconds for a 15-second warning, at two and a half times the plan. One quick exchange of lines can bring a standby minutes early, since it sets the pace for a long passage that follows.
 - A cue has arrived once its machine is reported at rest within tolerance of the target, even if it hasn't yet moved. So a very small movement can be done before its operator starts, and a conflicting cue can then go.
 - The library can't brake, and calls a stop only for a revolve while an edge lift is out. If a clashing machine is moved by hand during a cue, nothing is called.
 - An edge lift may be moved at any angle of a resting revolve. If it only lines up at one angle, the scenes that use it have to list the revolve too.
