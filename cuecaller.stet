@@ -825,7 +825,6 @@ fn Caller.begin_take_if_set(edit self) -> Bool {
   :resetting(reset) = @phase else return false
   if not @waiting_for().is_empty() { return false }
 
-  prove every movement in @movements { not @is_awaited(movement.machine) }
   @prompter = Prompter.new(@plan.sheet.script, reset.line, @now_ms)
   @phase = :playing
   true
