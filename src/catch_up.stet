@@ -11,9 +11,11 @@ import ./catch_up_rules {
 }
 import ./machinery { Reading, conflict, rests_at }
 import ./plan { Plan }
-import ./rules { has_reached, is_pending, is_revolve }
-import ./sheet { Cue, Point, Sheet, floor_level }
-import ./sheet_rules { cues_are_in_order, scenes_are_in_order }
+import ./rules { has_line_between, has_reached, is_pending, is_revolve }
+import ./sheet { Cue, Mark, Point, Sheet, floor_level }
+import ./sheet_rules {
+  cues_are_in_order, marks_only_go_forward, scenes_are_in_order, script_is_in_order,
+}
 import ./status { SkipReason, Status }
 
 // Where the actors were before they skipped ahead, and the line that they've landed on.
@@ -43,11 +45,7 @@ pub fn skip_needless_cues(plan: Plan, edit statuses: [Status], readings: [Readin
   claim keeps_turns_clear(plan.sheet, old statuses, statuses, readings)
   claim keeps_curtains_for_turns(plan.sheet, old statuses, statuses, readings)
 
-  skips_line = plan.sheet.script.any(
-    mark => mark.point.beat == 0
-      and jump.from.is_before(mark.point)
-      and mark.point.is_before(jump.to)
-  )
+  skips_line = leaves_out_line(plan.sheet.script, jump)
 
   // The turns are settled first, because those that are kept decide what the edge lifts and the
   // curtains have to do.
@@ -70,6 +68,15 @@ pub fn skip_needless_cues(plan: Plan, edit statuses: [Status], readings: [Readin
   }
 
   proof skipping_does_no_harm(plan.sheet, old statuses, statuses, readings, jump)
+}
+
+fn leaves_out_line(script: [Mark], jump: Jump) -> Bool {
+  proved require script_is_in_order(script)
+  claim result == has_line_between(script, jump.from, jump.to)
+
+  proof marks_only_go_forward(script)
+  next_line = script.first_where(mark => mark.point.beat == 0 and jump.from.is_before(mark.point))
+  next_line is some(mark) and mark.point.is_before(jump.to)
 }
 
 fn reason_to_skip(
@@ -124,8 +131,8 @@ fn prepares_turn(plan: Plan, statuses: [Status], index: Int, next: Int) -> Bool 
 
   for later in index + 1..next {
     machine = sheet.cues[later].machine
-    if sheet.machines[machine].kind is :revolve
-        and not statuses[later].is_over()
+    if not statuses[later].is_over()
+        and sheet.machines[machine].kind is :revolve
         and conflict(sheet, cue.machine, machine) {
       return true
     }
@@ -139,15 +146,13 @@ fn prepares_turn(plan: Plan, statuses: [Status], index: Int, next: Int) -> Bool 
 fn is_needed_anyway(plan: Plan, cue: Cue) -> Bool {
   proved require 0 <= cue.machine < plan.sheet.machines.size
 
-  match plan.sheet.machines[cue.machine].kind {
+  machines = plan.sheet.machines
+  match machines[cue.machine].kind {
     :lift | :edge_lift => cue.target == floor_level
-    :curtain => {
-      for other, machine in plan.sheet.machines {
-        if machine.kind is :revolve and conflict(plan.sheet, cue.machine, other) { return true }
-      }
-
-      false
-    }
+    :curtain => plan.sheet.clashes.any(
+      clash => (clash.first == cue.machine and machines.get(clash.second)?.kind == :revolve)
+        or (clash.second == cue.machine and machines.get(clash.first)?.kind == :revolve)
+    )
     :revolve => false
   }
 }
