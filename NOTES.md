@@ -1,21 +1,18 @@
 # Notes
 
-## Open questions
-- Should a lift that's down come to the floor if the sheet has it raised, and no scene lists it? Say that the actors miss its return to the floor and then its rise. The return is superseded, as the ticket allows, and the rise isn't needed. So for now it stays down, and leaves a hole.
-
 ## Rules that must always hold
-1. No movement gets a go until its own operator has answered its standby, and if it's one of the sheet's cues, the actors have reached it. None resumes until they've answered since its last stop. An answer that was reported in an earlier take, or before the machine changed hands, releases nothing. The simulator's crew never resume on an answer to an earlier stop.
-2. The stage is never told to turn while a lift that crosses its edge is out of position, and it's told to stop if one gets out of position. Asking for calls is never refused, so no wrong time withholds a stop.
-3. Conflicting movements never run together, and they run in the sheet's order, or in a reset, in the order of its list.
-4. In each take, each cue is fired once or listed as skipped with a reason: never both, never twice, and by the end of the show never neither. Only a new take starts a cue afresh, and it loses no skip that's still to be announced.
-5. Each operator is warned in time if the host's times are right, and the actors keep their measured pace, or are no quicker than the plan. For a cue on a line, they need only skip no line and speak their lines that way, whatever the clappers do. A take's first cues are warned at "stage set", which may be less than they asked for. So may the warning of a relief who takes over close to a cue, which comes at once.
-6. After an actor skips ahead, the scenes that are left find the machines that they use where the sheet would have put them. Cuts and moves by hand aside, a skip never leaves a lift off the floor where the sheet has it level, nor a curtain that clashes with a revolve out of place for its turn.
-7. A cue that's due, answered and safe isn't kept waiting. A line that skips only beats never skips a cue that was already due.
-8. A beat releases a cue only if it's that cue's own beat, counted from the last line that was reported. "Stage set" starts the count afresh.
-9. "Stage set" is called once for a reset, as soon as its movements are over and every machine rests at its setting. A machine that had a movement cut in that reset need only be at rest. Until then, none of the sheet's cues gets a standby or a go.
-10. Reset movements obey every safety rule that cues do.
-11. Each machine has exactly one operator, for cues and reset movements alike. It's the sheet's until the machine is handed over, and a hand-over changes no other machine's.
-12. A hand-over lasts, through any takes, until that machine's next one.
+Each rule has a name, and a claim in the code that's tagged with that name is part of the rule. A *movement* is one of the sheet's cues or a reset movement, and both obey every safety rule.
+
+- **Answered.** No movement gets a go until its own operator has answered its standby, and none resumes until they've answered since its last stop. An answer that was reported in an earlier take, or before the machine changed hands, releases nothing. The simulator's crew never resume on an answer to an earlier stop.
+- **Reached.** None of the sheet's cues gets a go until the actors have reached it. A beat releases a cue only if it's that cue's own beat, counted from the last line that was reported. "Stage set" starts the count afresh.
+- **Interlock.** The stage is never told to turn while a lift that crosses its edge is out of position, and it's told to stop if one gets out of position. Asking for calls is never refused, so no wrong time withholds a stop.
+- **Apart.** Conflicting movements never run together, and they run in the sheet's order, or in a reset, in the order of its list.
+- **Not kept waiting.** A movement that's due, answered and safe isn't kept waiting.
+- **Once.** In each take, each cue is fired once or listed as skipped with a reason: never both, never twice, and by the end of the show never neither. Only a new take starts a cue afresh, and it loses no skip that's still to be announced.
+- **Warned.** Each operator is warned in time if the host's times are right, and the actors keep their measured pace, or are no quicker than the plan. For a cue on a line, they need only skip no line and speak their lines that way, whatever the clappers do. A take's first cues are warned at "stage set", which may be less than they asked for. So may the warning of a relief who takes over close to a cue, which comes at once.
+- **Caught up.** After an actor skips ahead, the scenes that are left find the machines that they use where the sheet would have put them. Cuts and moves by hand aside, a skip never leaves a lift off the floor where the sheet has it level, nor a curtain that clashes with a revolve out of place for its turn. A line that skips only beats never skips a cue that was already due.
+- **Set.** "Stage set" is called once for a reset, as soon as its movements are over and every machine rests at its setting. A machine that had a movement cut in that reset need only be at rest. Until then, none of the sheet's cues gets a standby or a go.
+- **Worked.** Each machine has exactly one operator, for cues and reset movements alike. It's the sheet's until the machine is handed over. A hand-over changes no other machine's operator, and lasts, through any takes, until that machine's next one.
 
 ## Other rules
 - The pace is the quicker of the last two gaps between consecutive lines, and is kept between a quarter of the planned time and four times it. Only lines set it, and never beats.
