@@ -1,4 +1,4 @@
-import ./src/samples { cue, curtain, edge_lift, line, revolve, sheet_with, trap }
+import ./src/samples { cue, curtain, edge_lift, line, revolve, sheet_with, skipped, trap }
 import ./src/sheet { Clash, Cue, Mark }
 
 // Starts a show with every machine at rest at 0.
@@ -227,8 +227,6 @@ test "an operator can take back an answer, before or after the go" {
   caller.answer(0)
   expect caller.call() == [:resume(0)]
 }
-
-fn skipped(cue: Int, reason: SkipReason) -> Call { :skip(Skip { cue, reason }) }
 
 test "a cut cue is announced once, and frees the one behind it" {
   var caller = answered(sheet_with([cue(1, trap, -900), cue(1, trap, -400)]))

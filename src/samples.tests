@@ -1,6 +1,8 @@
-// A small theatre that the tests share.
+// A small theatre that the tests share, and short ways to write its cues and calls.
 
+import ../cuecaller { Call, Skip }
 import ./sheet { Cue, Machine, Mark, Operator, Point, Position, Scene, Sheet, top }
+import ./status { SkipReason }
 
 // Each machine has an operator of its own, with the same number.
 pub const revolve = 0
@@ -12,6 +14,16 @@ pub fn line(number: u32) -> Point { Point { line: number } }
 
 pub fn cue(number: u32, machine: Int, target: Position) -> Cue {
   Cue { point: line(number), machine, target }
+}
+
+pub fn skipped(index: Int, reason: SkipReason) -> Call { :skip(Skip { cue: index, reason }) }
+
+// A script without beats, in which line 1 and each line after it take this many seconds.
+pub fn even_lines(count: Size, seconds: u32) -> List<Mark> {
+  List.filled_by(count, at => Mark {
+    point: line(u32(at + 1)),
+    planned_ms: u32(at + 1) * seconds * 1000,
+  })
 }
 
 // Lines 1 to 12 are 10 seconds apart, and line 4 has beats 2 and 4 seconds after it. There's one

@@ -1,73 +1,21 @@
 // Plays short passages frame by frame, with the slips that actors and clapper players make.
 
-import ../cuecaller { Call, Caller }
-import ../src/prompter { Progress }
-import ../src/sheet { Cue, Machine, Mark, Operator, Point, Scene, Sheet, top }
-
-const revolve = 0
-const curtain = 1
+import ../src/samples { cue, curtain, revolve, sheet_with }
+import ../src/sheet { Cue, Mark, Point, Sheet }
+import ./runs { Run }
 
 // Each mark is a line, a beat and the second that it's planned for.
 fn sheet_of(marks: [(u32, u32, u32)], cues: [Cue]) -> Sheet {
-  Sheet {
-    operators: List.filled(2, Operator { warning_ms: 15_000 }),
-    machines: [
-      Machine { kind: :revolve, operator: revolve },
-      Machine { kind: :curtain, operator: curtain },
-    ],
-    script: marks.map(((line, beat, second)) => Mark {
-      point: Point { line, beat },
-      planned_ms: second * 1000,
-    }),
-    scenes: [Scene { start: top, machines: [revolve, curtain] }],
-    cues,
-  }
-}
+  script = marks.map(((line, beat, second)) => Mark {
+    point: Point { line, beat },
+    planned_ms: second * 1000,
+  })
 
-type Run {
-  sheet: Sheet,
-  caller: Caller,
-  next_frame_ms: u32 = 0,
-  // Each call so far, and when it came.
-  log: List<(u32, Call)> = [],
-}
-
-fn Run.new(sheet: Sheet) -> Run {
-  var caller = Caller.new(sheet)
-  for machine in [revolve, curtain] { caller.report_position(machine, 0, false) }
-  Run { sheet, caller }
-}
-
-// Runs the frames before this second. Operators answer each standby at once.
-fn Run.wait_for(edit self, second: u32) {
-  while @next_frame_ms < second * 1000 {
-    for call in @caller.calls(@next_frame_ms) {
-      @log.push((@next_frame_ms, call))
-      if call is :standby(cue) { @caller.report_ready(@sheet.cues[cue].machine, cue) }
-    }
-
-    @next_frame_ms += 100
-  }
-}
-
-fn Run.line_at(edit self, second: u32, line: u32) -> Progress {
-  @wait_for(second)
-  @caller.report_line(second * 1000, line)
-}
-
-fn Run.beat_at(edit self, second: u32) -> Progress {
-  @wait_for(second)
-  @caller.report_beat(second * 1000)
-}
-
-// Returns the calls up to this second, and forgets them.
-fn Run.calls_until(edit self, second: u32) -> List<(u32, Call)> {
-  @wait_for(second)
-  replace(edit @log, [])
+  Sheet { ..sheet_with(cues), script }
 }
 
 // The turn is on line 2's first beat, and the curtain on its second. Both have been answered.
-fn at_line_2() -> Run {
+fn before_beats_of_line_2() -> Run {
   var run = Run.new(
     sheet_of(
       [(1, 0, 10), (1, 1, 12), (2, 0, 20), (2, 1, 30), (2, 2, 32), (3, 0, 40)],
@@ -86,7 +34,7 @@ fn at_line_2() -> Run {
 }
 
 test "a beat of an earlier line doesn't fire a later line's cue" {
-  var run = at_line_2()
+  var run = before_beats_of_line_2()
   expect run.line_at(22, 1) == :ignored
   expect run.beat_at(24) == :ignored
   expect run.calls_until(30) == [] and run.caller.why_held(0) == :not_due
@@ -96,7 +44,7 @@ test "a beat of an earlier line doesn't fire a later line's cue" {
 }
 
 test "a repeated line's beats are counted from 1 again" {
-  var run = at_line_2()
+  var run = before_beats_of_line_2()
   expect run.beat_at(30) == :advanced
   expect run.line_at(31, 2) == :ignored
   expect run.beat_at(33) == :ignored
@@ -105,7 +53,7 @@ test "a repeated line's beats are counted from 1 again" {
 }
 
 test "cues whose beats were ignored go on the next new line" {
-  var run = at_line_2()
+  var run = before_beats_of_line_2()
   expect run.line_at(22, 1) == :ignored
   for second in [24, 30, 32] { expect run.beat_at(u32(second)) == :ignored }
   expect run.line_at(40, 3) == :skipped_ahead
@@ -113,7 +61,7 @@ test "cues whose beats were ignored go on the next new line" {
 }
 
 test "a refused report doesn't disturb the count of beats" {
-  var run = at_line_2()
+  var run = before_beats_of_line_2()
   expect run.line_at(22, 99) fails :unknown_line
   expect run.caller.report_line(0, 1) fails :clock_went_back
   expect run.caller.report_beat(0) fails :clock_went_back
@@ -123,14 +71,14 @@ test "a refused report doesn't disturb the count of beats" {
 
 // The curtain opens on line 1's second beat, the turn is on line 2, and the curtain closes on
 // line 3.
-fn at_line_1() -> Run {
+fn before_beats_of_line_1() -> Run {
   var run = Run.new(
     sheet_of(
       [(1, 0, 10), (1, 1, 12), (1, 2, 30), (2, 0, 60), (3, 0, 100)],
       [
         Cue { point: Point { line: 1, beat: 2 }, machine: curtain, target: 100 },
-        Cue { point: Point { line: 2 }, machine: revolve, target: 180 },
-        Cue { point: Point { line: 3 }, machine: curtain, target: 0 },
+        cue(2, revolve, 180),
+        cue(3, curtain, 0),
       ],
     )
   )
@@ -140,7 +88,7 @@ fn at_line_1() -> Run {
 }
 
 test "dropped beats don't put off a standby" {
-  var run = at_line_1()
+  var run = before_beats_of_line_1()
 
   // Both are dropped, or else the second is taken for the first.
   if each(false, true) { expect run.beat_at(30) == :advanced }
@@ -150,14 +98,14 @@ test "dropped beats don't put off a standby" {
 }
 
 test "early beats bring a standby forward" {
-  var run = at_line_1()
+  var run = before_beats_of_line_1()
   expect run.beat_at(11) == :advanced
   expect run.beat_at(20) == :advanced
   expect run.calls_until(80) == [(14_000, :standby(0)), (20_000, :go(0)), (35_000, :standby(1))]
 }
 
 test "the countdown waits for a late line, and not for the beats before it" {
-  var run = at_line_1()
+  var run = before_beats_of_line_1()
   expect run.calls_until(200) == [(15_000, :standby(0)), (45_000, :standby(1))]
   expect run.line_at(200, 2) == :skipped_ahead
   expect run.calls_until(240) == [(200_000, :go(0)), (200_000, :go(1)), (225_000, :standby(2))]

@@ -1,31 +1,23 @@
 // Plays a short scene frame by frame, while the crew swap posts.
 
-import ../src/samples { cue, line }
-import ../src/sheet { Machine, Mark, Operator, Scene, Sheet, top }
+import ../src/samples { cue, curtain, edge_lift, even_lines, revolve, sheet_with, trap }
+import ../src/sheet { Operator, Sheet }
 import ./runs { Run }
 
-const revolve = 0
-const edge_lift = 1
-const curtain = 2
-
-// Lines 1 to 4 are 40 seconds apart. Operators 2 and 3 are spare.
+// Lines 1 to 4 are 40 seconds apart. Operator 0 works the revolve, operator 1 works the other
+// machines, and operators 2 and 3 are spare.
 fn scene() -> Sheet {
-  Sheet {
-    operators: [15, 15, 30, 5].map(seconds => Operator { warning_ms: u32(seconds * 1000) }),
-    machines: [
-      Machine { kind: :revolve, operator: 0, tolerance: 1 },
-      Machine { kind: :edge_lift, operator: 1, tolerance: 5 },
-      Machine { kind: :curtain, operator: 1 },
-    ],
-    script: [1, 2, 3, 4].map(at => Mark { point: line(u32(at)), planned_ms: u32(at * 40_000) }),
-    scenes: [Scene { start: top, machines: [revolve, edge_lift, curtain] }],
-    cues: [
-      cue(1, revolve, 180),
-      cue(2, edge_lift, -2400),
-      cue(3, curtain, 100),
-      cue(4, edge_lift, 0),
-    ],
-  }
+  var sheet = sheet_with([
+    cue(1, revolve, 180),
+    cue(2, edge_lift, -2400),
+    cue(3, curtain, 100),
+    cue(4, edge_lift, 0),
+  ])
+
+  sheet.script = even_lines(4, seconds: 40)
+  sheet.operators = [15, 15, 30, 5].map(seconds => Operator { warning_ms: u32(seconds * 1000) })
+  for machine in [trap, curtain] { sheet.machines[machine].operator = 1 }
+  sheet
 }
 
 fn hand_over_at(edit run: Run, second: u32, machine: Int, operator: Int) {
@@ -77,13 +69,13 @@ test "an operator who is relieved of one machine keeps the other" {
 test "a hand-over is refused for an unknown machine, or else an unknown operator" {
   var run = Run.new(scene())
   run.wait_for(1)
-  for machine in [3, -1] {
+  for machine in [4, -1] {
     for operator in [2, 4] {
       expect run.caller.hand_over(machine, operator) fails :unknown_machine
     }
   }
 
-  expect run.caller.who_works(3) fails :unknown_machine
+  expect run.caller.who_works(4) fails :unknown_machine
   for operator in [4, -1] {
     expect run.caller.hand_over(revolve, operator) fails :unknown_operator
   }

@@ -2,15 +2,14 @@
 
 import ../cuecaller { Call, Caller }
 import ../src/prompter { Progress }
-import ../src/samples { line, sheet_with }
+import ../src/samples { even_lines, sheet_with }
 import ../src/sheet { Cue, Mark, Point, Position, Sheet }
 
 pub const first_beat = Point { line: 1, beat: 1 }
 
 // The sample theatre, with lines 1 to 4 planned 40 seconds apart, and a beat at 43 seconds.
 pub fn four_lines(cues: [Cue]) -> Sheet {
-  var script =
-    List.filled_by(4, at => Mark { point: line(u32(at + 1)), planned_ms: u32(at + 1) * 40_000 })
+  var script = even_lines(4, seconds: 40)
   script.insert(1, Mark { point: first_beat, planned_ms: 43_000 })
   Sheet { ..sheet_with(cues), script }
 }

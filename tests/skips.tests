@@ -1,12 +1,8 @@
 // Plays short passages frame by frame, while the actors skip lines and the clappers drop a beat.
 
-import ../cuecaller { Call, Skip }
-import ../src/samples { cue, curtain, edge_lift, line, revolve, trap }
+import ../src/samples { cue, curtain, edge_lift, line, revolve, skipped, trap }
 import ../src/sheet { Clash, Cue, Mark, Point, Scene, Sheet }
-import ../src/status { SkipReason }
 import ./runs { Run, at_line_1, first_beat, four_lines }
-
-fn skipped(index: Int, reason: SkipReason) -> Call { :skip(Skip { cue: index, reason }) }
 
 // A second scene starts at line 2, and lists only the revolve.
 fn two_scenes(cues: [Cue]) -> Sheet {

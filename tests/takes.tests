@@ -1,10 +1,9 @@
 // Plays a scene change frame by frame, and takes it again.
 
-import ../cuecaller { Call, Caller, Skip }
+import ../cuecaller { Call, Caller }
 import ../src/plan { BadSheet }
-import ../src/samples { cue, curtain, edge_lift, line, revolve, sheet_with, trap }
+import ../src/samples { cue, curtain, edge_lift, even_lines, revolve, sheet_with, skipped, trap }
 import ../src/sheet { Clash, Cue, Mark, Point, Sheet }
-import ../src/status { SkipReason }
 import ./runs { Run }
 
 // Lines 1 to 6 are 20 seconds apart, and line 3 has a beat at 63 seconds.
@@ -21,13 +20,10 @@ fn scene_change() -> Sheet {
 
   sheet.machines[curtain].opening = 100
   sheet.clashes = [Clash { first: edge_lift, second: trap }]
-  sheet.script =
-    List.filled_by(6, at => Mark { point: line(u32(at + 1)), planned_ms: u32(at + 1) * 20_000 })
+  sheet.script = even_lines(6, seconds: 20)
   sheet.script.insert(3, Mark { point: beat, planned_ms: 63_000 })
   sheet
 }
-
-fn skipped(index: Int, reason: SkipReason) -> Call { :skip(Skip { cue: index, reason }) }
 
 // The show has run as planned through line 4, and it's 90 seconds.
 fn after_line_4() -> Run {
