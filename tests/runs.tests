@@ -26,6 +26,8 @@ pub type Run {
   // How long a cue's movement takes, if it isn't 2 seconds.
   pub durations_ms: Map<Int, u32> = Map(),
   next_frame_ms: u32 = 0,
+  // Whether `enter_frame` has begun the next frame.
+  has_reported_machines: Bool = false,
   // Each call so far, and when it came.
   log: List<(u32, Call)> = [],
 }
@@ -48,20 +50,35 @@ pub fn Run.wait_for(edit self, second: u32) { @wait_for_ms(second * 1000) }
 pub fn Run.wait_for_ms(edit self, end_ms: u32) {
   while @next_frame_ms < end_ms {
     now_ms = @next_frame_ms
-    for machine in 0..@positions.size {
-      if @arrivals.get(machine) is some((at_ms, target)) and at_ms <= now_ms {
-        @positions[machine] = target
-        _ = @arrivals.swap_remove(machine)
-      }
-
-      @caller.report_position(machine, @positions[machine], @arrivals.has(machine))
-    }
-
+    if not replace(edit @has_reported_machines, false) { @report_machines() }
     @report_answers(now_ms)
     for call in @caller.calls(now_ms) { @obey(call, now_ms) }
     @report_answers(now_ms)
     @next_frame_ms += 100
   }
+}
+
+// Runs the frames before this time, and reports the machines for the next one. Whatever the test
+// does then comes between those reports and that frame's calls.
+pub fn Run.enter_frame(edit self, now_ms: u32) {
+  @wait_for_ms(now_ms)
+  @report_machines()
+  @has_reported_machines = true
+}
+
+fn Run.report_machines(edit self) {
+  for machine in 0..@positions.size {
+    if @arrivals.get(machine) is some((at_ms, target)) and at_ms <= @next_frame_ms {
+      @bring_to_rest(machine, target)
+    }
+
+    @caller.report_position(machine, @positions[machine], @arrivals.has(machine))
+  }
+}
+
+pub fn Run.bring_to_rest(edit self, machine: Int, position: Position) {
+  @positions[machine] = position
+  _ = @arrivals.swap_remove(machine)
 }
 
 fn Run.report_answers(edit self, now_ms: u32) {
