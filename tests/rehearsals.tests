@@ -112,6 +112,22 @@ fn Stage.frame(edit self, edit rng: random.Rng, slowness: Int) {
   @expect_safe()
 }
 
+// How many frames a prompt crew needs for every cue that's due. They hear the standbys in the first
+// frame, and answer them and get a go in the second. Each frame after that ends one movement and
+// starts the next, even if they all conflict. That's two more than the cues, and one is spare.
+fn Stage.frames_to_catch_up(self) -> Int { @sheet.cues.size + 3 }
+
+// Runs frames in which the crew is prompt.
+fn Stage.hurry(edit self, edit rng: random.Rng, frames: Int) {
+  for _ in 0..frames { @frame(edit rng, 1) }
+}
+
+// Lets the crew run every cue that's due, which has to leave the scene set.
+fn Stage.catch_up(edit self, edit rng: random.Rng) {
+  @hurry(edit rng, @frames_to_catch_up())
+  @expect_scene_set()
+}
+
 fn Stage.expect_safe(self) {
   if @moving.any(index => @sheet.machines[@machine_of(index)].kind is :revolve) {
     for lift in @edge_lifts() { expect @positions[lift] == 0 and not @is_moving(lift) }
@@ -144,6 +160,36 @@ fn Stage.halt(edit self, index: Int) {
   _ = @moving.swap_remove(index)
   _ = @answered.swap_remove(index)
   @asked.add(index)
+}
+
+// Chooses a cue that has been answered, or whose machine is moving.
+fn Stage.choose_live_cue(self, edit rng: random.Rng) -> Int? {
+  rng.choice(@answered.keys() + @moving.keys())
+}
+
+fn Stage.take_back_answer(edit self, index: Int) {
+  @caller.report_not_ready(@operator_of(index), index)
+  @halt(index)
+}
+
+// Cuts the cue unless it's too late. A cut in a reset excuses its machine from its setting.
+fn Stage.try_to_cut(edit self, index: Int) {
+  if @moving.has(index) { return }
+
+  @caller.cut(index) catch :too_late_to_cut { return }
+  machine = @machine_of(index)
+  if @reset.has(index) and edit @settings is some(settings) { _ = settings.swap_remove(machine) }
+}
+
+fn Stage.level_edge_lifts(edit self) {
+  for lift in @edge_lifts() { @positions[lift] = 0 }
+}
+
+// Ends the show, by when this many cues and reset movements have to have been fired or skipped.
+fn Stage.end_show(edit self, edit rng: random.Rng, count: Int) {
+  @caller.end_show()
+  @frame(edit rng, 1)
+  expect @fired_or_skipped.size == count
 }
 
 fn Stage.perform(edit self, index: Int) {
@@ -263,8 +309,7 @@ test "however the actors skip and the crew lags, each scene ends up set" (seed: 
     stage.speak(edit rng)
     if not stage.is_at_end() and rng.below(2) == 0 { continue }
 
-    for _ in 0..stage.sheet.cues.size + 3 { stage.frame(edit rng, 1) }
-    stage.expect_scene_set()
+    stage.catch_up(edit rng)
   }
 }
 
@@ -292,7 +337,7 @@ test "however the actors skip and the crew lags, each turn finds its curtains in
   while not stage.is_at_end() {
     stage.speak(edit rng)
     is_catching_up = stage.is_at_end() or rng.below(3) == 0
-    for _ in 0..(if is_catching_up { sheet.cues.size + 3 } else { rng.below(4) }) {
+    for _ in 0..(if is_catching_up { stage.frames_to_catch_up() } else { rng.below(4) }) {
       stage.frame(edit rng, if is_catching_up { 1 } else { 3 })
       stage.expect_turns_curtained()
     }
@@ -307,25 +352,18 @@ test "slips, cuts and second thoughts never make a movement unsafe or lose a cue
   lifts = stage.edge_lifts()
   for _ in 0..100 {
     stage.frame(edit rng, 2)
-    index = rng.choice(stage.answered.keys() + stage.moving.keys())
+    index = stage.choose_live_cue(edit rng)
     match (rng.below(12), index) {
       (0, _) => stage.speak(edit rng)
       (1, _) => stage.positions[lifts[rng.below(lifts.size)]] = -40
-      (2 | 3, _) => for lift in lifts { stage.positions[lift] = 0 }
-      (4, some(chosen)) if not stage.moving.has(chosen) => {
-        stage.caller.cut(chosen) catch :too_late_to_cut {}
-      }
-      (5, some(chosen)) => {
-        stage.caller.report_not_ready(stage.operator_of(chosen), chosen)
-        stage.halt(chosen)
-      }
+      (2 | 3, _) => stage.level_edge_lifts()
+      (4, some(chosen)) => stage.try_to_cut(chosen)
+      (5, some(chosen)) => stage.take_back_answer(chosen)
       else => {}
     }
   }
 
-  stage.caller.end_show()
-  stage.frame(edit rng, 1)
-  expect stage.fired_or_skipped.size == stage.sheet.cues.size
+  stage.end_show(edit rng, stage.sheet.cues.size)
 }
 
 test "however the actors go back and the clappers stray, a beat fires only its own cues" (
@@ -360,8 +398,7 @@ test "however the actors go back and the clappers stray, a beat fires only its o
     stage.frame(edit rng, 1)
   }
 
-  for _ in 0..stage.sheet.cues.size + 3 { stage.frame(edit rng, 1) }
-  stage.expect_scene_set()
+  stage.catch_up(edit rng)
 }
 
 test "at the planned pace, each operator gets just the warning that they asked for" (seed: u32) {
@@ -436,38 +473,27 @@ test "wherever takes begin, the stage is called set and each scene ends up set" 
     }
 
     stage.ask_for_take(edit rng)
-    for _ in 0..stage.reset.size + 1 { stage.frame(edit rng, 1) }
+    stage.hurry(edit rng, stage.reset.size + 1)
     expect stage.settings is none
 
     stage.speak(edit rng)
-    for _ in 0..stage.sheet.cues.size + 3 { stage.frame(edit rng, 1) }
-    stage.expect_scene_set()
+    stage.catch_up(edit rng)
   }
 }
 
 test "slips and cuts never make a reset unsafe, or have it called set too soon" (seed: u32) {
   var rng = random.new(seed)
   var stage = Stage.new(random_show(edit rng))
-  lifts = stage.edge_lifts()
   var count = stage.sheet.cues.size
   for _ in 0..150 {
     stage.frame(edit rng, 2)
-    index = rng.choice(stage.answered.keys() + stage.moving.keys())
+    index = stage.choose_live_cue(edit rng)
     match (rng.below(16), index) {
       (0 | 1, _) => stage.speak(edit rng)
       (2, _) => stage.positions[rng.below(stage.positions.size)] = 45
-      (3 | 4, _) => for lift in lifts { stage.positions[lift] = 0 }
-      (5, some(chosen)) if not stage.moving.has(chosen) => {
-        stage.caller.cut(chosen) catch :too_late_to_cut { continue }
-        machine = stage.machine_of(chosen)
-        if stage.reset.has(chosen) and edit stage.settings is some(settings) {
-          _ = settings.swap_remove(machine)
-        }
-      }
-      (6, some(chosen)) => {
-        stage.caller.report_not_ready(stage.operator_of(chosen), chosen)
-        stage.halt(chosen)
-      }
+      (3 | 4, _) => stage.level_edge_lifts()
+      (5, some(chosen)) => stage.try_to_cut(chosen)
+      (6, some(chosen)) => stage.take_back_answer(chosen)
       (7 | 8, _) => {
         stage.ask_for_take(edit rng) catch _ {
           expect not (stage.moving.is_empty()
@@ -483,9 +509,7 @@ test "slips and cuts never make a reset unsafe, or have it called set too soon" 
     }
   }
 
-  stage.caller.end_show()
-  stage.frame(edit rng, 1)
-  expect stage.fired_or_skipped.size == count
+  stage.end_show(edit rng, count)
 }
 
 test "however the crew swap posts, only a machine's own operator releases it" (seed: u32) {
@@ -496,10 +520,7 @@ test "however the crew swap posts, only a machine's own operator releases it" (s
     match (rng.below(12), rng.choice(stage.moving.keys())) {
       (0 | 1, _) => stage.speak(edit rng)
       (2, _) if stage.moving.is_empty() and stage.halted.is_empty() => stage.ask_for_take(edit rng)
-      (3..=5, some(chosen)) => {
-        stage.caller.report_not_ready(stage.operator_of(chosen), chosen)
-        stage.halt(chosen)
-      }
+      (3..=5, some(chosen)) => stage.take_back_answer(chosen)
       else => {}
     }
 
@@ -509,9 +530,8 @@ test "however the crew swap posts, only a machine's own operator releases it" (s
     for machine, operator in stage.crew { expect stage.caller.who_works(machine) == operator }
   }
 
-  for _ in 0..stage.reset.size + stage.sheet.cues.size + 3 { stage.frame(edit rng, 1) }
+  stage.hurry(edit rng, stage.reset.size + stage.frames_to_catch_up())
   expect stage.settings is none
   stage.speak(edit rng)
-  for _ in 0..stage.sheet.cues.size + 3 { stage.frame(edit rng, 1) }
-  stage.expect_scene_set()
+  stage.catch_up(edit rng)
 }
