@@ -1,6 +1,7 @@
 // Tests the built library from C++.
 #include <cstdio>
 #include <cstdlib>
+#include <functional>
 #include <map>
 #include <random>
 #include <span>
@@ -25,6 +26,80 @@ static bool is_refused(cuecaller_Refusal why, Action action) {
   }
   return false;
 }
+
+using Numbers = std::vector<int64_t>;
+
+// The calls of some frames, and when each came.
+struct Log {
+  struct Entry {
+    uint32_t at_ms;
+    cues::Call call;
+  };
+
+  std::vector<Entry> entries;
+
+  size_t count(int kind) const {
+    return std::ranges::count(entries, kind, [](const Entry &entry) { return entry.call.kind; });
+  }
+
+  bool has_only(int kind) const { return count(kind) == entries.size(); }
+
+  bool is_just(int kind, uint32_t at_ms) const {
+    return entries.size() == 1 && has_only(kind) && entries[0].at_ms == at_ms;
+  }
+
+  Numbers goes() const {
+    Numbers cues;
+    for (const Entry &entry : entries) {
+      if (entry.call.kind == cuecaller_Call_go) cues.push_back(entry.call.go);
+    }
+    return cues;
+  }
+};
+
+// A simulator with the tests' one loop over frames and calls. A test that checks every call, or
+// every frame, overrides `hear` or `check_frame`.
+struct Run : cues::Simulator {
+  using Simulator::Simulator;
+  using Condition = std::function<bool(const Log &)>;
+
+  virtual void hear(const cues::Call &) {}
+  virtual void check_frame() {}
+
+  // Runs frames for this long, or only until `is_over` holds.
+  Log wait(uint32_t ms, Condition is_over = nullptr) {
+    Log log;
+    for (uint32_t end_ms = now_ms + ms; now_ms < end_ms && !(is_over && is_over(log));) {
+      for (const cues::Call &call : step()) {
+        log.entries.push_back({now_ms, call});
+        hear(call);
+      }
+      check_frame();
+    }
+    return log;
+  }
+
+  // Fails if it takes more than 100 seconds.
+  Log wait_until(Condition is_over) {
+    Log log = wait(100'000, is_over);
+    EXPECT(is_over(log));
+    return log;
+  }
+
+  Log wait_for_call(int kind) {
+    return wait_until([&](const Log &log) { return log.count(kind) > 0; });
+  }
+
+  // Waits for a call of this kind, and returns how long that took.
+  uint32_t ms_until(int kind) {
+    uint32_t start_ms = now_ms;
+    wait_for_call(kind);
+    return now_ms - start_ms;
+  }
+
+  // Waits for the stage to be called set, and returns how many goes that took.
+  size_t finish_reset() { return wait_for_call(cuecaller_Call_stage_set).goes().size(); }
+};
 
 static cues::Sheet one_turn() {
   return {
@@ -146,59 +221,56 @@ static void a_damaged_sheet_is_played_or_thrown() {
   }
 }
 
-// A run of the play, which watches the simulated scenery and counts the calls.
-struct Run {
+// A run of the play, which watches the simulated scenery and counts each cue's calls.
+struct PlayRun : Run {
   struct Record {
     int standbys = 0, goes = 0, skips = 0;
     uint32_t standby_ms = 0, go_ms = 0;
   };
 
-  cues::Simulator stage{play::sheet()};
-  std::vector<Record> records{stage.sheet.cues.size()};
+  std::vector<Record> records{sheet.cues.size()};
 
-  void wait(uint32_t ms) {
-    for (uint32_t end_ms = stage.now_ms + ms; stage.now_ms < end_ms;) {
-      for (const cues::Call &call : stage.step()) note(call);
+  PlayRun() : Run(play::sheet()) {}
 
-      const auto &lift = stage.machines[play::great_lift];
-      if (stage.machines[play::revolve].is_moving()) EXPECT(lift.position == 0 && !lift.is_moving());
-      EXPECT(!(lift.is_moving() && stage.machines[play::suppon].is_moving()));
-    }
-  }
-
-  void note(const cues::Call &call) {
+  void hear(const cues::Call &call) override {
     if (call.kind == cuecaller_Call_standby) {
       records[call.standby].standbys++;
-      records[call.standby].standby_ms = stage.now_ms;
+      records[call.standby].standby_ms = now_ms;
     } else if (call.kind == cuecaller_Call_go) {
       Record &record = records[call.go];
-      EXPECT(record.standbys == 1 && stage.now_ms >= record.standby_ms + stage.answer_ms);
+      EXPECT(record.standbys == 1 && now_ms >= record.standby_ms + answer_ms);
       record.goes++;
-      record.go_ms = stage.now_ms;
+      record.go_ms = now_ms;
     } else {
       EXPECT(call.kind == cuecaller_Call_skip);
       records[call.skip.cue].skips++;
     }
   }
 
+  void check_frame() override {
+    const Machine &lift = machines[play::great_lift];
+    if (machines[play::revolve].is_moving()) EXPECT(lift.position == 0 && !lift.is_moving());
+    EXPECT(!(lift.is_moving() && machines[play::suppon].is_moving()));
+  }
+
   // Performs the marks from `first` up to `end`, taking this percentage of their planned time.
-  void perform(size_t first, size_t end, uint32_t percent) {
-    const auto &script = stage.sheet.script;
+  void perform_marks(size_t first, size_t end, uint32_t percent) {
+    const auto &script = sheet.script;
     for (size_t at = first; at < end; at++) {
       wait((script[at].planned_ms - (at == 0 ? 0 : script[at - 1].planned_ms)) * percent / 100);
-      stage.perform(script[at].point);
+      perform(script[at].point);
     }
   }
 };
 
 static void operators_are_warned_in_time_at_any_steady_pace() {
   for (uint32_t percent : {50, 100, 200}) {
-    Run run;
-    const cues::Sheet &sheet = run.stage.sheet;
-    run.perform(0, sheet.script.size(), percent);
+    PlayRun run;
+    const cues::Sheet &sheet = run.sheet;
+    run.perform_marks(0, sheet.script.size(), percent);
     run.wait(30'000);
     for (size_t cue = 0; cue < sheet.cues.size(); cue++) {
-      EXPECT(run.stage.caller.status(cue).kind == cuecaller_Status_done);
+      EXPECT(run.caller.status(cue).kind == cuecaller_Status_done);
       if (sheet.cues[cue].point.line <= 2) continue;  // It takes two lines to measure the pace.
 
       uint32_t wanted = sheet.operators[sheet.machines[sheet.cues[cue].machine].operator_].warning_ms;
@@ -214,35 +286,28 @@ static void every_skip_leaves_the_last_scene_set() {
       for (size_t to = from + 1; to < script.size(); to++) {
         if (script[to].point.beat != 0) continue;
 
-        Run run;
-        run.stage.answer_ms = answer_ms;
-        run.perform(0, from, 100);
-        run.perform(to, script.size(), 100);
+        PlayRun run;
+        run.answer_ms = answer_ms;
+        run.perform_marks(0, from, 100);
+        run.perform_marks(to, script.size(), 100);
         run.wait(120'000);
-        for (const Run::Record &record : run.records) EXPECT(record.goes + record.skips == 1);
-        EXPECT(run.stage.machines[play::revolve].position == 240);
-        EXPECT(run.stage.machines[play::great_lift].position == 1200);
-        EXPECT(run.stage.machines[play::curtain].position == play::closed);
+        for (const PlayRun::Record &record : run.records) EXPECT(record.goes + record.skips == 1);
+        EXPECT(run.machines[play::revolve].position == 240);
+        EXPECT(run.machines[play::great_lift].position == 1200);
+        EXPECT(run.machines[play::curtain].position == play::closed);
       }
     }
   }
 }
 
-// Runs frames until the stage is called set, and returns how many goes that took.
-static size_t run_reset(cues::Simulator &stage) {
-  size_t goes = 0;
-  for (int frame = 0; frame < 1000; frame++) {
-    for (const cues::Call &call : stage.step()) {
-      if (call.kind == cuecaller_Call_stage_set) return goes;
-      goes += call.kind == cuecaller_Call_go;
-    }
-  }
-  EXPECT(false);
+// Slips the great lift once a reset's turn to 120 is half done.
+static void slip_during_turn(Run &stage) {
+  stage.wait_until([&](const Log &) { return stage.machines[play::revolve].position >= 60; });
+  stage.machines[play::great_lift].target = -100;
 }
 
 static void a_reset_survives_a_slip_during_its_turn() {
-  using Numbers = std::vector<int64_t>;
-  cues::Simulator stage(play::sheet());
+  Run stage(play::sheet());
   EXPECT(is_refused(cuecaller_Refusal_machine_not_at_rest, [&] { stage.new_take(5); }));
   stage.step();
   EXPECT(stage.new_take(5) == (Numbers{8, 9}));
@@ -250,36 +315,24 @@ static void a_reset_survives_a_slip_during_its_turn() {
   EXPECT(stage.caller.movement(8).target == 120);
   EXPECT(stage.caller.waiting_for() == (Numbers{play::revolve, play::curtain}));
 
-  while (stage.machines[play::revolve].position < 60) stage.step();
-  stage.machines[play::great_lift].target = -100;
+  slip_during_turn(stage);
   stage.step();
   EXPECT(stage.caller.status(8).kind == cuecaller_Status_stopped);
   EXPECT(is_refused(cuecaller_Refusal_movement_under_way, [&] { stage.new_take(5); }));
 
   stage.machines[play::great_lift].target = play::level;
-  EXPECT(run_reset(stage) == 0 && stage.machines[play::revolve].position == 120);
+  EXPECT(stage.finish_reset() == 0 && stage.machines[play::revolve].position == 120);
   EXPECT(stage.caller.waiting_for().empty());
 }
 
 static void a_slow_answer_does_not_reach_the_next_take() {
-  cues::Simulator stage(one_turn());
+  Run stage(one_turn());
   EXPECT(stage.step().size() == 1);
-  while (stage.now_ms < stage.answer_ms) stage.step();
+  stage.wait(stage.answer_ms - stage.now_ms);
 
-  EXPECT(stage.new_take(1).empty() && run_reset(stage) == 0);
+  EXPECT(stage.new_take(1).empty() && stage.finish_reset() == 0);
   stage.perform({1, 0});
   EXPECT(stage.step().empty() && stage.caller.why_held(0)->kind == cuecaller_Hold_unanswered);
-}
-
-// Runs frames until there's a call of this kind, and returns how long that took.
-static uint32_t ms_until(cues::Simulator &stage, int kind) {
-  uint32_t start_ms = stage.now_ms;
-  for (int frame = 0; frame < 1000; frame++) {
-    for (const cues::Call &call : stage.step()) {
-      if (call.kind == kind) return stage.now_ms - start_ms;
-    }
-  }
-  EXPECT(false);
 }
 
 static void a_slow_answer_lapses_only_if_its_machine_changes_hands() {
@@ -294,32 +347,31 @@ static void a_slow_answer_lapses_only_if_its_machine_changes_hands() {
     sheet.operators.push_back({.warning_ms = 5000});
     sheet.machines.push_back(
         {.kind = cuecaller_Kind_curtain, .operator_ = 0, .tolerance = 0, .opening = 0});
-    cues::Simulator stage(sheet);
+    Run stage(sheet);
     stage.perform({1, 0});
-    ms_until(stage, cuecaller_Call_standby);
-    for (int frame = 0; frame < 10; frame++) stage.step();
+    stage.wait_for_call(cuecaller_Call_standby);
+    stage.wait(1000);
 
     stage.hand_over(machine, operator_);
     EXPECT(stage.caller.who_works(machine) == operator_);
-    EXPECT(ms_until(stage, cuecaller_Call_go) == go_ms);
+    EXPECT(stage.ms_until(cuecaller_Call_go) == go_ms);
   }
 }
 
 // The old operator's answer is on its way after 1 frame, and has been reported after 30.
 static void the_relief_answers_for_a_stopped_turn() {
   for (int frames : {1, 30}) {
-    cues::Simulator stage(play::sheet());
+    Run stage(play::sheet());
     stage.step();
     stage.new_take(5);
-    while (stage.machines[play::revolve].position < 60) stage.step();
-    stage.machines[play::great_lift].target = -100;
-    ms_until(stage, cuecaller_Call_stop);
-    for (int frame = 0; frame < frames; frame++) stage.step();
+    slip_during_turn(stage);
+    stage.wait_for_call(cuecaller_Call_stop);
+    stage.wait(frames * stage.frame_ms);
 
     stage.hand_over(play::revolve, play::curtain_hand);
     stage.machines[play::great_lift].target = play::level;
-    EXPECT(ms_until(stage, cuecaller_Call_resume) == stage.answer_ms);
-    EXPECT(run_reset(stage) == 0 && stage.machines[play::revolve].position == 120);
+    EXPECT(stage.ms_until(cuecaller_Call_resume) == stage.answer_ms);
+    EXPECT(stage.finish_reset() == 0 && stage.machines[play::revolve].position == 120);
   }
 }
 
@@ -333,51 +385,43 @@ static cues::Sheet turn_at_40_seconds() {
 }
 
 static void a_turn_resumes_only_on_the_answer_to_its_last_stop() {
-  using Times = std::vector<uint32_t>;
-  cues::Simulator stage(turn_at_40_seconds());
-  Times goes, stops, resumes;
-  while (stage.now_ms < 60'000) {
-    for (const cues::Call &call : stage.step()) {
-      if (call.kind == cuecaller_Call_go) goes.push_back(stage.now_ms);
-      if (call.kind == cuecaller_Call_stop) stops.push_back(stage.now_ms);
-      if (call.kind == cuecaller_Call_resume) resumes.push_back(stage.now_ms);
-    }
-
-    if (stage.now_ms == 40'000) stage.perform({1, 0});
-    if (stage.now_ms == 41'000) stage.machines[play::great_lift].target = -50;
-    if (stage.now_ms == 42'900) stage.machines[play::revolve].target += 4;
-    if (stage.now_ms == 43'000) stage.machines[play::great_lift].target = play::level;
-  }
-
-  EXPECT(goes == Times{40'100} && stops == (Times{41'100, 43'000}) && resumes == Times{45'000});
+  Run stage(turn_at_40_seconds());
+  EXPECT(stage.wait(40'000).has_only(cuecaller_Call_standby));
+  stage.perform({1, 0});
+  EXPECT(stage.wait(1000).is_just(cuecaller_Call_go, 40'100));
+  stage.machines[play::great_lift].target = -50;
+  EXPECT(stage.wait(1900).is_just(cuecaller_Call_stop, 41'100));
+  stage.machines[play::revolve].target += 4;
+  EXPECT(stage.wait(100).is_just(cuecaller_Call_stop, 43'000));
+  stage.machines[play::great_lift].target = play::level;
+  EXPECT(stage.wait(17'000).is_just(cuecaller_Call_resume, 45'000));
   EXPECT(stage.machines[play::revolve].position == 180);
 }
 
 // A run that knows when each movement's operator was last asked: by a standby, a stop, or being
 // handed the machine while it's stopped.
-struct AskedRun {
-  cues::Simulator stage;
-  std::map<int64_t, uint32_t> asked_ms = {};
-  int resumes = 0;
+struct AskedRun : Run {
+  using Run::Run;
+
+  std::map<int64_t, uint32_t> asked_ms;
 
   void ask_if_stopped(int64_t machine) {
     for (auto &[cue, at_ms] : asked_ms) {
-      bool is_stopped = stage.caller.status(cue).kind == cuecaller_Status_stopped;
-      if (is_stopped && stage.caller.movement(cue).machine == machine) at_ms = stage.now_ms;
+      bool is_stopped = caller.status(cue).kind == cuecaller_Status_stopped;
+      if (is_stopped && caller.movement(cue).machine == machine) at_ms = now_ms;
     }
   }
 
-  // An answer that counts sooner than it should is an old one, and one that's later has been lost.
-  void step() {
-    for (const cues::Call &call : stage.step()) {
-      if (call.kind == cuecaller_Call_standby) asked_ms[call.standby] = stage.now_ms;
-      if (call.kind == cuecaller_Call_stop) ask_if_stopped(call.stop);
-      resumes += call.kind == cuecaller_Call_resume;
-    }
+  void hear(const cues::Call &call) override {
+    if (call.kind == cuecaller_Call_standby) asked_ms[call.standby] = now_ms;
+    if (call.kind == cuecaller_Call_stop) ask_if_stopped(call.stop);
+  }
 
+  // An answer that counts sooner than it should is an old one, and one that's later has been lost.
+  void check_frame() override {
     for (auto [cue, at_ms] : asked_ms) {
-      bool has_had_time = stage.now_ms >= at_ms + stage.answer_ms;
-      switch (stage.caller.status(cue).kind) {
+      bool has_had_time = now_ms >= at_ms + answer_ms;
+      switch (caller.status(cue).kind) {
         case cuecaller_Status_standing_by:
         case cuecaller_Status_stopped: EXPECT(!has_had_time); break;
         case cuecaller_Status_ready:
@@ -399,11 +443,10 @@ static void whatever_befalls_a_turn_each_answer_is_to_the_latest_call() {
   int resumes = 0;
   for (uint32_t seed = 0; seed < 200; seed++) {
     std::mt19937 random(seed);
-    AskedRun run{cues::Simulator(sheet)};
-    cues::Simulator &stage = run.stage;
+    AskedRun stage(sheet);
     stage.answer_ms = (1 + random() % 30) * stage.frame_ms;
     for (int frame = 0; frame < 1000; frame++) {
-      run.step();
+      resumes += stage.wait(stage.frame_ms).count(cuecaller_Call_resume);
       switch (random() % 40) {
         case 0: stage.perform({1, 0}); break;
         case 1: stage.machines[play::great_lift].target = -50; break;
@@ -411,7 +454,7 @@ static void whatever_befalls_a_turn_each_answer_is_to_the_latest_call() {
         case 4: case 5: stage.machines[play::revolve].target += 4; break;
         case 6:
           stage.hand_over(play::revolve, !stage.caller.who_works(play::revolve));
-          run.ask_if_stopped(play::revolve);
+          stage.ask_if_stopped(play::revolve);
           break;
         case 7:
           try {
@@ -420,7 +463,6 @@ static void whatever_befalls_a_turn_each_answer_is_to_the_latest_call() {
           }
       }
     }
-    resumes += run.resumes;
   }
   EXPECT(resumes > 200);
 }
@@ -443,19 +485,13 @@ static cues::Sheet long_show() {
 }
 
 static void a_long_show_can_be_skipped_through() {
-  cues::Simulator stage(long_show());
+  Run stage(long_show());
   stage.step();  // This reports that the lift is level, so it needn't be brought back.
   stage.perform({lines, 0});
-  size_t goes = 0, skips = 0;
-  for (int frame = 0; frame < 1000; frame++) {
-    for (const cues::Call &call : stage.step()) {
-      goes += call.kind == cuecaller_Call_go;
-      skips += call.kind == cuecaller_Call_skip;
-    }
-  }
+  Log log = stage.wait(100'000);
 
   // The turn on the last line, and the one that sets its starting angle.
-  EXPECT(goes == 2 && skips == lines - 2);
+  EXPECT(log.goes().size() == 2 && log.count(cuecaller_Call_skip) == lines - 2);
   EXPECT(stage.machines[play::revolve].position == lines % 360);
 }
 
@@ -474,32 +510,25 @@ static void a_long_show_keeps_its_curtain_and_its_late_cues() {
   }
   sheet.script.push_back({{lines + 1, 0}, lines * 20'000});
 
-  cues::Simulator stage(sheet);
+  Run stage(sheet);
   stage.step();
   for (uint32_t line = 1; line <= 100; line++) stage.perform({line, 0});
-  for (const cues::Call &call : stage.step()) EXPECT(call.kind == cuecaller_Call_standby);
+  EXPECT(stage.wait(stage.frame_ms).has_only(cuecaller_Call_standby));
 
   stage.perform({lines + 1, 0});
-  std::vector<int64_t> goes;
-  for (int frame = 0; frame < 300; frame++) {
-    for (const cues::Call &call : stage.step()) {
-      if (call.kind == cuecaller_Call_go) goes.push_back(call.go);
-    }
-  }
-
-  EXPECT(goes == (std::vector<int64_t>{3 * lines - 3, 3 * lines - 2, 3 * lines - 1}));
+  EXPECT(stage.wait(30'000).goes() == (Numbers{3 * lines - 3, 3 * lines - 2, 3 * lines - 1}));
 }
 
 static void a_long_show_can_be_taken_from_either_end() {
-  cues::Simulator stage(long_show());
+  Run stage(long_show());
   stage.step();
   for (int round = 0; round < 10; round++) {
     // Line 9997 turns the revolve, and line 9998 lowers the lift.
-    EXPECT(stage.new_take(9999).size() == 2 && run_reset(stage) == 2);
+    EXPECT(stage.new_take(9999).size() == 2 && stage.finish_reset() == 2);
     EXPECT(stage.machines[play::revolve].position == 9997 % 360);
     EXPECT(stage.machines[play::great_lift].position == play::below);
 
-    EXPECT(stage.new_take(0).front() == lines + round * 4 + 2 && run_reset(stage) == 2);
+    EXPECT(stage.new_take(0).front() == lines + round * 4 + 2 && stage.finish_reset() == 2);
     for (const auto &machine : stage.machines) EXPECT(machine.position == 0);
   }
 }
@@ -508,7 +537,7 @@ static void a_long_show_can_be_taken_from_either_end() {
 static void a_long_show_can_change_hands() {
   cues::Sheet sheet = long_show();
   sheet.operators.push_back({.warning_ms = 86'400'000});
-  cues::Simulator stage(sheet);
+  Run stage(sheet);
   auto turns_warned = [&] {
     return std::ranges::count_if(stage.step(), [&](const cues::Call &call) {
       EXPECT(call.kind == cuecaller_Call_standby);
