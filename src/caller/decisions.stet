@@ -111,72 +111,3 @@ fn Caller.has_running_cue(self, machine: Int) -> Bool {
 
   false
 }
-
-// Tells the crew how the cues' statuses are about to change.
-fn Caller.announcements(self, next: [Status]) -> List<Call> {
-  proved require next.size == @statuses.size
-  claim every call: Call {
-    times(result, call) == Int(
-      0 <= cue_of(call) < next.size and @announcement(cue_of(call), next[cue_of(call)]) == call
-    )
-  }
-
-  var calls = List<Call>()
-  for cue, status in next {
-    invariant every call: Call {
-      times(calls, call)
-        == Int(0 <= cue_of(call) < cue and @announcement(cue_of(call), next[cue_of(call)]) == call)
-    }
-
-    if @announcement(cue, status) is some(call) { calls.push(call) }
-  }
-
-  calls
-}
-
-fn Caller.announcement(self, cue: Int, next: Status) -> Call? {
-  proved require 0 <= cue < @statuses.size
-
-  match (@statuses[cue], next) {
-    (:waiting, :standing_by) => :standby(cue)
-    (:ready, :running) => :go(cue)
-    (:ready_to_resume, :running) => :resume(cue)
-    (:skipped(reason), _) if not @is_skip_announced[cue] => :skip(Skip { cue, reason })
-    else => none
-  }
-}
-
-// Operators are stood down before the stage is called set, and warned for the new take after it.
-fn in_order(stops: [Call], owed: [Skip], announcements: [Call], is_set: Bool) -> List<Call> {
-  proved require every call in stops { call is :stop(_) }
-  claim every machine: Int {
-    result.has(:stop(machine)) == (stops.has(:stop(machine)) or announcements.has(:stop(machine)))
-  }
-
-  claim every call: Call {
-    if call is not :stop(_) {
-      times(result, call)
-        == times(announcements, call) + match call {
-          :skip(skip) => owed.count_of(skip)
-          :stage_set => Int(is_set)
-          else => 0
-        }
-    }
-  }
-
-  var calls = copy stops
-  for index, skip in owed {
-    invariant every call: Call {
-      times(calls, call)
-        == times(stops, call) + if call is :skip(each) { owed[..index].count_of(each) } else { 0 }
-    }
-
-    calls.push(:skip(skip))
-  }
-
-  if not is_set { return calls + announcements }
-
-  proof skips_and_others_add_up(announcements)
-  skips = announcements.filter(call => call is :skip(_))
-  calls + skips + [:stage_set] + announcements.filter(call => call is not :skip(_))
-}

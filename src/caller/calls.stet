@@ -1,0 +1,221 @@
+// One frame's calls, and the order that they come in.
+
+part of cuecaller
+
+// Returns what to tell the crew now, and takes it as told. Any stops come first, then the skips up
+// to a new take, and the rest are in order of their numbers. "Stage set" comes after all of the
+// skips, and before the standbys. If the time is earlier than the clock, the clock is set back, and
+// any line, beat or "stage set" that was timed later counts as having come now.
+export fn Caller.calls(edit self, now_ms: Millis) -> List<Call> {
+  // **Interlock.** No time is refused, so no wrong one can withhold a stop or any other call.
+  claim succeeds and @now_ms == now_ms
+
+  // **Answered, apart, and not kept waiting.** A cue gets one go or resume if it may go, and none
+  // otherwise.
+  claim every cue: Int {
+    times(result, :go(cue)) == Int((old self).may_go(cue) and old @statuses[cue] is :ready)
+  }
+
+  claim every cue: Int {
+    times(result, :resume(cue))
+      == Int((old self).may_go(cue) and old @statuses[cue] is :ready_to_resume)
+  }
+
+  // **Once.** A cue's status changes exactly when the crew is told.
+  claim every cue, was in old @statuses {
+    times(result, :go(cue)) == Int(not was_fired(was) and was_fired(@statuses[cue]))
+      and (if was is not :running and @statuses[cue] is :running { (old self).may_go(cue) })
+  }
+
+  claim every cue, was in old @statuses {
+    times(result, :standby(cue)) == Int(was is :waiting and @statuses[cue] is not :waiting)
+      and (if was is :waiting { @statuses[cue] is :waiting | :standing_by })
+  }
+
+  // **Warned.** A cue gets its standby as soon as it's time, and no sooner.
+  claim every cue: Int {
+    times(result, :standby(cue))
+      == Int(@is_time_to_warn(cue, now_ms) and old @statuses[cue] is :waiting)
+  }
+
+  // **Warned.** No operator is still unwarned when the actors reach their cue. If the actors keep
+  // their pace, none is unwarned with less time left than they asked for.
+  claim every cue, status in @statuses {
+    if status is :waiting { not @has_come(cue) }
+  }
+
+  claim if @phase is :playing and not @prompter.is_overdue(@plan.sheet.script, now_ms) {
+    every cue, status in @statuses {
+      if status is :waiting {
+        @prompter.on_pace_ms(@plan.cue_times[cue]) - now_ms > @warning_of(cue)
+      }
+    }
+  }
+
+  // **Warned.** Whatever the actors have done so far, they can only leave an operator short of
+  // warning by going quicker than the plan.
+  claim if @phase is :playing {
+    every cue, status in @statuses {
+      if status is :waiting {
+        @prompter.unhurried_ms(@plan.sheet.script, @plan.cue_times[cue], now_ms) - now_ms
+          > @warning_of(cue)
+      }
+    }
+  }
+
+  // **Warned.** For a cue on a line, both of those hold of the lines alone, whatever the clappers
+  // have done.
+  claim if @phase is :playing and not @prompter.is_line_overdue(@plan.sheet.script, now_ms) {
+    every cue, status in @statuses {
+      if status is :waiting and @is_on_line(cue) {
+        @prompter.line_on_pace_ms(@plan.cue_times[cue]) - now_ms > @warning_of(cue)
+      }
+    }
+  }
+
+  claim if @phase is :playing {
+    every cue, status in @statuses {
+      if status is :waiting and @is_on_line(cue) {
+        @prompter.line_unhurried_ms(@plan.sheet.script, @plan.cue_times[cue], now_ms) - now_ms
+          > @warning_of(cue)
+      }
+    }
+  }
+
+  // **Once.** A skip is announced by the first `calls` after it, and by no other.
+  claim every cue, was in old @statuses {
+    @is_skip_announced[cue] == (was is :skipped(_))
+      and (@statuses[cue] is :skipped(_)) == (was is :skipped(_))
+  }
+
+  claim @owed_skips.is_empty()
+  claim every skip: Skip {
+    times(result, :skip(skip))
+      == (old @owed_skips).count_of(skip) + Int(
+        old @statuses.get(skip.cue) == :skipped(skip.reason)
+          and not (old @is_skip_announced)[skip.cue]
+      )
+  }
+
+  // **Interlock.** While an edge lift is out, a turning revolve is told to stop, and no turn is
+  // left running.
+  claim every machine: Int { result.has(:stop(machine)) == (old self).must_stop(machine) }
+
+  claim if not edge_is_clear(@plan.sheet, @readings) {
+    every cue, status in @statuses {
+      if is_revolve(@plan.sheet, @machine_of(cue)) { status is not :running }
+    }
+  }
+
+  // **Answered.** Every stop leaves its revolve's cue unanswered, so a resume needs an answer that
+  // came after the last one. Nothing else here stops a cue or cancels an answer.
+  claim every cue, was in old @statuses {
+    if is_under_way(was) and result.has(:stop(@machine_of(cue))) {
+      @statuses[cue] is :stopped
+    } else if (old self).may_go(cue) {
+      @statuses[cue] is :running
+    } else {
+      was is :waiting or @statuses[cue] == was
+    }
+  }
+
+  // **Set.** The stage is called set exactly when no machine is awaited, and that begins the take.
+  claim times(result, :stage_set) == Int((old self).is_stage_set())
+  claim if old @phase is :resetting(reset) and result.has(:stage_set) {
+    @phase is :playing and @prompter.is_starting(@plan.sheet.script, reset.line, now_ms)
+  } else {
+    @phase == old @phase and @prompter.is_set_back(old @prompter, now_ms)
+  }
+
+  // **Set.** The actors never begin with scenery moving or out of place, unless its movement was
+  // cut.
+  claim if old @phase is :resetting(reset) and @phase is :playing {
+    every machine, reading in @readings {
+      reading is :resting(_)
+        and ((old self).has_cut(reset, machine)
+          or (setting_of(@plan.sheet, machine, Point { line: reset.line }) is some(setting)
+            and is_resting_at(@plan.sheet, @readings, machine, setting)))
+    }
+  }
+
+  @prompter.set_back(now_ms)
+  @now_ms = now_ms
+
+  is_set = @begin_take_if_set()
+  next = List.filled_by(@statuses.size, cue => @next_status(cue))
+  proof if @phase is :playing { warnings_are_in_time(self) }
+  calls = in_order(@stops(), @owed_skips, @announcements(next), is_set)
+  @owed_skips.clear()
+  @is_skip_announced = next.map(status => status is :skipped(_))
+  @statuses = next
+  calls
+}
+
+// Tells the crew how the cues' statuses are about to change.
+fn Caller.announcements(self, next: [Status]) -> List<Call> {
+  proved require next.size == @statuses.size
+  claim every call: Call {
+    times(result, call) == Int(
+      0 <= cue_of(call) < next.size and @announcement(cue_of(call), next[cue_of(call)]) == call
+    )
+  }
+
+  var calls = List<Call>()
+  for cue, status in next {
+    invariant every call: Call {
+      times(calls, call)
+        == Int(0 <= cue_of(call) < cue and @announcement(cue_of(call), next[cue_of(call)]) == call)
+    }
+
+    if @announcement(cue, status) is some(call) { calls.push(call) }
+  }
+
+  calls
+}
+
+fn Caller.announcement(self, cue: Int, next: Status) -> Call? {
+  proved require 0 <= cue < @statuses.size
+
+  match (@statuses[cue], next) {
+    (:waiting, :standing_by) => :standby(cue)
+    (:ready, :running) => :go(cue)
+    (:ready_to_resume, :running) => :resume(cue)
+    (:skipped(reason), _) if not @is_skip_announced[cue] => :skip(Skip { cue, reason })
+    else => none
+  }
+}
+
+// Operators are stood down before the stage is called set, and warned for the new take after it.
+fn in_order(stops: [Call], owed: [Skip], announcements: [Call], is_set: Bool) -> List<Call> {
+  proved require every call in stops { call is :stop(_) }
+  claim every machine: Int {
+    result.has(:stop(machine)) == (stops.has(:stop(machine)) or announcements.has(:stop(machine)))
+  }
+
+  claim every call: Call {
+    if call is not :stop(_) {
+      times(result, call)
+        == times(announcements, call) + match call {
+          :skip(skip) => owed.count_of(skip)
+          :stage_set => Int(is_set)
+          else => 0
+        }
+    }
+  }
+
+  var calls = copy stops
+  for index, skip in owed {
+    invariant every call: Call {
+      times(calls, call)
+        == times(stops, call) + if call is :skip(each) { owed[..index].count_of(each) } else { 0 }
+    }
+
+    calls.push(:skip(skip))
+  }
+
+  if not is_set { return calls + announcements }
+
+  proof skips_and_others_add_up(announcements)
+  skips = announcements.filter(call => call is :skip(_))
+  calls + skips + [:stage_set] + announcements.filter(call => call is not :skip(_))
+}

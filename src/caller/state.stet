@@ -1,0 +1,162 @@
+// The caller's state, and the claims that hold across all of its requests. A tag on a claim, such
+// as
+// **Once**, names the rule in NOTES.md that it's part of.
+
+part of cuecaller
+
+type Phase =
+  | playing
+  | resetting(Reset)
+  // The show was ended during a reset, so the stage won't be called set.
+  | called_off
+
+data Reset {
+  // The line that the take is from, or 0 for the top.
+  line: u32,
+  // One for each machine.
+  settings: List<Position>,
+  // The number of this reset's first movement. The others follow it.
+  first: Size,
+}
+
+// One run of a show, with any number of takes.
+pub type Caller {
+  plan: Plan,
+  // One for each of the sheet's cues, and then for each reset movement that has been listed.
+  movements: List<Movement>,
+  statuses: List<Status>,
+  // A skip that's in `owed_skips` counts as announced here.
+  is_skip_announced: List<Bool>,
+  // The skips that the next `calls` announces for a new take, which may have replaced their
+  // statuses.
+  owed_skips: List<Skip> = [],
+  // One for each machine.
+  readings: List<Reading>,
+  // Who works each machine now. The sheet only says who starts on it.
+  worked_by: List<Int>,
+  prompter: Prompter,
+  phase: Phase = :playing,
+  now_ms: Millis = 0,
+}
+  claim @movements.size == @statuses.size == @is_skip_announced.size
+  claim @movements.size >= @plan.sheet.cues.size
+  claim every movement in @movements { 0 <= movement.machine < @plan.sheet.machines.size }
+  claim every index, cue in @plan.sheet.cues {
+    @movements[index] == Movement { machine: cue.machine, target: cue.target }
+  }
+  claim @readings.size == @plan.sheet.machines.size
+  // **Worked.** Each machine has exactly one of the sheet's operators.
+  claim @worked_by.size == @plan.sheet.machines.size
+  claim every operator in @worked_by { 0 <= operator < @plan.sheet.operators.size }
+  claim @prompter.is_following(@plan.sheet.script)
+  // **Warned.** Nothing counts as heard later than the clock, so a wrong time that's far ahead
+  // can't put off a standby once the clock is right again.
+  claim @prompter.is_timed_by(@now_ms)
+  claim if @phase is :resetting(reset) { @is_current(reset) }
+  // **Set.** The sheet's cues aren't even on standby during a reset, and no reset movement outlasts
+  // one.
+  claim every cue, status in @statuses {
+    if @is_reset_movement(cue) {
+      @phase is not :playing or is_settled(status)
+    } else {
+      @phase is :playing or status is :waiting or is_settled(status)
+    }
+  }
+  // **Apart.** A fired cue has nothing unsettled ahead of it that it conflicts with. So of two
+  // conflicting cues, at most one is ever under way.
+  claim every cue in 0..@statuses.size {
+    if was_fired(@statuses[cue]) { @has_its_turn(cue) }
+  }
+  // **Apart.** A fired cue stays in the way until its machine arrives or it's cut.
+  claim every pub method except [report_position, cut, new_take] {
+    every cue, was in old @statuses {
+      if was_fired(was) { is_settled(@statuses[cue]) == is_settled(was) }
+    }
+  }
+  claim every pub method { @plan == old @plan }
+  // **Worked.** A hand-over lasts, through any takes, until the next one.
+  claim every pub method except [hand_over] { @worked_by == old @worked_by }
+  claim every pub method except [new_take] { @movements == old @movements }
+  // **Set.** Only `new_take` begins a reset, and only `calls` or the end of the show ends one.
+  claim every pub method except [new_take, calls, end_show] { @phase == old @phase }
+  claim every pub method {
+    if fails { self == old self }
+  }
+  // **Once.** Only a new take makes a fired or skipped cue pending again.
+  claim every pub method except [new_take] {
+    every cue, was in old @statuses {
+      (if was_fired(was) { was_fired(@statuses[cue]) })
+        and (if is_settled(was) { @statuses[cue] == was })
+    }
+  }
+  claim every pub method except [calls, new_take] {
+    every cue, was in old @statuses { was_fired(@statuses[cue]) == was_fired(was) }
+  }
+  // **Answered.** Only `calls` puts a cue on standby or sets it running.
+  claim every pub method except [calls] {
+    every cue, was in old @statuses {
+      (if was_fired(@statuses[cue]) { was_fired(was) })
+        and (if @statuses[cue] is :running { was is :running })
+        and (if was is :waiting { @statuses[cue] is :waiting | :skipped(_) })
+    }
+  }
+  // **Once.** Only the actors, the stage manager or the end of the show can skip a cue.
+  claim every pub method except [report_line, cut, end_show, new_take] {
+    every cue, was in old @statuses {
+      if @statuses[cue] is :skipped(_) { @statuses[cue] == was }
+    }
+  }
+  claim every pub method except [calls, new_take] {
+    @is_skip_announced == old @is_skip_announced and @owed_skips == old @owed_skips
+  }
+  // **Reached.** Only a line, a beat or "stage set" changes the actors' place, their pace or the
+  // count of beats, and only `calls` sets their times back.
+  claim every pub method except [report_line, report_beat, calls] { @prompter == old @prompter }
+  claim every pub method except [report_line, report_beat, calls] { @now_ms == old @now_ms }
+  // **Answered.** Only `report_ready` answers one.
+  claim every pub method except [report_ready] {
+    every cue, was in old @statuses {
+      if is_answered(@statuses[cue]) { @statuses[cue] == was }
+    }
+  }
+  // **Interlock.** Only a report can make a machine seem safe, since `cut` only forgets a rest.
+  claim every pub method except [report_position, cut] { @readings == old @readings }
+  // **Interlock.** Only a report of a position can call off a moving revolve's stop.
+  claim every pub method except [report_position] {
+    every machine, was in old @readings {
+      if was is :moving and (old self).must_stop(machine) { @must_stop(machine) }
+    }
+  }
+
+// Starts a show at time 0. A machine can't be moved until its position has been reported.
+export fn Caller.new(sheet: Sheet) -> Caller fails BadSheet {
+  claim succeeds == is_playable(sheet)
+  claim if succeeds {
+    result.plan.sheet == sheet
+      and result.now_ms == 0
+      and result.prompter.place() == top
+      and result.prompter.count == top
+      and result.prompter.heard_ms() == 0
+      and result.prompter.pace() == 100
+      and result.statuses.all(status => status is :waiting)
+      and not result.is_skip_announced.has(true)
+      and result.owed_skips.is_empty()
+      and result.phase is :playing
+      and result.readings.all(reading => reading is :unknown)
+  }
+
+  // **Worked.** Each machine starts with the operator that the sheet gives it.
+  claim if succeeds {
+    every index, machine in sheet.machines { result.worked_by[index] == machine.operator }
+  }
+
+  Caller {
+    plan: Plan.new(sheet),
+    movements: sheet.cues.map(cue => Movement { machine: cue.machine, target: cue.target }),
+    statuses: List.filled(sheet.cues.size, Status.waiting),
+    is_skip_announced: List.filled(sheet.cues.size, false),
+    readings: List.filled(sheet.machines.size, Reading.unknown),
+    worked_by: sheet.machines.map(machine => machine.operator),
+    prompter: Prompter.new(sheet.script),
+  }
+}

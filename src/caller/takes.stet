@@ -1,0 +1,164 @@
+// Beginning a new take, and telling when its reset is over.
+
+part of cuecaller
+
+// The stage manager asks for a new take from this line, or with 0, from the top. Returns the
+// numbers of the movements that reset the stage for it, in order. They're called just as cues are.
+export fn Caller.new_take(edit self, line: u32) -> List<Int> fails Refusal {
+  claim if not is_in_script(@plan.sheet.script, Point { line }) {
+    fails :unknown_line
+  } else if any was in old @statuses { is_under_way(was) } {
+    fails :movement_under_way
+  } else if any reading in @readings { reading is not :resting(_) } {
+    fails :machine_not_at_rest
+  } else {
+    succeeds
+  }
+
+  // **Once, answered.** Each cue from the line on starts afresh, and no other is left pending.
+  claim if succeeds {
+    every cue, was in old @statuses {
+      @statuses[cue]
+        == if @is_from(cue, Point { line }) {
+          :waiting
+        } else if is_pending(was) {
+          :skipped(:new_take)
+        } else {
+          was
+        }
+    }
+  }
+
+  // **Once.** No operator is left standing by, and no skip is lost or announced twice.
+  claim if succeeds {
+    every skip: Skip {
+      @owed_skips.count_of(skip)
+        == (old @owed_skips).count_of(skip) + Int((old self).is_owed_by_take(skip, Point { line }))
+    }
+  }
+
+  claim if succeeds {
+    every cue, status in @statuses { @is_skip_announced[cue] == (status is :skipped(_)) }
+  }
+
+  // **Set.** The movements get new numbers, and bring each machine to its setting.
+  spec count = old @movements.size
+  claim (old @movements).is_prefix_of(@movements)
+  claim if succeeds {
+    result.size == @movements.size - count
+      and every index, cue in result { cue == count + index and @statuses[cue] is :waiting }
+  }
+
+  claim if succeeds {
+    @phase is :resetting(reset)
+      and reset.line == line
+      and reset.first == count
+      and is_reset_for(@plan.sheet, @readings, reset.settings, @movements[count..])
+      and reaches_settings(@plan.sheet, @readings, reset.settings, @movements[count..])
+      and clears_each_turn(@plan.sheet, @readings, @movements[count..])
+  }
+
+  start = Point { line }
+  if start != top and not @has_line(line) { fail :unknown_line }
+  if @statuses.any(status => status.is_under_way()) { fail :movement_under_way }
+  if @readings.any(reading => reading is not :resting(_)) { fail :machine_not_at_rest }
+
+  settings = settings_at(@plan, start)
+  listed = list_reset(@plan.sheet, @readings, settings)
+  first = @movements.size
+  statuses = List.filled_by(first, cue => @status_in_take(cue, start))
+    + List.filled(listed.size, Status.waiting)
+
+  @owed_skips += @skips_for_take(start)
+  @is_skip_announced = statuses.map(status => status is :skipped(_))
+  @statuses = statuses
+  @movements += listed
+  @phase = :resetting(Reset { line, settings, first })
+  List.filled_by(listed.size, index => first + index)
+}
+
+fn Caller.starts_afresh(self, cue: Int, start: Point) -> Bool {
+  @plan.sheet.cues.get(cue) is some(planned) and not planned.point.is_before(start)
+}
+
+fn Caller.status_in_take(self, cue: Int, start: Point) -> Status {
+  proved require 0 <= cue < @statuses.size
+
+  if @starts_afresh(cue, start) { return :waiting }
+  if @statuses[cue].is_pending() { :skipped(:new_take) } else { @statuses[cue] }
+}
+
+// The skips that the crew still has to hear of, when a take begins at `start`.
+fn Caller.skips_for_take(self, start: Point) -> List<Skip> {
+  claim every skip: Skip { result.count_of(skip) == Int(@is_owed_by_take(skip, start)) }
+
+  var skips = List<Skip>()
+  for cue, status in @statuses {
+    invariant every skip: Skip {
+      skips.count_of(skip) == Int(skip.cue < cue and @is_owed_by_take(skip, start))
+    }
+
+    reason: SkipReason = match status {
+      :skipped(earlier) if not @is_skip_announced[cue] => earlier
+      :standing_by | :ready => :new_take
+      :waiting if not @starts_afresh(cue, start) => :new_take
+      else => continue
+    }
+
+    skips.push(Skip { cue, reason })
+  }
+
+  skips
+}
+
+// Ends the reset if no machine is awaited, and returns whether it did.
+fn Caller.begin_take_if_set(edit self) -> Bool {
+  claim result == (old self).is_stage_set()
+  claim if result {
+    old @phase is :resetting(reset)
+      and @prompter.is_starting(@plan.sheet.script, reset.line, @now_ms)
+      and self == Caller { ..old self, prompter: @prompter, phase: :playing }
+  } else {
+    self == old self
+  }
+
+  :resetting(reset) = @phase else return false
+  if not @waiting_for().is_empty() { return false }
+
+  @prompter = Prompter.new(@plan.sheet.script, reset.line, @now_ms)
+  @phase = :playing
+  true
+}
+
+// The machines that "stage set" is waiting for. There are none outside a reset.
+export fn Caller.waiting_for(self) -> List<Int> {
+  claim every machine: Int { result.has(machine) == @is_awaited(machine) }
+
+  :resetting(reset) = @phase else return []
+  var machines = List<Int>()
+  for machine in 0..@readings.size {
+    invariant every other: Int {
+      machines.has(other) == (other < machine and @is_awaited(other))
+    }
+
+    if not @is_set(reset, machine) { machines.push(machine) }
+  }
+
+  machines
+}
+
+// Whether the reset is done with this machine.
+fn Caller.is_set(self, reset: Reset, machine: Int) -> Bool {
+  proved require @phase == :resetting(reset) and 0 <= machine < @readings.size
+  claim result == not @is_awaited(machine)
+
+  var was_cut = false
+  for cue in reset.first..@movements.size {
+    if @movements[cue].machine != machine { continue }
+    if not @statuses[cue].is_over() { return false }
+    if @statuses[cue] is :abandoned | :skipped(:cut) { was_cut = true }
+  }
+
+  if was_cut { return @readings[machine] is :resting(_) }
+  rests_at(@plan.sheet.machines[machine], @readings[machine], reset.settings[machine])
+}
