@@ -28,10 +28,11 @@ pub type Prompter {
   next: Size,
   // The same for the next line. It's kept so that each estimate needn't search past the beats.
   next_line: Size,
-  // Where and when the take began, which stands in for the last mark and line until there are any.
-  start: Heard,
+  // The last mark that moved the place, and the last line that did. Until there's one, each is the
+  // start of the take.
   last_mark: Heard,
-  last_line: Heard? = none,
+  last_line: Heard,
+  has_heard_line: Bool = false,
   latest_pace: Pace = planned_pace,
   previous_pace: Pace = planned_pace,
   // The line that was last reported, even if it was ignored, and how many beats have come since.
@@ -52,7 +53,8 @@ pub fn Prompter.new(script: [Mark], line: u32 = 0, now_ms: Millis = 0) -> Prompt
   }
 
   start = Heard { mark, at_ms: now_ms }
-  Prompter { next, next_line: find_line(script, next), start, last_mark: start, count: mark.point }
+  next_line = find_line(script, next)
+  Prompter { next, next_line, last_mark: start, last_line: start, count: mark.point }
 }
 
 // The position of the first line from `start` on, or the script's size if there's none.
@@ -95,15 +97,15 @@ pub fn Prompter.hear_line(edit self, script: [Mark], line: u32, now_ms: Millis) 
   if not @place().is_before(point) { return :ignored }
 
   heard = Heard { mark: script[index], at_ms: now_ms }
-  is_next_line =
-    script[..index].last_where(mark => mark.point.beat == 0)?.point == @last_line?.mark.point
+  is_next_line = @has_heard_line
+    and script[..index].last_where(mark => mark.point.beat == 0)?.point == @last_line.mark.point
 
-  if is_next_line and @last_line is some(last) and pace_between(last, heard) is some(pace) {
+  if is_next_line and pace_between(@last_line, heard) is some(pace) {
     (@previous_pace, @latest_pace) = (@latest_pace, pace)
   }
 
   progress: Progress = if index == @next { :advanced } else { :skipped_ahead }
-  (@next, @last_mark, @last_line) = (index + 1, heard, heard)
+  (@next, @last_mark, @last_line, @has_heard_line) = (index + 1, heard, heard, true)
   @next_line = find_line(script, @next)
   progress
 }
@@ -133,9 +135,8 @@ pub fn Prompter.hear_beat(edit self, script: [Mark], now_ms: Millis) -> Progress
 pub fn Prompter.set_back(edit self, now_ms: Millis) {
   claim @is_set_back(old self, now_ms)
 
-  @start.at_ms = min(@start.at_ms, now_ms)
   @last_mark.at_ms = min(@last_mark.at_ms, now_ms)
-  if edit @last_line is some(last) { last.at_ms = min(last.at_ms, now_ms) }
+  @last_line.at_ms = min(@last_line.at_ms, now_ms)
 }
 
 fn pace_between(first: Heard, second: Heard) -> Pace? {
@@ -154,7 +155,7 @@ pub fn Prompter.ms_until(self, script: [Mark], planned_ms: Millis, now_ms: Milli
 
   by_mark = @countdown(script, @last_mark, planned_ms, now_ms)
   if @place().beat == 0 { return by_mark }
-  min(by_mark, @countdown(script, @last_line else @start, planned_ms, now_ms))
+  min(by_mark, @countdown(script, @last_line, planned_ms, now_ms))
 }
 
 // The countdown stops while the next line is overdue, so that a stalled actor doesn't put the rest

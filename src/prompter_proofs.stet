@@ -30,11 +30,10 @@ pub proof fn estimates_are_early(prompter: Prompter, script: [Mark], now_ms: Mil
         and prompter.last_mark.mark.planned_ms <= next.planned_ms <= mark.planned_ms)
   }
 
-  spec last_line = prompter.last_line else prompter.start
   prove every mark in script {
     if mark.point.beat == 0 and not has_reached(prompter.place(), mark.point) {
       line_after(script, prompter.place().line) is some(next)
-        and last_line.mark.planned_ms <= next.planned_ms <= mark.planned_ms
+        and prompter.last_line.mark.planned_ms <= next.planned_ms <= mark.planned_ms
     }
   }
 }

@@ -7,12 +7,12 @@ part of prompter
 // top or just before the line, and the rest of the plan is counted from now.
 pub spec fn Prompter.is_starting(self, script: [Mark], line: u32, now_ms: Millis) -> Bool {
   point = Point { line }
-  @last_line is none
-    and @last_mark == @start
+  not @has_heard_line
+    and @last_mark == @last_line
     and @heard_ms() == now_ms
     and @latest_pace == @pace() == 100
     and @count == @place()
-    and is_planned_at(script, point, @start.mark.planned_ms)
+    and is_planned_at(script, point, @last_line.mark.planned_ms)
     and if line == 0 { @place() == top } else { progress_to(script, @place(), point) is :advanced }
 }
 
@@ -21,22 +21,23 @@ pub spec fn Prompter.is_following(self, script: [Mark]) -> Bool {
   script_is_in_order(script)
     and @next <= script.size
     and (@last_mark.mark == mark_after(script, @next) or @awaits_first_line(script))
-    and (if @place().beat == 0 { @last_mark == (@last_line else @start) })
+    and (if @place().beat == 0 { @last_mark == @last_line })
     and script.get(@next_line) == line_after(script, @place().line)
-    and match @last_line {
-      some(last) => last.mark.point == Point { line: @place().line } and script.has(last.mark)
-      none => (@place().line == 0 and @start.mark.planned_ms == 0) or @awaits_first_line(script)
+    and if @has_heard_line {
+      @last_line.mark.point == Point { line: @place().line } and script.has(@last_line.mark)
+    } else {
+      (@place().line == 0 and @last_line.mark.planned_ms == 0) or @awaits_first_line(script)
     }
 }
 
 // The take is from a line, which is the next mark and is overdue.
 spec fn Prompter.awaits_first_line(self, script: [Mark]) -> Bool {
-  @last_line is none
-    and @last_mark == @start
+  not @has_heard_line
+    and @last_mark == @last_line
     and @place() == mark_after(script, @next).point
     and script.get(@next) is some(first)
     and first.point.beat == 0
-    and first.planned_ms == @start.mark.planned_ms
+    and first.planned_ms == @last_line.mark.planned_ms
 }
 
 // When the last mark was heard, or else when the take began.
@@ -49,7 +50,9 @@ pub spec fn progress_to(script: [Mark], from: Point, to: Point) -> Progress {
 
 // The pace between the last line and this one, if they're consecutive and planned apart.
 spec fn Prompter.gap_pace(self, script: [Mark], line: u32, now_ms: Millis) -> Int? {
-  last = try @last_line
+  if not @has_heard_line { return none }
+
+  last = @last_line
   mark = try script.first_where(mark => mark.point == Point { line })
   if any other in script {
     other.point.beat == 0 and last.mark.point.line < other.point.line < line
@@ -69,14 +72,14 @@ pub spec fn Prompter.has_timed(
   line: u32,
   now_ms: Millis,
 ) -> Bool {
-  @last_line?.at_ms == now_ms and match before.gap_pace(script, line, now_ms) {
+  @has_heard_line and @last_line.at_ms == now_ms and match before.gap_pace(script, line, now_ms) {
     some(pace) => @latest_pace == pace and @pace() == min(pace, before.latest_pace)
     none => @latest_pace == before.latest_pace and @pace() == before.pace()
   }
 }
 
 pub spec fn Prompter.has_same_timing(self, other: Prompter) -> Bool {
-  @start == other.start
+  @has_heard_line == other.has_heard_line
     and @last_line == other.last_line
     and @latest_pace == other.latest_pace
     and @pace() == other.pace()
@@ -93,16 +96,15 @@ pub spec fn Prompter.has_counted_beat(self, before: Prompter) -> Bool {
 
 // Nothing was heard or begun later than this.
 pub spec fn Prompter.is_timed_by(self, now_ms: Millis) -> Bool {
-  @start.at_ms <= now_ms and @last_mark.at_ms <= now_ms and (@last_line else @start).at_ms <= now_ms
+  @last_mark.at_ms <= now_ms and @last_line.at_ms <= now_ms
 }
 
 // Each time that was later than `now_ms` is `now_ms`, and the place, pace and count are as before.
 pub spec fn Prompter.is_set_back(self, before: Prompter, now_ms: Millis) -> Bool {
   self == Prompter {
     ..before,
-    start: no_later_than(before.start, now_ms),
     last_mark: no_later_than(before.last_mark, now_ms),
-    last_line: if before.last_line is some(last) { no_later_than(last, now_ms) } else { none },
+    last_line: no_later_than(before.last_line, now_ms),
   }
 }
 
@@ -129,7 +131,7 @@ pub spec fn Prompter.unhurried_ms(self, script: [Mark], planned_ms: Millis, now_
 
 // The next three are like those, but go by the lines alone, so no beat can change their answers.
 pub spec fn Prompter.line_on_pace_ms(self, planned_ms: Millis) -> Int {
-  last = @last_line else @start
+  last = @last_line
   last.at_ms + (planned_ms - last.mark.planned_ms) * @pace() / 100
 }
 
@@ -143,7 +145,7 @@ pub spec fn Prompter.line_unhurried_ms(
   planned_ms: Millis,
   now_ms: Millis,
 ) -> Int {
-  last = @last_line else @start
+  last = @last_line
   next = line_after(script, @place().line) else return now_ms
   next_ms = max(now_ms, last.at_ms + next.planned_ms - last.mark.planned_ms)
   next_ms + planned_ms - next.planned_ms
@@ -152,7 +154,7 @@ pub spec fn Prompter.line_unhurried_ms(
 // The sooner of two reckonings, from the last line and from the last beat since, if there is one.
 pub spec fn Prompter.expected_ms(self, script: [Mark], planned_ms: Millis, now_ms: Millis) -> Int {
   min(
-    @reckoned_ms(script, @last_line else @start, planned_ms, now_ms),
+    @reckoned_ms(script, @last_line, planned_ms, now_ms),
     @reckoned_ms(script, @last_mark, planned_ms, now_ms),
   )
 }
