@@ -25,7 +25,7 @@ import ./src/rules {
   is_near, is_next_beat, is_pending, is_resting_at, is_revolve, is_settled, is_under_way,
   must_be_apart, was_fired,
 }
-import ./src/sheet { Millis, Point, Position, Sheet, top }
+import ./src/sheet { Mark, Millis, Point, Position, Sheet, top }
 import ./src/sheet_rules { is_in_script, is_playable }
 import ./src/status { SkipReason, Status }
 

@@ -1,5 +1,5 @@
 import ./src/samples { cue, curtain, edge_lift, line, revolve, sheet_with, skipped, trap }
-import ./src/sheet { Clash, Cue, Mark }
+import ./src/sheet { Clash, Cue }
 
 // Starts a show with every machine at rest at 0.
 fn start(sheet: Sheet) -> Caller {

@@ -3,37 +3,48 @@
 part of prompter
 
 // A mark that's still to come is planned no sooner than the next one, nor a line than the next
-// line. So a quicker pace can only make its estimate earlier, as can rounding down in two parts.
+// line, so the same argument serves from the last mark and from the last line.
 pub proof fn estimates_are_early(prompter: Prompter, script: [Mark], now_ms: Millis) {
   require prompter.is_following(script)
   claim every mark in script {
-    expected = prompter.expected_ms(script, mark.planned_ms, now_ms)
     has_reached(prompter.place(), mark.point)
-      or (expected <= prompter.unhurried_ms(script, mark.planned_ms, now_ms)
-        and (prompter.is_overdue(script, now_ms)
-          or expected <= prompter.on_pace_ms(mark.planned_ms)))
-  }
-
-  claim every mark in script {
-    expected = prompter.expected_ms(script, mark.planned_ms, now_ms)
-    if mark.point.beat == 0 and not has_reached(prompter.place(), mark.point) {
-      expected <= prompter.line_unhurried_ms(script, mark.planned_ms, now_ms)
-        and (prompter.is_line_overdue(script, now_ms)
-          or expected <= prompter.line_on_pace_ms(mark.planned_ms))
-    }
+      or prompter.expected_ms(script, mark.planned_ms, now_ms)
+        <= prompter.soonest_ms(script, mark, now_ms)
   }
 
   proof marks_only_go_forward(script)
+
+  spec next_line = line_after(script, prompter.place().line)
   prove every mark in script {
     has_reached(prompter.place(), mark.point)
-      or (script.get(prompter.next) is some(next)
-        and prompter.last_mark.mark.planned_ms <= next.planned_ms <= mark.planned_ms)
+      or (lies_between(prompter.last_mark, script.get(prompter.next), mark)
+        and (if mark.point.beat == 0 { lies_between(prompter.last_line, next_line, mark) }))
   }
 
-  prove every mark in script {
-    if mark.point.beat == 0 and not has_reached(prompter.place(), mark.point) {
-      line_after(script, prompter.place().line) is some(next)
-        and prompter.last_line.mark.planned_ms <= next.planned_ms <= mark.planned_ms
+  proof reckoning_is_early(prompter, script, prompter.last_mark, script.get(prompter.next), now_ms)
+  proof reckoning_is_early(prompter, script, prompter.last_line, next_line, now_ms)
+}
+
+spec fn lies_between(last: Heard, next: Mark?, mark: Mark) -> Bool {
+  next is some(between) and last.mark.planned_ms <= between.planned_ms <= mark.planned_ms
+}
+
+// A quicker pace can only make an estimate earlier, as can rounding down in two parts.
+proof fn reckoning_is_early(
+  prompter: Prompter,
+  script: [Mark],
+  last: Heard,
+  next: Mark?,
+  now_ms: Millis,
+) {
+  require if line_after(script, prompter.place().line) is some(line) {
+    lies_between(last, next, line)
+  }
+
+  claim every mark: Mark {
+    if lies_between(last, next, mark) {
+      prompter.reckoned_ms(script, last, mark.planned_ms, now_ms)
+        <= prompter.soonest_from(last, next, mark.planned_ms, now_ms)
     }
   }
 }

@@ -112,43 +112,38 @@ spec fn no_later_than(heard: Heard, now_ms: Millis) -> Heard {
   if heard.at_ms > now_ms { Heard { ..heard, at_ms: now_ms } } else { heard }
 }
 
-// When the actors reach this planned time, if they keep their pace from the last mark on.
-pub spec fn Prompter.on_pace_ms(self, planned_ms: Millis) -> Int {
-  @last_mark.at_ms + (planned_ms - @last_mark.mark.planned_ms) * @pace() / 100
+// The soonest that actors who keep their pace, or are no quicker than the plan, can reach this
+// mark. For a line, they need only speak their lines that way, whatever the clappers do.
+pub spec fn Prompter.soonest_ms(self, script: [Mark], mark: Mark, now_ms: Millis) -> Int {
+  by_marks = @soonest_from(@last_mark, script.get(@next), mark.planned_ms, now_ms)
+  by_lines = @soonest_from(@last_line, line_after(script, @place().line), mark.planned_ms, now_ms)
+  if mark.point.beat == 0 { min(by_marks, by_lines) } else { by_marks }
 }
 
-pub spec fn Prompter.is_overdue(self, script: [Mark], now_ms: Millis) -> Bool {
-  script.get(@next) is some(next) and now_ms > @on_pace_ms(next.planned_ms)
-}
-
-// The soonest that the actors can reach this planned time without being quicker than the plan from
-// one mark to the next.
-pub spec fn Prompter.unhurried_ms(self, script: [Mark], planned_ms: Millis, now_ms: Millis) -> Int {
-  next = script.get(@next) else return now_ms
-  next_ms = max(now_ms, @last_mark.at_ms + next.planned_ms - @last_mark.mark.planned_ms)
-  next_ms + planned_ms - next.planned_ms
-}
-
-// The next three are like those, but go by the lines alone, so no beat can change their answers.
-pub spec fn Prompter.line_on_pace_ms(self, planned_ms: Millis) -> Int {
-  last = @last_line
-  last.at_ms + (planned_ms - last.mark.planned_ms) * @pace() / 100
-}
-
-pub spec fn Prompter.is_line_overdue(self, script: [Mark], now_ms: Millis) -> Bool {
-  line_after(script, @place().line) is some(next) and now_ms > @line_on_pace_ms(next.planned_ms)
-}
-
-pub spec fn Prompter.line_unhurried_ms(
+// The same, counting from `last`, when `next` is what comes after it. Once that's overdue, the
+// actors are no longer keeping their pace.
+spec fn Prompter.soonest_from(
   self,
-  script: [Mark],
+  last: Heard,
+  next: Mark?,
   planned_ms: Millis,
   now_ms: Millis,
 ) -> Int {
-  last = @last_line
-  next = line_after(script, @place().line) else return now_ms
-  next_ms = max(now_ms, last.at_ms + next.planned_ms - last.mark.planned_ms)
-  next_ms + planned_ms - next.planned_ms
+  unhurried = unhurried_ms(last, next, planned_ms, now_ms)
+  is_overdue = next is some(mark) and now_ms > @on_pace_ms(last, mark.planned_ms)
+  if is_overdue { unhurried } else { min(unhurried, @on_pace_ms(last, planned_ms)) }
+}
+
+// When the actors reach this planned time, if they keep their pace from `last` on.
+spec fn Prompter.on_pace_ms(self, last: Heard, planned_ms: Millis) -> Int {
+  last.at_ms + (planned_ms - last.mark.planned_ms) * @pace() / 100
+}
+
+// The soonest that they can reach it without being quicker than the plan, to `next` or after it.
+spec fn unhurried_ms(last: Heard, next: Mark?, planned_ms: Millis, now_ms: Millis) -> Int {
+  mark = next else return now_ms
+  next_ms = max(now_ms, last.at_ms + mark.planned_ms - last.mark.planned_ms)
+  next_ms + planned_ms - mark.planned_ms
 }
 
 // The sooner of two reckonings, from the last line and from the last beat since, if there is one.

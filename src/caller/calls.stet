@@ -38,47 +38,11 @@ export fn Caller.calls(edit self, now_ms: Millis) -> List<Call> {
       == Int(@is_time_to_warn(cue, now_ms) and old @statuses[cue] is :waiting)
   }
 
-  // **Warned.** No operator is still unwarned when the actors reach their cue. If the actors keep
-  // their pace, none is unwarned with less time left than they asked for.
+  // **Warned.** No operator is still unwarned when the actors reach their cue, or when they could
+  // reach it in less time than the operator asked for.
   claim every cue, status in @statuses {
-    if status is :waiting { not @has_come(cue) }
-  }
-
-  claim if @phase is :playing and not @prompter.is_overdue(@plan.sheet.script, now_ms) {
-    every cue, status in @statuses {
-      if status is :waiting {
-        @prompter.on_pace_ms(@plan.cue_times[cue]) - now_ms > @warning_of(cue)
-      }
-    }
-  }
-
-  // **Warned.** Whatever the actors have done so far, they can only leave an operator short of
-  // warning by going quicker than the plan.
-  claim if @phase is :playing {
-    every cue, status in @statuses {
-      if status is :waiting {
-        @prompter.unhurried_ms(@plan.sheet.script, @plan.cue_times[cue], now_ms) - now_ms
-          > @warning_of(cue)
-      }
-    }
-  }
-
-  // **Warned.** For a cue on a line, both of those hold of the lines alone, whatever the clappers
-  // have done.
-  claim if @phase is :playing and not @prompter.is_line_overdue(@plan.sheet.script, now_ms) {
-    every cue, status in @statuses {
-      if status is :waiting and @is_on_line(cue) {
-        @prompter.line_on_pace_ms(@plan.cue_times[cue]) - now_ms > @warning_of(cue)
-      }
-    }
-  }
-
-  claim if @phase is :playing {
-    every cue, status in @statuses {
-      if status is :waiting and @is_on_line(cue) {
-        @prompter.line_unhurried_ms(@plan.sheet.script, @plan.cue_times[cue], now_ms) - now_ms
-          > @warning_of(cue)
-      }
+    if status is :waiting {
+      not @has_come(cue) and (if @phase is :playing { @is_far_off(cue) })
     }
   }
 

@@ -24,29 +24,9 @@ proof fn skips_and_others_add_up(calls: [Call]) {
 
 proof fn warnings_are_in_time(caller: Caller) {
   require caller.phase is :playing
-
-  spec prompter = caller.prompter
-  spec script = caller.plan.sheet.script
-  spec now_ms = caller.now_ms
-  claim every cue, planned_ms in caller.plan.cue_times {
-    if not prompter.is_overdue(script, now_ms) and not caller.is_time_to_warn(cue, now_ms) {
-      prompter.on_pace_ms(planned_ms) - now_ms > caller.warning_of(cue)
-    }
+  claim every cue in 0..caller.plan.sheet.cues.size {
+    caller.is_time_to_warn(cue, caller.now_ms) or caller.is_far_off(cue)
   }
 
-  claim every cue, planned_ms in caller.plan.cue_times {
-    if not caller.is_time_to_warn(cue, now_ms) {
-      prompter.unhurried_ms(script, planned_ms, now_ms) - now_ms > caller.warning_of(cue)
-    }
-  }
-
-  claim every cue, planned_ms in caller.plan.cue_times {
-    if caller.is_on_line(cue) and not caller.is_time_to_warn(cue, now_ms) {
-      prompter.line_unhurried_ms(script, planned_ms, now_ms) - now_ms > caller.warning_of(cue)
-        and (prompter.is_line_overdue(script, now_ms)
-          or prompter.line_on_pace_ms(planned_ms) - now_ms > caller.warning_of(cue))
-    }
-  }
-
-  proof estimates_are_early(prompter, script, now_ms)
+  proof estimates_are_early(caller.prompter, caller.plan.sheet.script, caller.now_ms)
 }

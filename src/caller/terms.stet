@@ -8,8 +8,6 @@ spec fn Caller.machine_of(self, cue: Int) -> Int { @movements.get(cue)?.machine 
 
 spec fn Caller.operator_of(self, cue: Int) -> Int { @worked_by.get(@machine_of(cue)) else -1 }
 
-spec fn Caller.is_on_line(self, cue: Int) -> Bool { @plan.sheet.cues.get(cue)?.point.beat == 0 }
-
 // The statuses of the sheet's cues, without those of the reset movements.
 spec fn Caller.cue_statuses(self) -> [Status] { @statuses[..@plan.sheet.cues.size] }
 
@@ -50,6 +48,14 @@ spec fn Caller.is_time_to_warn(self, cue: Int, now_ms: Millis) -> Bool {
       or (@phase is :playing
         and @prompter.expected_ms(@plan.sheet.script, @plan.cue_times[cue], now_ms)
           <= now_ms + @warning_of(cue)))
+}
+
+// The actors can't reach this cue within its operator's warning time, unless they go quicker than
+// both the plan and their pace.
+spec fn Caller.is_far_off(self, cue: Int) -> Bool {
+  planned = @plan.sheet.cues.get(cue) else return false
+  mark = Mark { point: planned.point, planned_ms: @plan.cue_times[cue] }
+  @prompter.soonest_ms(@plan.sheet.script, mark, @now_ms) - @now_ms > @warning_of(cue)
 }
 
 // The cue is due and answered, and nothing is in its way.
