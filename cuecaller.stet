@@ -1,5 +1,7 @@
 // Calls standbys and go signals for a kabuki stage's revolve, lifts and curtains. In each frame,
 // the host reports what has happened, then asks for `calls` and passes them to the crew.
+//
+// A tag on a claim, such as **Once**, names the rule in NOTES.md that the claim is part of.
 
 // A panic would abort the host's process.
 must not panic

@@ -7,11 +7,18 @@ part of cuecaller
 // skips, and before the standbys. If the time is earlier than the clock, the clock is set back, and
 // any line, beat or "stage set" that was timed later counts as having come now.
 export fn Caller.calls(edit self, now_ms: Millis) -> List<Call> {
-  // **Interlock.** No time is refused, so no wrong one can withhold a stop or any other call.
+  // **Interlock.** No time is refused, so no wrong one can withhold a stop or any other call. While
+  // an edge lift is out, a turning revolve is told to stop, and no turn is left running.
   claim succeeds and @now_ms == now_ms
+  claim every machine: Int { result.has(:stop(machine)) == (old self).must_stop(machine) }
+  claim if not edge_is_clear(@plan.sheet, @readings) {
+    every cue, status in @statuses {
+      if is_revolve(@plan.sheet, @machine_of(cue)) { status is not :running }
+    }
+  }
 
-  // **Answered, apart, and not kept waiting.** A cue gets one go or resume if it may go, and none
-  // otherwise.
+  // **Answered, Reached, Apart, Not kept waiting.** A cue gets one go or resume if it may go, and
+  // none otherwise.
   claim every cue: Int {
     times(result, :go(cue)) == Int((old self).may_go(cue) and old @statuses[cue] is :ready)
   }
@@ -21,32 +28,26 @@ export fn Caller.calls(edit self, now_ms: Millis) -> List<Call> {
       == Int((old self).may_go(cue) and old @statuses[cue] is :ready_to_resume)
   }
 
-  // **Once.** A cue's status changes exactly when the crew is told.
+  // **Answered.** Every stop leaves its revolve's cue unanswered, so a resume needs an answer that
+  // came after the last one. Nothing else here stops a cue or cancels an answer.
   claim every cue, was in old @statuses {
-    times(result, :go(cue)) == Int(not was_fired(was) and was_fired(@statuses[cue]))
-      and (if was is not :running and @statuses[cue] is :running { (old self).may_go(cue) })
-  }
-
-  claim every cue, was in old @statuses {
-    times(result, :standby(cue)) == Int(was is :waiting and @statuses[cue] is not :waiting)
-      and (if was is :waiting { @statuses[cue] is :waiting | :standing_by })
-  }
-
-  // **Warned.** A cue gets its standby as soon as it's time, and no sooner.
-  claim every cue: Int {
-    times(result, :standby(cue))
-      == Int(@is_time_to_warn(cue, now_ms) and old @statuses[cue] is :waiting)
-  }
-
-  // **Warned.** No operator is still unwarned when the actors reach their cue, or when they could
-  // reach it in less time than the operator asked for.
-  claim every cue, status in @statuses {
-    if status is :waiting {
-      not @has_come(cue) and (if @phase is :playing { @is_far_off(cue) })
+    if is_under_way(was) and result.has(:stop(@machine_of(cue))) {
+      @statuses[cue] is :stopped
+    } else if (old self).may_go(cue) {
+      @statuses[cue] is :running
+    } else if was is :waiting {
+      @statuses[cue] is :waiting | :standing_by
+    } else {
+      @statuses[cue] == was
     }
   }
 
-  // **Once.** A skip is announced by the first `calls` after it, and by no other.
+  // **Once.** A cue is fired exactly when the crew is told. A skip is announced by the first
+  // `calls` after it, and by no other.
+  claim every cue, was in old @statuses {
+    times(result, :go(cue)) == Int(not was_fired(was) and was_fired(@statuses[cue]))
+  }
+
   claim every cue, was in old @statuses {
     @is_skip_announced[cue] == (was is :skipped(_))
       and (@statuses[cue] is :skipped(_)) == (was is :skipped(_))
@@ -61,25 +62,21 @@ export fn Caller.calls(edit self, now_ms: Millis) -> List<Call> {
       )
   }
 
-  // **Interlock.** While an edge lift is out, a turning revolve is told to stop, and no turn is
-  // left running.
-  claim every machine: Int { result.has(:stop(machine)) == (old self).must_stop(machine) }
-
-  claim if not edge_is_clear(@plan.sheet, @readings) {
-    every cue, status in @statuses {
-      if is_revolve(@plan.sheet, @machine_of(cue)) { status is not :running }
-    }
+  // **Warned.** A cue gets its standby as soon as it's time, and no sooner, and then stops waiting.
+  claim every cue: Int {
+    times(result, :standby(cue))
+      == Int(@is_time_to_warn(cue, now_ms) and old @statuses[cue] is :waiting)
   }
 
-  // **Answered.** Every stop leaves its revolve's cue unanswered, so a resume needs an answer that
-  // came after the last one. Nothing else here stops a cue or cancels an answer.
   claim every cue, was in old @statuses {
-    if is_under_way(was) and result.has(:stop(@machine_of(cue))) {
-      @statuses[cue] is :stopped
-    } else if (old self).may_go(cue) {
-      @statuses[cue] is :running
-    } else {
-      was is :waiting or @statuses[cue] == was
+    times(result, :standby(cue)) == Int(was is :waiting and @statuses[cue] is not :waiting)
+  }
+
+  // **Warned.** No operator is still unwarned when the actors reach their cue, or when they could
+  // reach it in less time than the operator asked for.
+  claim every cue, status in @statuses {
+    if status is :waiting {
+      not @has_come(cue) and (if @phase is :playing { @is_far_off(cue) })
     }
   }
 

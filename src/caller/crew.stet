@@ -114,7 +114,7 @@ export fn Caller.hand_over(edit self, machine: Int, operator: Int) fails Refusal
       }
   }
 
-  // **Answered, warned.** Nobody is taken to have given another's answer, or had another's standby.
+  // **Answered, Warned.** Nobody is taken to have given another's answer, or had another's standby.
   claim every cue, status in @statuses {
     if is_answered(status) or status is :standing_by {
       @operator_of(cue) == (old self).operator_of(cue)

@@ -1,6 +1,4 @@
-// The caller's state, and the claims that hold across all of its requests. A tag on a claim, such
-// as
-// **Once**, names the rule in NOTES.md that it's part of.
+// The caller's state, and the claims that hold across all of its requests.
 
 part of cuecaller
 
@@ -67,20 +65,42 @@ pub type Caller {
   claim every cue in 0..@statuses.size {
     if was_fired(@statuses[cue]) { @has_its_turn(cue) }
   }
+  claim every pub method {
+    if fails { self == old self }
+  }
+  claim every pub method { @plan == old @plan }
+  claim every pub method except [new_take] { @movements == old @movements }
+  // **Answered.** Only `calls` puts a cue on standby or sets it running.
+  claim every pub method except [calls] {
+    every cue, was in old @statuses {
+      (if was_fired(@statuses[cue]) { was_fired(was) })
+        and (if @statuses[cue] is :running { was is :running })
+        and (if was is :waiting { @statuses[cue] is :waiting | :skipped(_) })
+    }
+  }
+  // **Answered.** Only `report_ready` answers one.
+  claim every pub method except [report_ready] {
+    every cue, was in old @statuses {
+      if is_answered(@statuses[cue]) { @statuses[cue] == was }
+    }
+  }
+  // **Reached.** Only a line, a beat or "stage set" changes the actors' place, their pace or the
+  // count of beats, and only `calls` sets their times back.
+  claim every pub method except [report_line, report_beat, calls] { @prompter == old @prompter }
+  claim every pub method except [report_line, report_beat, calls] { @now_ms == old @now_ms }
+  // **Interlock.** Only a report can make a machine seem safe, since `cut` only forgets a rest.
+  claim every pub method except [report_position, cut] { @readings == old @readings }
+  // **Interlock.** Only a report of a position can call off a moving revolve's stop.
+  claim every pub method except [report_position] {
+    every machine, was in old @readings {
+      if was is :moving and (old self).must_stop(machine) { @must_stop(machine) }
+    }
+  }
   // **Apart.** A fired cue stays in the way until its machine arrives or it's cut.
   claim every pub method except [report_position, cut, new_take] {
     every cue, was in old @statuses {
       if was_fired(was) { is_settled(@statuses[cue]) == is_settled(was) }
     }
-  }
-  claim every pub method { @plan == old @plan }
-  // **Worked.** A hand-over lasts, through any takes, until the next one.
-  claim every pub method except [hand_over] { @worked_by == old @worked_by }
-  claim every pub method except [new_take] { @movements == old @movements }
-  // **Set.** Only `new_take` begins a reset, and only `calls` or the end of the show ends one.
-  claim every pub method except [new_take, calls, end_show] { @phase == old @phase }
-  claim every pub method {
-    if fails { self == old self }
   }
   // **Once.** Only a new take makes a fired or skipped cue pending again.
   claim every pub method except [new_take] {
@@ -92,14 +112,6 @@ pub type Caller {
   claim every pub method except [calls, new_take] {
     every cue, was in old @statuses { was_fired(@statuses[cue]) == was_fired(was) }
   }
-  // **Answered.** Only `calls` puts a cue on standby or sets it running.
-  claim every pub method except [calls] {
-    every cue, was in old @statuses {
-      (if was_fired(@statuses[cue]) { was_fired(was) })
-        and (if @statuses[cue] is :running { was is :running })
-        and (if was is :waiting { @statuses[cue] is :waiting | :skipped(_) })
-    }
-  }
   // **Once.** Only the actors, the stage manager or the end of the show can skip a cue.
   claim every pub method except [report_line, cut, end_show, new_take] {
     every cue, was in old @statuses {
@@ -109,24 +121,10 @@ pub type Caller {
   claim every pub method except [calls, new_take] {
     @is_skip_announced == old @is_skip_announced and @owed_skips == old @owed_skips
   }
-  // **Reached.** Only a line, a beat or "stage set" changes the actors' place, their pace or the
-  // count of beats, and only `calls` sets their times back.
-  claim every pub method except [report_line, report_beat, calls] { @prompter == old @prompter }
-  claim every pub method except [report_line, report_beat, calls] { @now_ms == old @now_ms }
-  // **Answered.** Only `report_ready` answers one.
-  claim every pub method except [report_ready] {
-    every cue, was in old @statuses {
-      if is_answered(@statuses[cue]) { @statuses[cue] == was }
-    }
-  }
-  // **Interlock.** Only a report can make a machine seem safe, since `cut` only forgets a rest.
-  claim every pub method except [report_position, cut] { @readings == old @readings }
-  // **Interlock.** Only a report of a position can call off a moving revolve's stop.
-  claim every pub method except [report_position] {
-    every machine, was in old @readings {
-      if was is :moving and (old self).must_stop(machine) { @must_stop(machine) }
-    }
-  }
+  // **Set.** Only `new_take` begins a reset, and only `calls` or the end of the show ends one.
+  claim every pub method except [new_take, calls, end_show] { @phase == old @phase }
+  // **Worked.** A hand-over lasts, through any takes, until the next one.
+  claim every pub method except [hand_over] { @worked_by == old @worked_by }
 
 // Starts a show at time 0. A machine can't be moved until its position has been reported.
 export fn Caller.new(sheet: Sheet) -> Caller fails BadSheet {

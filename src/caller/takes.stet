@@ -15,7 +15,7 @@ export fn Caller.new_take(edit self, line: u32) -> List<Int> fails Refusal {
     succeeds
   }
 
-  // **Once, answered.** Each cue from the line on starts afresh, and no other is left pending.
+  // **Once, Answered.** Each cue from the line on starts afresh, and no other is left pending.
   claim if succeeds {
     every cue, was in old @statuses {
       @statuses[cue]
