@@ -19,7 +19,7 @@ import ./src/catch_up_rules {
 }
 import ./src/machinery { Movement, Reading, conflict, lift_out_of_position, rests_at }
 import ./src/plan { BadSheet, Plan }
-import ./src/prompter { Progress, Prompter, estimates_are_early, progress_to }
+import ./src/prompter { Progress, Prompter, estimates_are_early, find_line, progress_to }
 import ./src/reset { list_reset, settings_at }
 import ./src/reset_rules { clears_each_turn, is_reset_for, reaches_settings, setting_of }
 import ./src/rules {

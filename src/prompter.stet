@@ -46,19 +46,24 @@ pub fn Prompter.new(script: [Mark], line: u32 = 0, now_ms: Millis = 0) -> Prompt
 
   proof marks_only_go_forward(script)
   var next: Size = 0, mark = Mark { point: top, planned_ms: 0 }
-  if script.find_where(each => each.point == Point { line }) is some(index) {
+  if find_line(script, line) is some(index) {
     // The start has the line's own planned time, so the line is overdue from now on.
     point = script.get(index - 1)?.point else top
     (next, mark) = (index, Mark { point, planned_ms: script[index].planned_ms })
   }
 
   start = Heard { mark, at_ms: now_ms }
-  next_line = find_line(script, next)
+  next_line = next_line_from(script, next)
   Prompter { next, next_line, last_mark: start, last_line: start, count: mark.point }
 }
 
+// The position of this line in the script.
+pub fn find_line(script: [Mark], line: u32) -> Size? {
+  script.find_where(mark => mark.point == Point { line })
+}
+
 // The position of the first line from `start` on, or the script's size if there's none.
-fn find_line(script: [Mark], start: Size) -> Size {
+fn next_line_from(script: [Mark], start: Size) -> Size {
   for index in start..script.size {
     if script[index].point.beat == 0 { return index }
   }
@@ -73,28 +78,27 @@ pub fn Prompter.place(self) -> Point { @last_mark.mark.point }
 // line is taken for a dramatic pause.
 pub fn Prompter.pace(self) -> Pace { min(@latest_pace, @previous_pace) }
 
-// Returns none if the script has no such line.
-pub fn Prompter.hear_line(edit self, script: [Mark], line: u32, now_ms: Millis) -> Progress? {
+// Takes the line's position in the script, as `find_line` gives it.
+pub fn Prompter.hear_line(edit self, script: [Mark], index: Size, now_ms: Millis) -> Progress {
   proved require @is_following(script)
+  proved require index < script.size and script[index].point.beat == 0
   claim @is_following(script)
-  claim (result is not none) == has_mark(script, Point { line })
-  claim if result is none { self == old self } else { @count == Point { line } }
-  claim if result is some(:ignored) { @differs_only_in_count(old self) }
-  claim if result is some(:advanced | :skipped_ahead) {
-    @place() == Point { line } and @heard_ms() == now_ms
-  }
 
-  claim if result is some(:advanced | :skipped_ahead) { @has_timed(old self, script, line, now_ms) }
+  spec line = script[index].point.line
+  claim @count == Point { line }
+  claim result == progress_to(script, (old self).place(), Point { line })
   claim not @place().is_before((old self).place())
-  claim if result is some(progress) {
-    progress == progress_to(script, (old self).place(), Point { line })
+  claim if result is :ignored {
+    @differs_only_in_count(old self)
+  } else {
+    @place() == Point { line }
+      and @heard_ms() == now_ms
+      and @has_timed(old self, script, line, now_ms)
   }
 
   proof marks_only_go_forward(script)
-  point = Point { line }
-  index = try script.find_where(mark => mark.point == point)
-  @count = point
-  if not @place().is_before(point) { return :ignored }
+  @count = script[index].point
+  if not @place().is_before(@count) { return :ignored }
 
   heard = Heard { mark: script[index], at_ms: now_ms }
   is_next_line = @has_heard_line
@@ -106,7 +110,7 @@ pub fn Prompter.hear_line(edit self, script: [Mark], line: u32, now_ms: Millis) 
 
   progress: Progress = if index == @next { :advanced } else { :skipped_ahead }
   (@next, @last_mark, @last_line, @has_heard_line) = (index + 1, heard, heard, true)
-  @next_line = find_line(script, @next)
+  @next_line = next_line_from(script, @next)
   progress
 }
 

@@ -2,30 +2,35 @@ import ./samples { line, sheet_with }
 
 const script: List<Mark> = sheet_with([]).script
 
+// Returns none if the script has no such line.
+fn Prompter.speak(edit self, marks: [Mark], number: u32, now_ms: Millis) -> Progress? {
+  @hear_line(marks, try find_line(marks, number), now_ms)
+}
+
 // Takes each line's number, and the second at which it's spoken.
 fn after_lines(lines: [(u32, u32)]) -> Prompter {
   var prompter = Prompter.new(script)
-  for (number, second) in lines { _ = prompter.hear_line(script, number, second * 1000) }
+  for (number, second) in lines { _ = prompter.speak(script, number, second * 1000) }
   prompter
 }
 
 test "lines move the place forward, and never back" {
   var prompter = Prompter.new(script)
-  expect prompter.hear_line(script, 1, 0) == :advanced
-  expect prompter.hear_line(script, 3, 0) == :skipped_ahead
-  expect prompter.hear_line(script, each(2, 3), 0) == :ignored
-  expect prompter.hear_line(script, each(0, 13), 0) is none
+  expect prompter.speak(script, 1, 0) == :advanced
+  expect prompter.speak(script, 3, 0) == :skipped_ahead
+  expect prompter.speak(script, each(2, 3), 0) == :ignored
+  expect prompter.speak(script, each(0, 13), 0) is none
   expect prompter.place() == line(3)
 }
 
 test "beats count only where the script has them" {
   var prompter = after_lines([(3, 30)])
   expect prompter.hear_beat(script, 31_000) == :ignored
-  _ = prompter.hear_line(script, 4, 40_000)
+  _ = prompter.speak(script, 4, 40_000)
   for _ in 0..2 { expect prompter.hear_beat(script, 42_000) == :advanced }
   expect prompter.hear_beat(script, 43_000) == :ignored
   expect prompter.place() == Point { line: 4, beat: 2 }
-  expect prompter.hear_line(script, 5, 50_000) == :advanced
+  expect prompter.speak(script, 5, 50_000) == :advanced
 
   var at_end = after_lines([(12, 120)])
   expect at_end.hear_beat(script, 121_000) == :ignored
@@ -33,7 +38,7 @@ test "beats count only where the script has them" {
 
 test "a line skips the beats that never came" {
   var prompter = after_lines([(4, 40)])
-  expect prompter.hear_line(script, 5, 45_000) == :skipped_ahead
+  expect prompter.speak(script, 5, 45_000) == :skipped_ahead
   expect prompter.pace() == 50
 }
 
@@ -54,7 +59,7 @@ test "an early start, a skip and lines planned together say nothing about the pa
 
   together = [Mark { point: line(1), planned_ms: 0 }, Mark { point: line(2), planned_ms: 0 }]
   var prompter = Prompter.new(together)
-  for mark in together { _ = prompter.hear_line(together, mark.point.line, 0) }
+  for mark in together { _ = prompter.speak(together, mark.point.line, 0) }
   expect prompter.pace() == 100
 }
 
@@ -89,7 +94,7 @@ test "the countdown doesn't wait for beats before the first line, or after the l
   var prompter = Prompter.new(marks)
   expect prompter.ms_until(marks, 30_000, 20_000) == 10_000
   expect prompter.ms_until(marks, 90_000, each(30_000, 100_000)) == 60_000
-  _ = prompter.hear_line(marks, 1, 100_000)
+  _ = prompter.speak(marks, 1, 100_000)
   expect prompter.ms_until(marks, 90_000, 150_000) == 10_000
 }
 
@@ -98,17 +103,17 @@ test "a take begins just before its line, which is overdue until it's spoken" {
   expect prompter.place() == Point { line: 4, beat: 2 }
   expect prompter.ms_until(script, 70_000, each(3000, 900_000)) == 20_000
   expect prompter.hear_beat(script, 900_000) == :ignored
-  expect prompter.hear_line(script, 4, 900_000) == :ignored
+  expect prompter.speak(script, 4, 900_000) == :ignored
   for _ in 0..3 { expect prompter.hear_beat(script, 900_000) == :ignored }
-  expect prompter.hear_line(script, 5, 900_000) == :advanced
+  expect prompter.speak(script, 5, 900_000) == :advanced
   expect prompter.ms_until(script, 70_000, 904_000) == 16_000
 }
 
 test "a take's pace is measured from its first line on" {
   number: u32 = each(1, 3)
   var prompter = Prompter.new(script, number, 90_000)
-  expect prompter.hear_line(script, number, 91_000) == :advanced and prompter.pace() == 100
-  expect prompter.hear_line(script, number + 1, 96_000) == :advanced and prompter.pace() == 50
+  expect prompter.speak(script, number, 91_000) == :advanced and prompter.pace() == 100
+  expect prompter.speak(script, number + 1, 96_000) == :advanced and prompter.pace() == 50
 }
 
 test "a take from the top counts planned times from its start" {

@@ -18,16 +18,16 @@ export fn Caller.report_line(edit self, now_ms: Millis, line: u32) -> Progress f
   claim if succeeds and @phase is not :playing { result is :ignored and @prompter == old @prompter }
 
   // **Reached.** A line moves the place to that line, unless the actors had got there already.
-  spec from = old @prompter.place()
+  spec jump = Jump { from: old @prompter.place(), to: Point { line } }
   claim if succeeds and @phase is :playing {
-    result == progress_to(@plan.sheet.script, from, Point { line })
+    result == progress_to(@plan.sheet.script, jump.from, jump.to)
   }
 
   claim if succeeds {
     if result is :ignored {
       @prompter.differs_only_in_count(old @prompter)
     } else {
-      @prompter.place() == Point { line } and @prompter.heard_ms() == now_ms
+      @prompter.place() == jump.to and @prompter.heard_ms() == now_ms
     }
   }
 
@@ -39,10 +39,10 @@ export fn Caller.report_line(edit self, now_ms: Millis, line: u32) -> Progress f
     @prompter.has_timed(old @prompter, @plan.sheet.script, line, now_ms)
   }
 
+  // **Caught up.** Only a skip ahead costs the actors a cue, and if they leave out no line, no
+  // dropped beat costs them one that was due.
   claim if succeeds and result is not :skipped_ahead { @statuses == old @statuses }
-
-  // **Caught up.** If the actors leave out no line, no dropped beat costs them a cue that was due.
-  claim if not has_line_between(@plan.sheet.script, from, Point { line }) {
+  claim if not has_line_between(@plan.sheet.script, jump.from, jump.to) {
     every cue, was in old @statuses {
       if (old self).has_come(cue) { @statuses[cue] == was }
     }
@@ -51,39 +51,34 @@ export fn Caller.report_line(edit self, now_ms: Millis, line: u32) -> Progress f
   // **Caught up.** A missed cue is kept exactly if it's needed, and any reason that's given is
   // true.
   spec before = (old self).cue_statuses()
-  spec reported = Jump { from, to: Point { line } }
   claim if succeeds and result is :skipped_ahead {
     every cue, status in @cue_statuses() {
-      status == status_after_skip(@plan.sheet, before, @cue_statuses(), @readings, reported, cue)
+      status == status_after_skip(@plan.sheet, before, @cue_statuses(), @readings, jump, cue)
     }
   }
 
-  // **Caught up.** No scene that's left finds a machine out of place because of what's skipped, and
-  // no turn waits for an edge lift because of it.
+  // **Caught up.** What's skipped leaves no scene with a machine out of place, no turn waiting for
+  // an edge lift, no hole in the floor, and no turn in view that a curtain would have hidden.
   claim if succeeds and result is :skipped_ahead {
-    keeps_scenes_set(@plan.sheet, before, @cue_statuses(), @readings, Point { line })
+    keeps_scenes_set(@plan.sheet, before, @cue_statuses(), @readings, jump.to)
       and keeps_turns_clear(@plan.sheet, before, @cue_statuses(), @readings)
-  }
-
-  // **Caught up.** What's skipped leaves no hole in the floor, and no turn in view that a curtain
-  // would have hidden.
-  claim if succeeds and result is :skipped_ahead {
-    keeps_floor_whole(@plan.sheet, before, @cue_statuses(), @readings, Point { line })
+      and keeps_floor_whole(@plan.sheet, before, @cue_statuses(), @readings, jump.to)
       and keeps_curtains_for_turns(@plan.sheet, before, @cue_statuses(), @readings)
   }
 
   if now_ms < @now_ms { fail :clock_went_back }
-  if @phase is not :playing {
-    if not @has_line(line) { fail :unknown_line }
-    @now_ms = now_ms
-    return :ignored
-  }
-
-  jump = Jump { from: @prompter.place(), to: Point { line } }
-  progress = @prompter.hear_line(@plan.sheet.script, line, now_ms) else fail :unknown_line
+  index = find_line(@plan.sheet.script, line) else fail :unknown_line
   @now_ms = now_ms
+  if @phase is not :playing { return :ignored }
+
+  from = @prompter.place()
+  progress = @prompter.hear_line(@plan.sheet.script, index, now_ms)
   if progress is :skipped_ahead {
-    skip_needless_cues(@plan, edit @statuses[..@plan.sheet.cues.size], @readings, jump)
+    cue_count = @plan.sheet.cues.size
+    skip_needless_cues(@plan, edit @statuses[..cue_count], @readings, Jump {
+      from,
+      to: Point { line },
+    })
   }
 
   progress
@@ -127,7 +122,3 @@ export fn Caller.report_beat(edit self, now_ms: Millis) -> Progress fails Refusa
 
 // The time that the actors are taking, as a percentage of the plan.
 export fn Caller.pace_percent(self) -> Int { @prompter.pace() }
-
-fn Caller.has_line(self, line: u32) -> Bool {
-  @plan.sheet.script.any(mark => mark.point == Point { line })
-}

@@ -59,7 +59,7 @@ export fn Caller.new_take(edit self, line: u32) -> List<Int> fails Refusal {
   }
 
   start = Point { line }
-  if start != top and not @has_line(line) { fail :unknown_line }
+  if start != top and find_line(@plan.sheet.script, line) is none { fail :unknown_line }
   if @statuses.any(status => status.is_under_way()) { fail :movement_under_way }
   if @readings.any(reading => reading is not :resting(_)) { fail :machine_not_at_rest }
 
