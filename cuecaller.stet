@@ -12,14 +12,14 @@ part src/caller/actors, src/caller/crew, src/caller/movements, src/caller/takes
 part src/caller/calls, src/caller/decisions
 part src/caller/terms, src/caller/proofs
 
-import ./src/catch_up { Jump, skip_needless_cues }
+import ./src/catch_up { skip_needless_cues }
 import ./src/catch_up_rules {
   keeps_curtains_for_turns, keeps_floor_whole, keeps_scenes_set, keeps_turns_clear,
   status_after_skip,
 }
 import ./src/machinery { Movement, Reading, conflict, lift_out_of_position, rests_at }
 import ./src/plan { BadSheet, Plan }
-import ./src/prompter { Progress, Prompter, estimates_are_early, find_line, progress_to }
+import ./src/prompter { Jump, Progress, Prompter, estimates_are_early, find_line, progress_to }
 import ./src/reset { list_reset, settings_at }
 import ./src/reset_rules { clears_each_turn, is_reset_for, reaches_settings, setting_of }
 import ./src/rules {

@@ -11,15 +11,13 @@ import ./catch_up_rules {
 }
 import ./machinery { Reading, conflict, rests_at }
 import ./plan { Plan }
+import ./prompter { Jump }
 import ./rules { has_line_between, has_reached, is_pending, is_revolve }
 import ./sheet { Cue, Mark, Point, Sheet, floor_level }
 import ./sheet_rules {
   cues_are_in_order, marks_only_go_forward, scenes_are_in_order, script_is_in_order,
 }
 import ./status { SkipReason, Status }
-
-// Where the actors were before they skipped ahead, and the line that they've landed on.
-pub data Jump { from: Point, to: Point }
 
 // Skips the missed cues that the rest of the show can do without.
 pub fn skip_needless_cues(plan: Plan, edit statuses: [Status], readings: [Reading], jump: Jump) {
@@ -45,19 +43,16 @@ pub fn skip_needless_cues(plan: Plan, edit statuses: [Status], readings: [Readin
   claim keeps_turns_clear(plan.sheet, old statuses, statuses, readings)
   claim keeps_curtains_for_turns(plan.sheet, old statuses, statuses, readings)
 
-  skips_line = leaves_out_line(plan.sheet.script, jump)
+  (first, end) = missed_cues(plan, jump)
 
   // The turns are settled first, because those that are kept decide what the edge lifts and the
   // curtains have to do.
   for pass, is_turn in [true, false] {
-    for index, cue in plan.sheet.cues {
+    for index in first..end {
       invariant is_decided_up_to(plan.sheet, old statuses, statuses, readings, jump, pass, index)
 
-      if (plan.sheet.machines[cue.machine].kind is :revolve) != is_turn { continue }
-      if not (statuses[index].is_pending() and cue.point.is_before(jump.to)) { continue }
-
-      // A cue that was due already isn't missed if only beats were left out.
-      if not (skips_line or jump.from.is_before(cue.point)) { continue }
+      kind = plan.sheet.machines[plan.sheet.cues[index].machine].kind
+      if (kind is :revolve) != is_turn or not statuses[index].is_pending() { continue }
 
       proof later_cues_are_untouched(plan.sheet, old statuses, statuses, readings, jump, index)
       reason = reason_to_skip(plan, statuses, readings, jump, index) else continue
@@ -70,6 +65,20 @@ pub fn skip_needless_cues(plan: Plan, edit statuses: [Status], readings: [Readin
   proof skipping_does_no_harm(plan.sheet, old statuses, statuses, readings, jump)
 }
 
+// The number of the first cue that the jump misses, and of the first after those. The cues that
+// were due already are missed only if a line is left out, and not if only beats are.
+fn missed_cues(plan: Plan, jump: Jump) -> (Size, Size) {
+  claim result.0 <= result.1 <= plan.sheet.cues.size
+  claim every index, cue in plan.sheet.cues {
+    (result.0 <= index < result.1) == is_missed(plan.sheet, jump, cue.point)
+  }
+
+  cues = plan.sheet.cues
+  end = cues.partition_point(cue => cue.point.is_before(jump.to))
+  if leaves_out_line(plan.sheet.script, jump) { return (0, end) }
+  (cues[..end].partition_point(cue => not jump.from.is_before(cue.point)), end)
+}
+
 fn leaves_out_line(script: [Mark], jump: Jump) -> Bool {
   proved require script_is_in_order(script)
   claim result == has_line_between(script, jump.from, jump.to)
@@ -79,6 +88,7 @@ fn leaves_out_line(script: [Mark], jump: Jump) -> Bool {
   next_line is some(mark) and mark.point.is_before(jump.to)
 }
 
+// A missed cue is kept if it's needed, and its machine won't be at the target anyway.
 fn reason_to_skip(
   plan: Plan,
   statuses: [Status],
@@ -94,29 +104,45 @@ fn reason_to_skip(
   claim status_after_skip(plan.sheet, statuses, statuses, readings, jump, index)
     == if result is some(reason) { :skipped(reason) } else { statuses[index] }
 
-  cues = plan.sheet.cues
-  cue = cues[index]
+  cue = plan.sheet.cues[index]
+  next = next_move(plan, statuses, index)
+  until = plan.sheet.cues.get(next)?.point
 
-  // The machine would stay where this cue puts it until `next`.
-  var next = index + 1
-  while next < cues.size and (cues[next].machine != cue.machine or statuses[next].is_over()) {
-    next += 1
+  // If its machine's next movement is before the new line too, only a turn in between can need it.
+  is_replaced = until is some(point) and point.is_before(jump.to)
+  is_needed = if is_replaced {
+    prepares_turn(plan, statuses, index, next)
+  } else {
+    levels_lift(plan, cue)
+      or is_curtain_for_turns(plan, cue.machine)
+      or is_used(plan.sheet, cue.machine, jump.to, until)
   }
 
-  // The cues are in order, so `next` stands for all of the machine's later movements.
-  prove every point: Point {
-    is_replaced_before(plan.sheet, statuses, index, point)
-      == (next < cues.size and not has_reached(cues[next].point, point))
-  }
-
-  until = cues.get(next)?.point
-  if until is some(point) and point.is_before(jump.to) {
-    if not prepares_turn(plan, statuses, index, next) { return :superseded }
-  } else if not (is_needed_anyway(plan, cue) or is_used(plan.sheet, cue.machine, jump.to, until)) {
-    return :not_needed
+  if not is_needed {
+    return if is_replaced { :superseded } else { :not_needed }
   }
 
   if will_be_in_place(plan, statuses, readings, index) { :already_in_place } else { none }
+}
+
+// The next cue that will move this cue's machine, or the number of cues if none will.
+fn next_move(plan: Plan, statuses: [Status], index: Int) -> Int {
+  proved require 0 <= index < statuses.size and statuses.size == plan.sheet.cues.size
+
+  // The cues are in order, so that one stands for all of the machine's later movements.
+  claim every point: Point {
+    is_replaced_before(plan.sheet, statuses, index, point)
+      == (plan.sheet.cues.get(result) is some(later) and not has_reached(later.point, point))
+  }
+
+  cues = plan.sheet.cues
+  machine = cues[index].machine
+  var next = index + 1
+  while next < cues.size and (cues[next].machine != machine or statuses[next].is_over()) {
+    next += 1
+  }
+
+  next
 }
 
 // Whether a turn that's left between this cue and `next` needs it, to level an edge lift or to
@@ -141,20 +167,26 @@ fn prepares_turn(plan: Plan, statuses: [Status], index: Int, next: Int) -> Bool 
   false
 }
 
-// Whether the cue is needed whatever the scenes list, since it takes a lift to the floor, or moves
-// a curtain that clashes with a revolve.
-fn is_needed_anyway(plan: Plan, cue: Cue) -> Bool {
+// Whether the cue takes a lift exactly to the floor. That's needed whatever the scenes list, so
+// that a skip leaves no hole.
+fn levels_lift(plan: Plan, cue: Cue) -> Bool {
   proved require 0 <= cue.machine < plan.sheet.machines.size
 
+  plan.sheet.machines[cue.machine].kind is :lift | :edge_lift and cue.target == floor_level
+}
+
+// Whether the machine is a curtain that clashes with a revolve, which every scene counts as
+// listing. It goes through the clashes once, since asking `conflict` about each revolve would go
+// through them once for each, and that's slow in a large theatre.
+fn is_curtain_for_turns(plan: Plan, machine: Int) -> Bool {
+  proved require 0 <= machine < plan.sheet.machines.size
+
   machines = plan.sheet.machines
-  match machines[cue.machine].kind {
-    :lift | :edge_lift => cue.target == floor_level
-    :curtain => plan.sheet.clashes.any(
-      clash => (clash.first == cue.machine and machines.get(clash.second)?.kind == :revolve)
-        or (clash.second == cue.machine and machines.get(clash.first)?.kind == :revolve)
+  machines[machine].kind is :curtain
+    and plan.sheet.clashes.any(
+      clash => (clash.first == machine and machines.get(clash.second)?.kind == :revolve)
+        or (clash.second == machine and machines.get(clash.first)?.kind == :revolve)
     )
-    :revolve => false
-  }
 }
 
 // Whether a scene uses the machine anywhere from `place` to `until`, or to the end of the show.

@@ -1,8 +1,8 @@
 // The terms that the claims use for what a skip in the script keeps. Like those in rules.stet, they
 // don't call the code that they judge.
 
-import ./catch_up { Jump }
 import ./machinery { Reading }
+import ./prompter { Jump }
 import ./rules {
   has_line_between, has_reached, is_edge_lift, is_lift, is_near, is_pending, is_revolve, is_settled,
   must_be_apart,

@@ -13,6 +13,9 @@ import ./sheet_rules {
 // What a line or a beat did to the place in the script.
 pub type Progress = advanced | skipped_ahead | ignored
 
+// Where the actors were before they skipped ahead, and the line that they've landed on.
+pub data Jump { from: Point, to: Point }
+
 // The time that the actors take, as a percentage of the plan. It has a lower limit so that two
 // lines reported together can't put the whole show on standby.
 pub type Pace = Int where fastest_pace <= it <= slowest_pace
