@@ -7,7 +7,7 @@
 must not panic
 
 // This file has the types that the caller answers with. Each part says what it holds.
-part src/caller/state
+part src/caller/state, src/caller/skip_book
 part src/caller/actors, src/caller/crew, src/caller/movements, src/caller/takes
 part src/caller/calls, src/caller/decisions
 part src/caller/terms, src/caller/proofs

@@ -7,7 +7,7 @@ part catch_up_proofs
 import ./catch_up_rules {
   is_missed, is_needed_by_scene, is_needed_by_turn, is_replaced_before, is_scene_over, is_turn_left,
   keeps_curtains_for_turns, keeps_floor_whole, keeps_scenes_set, keeps_turns_clear, last_move,
-  status_after_skip, will_be_at, will_move,
+  notes_new_skips, status_after_skip, will_be_at, will_move,
 }
 import ./machinery { Reading, conflict, rests_at }
 import ./plan { Plan }
@@ -19,10 +19,20 @@ import ./sheet_rules {
 }
 import ./status { SkipReason, Status }
 
-// Skips the missed cues that the rest of the show can do without.
-pub fn skip_needless_cues(plan: Plan, edit statuses: [Status], readings: [Reading], jump: Jump) {
-  proved require statuses.size == plan.sheet.cues.size
+// Skips the missed cues that the rest of the show can do without, and notes the reason for each in
+// `to_announce`.
+pub fn skip_needless_cues(
+  plan: Plan,
+  edit statuses: [Status],
+  edit to_announce: [SkipReason?],
+  readings: [Reading],
+  jump: Jump,
+) {
+  proved require statuses.size == to_announce.size == plan.sheet.cues.size
   proved require readings.size == plan.sheet.machines.size
+
+  // **Once.** Each new skip is noted, and no other note changes.
+  claim notes_new_skips(old statuses, statuses, old to_announce, to_announce)
 
   // Only a missed cue is skipped, and nothing else changes.
   claim every index, was in old statuses {
@@ -50,6 +60,7 @@ pub fn skip_needless_cues(plan: Plan, edit statuses: [Status], readings: [Readin
   for pass, is_turn in [true, false] {
     for index in first..end {
       invariant is_decided_up_to(plan.sheet, old statuses, statuses, readings, jump, pass, index)
+      invariant notes_new_skips(old statuses, statuses, old to_announce, to_announce)
 
       kind = plan.sheet.machines[plan.sheet.cues[index].machine].kind
       if (kind is :revolve) != is_turn or not statuses[index].is_pending() { continue }
@@ -58,6 +69,7 @@ pub fn skip_needless_cues(plan: Plan, edit statuses: [Status], readings: [Readin
       reason = reason_to_skip(plan, statuses, readings, jump, index) else continue
       spec undecided = statuses
       statuses[index] = :skipped(reason)
+      to_announce[index] = reason
       proof decisions_stand(plan.sheet, old statuses, undecided, statuses, readings, jump, index)
     }
   }

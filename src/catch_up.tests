@@ -30,7 +30,8 @@ fn Show.jump_to(self, number: u32) -> List<SkipReason?> {
   for (index, reading) in @readings { readings[index] = reading }
 
   jump = Jump { from: @from, to: line(number) }
-  skip_needless_cues(Plan.new(sheet), edit statuses, readings, jump)
+  var to_announce: List<SkipReason?> = List.filled(@cues.size, none)
+  skip_needless_cues(Plan.new(sheet), edit statuses, edit to_announce, readings, jump)
   statuses.map(status => if status is :skipped(reason) { some(reason) } else { none })
 }
 

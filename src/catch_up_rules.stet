@@ -8,7 +8,7 @@ import ./rules {
   must_be_apart,
 }
 import ./sheet { Point, Position, Scene, Sheet, floor_level }
-import ./status { Status }
+import ./status { SkipReason, Status }
 
 // The cue will move this machine, or is moving it.
 pub spec fn will_move(sheet: Sheet, statuses: [Status], cue: Int, machine: Int) -> Bool {
@@ -139,6 +139,24 @@ pub spec fn status_after_skip(
     :skipped(:already_in_place)
   } else {
     was
+  }
+}
+
+// Each cue that has just been skipped has its reason as its note, and the other notes are as
+// before.
+pub spec fn notes_new_skips(
+  before: [Status],
+  after: [Status],
+  old_notes: [SkipReason?],
+  notes: [SkipReason?],
+) -> Bool {
+  before.size == after.size == old_notes.size == notes.size and every cue, status in after {
+    notes[cue]
+      == if status != before[cue] and status is :skipped(reason) {
+        some(reason)
+      } else {
+        old_notes[cue]
+      }
   }
 }
 

@@ -75,10 +75,13 @@ export fn Caller.report_line(edit self, now_ms: Millis, line: u32) -> Progress f
   progress = @prompter.hear_line(@plan.sheet.script, index, now_ms)
   if progress is :skipped_ahead {
     cue_count = @plan.sheet.cues.size
-    skip_needless_cues(@plan, edit @statuses[..cue_count], @readings, Jump {
-      from,
-      to: Point { line },
-    })
+    skip_needless_cues(
+      @plan,
+      edit @statuses[..cue_count],
+      edit @unannounced.open[..cue_count],
+      @readings,
+      Jump { from, to: Point { line } },
+    )
   }
 
   progress

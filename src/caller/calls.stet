@@ -48,18 +48,9 @@ export fn Caller.calls(edit self, now_ms: Millis) -> List<Call> {
     times(result, :go(cue)) == Int(not was_fired(was) and was_fired(@statuses[cue]))
   }
 
-  claim every cue, was in old @statuses {
-    @is_skip_announced[cue] == (was is :skipped(_))
-      and (@statuses[cue] is :skipped(_)) == (was is :skipped(_))
-  }
-
-  claim @owed_skips.is_empty()
   claim every skip: Skip {
-    times(result, :skip(skip))
-      == (old @owed_skips).count_of(skip) + Int(
-        old @statuses.get(skip.cue) == :skipped(skip.reason)
-          and not (old @is_skip_announced)[skip.cue]
-      )
+    times(result, :skip(skip)) == (old @unannounced).count_of(skip)
+      and @unannounced.count_of(skip) == 0
   }
 
   // **Warned.** A cue gets its standby as soon as it's time, and no sooner, and then stops waiting.
@@ -102,14 +93,37 @@ export fn Caller.calls(edit self, now_ms: Millis) -> List<Call> {
   @prompter.set_back(now_ms)
   @now_ms = now_ms
 
-  is_set = @begin_take_if_set()
+  begins_take = @begin_take_if_set()
+  if begins_take { @unannounced.turn_page(@statuses.size) }
   next = List.filled_by(@statuses.size, cue => @next_status(cue))
   proof if @phase is :playing { warnings_are_in_time(self) }
-  calls = in_order(@stops(), @owed_skips, @announcements(next), is_set)
-  @owed_skips.clear()
-  @is_skip_announced = next.map(status => status is :skipped(_))
+
+  calls = @in_order(@announcements(next), begins_take)
+  @unannounced.clear()
   @statuses = next
   calls
+}
+
+// When the stage is called set, every skip is on a page that has been turned. So operators are
+// stood down before that call, and warned for the new take after it.
+fn Caller.in_order(self, announcements: [Call], begins_take: Bool) -> List<Call> {
+  claim every machine: Int {
+    result.has(:stop(machine)) == (@must_stop(machine) or announcements.has(:stop(machine)))
+  }
+
+  claim every call: Call {
+    if call is not :stop(_) {
+      times(result, call)
+        == times(announcements, call)
+          + times_on(@unannounced.turned, call)
+          + Int(call is :stage_set and begins_take)
+    }
+  }
+
+  var calls = @stops()
+  announce_pages(@unannounced.turned, edit calls)
+  if begins_take { calls.push(:stage_set) }
+  calls + announcements
 }
 
 // Tells the crew how the cues' statuses are about to change.
@@ -141,42 +155,7 @@ fn Caller.announcement(self, cue: Int, next: Status) -> Call? {
     (:waiting, :standing_by) => :standby(cue)
     (:ready, :running) => :go(cue)
     (:ready_to_resume, :running) => :resume(cue)
-    (:skipped(reason), _) if not @is_skip_announced[cue] => :skip(Skip { cue, reason })
+    (:skipped(_), _) if @unannounced.open[cue] is some(reason) => :skip(Skip { cue, reason })
     else => none
   }
-}
-
-// Operators are stood down before the stage is called set, and warned for the new take after it.
-fn in_order(stops: [Call], owed: [Skip], announcements: [Call], is_set: Bool) -> List<Call> {
-  proved require every call in stops { call is :stop(_) }
-  claim every machine: Int {
-    result.has(:stop(machine)) == (stops.has(:stop(machine)) or announcements.has(:stop(machine)))
-  }
-
-  claim every call: Call {
-    if call is not :stop(_) {
-      times(result, call)
-        == times(announcements, call) + match call {
-          :skip(skip) => owed.count_of(skip)
-          :stage_set => Int(is_set)
-          else => 0
-        }
-    }
-  }
-
-  var calls = copy stops
-  for index, skip in owed {
-    invariant every call: Call {
-      times(calls, call)
-        == times(stops, call) + if call is :skip(each) { owed[..index].count_of(each) } else { 0 }
-    }
-
-    calls.push(:skip(skip))
-  }
-
-  if not is_set { return calls + announcements }
-
-  proof skips_and_others_add_up(announcements)
-  skips = announcements.filter(call => call is :skip(_))
-  calls + skips + [:stage_set] + announcements.filter(call => call is not :skip(_))
 }

@@ -69,7 +69,10 @@ export fn Caller.cut(edit self, cue: Int) fails Refusal {
   }
 
   match @status(cue) {
-    :waiting | :standing_by | :ready => @statuses[cue] = :skipped(:cut)
+    :waiting | :standing_by | :ready => {
+      @statuses[cue] = :skipped(:cut)
+      @unannounced.open[cue] = :cut
+    }
     :stopped | :ready_to_resume => {
       @statuses[cue] = :abandoned
 
@@ -95,8 +98,11 @@ export fn Caller.end_show(edit self) {
   claim @phase == if old @phase is :playing { :playing } else { :called_off }
 
   if @phase is :resetting(_) { @phase = :called_off }
-  for edit status in @statuses {
-    if status.is_pending() { status = :skipped(:show_ended) }
+  for cue, edit status in @statuses {
+    if status.is_pending() {
+      status = :skipped(:show_ended)
+      @unannounced.open[cue] = :show_ended
+    }
   }
 }
 

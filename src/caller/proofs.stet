@@ -10,18 +10,6 @@ pub proof fn conflicts_never_overlap(caller: Caller, first: Int, second: Int) {
   claim not must_be_apart(caller.plan.sheet, caller.machine_of(second), caller.machine_of(first))
 }
 
-proof fn skips_and_others_add_up(calls: [Call]) {
-  claim every call: Call {
-    times(calls.filter(each => each is :skip(_)), call)
-      == if call is :skip(_) { times(calls, call) } else { 0 }
-  }
-
-  claim every call: Call {
-    times(calls.filter(each => each is not :skip(_)), call)
-      == if call is :skip(_) { 0 } else { times(calls, call) }
-  }
-}
-
 proof fn warnings_are_in_time(caller: Caller) {
   require caller.phase is :playing
   claim every cue in 0..caller.plan.sheet.cues.size {

@@ -23,11 +23,8 @@ pub type Caller {
   // One for each of the sheet's cues, and then for each reset movement that has been listed.
   movements: List<Movement>,
   statuses: List<Status>,
-  // A skip that's in `owed_skips` counts as announced here.
-  is_skip_announced: List<Bool>,
-  // The skips that the next `calls` announces for a new take, which may have replaced their
-  // statuses.
-  owed_skips: List<Skip> = [],
+  // The skips that the next `calls` announces.
+  unannounced: SkipBook,
   // One for each machine.
   readings: List<Reading>,
   // Who works each machine now. The sheet only says who starts on it.
@@ -36,7 +33,7 @@ pub type Caller {
   phase: Phase = :playing,
   now_ms: Millis = 0,
 }
-  claim @movements.size == @statuses.size == @is_skip_announced.size
+  claim @movements.size == @statuses.size == @unannounced.open.size
   claim @movements.size >= @plan.sheet.cues.size
   claim every movement in @movements { 0 <= movement.machine < @plan.sheet.machines.size }
   claim every index, cue in @plan.sheet.cues {
@@ -47,6 +44,10 @@ pub type Caller {
   claim @worked_by.size == @plan.sheet.machines.size
   claim every operator in @worked_by { 0 <= operator < @plan.sheet.operators.size }
   claim @prompter.is_following(@plan.sheet.script)
+  // **Once.** A movement that can still be skipped has an empty slot, so no skip is written over.
+  claim every cue, slot in @unannounced.open {
+    if slot is some(reason) { @statuses[cue] == :skipped(reason) }
+  }
   // **Warned.** Nothing counts as heard later than the clock, so a wrong time that's far ahead
   // can't put off a standby once the clock is right again.
   claim @prompter.is_timed_by(@now_ms)
@@ -118,8 +119,13 @@ pub type Caller {
       if @statuses[cue] is :skipped(_) { @statuses[cue] == was }
     }
   }
+  // **Once.** Each new skip is to be announced once, and no earlier one is lost.
   claim every pub method except [calls, new_take] {
-    @is_skip_announced == old @is_skip_announced and @owed_skips == old @owed_skips
+    every skip: Skip {
+      skipped = Status.skipped(skip.reason)
+      is_new = @statuses.get(skip.cue) == skipped and (old @statuses).get(skip.cue) != skipped
+      @unannounced.count_of(skip) == (old @unannounced).count_of(skip) + Int(is_new)
+    }
   }
   // **Set.** Only `new_take` begins a reset, and only `calls` or the end of the show ends one.
   claim every pub method except [new_take, calls, end_show] { @phase == old @phase }
@@ -137,8 +143,7 @@ export fn Caller.new(sheet: Sheet) -> Caller fails BadSheet {
       and result.prompter.heard_ms() == 0
       and result.prompter.pace() == 100
       and result.statuses.all(status => status is :waiting)
-      and not result.is_skip_announced.has(true)
-      and result.owed_skips.is_empty()
+      and (every skip: Skip { result.unannounced.count_of(skip) == 0 })
       and result.phase is :playing
       and result.readings.all(reading => reading is :unknown)
   }
@@ -152,7 +157,7 @@ export fn Caller.new(sheet: Sheet) -> Caller fails BadSheet {
     plan: Plan.new(sheet),
     movements: sheet.cues.map(cue => Movement { machine: cue.machine, target: cue.target }),
     statuses: List.filled(sheet.cues.size, Status.waiting),
-    is_skip_announced: List.filled(sheet.cues.size, false),
+    unannounced: SkipBook { open: blank_page(sheet.cues.size) },
     readings: List.filled(sheet.machines.size, Reading.unknown),
     worked_by: sheet.machines.map(machine => machine.operator),
     prompter: Prompter.new(sheet.script),

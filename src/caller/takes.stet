@@ -32,13 +32,11 @@ export fn Caller.new_take(edit self, line: u32) -> List<Int> fails Refusal {
   // **Once.** No operator is left standing by, and no skip is lost or announced twice.
   claim if succeeds {
     every skip: Skip {
-      @owed_skips.count_of(skip)
-        == (old @owed_skips).count_of(skip) + Int((old self).is_owed_by_take(skip, Point { line }))
+      @unannounced.count_of(skip)
+        == (old @unannounced).count_of(skip) + Int(
+          skip.reason is :new_take and (old self).is_skipped_by_take(skip.cue, Point { line })
+        )
     }
-  }
-
-  claim if succeeds {
-    every cue, status in @statuses { @is_skip_announced[cue] == (status is :skipped(_)) }
   }
 
   // **Set.** The movements get new numbers, and bring each machine to its setting.
@@ -66,49 +64,24 @@ export fn Caller.new_take(edit self, line: u32) -> List<Int> fails Refusal {
   settings = settings_at(@plan, start)
   listed = list_reset(@plan.sheet, @readings, settings)
   first = @movements.size
-  statuses = List.filled_by(first, cue => @status_in_take(cue, start))
-    + List.filled(listed.size, Status.waiting)
+  for cue, edit status in @statuses {
+    starts_afresh =
+      @plan.sheet.cues.get(cue) is some(planned) and not planned.point.is_before(start)
 
-  @owed_skips += @skips_for_take(start)
-  @is_skip_announced = statuses.map(status => status is :skipped(_))
-  @statuses = statuses
-  @movements += listed
-  @phase = :resetting(Reset { line, settings, first })
-  List.filled_by(listed.size, index => first + index)
-}
-
-fn Caller.starts_afresh(self, cue: Int, start: Point) -> Bool {
-  @plan.sheet.cues.get(cue) is some(planned) and not planned.point.is_before(start)
-}
-
-fn Caller.status_in_take(self, cue: Int, start: Point) -> Status {
-  proved require 0 <= cue < @statuses.size
-
-  if @starts_afresh(cue, start) { return :waiting }
-  if @statuses[cue].is_pending() { :skipped(:new_take) } else { @statuses[cue] }
-}
-
-// The skips that the crew still has to hear of, when a take begins at `start`.
-fn Caller.skips_for_take(self, start: Point) -> List<Skip> {
-  claim every skip: Skip { result.count_of(skip) == Int(@is_owed_by_take(skip, start)) }
-
-  var skips = List<Skip>()
-  for cue, status in @statuses {
-    invariant every skip: Skip {
-      skips.count_of(skip) == Int(skip.cue < cue and @is_owed_by_take(skip, start))
+    // A cue that starts afresh is skipped too if its operator has to be stood down.
+    if status.is_pending() and not (starts_afresh and status is :waiting) {
+      status = :skipped(:new_take)
+      @unannounced.open[cue] = :new_take
     }
 
-    reason: SkipReason = match status {
-      :skipped(earlier) if not @is_skip_announced[cue] => earlier
-      :standing_by | :ready => :new_take
-      :waiting if not @starts_afresh(cue, start) => :new_take
-      else => continue
-    }
-
-    skips.push(Skip { cue, reason })
+    if starts_afresh { status = :waiting }
   }
 
-  skips
+  @movements += listed
+  @statuses.grow_by(listed.size, :waiting)
+  @unannounced.turn_page(@statuses.size)
+  @phase = :resetting(Reset { line, settings, first })
+  List.filled_by(listed.size, index => first + index)
 }
 
 // Ends the reset if no machine is awaited, and returns whether it did.

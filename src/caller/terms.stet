@@ -97,16 +97,11 @@ spec fn Caller.is_from(self, cue: Int, start: Point) -> Bool {
   @plan.sheet.cues.get(cue) is some(planned) and has_reached(planned.point, start)
 }
 
-// A take from `start` finds this skip unannounced, or else it drops the cue or stands it down.
-spec fn Caller.is_owed_by_take(self, skip: Skip, start: Point) -> Bool {
-  status = @statuses.get(skip.cue) else return false
-  if status is :skipped(reason) {
-    return reason == skip.reason and @is_skip_announced.get(skip.cue) == false
-  }
-
-  skip.reason is :new_take
+// A take from `start` drops this movement, or stands its operator down.
+spec fn Caller.is_skipped_by_take(self, cue: Int, start: Point) -> Bool {
+  @statuses.get(cue) is some(status)
     and is_pending(status)
-    and not (status is :waiting and @is_from(skip.cue, start))
+    and not (status is :waiting and @is_from(cue, start))
 }
 
 // The reset has the settings for its line, and the movements of earlier resets are over.
