@@ -24,7 +24,7 @@ import ./src/reset { list_reset, settings_at }
 import ./src/reset_rules { clears_each_turn, is_reset_for, reaches_settings, setting_of }
 import ./src/rules {
   edge_is_clear, has_line_between, has_mark, has_next_beat, has_reached, is_answered, is_lift_out,
-  is_near, is_next_beat, is_pending, is_resting_at, is_revolve, is_settled, is_under_way,
+  is_near, is_next_beat, is_over, is_pending, is_resting_at, is_revolve, is_under_way,
   must_be_apart, was_fired,
 }
 import ./src/sheet { Mark, Millis, Point, Position, Sheet, top }

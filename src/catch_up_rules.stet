@@ -4,7 +4,7 @@
 import ./machinery { Reading }
 import ./prompter { Jump }
 import ./rules {
-  has_line_between, has_reached, is_edge_lift, is_lift, is_near, is_pending, is_revolve, is_settled,
+  has_line_between, has_reached, is_edge_lift, is_lift, is_near, is_over, is_pending, is_revolve,
   must_be_apart,
 }
 import ./sheet { Point, Position, Scene, Sheet, floor_level }
@@ -15,7 +15,7 @@ pub spec fn will_move(sheet: Sheet, statuses: [Status], cue: Int, machine: Int) 
   0 <= cue < statuses.size
     and cue < sheet.cues.size
     and sheet.cues[cue].machine == machine
-    and not is_settled(statuses[cue])
+    and not is_over(statuses[cue])
 }
 
 // The last of the first `count` cues that will move this machine, or -1 if none will.

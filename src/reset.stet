@@ -66,13 +66,13 @@ pub fn list_reset(sheet: Sheet, readings: [Reading], settings: [Position]) -> Li
       to_floor.push(Movement { machine: index, target: floor_level })
     }
 
-    is_set = if goes_to_floor {
+    is_at_setting = if goes_to_floor {
       setting == floor_level
     } else {
       rests_at(machine, reading, setting)
     }
 
-    if not is_set { others.push(Movement { machine: index, target: setting }) }
+    if not is_at_setting { others.push(Movement { machine: index, target: setting }) }
   }
 
   list = to_floor + turns + others

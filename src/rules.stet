@@ -1,5 +1,6 @@
 // The terms that the claims are stated in. They repeat what the code works out, and don't call it,
-// so that one slip can't change both.
+// so that one slip can't change both. Where they share a name, the term is a plain function, as in
+// `is_over(status)`, and the code is a method, as in `status.is_over()`.
 
 import ./machinery { Reading }
 import ./sheet { Machine, Mark, Point, Position, Sheet }
@@ -11,11 +12,11 @@ pub spec fn was_fired(status: Status) -> Bool {
 
 pub spec fn is_answered(status: Status) -> Bool { status is :ready | :ready_to_resume }
 
-pub spec fn is_settled(status: Status) -> Bool { status is :done | :abandoned | :skipped(_) }
+pub spec fn is_over(status: Status) -> Bool { status is :done | :abandoned | :skipped(_) }
 
-pub spec fn is_pending(status: Status) -> Bool { not was_fired(status) and not is_settled(status) }
+pub spec fn is_pending(status: Status) -> Bool { not was_fired(status) and not is_over(status) }
 
-pub spec fn is_under_way(status: Status) -> Bool { was_fired(status) and not is_settled(status) }
+pub spec fn is_under_way(status: Status) -> Bool { was_fired(status) and not is_over(status) }
 
 pub spec fn has_reached(place: Point, point: Point) -> Bool {
   place.line > point.line or (place.line == point.line and place.beat >= point.beat)

@@ -45,12 +45,12 @@ static std::string describe(const cues::Caller &caller, const cues::Call &call) 
 
 // Runs one frame, and returns whether the stage was called set in it.
 static bool step(Simulator &stage) {
-  bool is_set = false;
+  bool is_stage_set = false;
   for (const cues::Call &call : stage.step()) {
     say(stage, "    " + describe(stage.caller, call));
-    is_set |= call.kind == cuecaller_Call_stage_set;
+    is_stage_set |= call.kind == cuecaller_Call_stage_set;
   }
-  return is_set;
+  return is_stage_set;
 }
 
 static void wait(Simulator &stage, uint32_t seconds) {

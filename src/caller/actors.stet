@@ -44,7 +44,7 @@ export fn Caller.report_line(edit self, now_ms: Millis, line: u32) -> Progress f
   claim if succeeds and result is not :skipped_ahead { @statuses == old @statuses }
   claim if not has_line_between(@plan.sheet.script, jump.from, jump.to) {
     every cue, was in old @statuses {
-      if (old self).has_come(cue) { @statuses[cue] == was }
+      if is_due(old self, cue) { @statuses[cue] == was }
     }
   }
 

@@ -67,7 +67,7 @@ export fn Caller.calls(edit self, now_ms: Millis) -> List<Call> {
   // reach it in less time than the operator asked for.
   claim every cue, status in @statuses {
     if status is :waiting {
-      not @has_come(cue) and (if @phase is :playing { @is_far_off(cue) })
+      not is_due(self, cue) and (if @phase is :playing { @is_far_off(cue) })
     }
   }
 

@@ -18,6 +18,7 @@ fn Caller.next_status(self, cue: Int) -> Status {
 
 fn Caller.is_due(self, cue: Int) -> Bool {
   proved require 0 <= cue < @statuses.size
+  claim result == is_due(self, cue)
 
   planned = @plan.sheet.cues.get(cue) else return true  // A reset movement is due at once.
   @phase is :playing and not @prompter.place().is_before(planned.point)

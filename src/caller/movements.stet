@@ -42,7 +42,7 @@ export fn Caller.report_position(edit self, machine: Int, position: Position, is
 export fn Caller.cut(edit self, cue: Int) fails Refusal {
   claim if not @has_cue(cue) {
     fails :unknown_cue
-  } else if old @statuses[cue] is :running or is_settled(old @statuses[cue]) {
+  } else if old @statuses[cue] is :running or is_over(old @statuses[cue]) {
     fails :too_late_to_cut
   } else {
     succeeds
@@ -125,7 +125,7 @@ export fn Caller.status(self, cue: Int) -> Status fails Refusal {
 export fn Caller.why_held(self, cue: Int) -> Hold? fails Refusal {
   claim if @has_cue(cue) { succeeds } else { fails :unknown_cue }
   claim if succeeds {
-    (result is none) == (@may_go(cue) or @statuses[cue] is :running or is_settled(@statuses[cue]))
+    (result is none) == (@may_go(cue) or @statuses[cue] is :running or is_over(@statuses[cue]))
   }
 
   claim if succeeds and result is some(hold) { @is_held_by(cue, hold) }

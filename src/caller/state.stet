@@ -56,13 +56,13 @@ pub type Caller {
   // one.
   claim every cue, status in @statuses {
     if @is_reset_movement(cue) {
-      @phase is not :playing or is_settled(status)
+      @phase is not :playing or is_over(status)
     } else {
-      @phase is :playing or status is :waiting or is_settled(status)
+      @phase is :playing or status is :waiting or is_over(status)
     }
   }
-  // **Apart.** A fired cue has nothing unsettled ahead of it that it conflicts with. So of two
-  // conflicting cues, at most one is ever under way.
+  // **Apart.** A fired cue has nothing ahead of it that it conflicts with and that isn't over. So
+  // of two conflicting cues, at most one is ever under way.
   claim every cue in 0..@statuses.size {
     if was_fired(@statuses[cue]) { @has_its_turn(cue) }
   }
@@ -100,14 +100,14 @@ pub type Caller {
   // **Apart.** A fired cue stays in the way until its machine arrives or it's cut.
   claim every pub method except [report_position, cut, new_take] {
     every cue, was in old @statuses {
-      if was_fired(was) { is_settled(@statuses[cue]) == is_settled(was) }
+      if was_fired(was) { is_over(@statuses[cue]) == is_over(was) }
     }
   }
   // **Once.** Only a new take makes a fired or skipped cue pending again.
   claim every pub method except [new_take] {
     every cue, was in old @statuses {
       (if was_fired(was) { was_fired(@statuses[cue]) })
-        and (if is_settled(was) { @statuses[cue] == was })
+        and (if is_over(was) { @statuses[cue] == was })
     }
   }
   claim every pub method except [calls, new_take] {

@@ -114,24 +114,24 @@ export fn Caller.waiting_for(self) -> List<Int> {
       machines.has(other) == (other < machine and @is_awaited(other))
     }
 
-    if not @is_set(reset, machine) { machines.push(machine) }
+    if @holds_up_reset(reset, machine) { machines.push(machine) }
   }
 
   machines
 }
 
-// Whether the reset is done with this machine.
-fn Caller.is_set(self, reset: Reset, machine: Int) -> Bool {
+// Whether "stage set" has to wait for this machine.
+fn Caller.holds_up_reset(self, reset: Reset, machine: Int) -> Bool {
   proved require @phase == :resetting(reset) and 0 <= machine < @readings.size
-  claim result == not @is_awaited(machine)
+  claim result == @is_awaited(machine)
 
   var was_cut = false
   for cue in reset.first..@movements.size {
     if @movements[cue].machine != machine { continue }
-    if not @statuses[cue].is_over() { return false }
+    if not @statuses[cue].is_over() { return true }
     if @statuses[cue] is :abandoned | :skipped(:cut) { was_cut = true }
   }
 
-  if was_cut { return @readings[machine] is :resting(_) }
-  rests_at(@plan.sheet.machines[machine], @readings[machine], reset.settings[machine])
+  if was_cut { return @readings[machine] is not :resting(_) }
+  not rests_at(@plan.sheet.machines[machine], @readings[machine], reset.settings[machine])
 }

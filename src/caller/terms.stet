@@ -1,4 +1,5 @@
-// The terms that the caller's claims use for its own state, on top of those in rules.stet.
+// The terms that the caller's claims use for its own state, on top of those in rules.stet. Like
+// those, they don't call the code that they judge.
 
 part of cuecaller
 
@@ -16,11 +17,11 @@ spec fn Caller.is_reset_movement(self, cue: Int) -> Bool {
 }
 
 // A reset movement is due at once, and one of the sheet's cues when the actors reach it in a take.
-spec fn Caller.has_come(self, cue: Int) -> Bool {
-  @is_reset_movement(cue)
-    or (@phase is :playing
-      and @plan.sheet.cues.get(cue) is some(planned)
-      and has_reached(@prompter.place(), planned.point))
+spec fn is_due(caller: Caller, cue: Int) -> Bool {
+  caller.is_reset_movement(cue)
+    or (caller.phase is :playing
+      and caller.plan.sheet.cues.get(cue) is some(planned)
+      and has_reached(caller.prompter.place(), planned.point))
 }
 
 // The sheet's cues have their order, and the reset movements have theirs.
@@ -32,7 +33,7 @@ spec fn Caller.has_its_turn(self, cue: Int) -> Bool {
   every earlier, status in @statuses {
     if @is_ahead_of(earlier, cue)
         and must_be_apart(@plan.sheet, @machine_of(cue), @machine_of(earlier)) {
-      is_settled(status)
+      is_over(status)
     }
   }
 }
@@ -44,7 +45,7 @@ spec fn Caller.warning_of(self, cue: Int) -> Int {
 // The cue is due, or the actors are expected there within its operator's warning time.
 spec fn Caller.is_time_to_warn(self, cue: Int, now_ms: Millis) -> Bool {
   @has_cue(cue)
-    and (@has_come(cue)
+    and (is_due(self, cue)
       or (@phase is :playing
         and @prompter.expected_ms(@plan.sheet.script, @plan.cue_times[cue], now_ms)
           <= now_ms + @warning_of(cue)))
@@ -62,7 +63,7 @@ spec fn Caller.is_far_off(self, cue: Int) -> Bool {
 spec fn Caller.may_go(self, cue: Int) -> Bool {
   0 <= cue < @statuses.size
     and is_answered(@statuses[cue])
-    and @has_come(cue)
+    and is_due(self, cue)
     and @has_its_turn(cue)
     and (if is_revolve(@plan.sheet, @machine_of(cue)) { edge_is_clear(@plan.sheet, @readings) })
     and every other, reading in @readings {
@@ -73,10 +74,10 @@ spec fn Caller.may_go(self, cue: Int) -> Bool {
 spec fn Caller.is_held_by(self, cue: Int, hold: Hold) -> Bool {
   machine = @machine_of(cue)
   @has_cue(cue) and match hold {
-    :not_due => not @has_come(cue)
+    :not_due => not is_due(self, cue)
     :unanswered => not is_answered(@statuses[cue])
     :behind_cue(earlier) => @is_ahead_of(earlier, cue)
-      and not is_settled(@statuses[earlier])
+      and not is_over(@statuses[earlier])
       and must_be_apart(@plan.sheet, machine, @machine_of(earlier))
     :lift_out(lift) =>
       is_revolve(@plan.sheet, machine) and is_lift_out(@plan.sheet, @readings, lift)
@@ -113,7 +114,7 @@ spec fn Caller.is_current(self, reset: Reset) -> Bool {
       setting == setting_of(@plan.sheet, machine, start)
     })
     and @plan.sheet.cues.size <= reset.first <= @statuses.size
-    and every cue in @plan.sheet.cues.size..reset.first { is_settled(@statuses[cue]) }
+    and every cue in @plan.sheet.cues.size..reset.first { is_over(@statuses[cue]) }
 }
 
 // One of this reset's movements of the machine was cut, before its go or after a stop.
@@ -128,7 +129,7 @@ spec fn Caller.is_awaited(self, machine: Int) -> Bool {
   :resetting(reset) = @phase else return false
   setting = reset.settings.get(machine) else return false
   if any cue, status in @statuses {
-    @is_reset_movement(cue) and @machine_of(cue) == machine and not is_settled(status)
+    @is_reset_movement(cue) and @machine_of(cue) == machine and not is_over(status)
   } {
     return true
   }
