@@ -1,6 +1,10 @@
 // Calls standbys and go signals for a kabuki stage's revolve, lifts and curtains. In each frame,
 // the host reports what has happened, then asks for `calls` and passes them to the crew.
 //
+// A movement is one of the sheet's cues or a reset movement, and is known by its number. The cues
+// come first. The exported names say `cue` for the number of either kind, and the rest of the code
+// says `number`, and keeps `cue` for the sheet's.
+//
 // A tag on a claim, such as **Once**, names the rule in NOTES.md that the claim is part of.
 
 // A panic would abort the host's process.
@@ -33,30 +37,31 @@ import ./src/status { SkipReason, Status }
 
 pub data Skip { cue: Int, reason: SkipReason }
 
-// Something to tell the crew.
+// Something to tell the crew. A movement is named by its number, whether it's a cue or part of a
+// reset.
 pub type Call =
-  // Warn this cue's operator, who answers by `report_ready`.
+  // Warn this movement's operator, who answers by `report_ready`.
   | standby(Int)
-  // Start this cue's movement.
+  // Start this movement.
   | go(Int)
   // Stop this revolve at once, since an edge lift is out of position. It's repeated for as long as
   // the revolve is reported moving. Its operator answers by `report_ready` when they can go on, and
   // only an answer since the last stop counts.
   | stop(Int)
-  // Carry on with this cue's movement, which was stopped.
+  // Carry on with this movement, which was stopped.
   | resume(Int)
-  // This cue won't go, so its operator can stand down.
+  // This movement won't go, so its operator can stand down.
   | skip(Skip)
   // The reset is over, so the actors can begin the take.
   | stage_set
 
-// Why a cue can't go yet.
+// Why a movement can't go yet.
 pub type Hold =
   // The actors haven't reached it, or the stage is being reset.
   | not_due
   // Its operator hasn't answered.
   | unanswered
-  // This earlier cue conflicts with it, and isn't over.
+  // This earlier movement conflicts with it, and isn't over.
   | behind_cue(Int)
   // This edge lift is out of position.
   | lift_out(Int)
@@ -72,7 +77,7 @@ pub type Refusal =
   | unknown_machine
   | wrong_operator
   | no_standby_yet
-  // Only a cue that's unfired or stopped can be cut.
+  // Only a movement that's unfired or stopped can be cut.
   | too_late_to_cut
   // A take can't begin while a movement is running or stopped.
   | movement_under_way

@@ -1,4 +1,4 @@
-// How far a cue has got.
+// How far a movement has got.
 
 must not panic
 
@@ -36,11 +36,11 @@ pub type Status =
   // It won't have a go in this take.
   | skipped(SkipReason)
 
-// Whether the cue has neither had its go nor been skipped.
+// Whether the movement has neither had its go nor been skipped.
 pub fn Status.is_pending(self) -> Bool { self is :waiting | :standing_by | :ready }
 
-// Whether the cue has had its go, and its machine hasn't arrived.
+// Whether the movement has had its go, and its machine hasn't arrived.
 pub fn Status.is_under_way(self) -> Bool { self is :running | :stopped | :ready_to_resume }
 
-// Whether the cue is out of the way for the rest of this take.
+// Whether the movement is out of the way for the rest of this take.
 pub fn Status.is_over(self) -> Bool { self is :done | :abandoned | :skipped(_) }

@@ -43,8 +43,8 @@ export fn Caller.report_line(edit self, now_ms: Millis, line: u32) -> Progress f
   // dropped beat costs them one that was due.
   claim if succeeds and result is not :skipped_ahead { @statuses == old @statuses }
   claim if not has_line_between(@plan.sheet.script, jump.from, jump.to) {
-    every cue, was in old @statuses {
-      if is_due(old self, cue) { @statuses[cue] == was }
+    every number, was in old @statuses {
+      if is_due(old self, number) { @statuses[number] == was }
     }
   }
 

@@ -12,40 +12,40 @@ export fn Caller.calls(edit self, now_ms: Millis) -> List<Call> {
   claim succeeds and @now_ms == now_ms
   claim every machine: Int { result.has(:stop(machine)) == (old self).must_stop(machine) }
   claim if not edge_is_clear(@plan.sheet, @readings) {
-    every cue, status in @statuses {
-      if is_revolve(@plan.sheet, @machine_of(cue)) { status is not :running }
+    every number, status in @statuses {
+      if is_revolve(@plan.sheet, @machine_of(number)) { status is not :running }
     }
   }
 
-  // **Answered, Reached, Apart, Not kept waiting.** A cue gets one go or resume if it may go, and
-  // none otherwise.
-  claim every cue: Int {
-    times(result, :go(cue)) == Int((old self).may_go(cue) and old @statuses[cue] is :ready)
+  // **Answered, Reached, Apart, Not kept waiting.** A movement gets one go or resume if it may go,
+  // and none otherwise.
+  claim every number: Int {
+    times(result, :go(number)) == Int((old self).may_go(number) and old @statuses[number] is :ready)
   }
 
-  claim every cue: Int {
-    times(result, :resume(cue))
-      == Int((old self).may_go(cue) and old @statuses[cue] is :ready_to_resume)
+  claim every number: Int {
+    times(result, :resume(number))
+      == Int((old self).may_go(number) and old @statuses[number] is :ready_to_resume)
   }
 
-  // **Answered.** Every stop leaves its revolve's cue unanswered, so a resume needs an answer that
-  // came after the last one. Nothing else here stops a cue or cancels an answer.
-  claim every cue, was in old @statuses {
-    if is_under_way(was) and result.has(:stop(@machine_of(cue))) {
-      @statuses[cue] is :stopped
-    } else if (old self).may_go(cue) {
-      @statuses[cue] is :running
+  // **Answered.** Every stop leaves its revolve's movement unanswered, so a resume needs an answer
+  // that came after the last one. Nothing else here stops a movement or cancels an answer.
+  claim every number, was in old @statuses {
+    if is_under_way(was) and result.has(:stop(@machine_of(number))) {
+      @statuses[number] is :stopped
+    } else if (old self).may_go(number) {
+      @statuses[number] is :running
     } else if was is :waiting {
-      @statuses[cue] is :waiting | :standing_by
+      @statuses[number] is :waiting | :standing_by
     } else {
-      @statuses[cue] == was
+      @statuses[number] == was
     }
   }
 
-  // **Once.** A cue is fired exactly when the crew is told. A skip is announced by the first
+  // **Once.** A movement is fired exactly when the crew is told. A skip is announced by the first
   // `calls` after it, and by no other.
-  claim every cue, was in old @statuses {
-    times(result, :go(cue)) == Int(not was_fired(was) and was_fired(@statuses[cue]))
+  claim every number, was in old @statuses {
+    times(result, :go(number)) == Int(not was_fired(was) and was_fired(@statuses[number]))
   }
 
   claim every skip: Skip {
@@ -53,21 +53,22 @@ export fn Caller.calls(edit self, now_ms: Millis) -> List<Call> {
       and @unannounced.count_of(skip) == 0
   }
 
-  // **Warned.** A cue gets its standby as soon as it's time, and no sooner, and then stops waiting.
-  claim every cue: Int {
-    times(result, :standby(cue))
-      == Int(@is_time_to_warn(cue, now_ms) and old @statuses[cue] is :waiting)
+  // **Warned.** A movement gets its standby as soon as it's time, and no sooner, and then stops
+  // waiting.
+  claim every number: Int {
+    times(result, :standby(number))
+      == Int(@is_time_to_warn(number, now_ms) and old @statuses[number] is :waiting)
   }
 
-  claim every cue, was in old @statuses {
-    times(result, :standby(cue)) == Int(was is :waiting and @statuses[cue] is not :waiting)
+  claim every number, was in old @statuses {
+    times(result, :standby(number)) == Int(was is :waiting and @statuses[number] is not :waiting)
   }
 
   // **Warned.** No operator is still unwarned when the actors reach their cue, or when they could
   // reach it in less time than the operator asked for.
-  claim every cue, status in @statuses {
+  claim every number, status in @statuses {
     if status is :waiting {
-      not is_due(self, cue) and (if @phase is :playing { @is_far_off(cue) })
+      not is_due(self, number) and (if @phase is :playing { @is_far_off(number) })
     }
   }
 
@@ -95,7 +96,7 @@ export fn Caller.calls(edit self, now_ms: Millis) -> List<Call> {
 
   begins_take = @begin_take_if_set()
   if begins_take { @unannounced.turn_page(@statuses.size) }
-  next = List.filled_by(@statuses.size, cue => @next_status(cue))
+  next = List.filled_by(@statuses.size, number => @next_status(number))
   proof if @phase is :playing { warnings_are_in_time(self) }
 
   calls = @in_order(@announcements(next), begins_take)
@@ -126,36 +127,40 @@ fn Caller.in_order(self, announcements: [Call], begins_take: Bool) -> List<Call>
   calls + announcements
 }
 
-// Tells the crew how the cues' statuses are about to change.
+// Tells the crew how the movements' statuses are about to change.
 fn Caller.announcements(self, next: [Status]) -> List<Call> {
   proved require next.size == @statuses.size
   claim every call: Call {
     times(result, call) == Int(
-      0 <= cue_of(call) < next.size and @announcement(cue_of(call), next[cue_of(call)]) == call
+      0 <= number_of(call) < next.size
+        and @announcement(number_of(call), next[number_of(call)]) == call
     )
   }
 
   var calls = List<Call>()
-  for cue, status in next {
+  for number, status in next {
     invariant every call: Call {
-      times(calls, call)
-        == Int(0 <= cue_of(call) < cue and @announcement(cue_of(call), next[cue_of(call)]) == call)
+      times(calls, call) == Int(
+        0 <= number_of(call) < number
+          and @announcement(number_of(call), next[number_of(call)]) == call
+      )
     }
 
-    if @announcement(cue, status) is some(call) { calls.push(call) }
+    if @announcement(number, status) is some(call) { calls.push(call) }
   }
 
   calls
 }
 
-fn Caller.announcement(self, cue: Int, next: Status) -> Call? {
-  proved require 0 <= cue < @statuses.size
+fn Caller.announcement(self, number: Int, next: Status) -> Call? {
+  proved require 0 <= number < @statuses.size
 
-  match (@statuses[cue], next) {
-    (:waiting, :standing_by) => :standby(cue)
-    (:ready, :running) => :go(cue)
-    (:ready_to_resume, :running) => :resume(cue)
-    (:skipped(_), _) if @unannounced.open[cue] is some(reason) => :skip(Skip { cue, reason })
+  match (@statuses[number], next) {
+    (:waiting, :standing_by) => :standby(number)
+    (:ready, :running) => :go(number)
+    (:ready_to_resume, :running) => :resume(number)
+    (:skipped(_), _) if @unannounced.open[number] is some(reason) =>
+      :skip(Skip { cue: number, reason })
     else => none
   }
 }

@@ -2,9 +2,9 @@
 
 part of cuecaller
 
-// An operator answers a cue's standby, or is ready to carry on after a stop.
+// An operator answers a movement's standby, or is ready to carry on after a stop.
 export fn Caller.report_ready(edit self, operator: Int, cue: Int) fails Refusal {
-  claim if not @has_cue(cue) {
+  claim if not @has_movement(cue) {
     fails :unknown_cue
   } else if operator != @operator_of(cue) {
     fails :wrong_operator
@@ -14,10 +14,11 @@ export fn Caller.report_ready(edit self, operator: Int, cue: Int) fails Refusal 
     succeeds
   }
 
-  // **Answered.** It answers only this cue, only for its own operator, and only if it was asked.
-  claim every index, was in old @statuses {
-    @statuses[index]
-      == if index != cue or operator != @operator_of(cue) {
+  // **Answered.** It answers only this movement, only for its own operator, and only if it was
+  // asked.
+  claim every number, was in old @statuses {
+    @statuses[number]
+      == if number != cue or operator != @operator_of(cue) {
         was
       } else {
         match was {
@@ -38,10 +39,10 @@ export fn Caller.report_ready(edit self, operator: Int, cue: Int) fails Refusal 
   }
 }
 
-// An operator takes back their answer. If the cue has had its go, they're saying that they've
-// stopped the movement, or never began it.
+// An operator takes back their answer. If the movement has had its go, they're saying that they've
+// stopped it, or never began it.
 export fn Caller.report_not_ready(edit self, operator: Int, cue: Int) fails Refusal {
-  claim if not @has_cue(cue) {
+  claim if not @has_movement(cue) {
     fails :unknown_cue
   } else if operator != @operator_of(cue) {
     fails :wrong_operator
@@ -53,9 +54,9 @@ export fn Caller.report_not_ready(edit self, operator: Int, cue: Int) fails Refu
     not is_answered(@statuses[cue]) and @statuses[cue] is not :running
   }
 
-  claim every index, was in old @statuses {
-    @statuses[index]
-      == if fails or index != cue {
+  claim every number, was in old @statuses {
+    @statuses[number]
+      == if fails or number != cue {
         was
       } else if is_under_way(was) {
         :stopped
@@ -74,8 +75,8 @@ export fn Caller.report_not_ready(edit self, operator: Int, cue: Int) fails Refu
   }
 }
 
-fn Caller.check_operator(self, operator: Int, cue: Int) fails Refusal {
-  machine = @movement(cue).machine
+fn Caller.check_operator(self, operator: Int, number: Int) fails Refusal {
+  machine = @movement(number).machine
   if @worked_by[machine] != operator { fail :wrong_operator }
 }
 
@@ -101,9 +102,9 @@ export fn Caller.hand_over(edit self, machine: Int, operator: Int) fails Refusal
   claim if old @worked_by.get(machine) == operator { self == old self }
 
   // The machine's standbys and answers lapse, and every other status stays.
-  claim every cue, was in old @statuses {
-    @statuses[cue]
-      == if @operator_of(cue) == (old self).operator_of(cue) {
+  claim every number, was in old @statuses {
+    @statuses[number]
+      == if @operator_of(number) == (old self).operator_of(number) {
         was
       } else if is_pending(was) {
         :waiting
@@ -115,9 +116,9 @@ export fn Caller.hand_over(edit self, machine: Int, operator: Int) fails Refusal
   }
 
   // **Answered, Warned.** Nobody is taken to have given another's answer, or had another's standby.
-  claim every cue, status in @statuses {
+  claim every number, status in @statuses {
     if is_answered(status) or status is :standing_by {
-      @operator_of(cue) == (old self).operator_of(cue)
+      @operator_of(number) == (old self).operator_of(number)
     }
   }
 
@@ -126,12 +127,12 @@ export fn Caller.hand_over(edit self, machine: Int, operator: Int) fails Refusal
   if operator == relieved { return }
 
   @worked_by[machine] = operator
-  for cue, movement in @movements {
+  for number, movement in @movements {
     if movement.machine != machine { continue }
 
-    match @statuses[cue] {
-      :standing_by | :ready => @statuses[cue] = :waiting
-      :ready_to_resume => @statuses[cue] = :stopped
+    match @statuses[number] {
+      :standing_by | :ready => @statuses[number] = :waiting
+      :ready_to_resume => @statuses[number] = :stopped
       :waiting | :running | :stopped | :done | :abandoned | :skipped(_) => {}
     }
   }

@@ -2,55 +2,55 @@
 
 part of cuecaller
 
-// Each cue is decided from the state before this frame's calls. Two that conflict can't both be
-// released, because the earlier one holds the later until it's over.
-fn Caller.next_status(self, cue: Int) -> Status {
-  proved require 0 <= cue < @statuses.size
+// Each movement is decided from the state before this frame's calls. Two that conflict can't both
+// be released, because the earlier one holds the later until it's over.
+fn Caller.next_status(self, number: Int) -> Status {
+  proved require 0 <= number < @statuses.size
 
-  match @statuses[cue] {
-    :waiting if @needs_warning(cue) => :standing_by
-    :ready | :ready_to_resume if @hold(cue) is none => :running
+  match @statuses[number] {
+    :waiting if @needs_warning(number) => :standing_by
+    :ready | :ready_to_resume if @hold(number) is none => :running
     // A stop that's repeated cancels any answer to the one before it.
-    :running | :ready_to_resume if @needs_stop(@movements[cue].machine) => :stopped
-    else => @statuses[cue]
+    :running | :ready_to_resume if @needs_stop(@movements[number].machine) => :stopped
+    else => @statuses[number]
   }
 }
 
-fn Caller.is_due(self, cue: Int) -> Bool {
-  proved require 0 <= cue < @statuses.size
-  claim result == is_due(self, cue)
+fn Caller.is_due(self, number: Int) -> Bool {
+  proved require 0 <= number < @statuses.size
+  claim result == is_due(self, number)
 
-  planned = @plan.sheet.cues.get(cue) else return true  // A reset movement is due at once.
+  planned = @plan.sheet.cues.get(number) else return true  // A reset movement is due at once.
   @phase is :playing and not @prompter.place().is_before(planned.point)
 }
 
-fn Caller.needs_warning(self, cue: Int) -> Bool {
-  proved require 0 <= cue < @statuses.size
-  claim result == @is_time_to_warn(cue, @now_ms)
+fn Caller.needs_warning(self, number: Int) -> Bool {
+  proved require 0 <= number < @statuses.size
+  claim result == @is_time_to_warn(number, @now_ms)
 
   sheet = @plan.sheet
-  if cue >= sheet.cues.size { return true }
+  if number >= sheet.cues.size { return true }
   if @phase is not :playing { return false }
 
-  operator = sheet.operators[@worked_by[sheet.cues[cue].machine]]
-  @is_due(cue)
-    or @prompter.ms_until(sheet.script, @plan.cue_times[cue], @now_ms) <= operator.warning_ms
+  operator = sheet.operators[@worked_by[sheet.cues[number].machine]]
+  @is_due(number)
+    or @prompter.ms_until(sheet.script, @plan.cue_times[number], @now_ms) <= operator.warning_ms
 }
 
-fn Caller.hold(self, cue: Int) -> Hold? {
-  proved require 0 <= cue < @statuses.size
-  claim (result is none) == @may_go(cue)
-  claim if result is some(hold) { @is_held_by(cue, hold) }
+fn Caller.hold(self, number: Int) -> Hold? {
+  proved require 0 <= number < @statuses.size
+  claim (result is none) == @may_go(number)
+  claim if result is some(hold) { @is_held_by(number, hold) }
 
-  if not @is_due(cue) { return :not_due }
-  if @statuses[cue] is not (:ready | :ready_to_resume) { return :unanswered }
+  if not @is_due(number) { return :not_due }
+  if @statuses[number] is not (:ready | :ready_to_resume) { return :unanswered }
 
   sheet = @plan.sheet
-  machine = @movements[cue].machine
+  machine = @movements[number].machine
 
   // A reset movement doesn't wait for the sheet's cues, which come after it.
-  first = if cue < sheet.cues.size { 0 } else { sheet.cues.size }
-  for earlier in first..cue {
+  first = if number < sheet.cues.size { 0 } else { sheet.cues.size }
+  for earlier in first..number {
     if not @statuses[earlier].is_over() and conflict(sheet, machine, @movements[earlier].machine) {
       return :behind_cue(earlier)
     }
@@ -98,16 +98,17 @@ fn Caller.needs_stop(self, machine: Int) -> Bool {
   proved require 0 <= machine < @readings.size
   claim result == @must_stop(machine)
 
-  // A revolve may be turned by hand with no cue, or have had a go and not have started yet.
-  @lift_in_way(machine) is not none and (@readings[machine] is :moving or @has_running_cue(machine))
+  // A revolve may be turned by hand, or have had a go and not have started yet.
+  @lift_in_way(machine) is not none
+    and (@readings[machine] is :moving or @has_running_movement(machine))
 }
 
-fn Caller.has_running_cue(self, machine: Int) -> Bool {
+fn Caller.has_running_movement(self, machine: Int) -> Bool {
   claim result
-    == any cue, status in @statuses { status is :running and @machine_of(cue) == machine }
+    == any number, status in @statuses { status is :running and @machine_of(number) == machine }
 
-  for cue, movement in @movements {
-    if movement.machine == machine and @statuses[cue] is :running { return true }
+  for number, movement in @movements {
+    if movement.machine == machine and @statuses[number] is :running { return true }
   }
 
   false

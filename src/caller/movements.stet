@@ -3,7 +3,7 @@
 part of cuecaller
 
 // Says where a machine is. The report stands until the next one, so report every machine in every
-// frame. A fired cue is done when its machine is reported at rest at the target.
+// frame. A fired movement is done when its machine is reported at rest at the target.
 export fn Caller.report_position(edit self, machine: Int, position: Position, is_moving: Bool)
     fails Refusal {
   claim if 0 <= machine < @readings.size { succeeds } else { fails :unknown_machine }
@@ -12,13 +12,13 @@ export fn Caller.report_position(edit self, machine: Int, position: Position, is
       == if index != machine { was } else if is_moving { :moving } else { :resting(position) }
   }
 
-  // **Apart.** A cue is done exactly when its own machine arrives.
-  claim every cue, was in old @statuses {
-    @statuses[cue]
+  // **Apart.** A movement is done exactly when its own machine arrives.
+  claim every number, was in old @statuses {
+    @statuses[number]
       == if is_under_way(was)
-          and @machine_of(cue) == machine
+          and @machine_of(number) == machine
           and not is_moving
-          and is_near(@plan.sheet.machines[machine], position, @movements[cue].target) {
+          and is_near(@plan.sheet.machines[machine], position, @movements[number].target) {
             :done
           } else {
             was
@@ -29,18 +29,18 @@ export fn Caller.report_position(edit self, machine: Int, position: Position, is
   reading: Reading = if is_moving { :moving } else { :resting(position) }
   @readings[machine] = reading
 
-  for cue, movement in @movements {
+  for number, movement in @movements {
     if movement.machine == machine
-        and @statuses[cue].is_under_way()
+        and @statuses[number].is_under_way()
         and rests_at(reported, reading, movement.target) {
-      @statuses[cue] = :done
+      @statuses[number] = :done
     }
   }
 }
 
-// The stage manager drops a cue, so that those behind it needn't wait for it.
+// The stage manager drops a movement, so that those behind it needn't wait for it.
 export fn Caller.cut(edit self, cue: Int) fails Refusal {
-  claim if not @has_cue(cue) {
+  claim if not @has_movement(cue) {
     fails :unknown_cue
   } else if old @statuses[cue] is :running or is_over(old @statuses[cue]) {
     fails :too_late_to_cut
@@ -48,17 +48,17 @@ export fn Caller.cut(edit self, cue: Int) fails Refusal {
     succeeds
   }
 
-  // **Apart.** A running cue can't be cut out of the way.
-  claim every index, was in old @statuses {
-    if index != cue or was is :running { @statuses[index] == was }
+  // **Apart.** A running movement can't be cut out of the way.
+  claim every number, was in old @statuses {
+    if number != cue or was is :running { @statuses[number] == was }
   }
 
-  // **Once.** A cue that has had its go is never listed as skipped.
+  // **Once.** A movement that has had its go is never listed as skipped.
   claim if succeeds {
     @statuses[cue] == if was_fired(old @statuses[cue]) { :abandoned } else { :skipped(:cut) }
   }
 
-  // **Apart.** An abandoned cue's machine has to be reported at rest again.
+  // **Apart.** An abandoned movement's machine has to be reported at rest again.
   claim every machine, was in old @readings {
     @readings[machine]
       == if succeeds and @statuses[cue] is :abandoned and machine == @machine_of(cue) {
@@ -85,45 +85,45 @@ export fn Caller.cut(edit self, cue: Int) fails Refusal {
   }
 }
 
-// Skips every cue and reset movement that hasn't been fired. Movements that are under way are still
+// Skips every cue and reset movement that hasn't been fired. Those that are under way are still
 // watched.
 export fn Caller.end_show(edit self) {
-  // **Once.** No cue is left over.
+  // **Once.** No movement is left over.
   claim every status in @statuses { was_fired(status) or status is :skipped(_) }
-  claim every cue, was in old @statuses {
-    @statuses[cue] == if is_pending(was) { :skipped(:show_ended) } else { was }
+  claim every number, was in old @statuses {
+    @statuses[number] == if is_pending(was) { :skipped(:show_ended) } else { was }
   }
 
   // **Set.** A reset is called off.
   claim @phase == if old @phase is :playing { :playing } else { :called_off }
 
   if @phase is :resetting(_) { @phase = :called_off }
-  for cue, edit status in @statuses {
+  for number, edit status in @statuses {
     if status.is_pending() {
       status = :skipped(:show_ended)
-      @unannounced.open[cue] = :show_ended
+      @unannounced.open[number] = :show_ended
     }
   }
 }
 
 // Which machine a cue or a reset movement moves, and where to.
 export fn Caller.movement(self, cue: Int) -> Movement fails Refusal {
-  claim if @has_cue(cue) { succeeds and result == @movements[cue] } else { fails :unknown_cue }
+  claim if @has_movement(cue) { succeeds and result == @movements[cue] } else { fails :unknown_cue }
 
   @movements.get(cue) else fail :unknown_cue
 }
 
-// How far a cue has got.
+// How far a movement has got.
 export fn Caller.status(self, cue: Int) -> Status fails Refusal {
-  claim if @has_cue(cue) { succeeds and result == @statuses[cue] } else { fails :unknown_cue }
+  claim if @has_movement(cue) { succeeds and result == @statuses[cue] } else { fails :unknown_cue }
 
   @statuses.get(cue) else fail :unknown_cue
 }
 
-// Says what's keeping a cue from going or resuming. It's none if nothing is, or the cue is running
+// Says what's keeping a movement from going or resuming. It's none if nothing is, or it's running
 // or over.
 export fn Caller.why_held(self, cue: Int) -> Hold? fails Refusal {
-  claim if @has_cue(cue) { succeeds } else { fails :unknown_cue }
+  claim if @has_movement(cue) { succeeds } else { fails :unknown_cue }
   claim if succeeds {
     (result is none) == (@may_go(cue) or @statuses[cue] is :running or is_over(@statuses[cue]))
   }

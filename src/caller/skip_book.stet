@@ -59,12 +59,12 @@ fn announce_page(page: [SkipReason?], edit calls: List<Call>) {
       == times(old calls, call) + Int(call is :skip(skip) and is_on_page(page, skip))
   }
 
-  for cue, slot in page {
+  for number, slot in page {
     invariant every call: Call {
       times(calls, call)
-        == times(old calls, call) + Int(call is :skip(skip) and is_on_page(page[..cue], skip))
+        == times(old calls, call) + Int(call is :skip(skip) and is_on_page(page[..number], skip))
     }
 
-    if slot is some(reason) { calls.push(:skip(Skip { cue, reason })) }
+    if slot is some(reason) { calls.push(:skip(Skip { cue: number, reason })) }
   }
 }

@@ -45,8 +45,8 @@ pub type Caller {
   claim every operator in @worked_by { 0 <= operator < @plan.sheet.operators.size }
   claim @prompter.is_following(@plan.sheet.script)
   // **Once.** A movement that can still be skipped has an empty slot, so no skip is written over.
-  claim every cue, slot in @unannounced.open {
-    if slot is some(reason) { @statuses[cue] == :skipped(reason) }
+  claim every number, slot in @unannounced.open {
+    if slot is some(reason) { @statuses[number] == :skipped(reason) }
   }
   // **Warned.** Nothing counts as heard later than the clock, so a wrong time that's far ahead
   // can't put off a standby once the clock is right again.
@@ -54,35 +54,35 @@ pub type Caller {
   claim if @phase is :resetting(reset) { @is_current(reset) }
   // **Set.** The sheet's cues aren't even on standby during a reset, and no reset movement outlasts
   // one.
-  claim every cue, status in @statuses {
-    if @is_reset_movement(cue) {
+  claim every number, status in @statuses {
+    if @is_reset_movement(number) {
       @phase is not :playing or is_over(status)
     } else {
       @phase is :playing or status is :waiting or is_over(status)
     }
   }
-  // **Apart.** A fired cue has nothing ahead of it that it conflicts with and that isn't over. So
-  // of two conflicting cues, at most one is ever under way.
-  claim every cue in 0..@statuses.size {
-    if was_fired(@statuses[cue]) { @has_its_turn(cue) }
+  // **Apart.** A fired movement has nothing ahead of it that it conflicts with and that isn't over.
+  // So of two conflicting movements, at most one is ever under way.
+  claim every number in 0..@statuses.size {
+    if was_fired(@statuses[number]) { @has_its_turn(number) }
   }
   claim every pub method {
     if fails { self == old self }
   }
   claim every pub method { @plan == old @plan }
   claim every pub method except [new_take] { @movements == old @movements }
-  // **Answered.** Only `calls` puts a cue on standby or sets it running.
+  // **Answered.** Only `calls` puts a movement on standby or sets it running.
   claim every pub method except [calls] {
-    every cue, was in old @statuses {
-      (if was_fired(@statuses[cue]) { was_fired(was) })
-        and (if @statuses[cue] is :running { was is :running })
-        and (if was is :waiting { @statuses[cue] is :waiting | :skipped(_) })
+    every number, was in old @statuses {
+      (if was_fired(@statuses[number]) { was_fired(was) })
+        and (if @statuses[number] is :running { was is :running })
+        and (if was is :waiting { @statuses[number] is :waiting | :skipped(_) })
     }
   }
   // **Answered.** Only `report_ready` answers one.
   claim every pub method except [report_ready] {
-    every cue, was in old @statuses {
-      if is_answered(@statuses[cue]) { @statuses[cue] == was }
+    every number, was in old @statuses {
+      if is_answered(@statuses[number]) { @statuses[number] == was }
     }
   }
   // **Reached.** Only a line, a beat or "stage set" changes the actors' place, their pace or the
@@ -97,26 +97,26 @@ pub type Caller {
       if was is :moving and (old self).must_stop(machine) { @must_stop(machine) }
     }
   }
-  // **Apart.** A fired cue stays in the way until its machine arrives or it's cut.
+  // **Apart.** A fired movement stays in the way until its machine arrives or it's cut.
   claim every pub method except [report_position, cut, new_take] {
-    every cue, was in old @statuses {
-      if was_fired(was) { is_over(@statuses[cue]) == is_over(was) }
+    every number, was in old @statuses {
+      if was_fired(was) { is_over(@statuses[number]) == is_over(was) }
     }
   }
-  // **Once.** Only a new take makes a fired or skipped cue pending again.
+  // **Once.** Only a new take makes a fired or skipped movement pending again.
   claim every pub method except [new_take] {
-    every cue, was in old @statuses {
-      (if was_fired(was) { was_fired(@statuses[cue]) })
-        and (if is_over(was) { @statuses[cue] == was })
+    every number, was in old @statuses {
+      (if was_fired(was) { was_fired(@statuses[number]) })
+        and (if is_over(was) { @statuses[number] == was })
     }
   }
   claim every pub method except [calls, new_take] {
-    every cue, was in old @statuses { was_fired(@statuses[cue]) == was_fired(was) }
+    every number, was in old @statuses { was_fired(@statuses[number]) == was_fired(was) }
   }
-  // **Once.** Only the actors, the stage manager or the end of the show can skip a cue.
+  // **Once.** Only the actors, the stage manager or the end of the show can skip a movement.
   claim every pub method except [report_line, cut, end_show, new_take] {
-    every cue, was in old @statuses {
-      if @statuses[cue] is :skipped(_) { @statuses[cue] == was }
+    every number, was in old @statuses {
+      if @statuses[number] is :skipped(_) { @statuses[number] == was }
     }
   }
   // **Once.** Each new skip is to be announced once, and no earlier one is lost.

@@ -17,9 +17,9 @@ export fn Caller.new_take(edit self, line: u32) -> List<Int> fails Refusal {
 
   // **Once, Answered.** Each cue from the line on starts afresh, and no other is left pending.
   claim if succeeds {
-    every cue, was in old @statuses {
-      @statuses[cue]
-        == if @is_from(cue, Point { line }) {
+    every number, was in old @statuses {
+      @statuses[number]
+        == if @is_from(number, Point { line }) {
           :waiting
         } else if is_pending(was) {
           :skipped(:new_take)
@@ -43,8 +43,9 @@ export fn Caller.new_take(edit self, line: u32) -> List<Int> fails Refusal {
   spec count = old @movements.size
   claim (old @movements).is_prefix_of(@movements)
   claim if succeeds {
-    result.size == @movements.size - count
-      and every index, cue in result { cue == count + index and @statuses[cue] is :waiting }
+    result.size == @movements.size - count and every index, number in result {
+      number == count + index and @statuses[number] is :waiting
+    }
   }
 
   claim if succeeds {
@@ -64,14 +65,14 @@ export fn Caller.new_take(edit self, line: u32) -> List<Int> fails Refusal {
   settings = settings_at(@plan, start)
   listed = list_reset(@plan.sheet, @readings, settings)
   first = @movements.size
-  for cue, edit status in @statuses {
+  for number, edit status in @statuses {
     starts_afresh =
-      @plan.sheet.cues.get(cue) is some(planned) and not planned.point.is_before(start)
+      @plan.sheet.cues.get(number) is some(planned) and not planned.point.is_before(start)
 
     // A cue that starts afresh is skipped too if its operator has to be stood down.
     if status.is_pending() and not (starts_afresh and status is :waiting) {
       status = :skipped(:new_take)
-      @unannounced.open[cue] = :new_take
+      @unannounced.open[number] = :new_take
     }
 
     if starts_afresh { status = :waiting }
@@ -126,10 +127,10 @@ fn Caller.holds_up_reset(self, reset: Reset, machine: Int) -> Bool {
   claim result == @is_awaited(machine)
 
   var was_cut = false
-  for cue in reset.first..@movements.size {
-    if @movements[cue].machine != machine { continue }
-    if not @statuses[cue].is_over() { return true }
-    if @statuses[cue] is :abandoned | :skipped(:cut) { was_cut = true }
+  for number in reset.first..@movements.size {
+    if @movements[number].machine != machine { continue }
+    if not @statuses[number].is_over() { return true }
+    if @statuses[number] is :abandoned | :skipped(:cut) { was_cut = true }
   }
 
   if was_cut { return @readings[machine] is not :resting(_) }
