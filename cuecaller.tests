@@ -1,4 +1,4 @@
-import ./src/samples { cue, curtain, edge_lift, line, revolve, sheet_with, skipped, trap }
+import ./src/samples { cue, curtain, edge_lift, line, revolve, sheet_with, skipped, suppon }
 import ./src/sheet { Clash, Cue }
 
 // Starts a show with every machine at rest at 0.
@@ -24,8 +24,8 @@ fn answered(sheet: Sheet) -> Caller {
 }
 
 test "a cue is warned, answered, fired on its line and done on arrival" {
-  var caller = start(sheet_with([cue(2, trap, -900)]))
-  expect caller.movement(0) == Movement { machine: trap, target: -900 }
+  var caller = start(sheet_with([cue(2, suppon, -900)]))
+  expect caller.movement(0) == Movement { machine: suppon, target: -900 }
   expect caller.calls(4999) == []
   expect caller.calls(5000) == [:standby(0)]
   caller.answer(0)
@@ -35,11 +35,11 @@ test "a cue is warned, answered, fired on its line and done on arrival" {
   _ = caller.report_line(26_000, 2)
   expect caller.call() == [:go(0)]
   caller.answer(0)
-  caller.report_position(trap, -900, true)
-  caller.report_position(trap, -800, false)
+  caller.report_position(suppon, -900, true)
+  caller.report_position(suppon, -800, false)
   caller.report_position(curtain, -900, false)
   expect caller.call() == [] and caller.status(0) == :running and caller.why_held(0) is none
-  caller.report_position(trap, -898, false)
+  caller.report_position(suppon, -898, false)
   expect caller.call() == [] and caller.status(0) == :done
 }
 
@@ -53,11 +53,11 @@ test "a cue on a beat waits for that beat" {
 }
 
 test "each operator gets their own warning, whether the actors rush or drag" {
-  var sheet = sheet_with([cue(9, trap, -900), cue(9, curtain, 100)])
+  var sheet = sheet_with([cue(9, suppon, -900), cue(9, curtain, 100)])
   sheet.operators[curtain].warning_ms = 4000
 
   // Standbys come early when the actors drag, since they might go back to the planned pace.
-  (seconds_per_line, trap_warning, curtain_warning): (u32, u32, u32) =
+  (seconds_per_line, suppon_warning, curtain_warning): (u32, u32, u32) =
     each((5, 15, 4), (10, 15, 4), (25, 45, 19))
 
   var caller = start(sheet), warnings = List<(Call, u32)>()
@@ -67,7 +67,7 @@ test "each operator gets their own warning, whether the actors rush or drag" {
     for call in caller.calls(now_ms) { warnings.push((call, 9 * seconds_per_line - second)) }
   }
 
-  expect warnings == [(:standby(0), trap_warning), (:standby(1), curtain_warning)]
+  expect warnings == [(:standby(0), suppon_warning), (:standby(1), curtain_warning)]
   expect caller.pace_percent() == seconds_per_line * 10
 }
 
@@ -86,8 +86,8 @@ test "two short hesitations don't put off the standby for a cue after a long pas
 }
 
 test "only its own operator's answer to a standby releases a cue" {
-  var caller = start(sheet_with([cue(1, trap, -900)]))
-  expect caller.report_ready(trap, 0) fails :no_standby_yet
+  var caller = start(sheet_with([cue(1, suppon, -900)]))
+  expect caller.report_ready(suppon, 0) fails :no_standby_yet
   caller.speak(1)
   expect caller.call() == [:standby(0)]
   expect caller.report_ready(curtain, 0) fails :wrong_operator
@@ -97,7 +97,8 @@ test "only its own operator's answer to a standby releases a cue" {
 }
 
 test "conflicting cues go one after the other, and others go together" {
-  var caller = answered(sheet_with([cue(1, revolve, 90), cue(1, edge_lift, -900), cue(1, trap, 9)]))
+  var caller =
+    answered(sheet_with([cue(1, revolve, 90), cue(1, edge_lift, -900), cue(1, suppon, 9)]))
   expect caller.call() == [:go(0), :go(2)]
   expect caller.call() == [] and caller.why_held(1) == :behind_cue(0)
   caller.report_position(revolve, 90, false)
@@ -139,7 +140,7 @@ test "a machine that has never been reported isn't taken to be safe" {
 }
 
 test "a turn is stopped when an edge lift slips, and resumes after a new answer" {
-  var caller = answered(sheet_with([cue(1, revolve, 90), cue(1, trap, -900)]))
+  var caller = answered(sheet_with([cue(1, revolve, 90), cue(1, suppon, -900)]))
   expect caller.call() == [:go(0), :go(1)]
   caller.report_position(revolve, 30, true)
   expect caller.call() == []
@@ -213,7 +214,7 @@ test "a turn by hand is stopped too" {
 
 test "an operator can take back an answer, before or after the go" {
   var caller = answered(sheet_with([cue(1, edge_lift, -900), cue(1, edge_lift, 0)]))
-  expect caller.report_not_ready(trap, 0) fails :wrong_operator
+  expect caller.report_not_ready(suppon, 0) fails :wrong_operator
   caller.report_not_ready(edge_lift, 0)
   expect caller.call() == [] and caller.status(0) == :standing_by
   caller.answer(0)
@@ -229,7 +230,7 @@ test "an operator can take back an answer, before or after the go" {
 }
 
 test "a cut cue is announced once, and frees the one behind it" {
-  var caller = answered(sheet_with([cue(1, trap, -900), cue(1, trap, -400)]))
+  var caller = answered(sheet_with([cue(1, suppon, -900), cue(1, suppon, -400)]))
   caller.cut(0)
   caller.answer(0)
   expect caller.call() == [skipped(0, :cut), :go(1)] and caller.call() == []
@@ -274,7 +275,7 @@ test "a moving revolve is still told to stop after its cue is cut" {
 }
 
 test "the end of the show skips what's left, and still watches a turn" {
-  var caller = start(sheet_with([cue(0, revolve, 90), cue(1, trap, 9), cue(9, curtain, 100)]))
+  var caller = start(sheet_with([cue(0, revolve, 90), cue(1, suppon, 9), cue(9, curtain, 100)]))
   expect caller.call() == [:standby(0), :standby(1)]
   for index in 0..2 { caller.answer(index) }
   expect caller.call() == [:go(0)]
@@ -306,13 +307,13 @@ test "after a skip, what's still needed is warned, answered and run in order" {
 }
 
 test "late cues all run if the actors skip nothing" {
-  var caller = answered(sheet_with([cue(1, trap, -900), cue(1, trap, 0)]))
+  var caller = answered(sheet_with([cue(1, suppon, -900), cue(1, suppon, 0)]))
   caller.speak(2)
   expect caller.call() == [:go(0)]
 }
 
 test "a bad request is refused, and changes nothing" {
-  var caller = start(sheet_with([cue(1, trap, -900)]))
+  var caller = start(sheet_with([cue(1, suppon, -900)]))
   _ = caller.calls(1000)
   before = copy caller
   expect caller.report_line(999, 1) fails :clock_went_back
@@ -321,13 +322,13 @@ test "a bad request is refused, and changes nothing" {
   expect caller.report_position(each(-1, 4), 0, false) fails :unknown_machine
   for stranger in [-1, 4] {
     expect caller.who_works(stranger) fails :unknown_machine
-    expect caller.hand_over(stranger, trap) fails :unknown_machine
-    expect caller.hand_over(trap, stranger) fails :unknown_operator
+    expect caller.hand_over(stranger, suppon) fails :unknown_machine
+    expect caller.hand_over(suppon, stranger) fails :unknown_operator
   }
 
   unknown = each(-1, 1)
-  expect caller.report_ready(trap, unknown) fails :unknown_cue
-  expect caller.report_not_ready(trap, unknown) fails :unknown_cue
+  expect caller.report_ready(suppon, unknown) fails :unknown_cue
+  expect caller.report_not_ready(suppon, unknown) fails :unknown_cue
   expect caller.cut(unknown) fails :unknown_cue
   expect caller.movement(unknown) fails :unknown_cue
   expect caller.status(unknown) fails :unknown_cue
@@ -338,15 +339,16 @@ test "a bad request is refused, and changes nothing" {
 // The cues are done, abandoned, skipped, running, ready, standing by and waiting, in that order.
 fn midway() -> Caller {
   targets: List<Position> = [1000, 2000, 3000, 4000, 5000, 6000]
-  var caller = start(sheet_with(targets.map(target => cue(0, trap, target)) + [cue(9, trap, 0)]))
+  var caller =
+    start(sheet_with(targets.map(target => cue(0, suppon, target)) + [cue(9, suppon, 0)]))
   _ = caller.call()
   for index in 0..5 { caller.answer(index) }
   expect caller.call() == [:go(0)]
-  caller.report_position(trap, 1000, false)
+  caller.report_position(suppon, 1000, false)
   expect caller.call() == [:go(1)]
-  caller.report_not_ready(trap, 1)
+  caller.report_not_ready(suppon, 1)
   for index in [1, 2] { caller.cut(index) }
-  caller.report_position(trap, 1500, false)
+  caller.report_position(suppon, 1500, false)
   expect caller.call() == [skipped(2, :cut), :go(3)]
   caller
 }
@@ -361,37 +363,37 @@ test "a request from the wrong operator, too early or too late changes nothing" 
     }
   }
 
-  expect caller.report_ready(trap, 6) fails :no_standby_yet
+  expect caller.report_ready(suppon, 6) fails :no_standby_yet
   for index in 0..4 { expect caller.cut(index) fails :too_late_to_cut }
   expect caller == before
 }
 
 test "a take is refused until nothing is under way and every machine rests" {
-  var caller = answered(sheet_with([cue(1, trap, -900)]))
+  var caller = answered(sheet_with([cue(1, suppon, -900)]))
   expect caller.call() == [:go(0)]
   expect caller.new_take(13) fails :unknown_line
   expect caller.new_take(1) fails :movement_under_way
-  caller.report_not_ready(trap, 0)
+  caller.report_not_ready(suppon, 0)
   expect caller.new_take(1) fails :movement_under_way
   caller.answer(0)
   expect caller.new_take(1) fails :movement_under_way
 
   caller.cut(0)
   expect caller.new_take(1) fails :machine_not_at_rest
-  caller.report_position(trap, -400, true)
+  caller.report_position(suppon, -400, true)
   before = copy caller
   expect caller.new_take(1) fails :machine_not_at_rest and caller == before
-  caller.report_position(trap, -400, false)
+  caller.report_position(suppon, -400, false)
   expect caller.new_take(1) == [1] and caller.status(0) == :waiting
 }
 
 test "a take starts every cue from its line afresh, and stands down those that were warned" {
   var caller = midway()
-  caller.report_position(trap, 4000, false)
-  expect caller.new_take(0) == [7] and caller.movement(7) == Movement { machine: trap, target: 0 }
+  caller.report_position(suppon, 4000, false)
+  expect caller.new_take(0) == [7] and caller.movement(7) == Movement { machine: suppon, target: 0 }
   for index in 0..7 {
     expect caller.status(index) == :waiting and caller.why_held(index) == :not_due
-    expect caller.report_ready(trap, index) fails :no_standby_yet
+    expect caller.report_ready(suppon, index) fails :no_standby_yet
   }
 
   expect caller.call() == [skipped(4, :new_take), skipped(5, :new_take), :standby(7)]
@@ -399,7 +401,7 @@ test "a take starts every cue from its line afresh, and stands down those that w
 
 test "a take skips what's pending before its line, and leaves what's over" {
   var caller = midway()
-  caller.report_position(trap, 4000, false)
+  caller.report_position(suppon, 4000, false)
   expect caller.new_take(10) == [7]
   expect caller.call() == [4, 5, 6].map(index => skipped(index, :new_take)) + [:standby(7)]
   expect [0, 1, 2].map(index => caller.status(index)) == [:done, :abandoned, :skipped(:cut)]
@@ -407,7 +409,7 @@ test "a take skips what's pending before its line, and leaves what's over" {
 }
 
 test "takes that follow each other lose no skip, and reuse no number" {
-  var caller = answered(sheet_with([cue(1, trap, -900), cue(1, curtain, 100)]))
+  var caller = answered(sheet_with([cue(1, suppon, -900), cue(1, curtain, 100)]))
   caller.cut(1)
   expect caller.new_take(1) == []
   expect caller.new_take(2) == [2, 3]
@@ -439,7 +441,7 @@ test "reset movements are answered and held as cues are, in their own order" {
 }
 
 test "during a reset, lines and beats are ignored, and the sheet's cues wait" {
-  var caller = start(sheet_with([cue(1, trap, -900), cue(4, curtain, 100)]))
+  var caller = start(sheet_with([cue(1, suppon, -900), cue(4, curtain, 100)]))
   expect caller.new_take(4) == [2]
   expect caller.report_line(40_000, 4) == :ignored and caller.report_beat(42_000) == :ignored
   expect caller.report_line(42_000, each(0, 13)) fails :unknown_line
@@ -449,51 +451,51 @@ test "during a reset, lines and beats are ignored, and the sheet's cues wait" {
 
 test "each machine starts with the sheet's operator" {
   var sheet = sheet_with([])
-  sheet.machines[revolve].operator = trap
+  sheet.machines[revolve].operator = suppon
   caller = Caller.new(sheet)
-  expect [revolve, edge_lift, trap, curtain].map(machine => caller.who_works(machine))
-    == [trap, edge_lift, trap, curtain]
+  expect [revolve, edge_lift, suppon, curtain].map(machine => caller.who_works(machine))
+    == [suppon, edge_lift, suppon, curtain]
 }
 
 test "a hand-over takes back the machine's standbys and answers, and its movement carries on" {
   var caller = midway()
   before = copy caller
-  caller.hand_over(trap, trap)
+  caller.hand_over(suppon, suppon)
   expect caller == before
-  caller.hand_over(revolve, trap)
+  caller.hand_over(revolve, suppon)
   expect caller.statuses == before.statuses
 
-  caller.hand_over(trap, curtain)
-  expect caller.worked_by == [trap, edge_lift, curtain, curtain]
+  caller.hand_over(suppon, curtain)
+  expect caller.worked_by == [suppon, edge_lift, curtain, curtain]
   expect caller.statuses
     == [:done, :abandoned, :skipped(:cut), :running, :waiting, :waiting, :waiting]
   expect caller.call() == [:standby(4), :standby(5)]
 }
 
 test "a cue that the old operator answered waits for the relief's standby and answer" {
-  var caller = answered(sheet_with([cue(1, trap, -900), cue(1, curtain, 100)]))
-  caller.hand_over(trap, curtain)
+  var caller = answered(sheet_with([cue(1, suppon, -900), cue(1, curtain, 100)]))
+  caller.hand_over(suppon, curtain)
   expect caller.report_ready(curtain, 0) fails :no_standby_yet
   expect caller.call() == [:standby(0), :go(1)]
-  expect caller.report_ready(trap, 0) fails :wrong_operator
+  expect caller.report_ready(suppon, 0) fails :wrong_operator
   expect caller.call() == [] and caller.why_held(0) == :unanswered
   caller.report_ready(curtain, 0)
   expect caller.call() == [:go(0)]
 }
 
 test "a relief's standby comes at their own warning time, even if the old operator had one" {
-  var sheet = sheet_with([cue(2, trap, -900)])
+  var sheet = sheet_with([cue(2, suppon, -900)])
   sheet.operators[curtain].warning_ms = 4000
   var caller = start(sheet)
   expect caller.calls(5000) == [:standby(0)]
-  caller.hand_over(trap, curtain)
+  caller.hand_over(suppon, curtain)
   _ = caller.report_line(10_000, 1)
   expect caller.calls(15_999) == [] and caller.calls(16_000) == [:standby(0)]
 }
 
 test "a machine that's handed straight back has to be answered for again" {
-  var caller = answered(sheet_with([cue(1, trap, -900)]))
-  for operator in [curtain, trap] { caller.hand_over(trap, operator) }
+  var caller = answered(sheet_with([cue(1, suppon, -900)]))
+  for operator in [curtain, suppon] { caller.hand_over(suppon, operator) }
   expect caller.call() == [:standby(0)] and caller.call() == []
 }
 
@@ -501,10 +503,10 @@ test "only the relief can stop a running movement, or have a stopped one resume"
   var caller = answered(sheet_with([cue(1, revolve, 90)]))
   expect caller.call() == [:go(0)]
   if each(true, false) { caller.end_show() }
-  caller.hand_over(revolve, trap)
+  caller.hand_over(revolve, suppon)
   expect caller.report_not_ready(revolve, 0) fails :wrong_operator
-  caller.report_not_ready(trap, 0)
-  caller.report_ready(trap, 0)
+  caller.report_not_ready(suppon, 0)
+  caller.report_ready(suppon, 0)
 
   caller.hand_over(revolve, curtain)
   expect caller.call() == [] and caller.why_held(0) == :unanswered
@@ -513,14 +515,14 @@ test "only the relief can stop a running movement, or have a stopped one resume"
 }
 
 test "a reset movement that changes hands is called again, and the stage isn't set without it" {
-  var caller = start(sheet_with([cue(1, trap, -900)]))
+  var caller = start(sheet_with([cue(1, suppon, -900)]))
   expect caller.new_take(2) == [1]
   _ = caller.call()
   caller.answer(1)
-  caller.hand_over(trap, curtain)
-  expect caller.call() == [:standby(1)] and caller.waiting_for() == [trap]
+  caller.hand_over(suppon, curtain)
+  expect caller.call() == [:standby(1)] and caller.waiting_for() == [suppon]
   caller.report_ready(curtain, 1)
   expect caller.call() == [:go(1)]
-  caller.report_position(trap, -900, false)
+  caller.report_position(suppon, -900, false)
   expect caller.call() == [:stage_set]
 }

@@ -1,4 +1,4 @@
-import ./samples { cue, curtain, edge_lift, line, revolve, sheet_with, trap }
+import ./samples { cue, curtain, edge_lift, line, revolve, sheet_with, suppon }
 import ./sheet { Clash, Cue, Machine, Scene, top }
 
 const inner_revolve = 4
@@ -7,7 +7,7 @@ const inner_revolve = 4
 // four machines.
 type Show {
   cues: List<Cue>,
-  second_uses: List<Int> = [revolve, edge_lift, trap, curtain],
+  second_uses: List<Int> = [revolve, edge_lift, suppon, curtain],
   third_uses: List<Int> = [],
   clashes: List<Clash> = [],
   // Where the actors are before they jump.
@@ -36,28 +36,28 @@ fn Show.jump_to(self, number: u32) -> List<SkipReason?> {
 }
 
 test "only a machine's last missed movement is kept" {
-  show = Show { cues: [cue(1, trap, -900), cue(2, revolve, 90), cue(3, trap, -400)] }
+  show = Show { cues: [cue(1, suppon, -900), cue(2, revolve, 90), cue(3, suppon, -400)] }
   expect show.jump_to(5) == [:superseded, none, none]
 }
 
 test "a movement that no remaining scene uses is skipped" {
-  show = Show { cues: [cue(1, trap, -900), cue(2, revolve, 90)], second_uses: [revolve] }
+  show = Show { cues: [cue(1, suppon, -900), cue(2, revolve, 90)], second_uses: [revolve] }
   expect show.jump_to(4) == [none, none]
   expect show.jump_to(5) == [:not_needed, none]
   expect show.jump_to(9) == [:not_needed, :not_needed]
 }
 
 test "a movement is kept for a later scene, unless the machine is moved again before it" {
-  show = Show { cues: [cue(1, trap, -900)], second_uses: [], third_uses: [trap] }
+  show = Show { cues: [cue(1, suppon, -900)], second_uses: [], third_uses: [suppon] }
   expect show.jump_to(5) == [none]
 
-  moved_again = Show { ..show, cues: [cue(1, trap, -900), cue(8, trap, -400)] }
+  moved_again = Show { ..show, cues: [cue(1, suppon, -900), cue(8, suppon, -400)] }
   expect moved_again.jump_to(5) == [:not_needed, none]
   expect Show { ..moved_again, statuses: [(1, :skipped(:cut))] }.jump_to(5) == [none, :cut]
 }
 
 test "a lift still goes down if the scene opens with it rising" {
-  expect Show { cues: [cue(2, trap, -900), cue(5, trap, 0)] }.jump_to(5) == [none, none]
+  expect Show { cues: [cue(2, suppon, -900), cue(5, suppon, 0)] }.jump_to(5) == [none, none]
 }
 
 test "a machine that's already in place isn't moved" {
@@ -69,7 +69,7 @@ test "a machine that's already in place isn't moved" {
 }
 
 test "a machine under way is judged by where it's going" {
-  cues: List<Cue> = [cue(1, trap, -900), cue(2, trap, 0), cue(3, trap, -900)]
+  cues: List<Cue> = [cue(1, suppon, -900), cue(2, suppon, 0), cue(3, suppon, -900)]
   show = Show { cues, statuses: [(0, :running)] }
   expect show.jump_to(3) == [none, none, none]
   expect show.jump_to(5) == [none, :superseded, :already_in_place]
@@ -98,7 +98,7 @@ test "an edge lift that no scene uses still comes back for a turn that's yet to 
 }
 
 test "only a lift's movement exactly to the floor is kept though no scene lists it" {
-  lift = each(edge_lift, trap)
+  lift = each(edge_lift, suppon)
   show = Show {
     cues: [cue(1, lift, 0), cue(1, curtain, 0), cue(1, revolve, 0)],
     second_uses: [],
@@ -114,7 +114,7 @@ test "only a lift's movement exactly to the floor is kept though no scene lists 
 
 test "cues that were due are missed only if a line is skipped" {
   beat = Point { line: 4, beat: 1 }
-  on_beat = [-900, 0].map(target => Cue { point: beat, machine: trap, target: i32(target) })
+  on_beat = [-900, 0].map(target => Cue { point: beat, machine: suppon, target: i32(target) })
   show = Show { cues: [cue(1, curtain, 100), cue(4, curtain, 0)] + on_beat, from: line(4) }
   expect show.jump_to(5) == [none, none, :superseded, :already_in_place]
   expect Show { ..show, from: beat }.jump_to(5) == [none, none, none, none]
@@ -133,7 +133,7 @@ test "a curtain is kept for a turn only of the revolve that it clashes with" {
   expect Show { ..show, second_uses: [] }.jump_to(5) == [:superseded, :not_needed, none]
   expect Show { ..show, clashes: [Clash { first: curtain, second: inner_revolve }] }.jump_to(5)
     == [:superseded, none, none]
-  expect Show { ..show, clashes: [Clash { first: curtain, second: trap }] }.jump_to(5)
+  expect Show { ..show, clashes: [Clash { first: curtain, second: suppon }] }.jump_to(5)
     == [:superseded, none, :not_needed]
 }
 
@@ -162,9 +162,9 @@ test "a curtain's cue serves the turns up to its next one that isn't over" {
 
 test "a small lift that clashes with the revolve isn't kept for a turn" {
   show = Show {
-    cues: [cue(1, trap, each(0, 500)), cue(2, revolve, 90), cue(3, trap, -900)],
+    cues: [cue(1, suppon, each(0, 500)), cue(2, revolve, 90), cue(3, suppon, -900)],
     second_uses: [revolve],
-    clashes: [Clash { first: trap, second: revolve }],
+    clashes: [Clash { first: suppon, second: revolve }],
   }
 
   expect show.jump_to(5) == [:superseded, none, :not_needed]

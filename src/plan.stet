@@ -55,6 +55,9 @@ pub fn Plan.new(sheet: Sheet) -> Plan fails BadSheet {
   check_cues(sheet)
   check_turns(sheet)
 
+  // A cue that isn't in the script is found here, and not in `check_cues`, since finding it is the
+  // same lookup as timing it. So it's named only if the sheet has no other mistake, and moving this
+  // check would change which mistake a host is told of.
   var cue_times = List<Millis>()
   for index, cue in sheet.cues {
     time = times.get(cue.point) else fail BadSheet { mistake: :cue_not_in_script, index }

@@ -1,4 +1,4 @@
-import ./samples { cue, curtain, edge_lift, line, revolve, sheet_with, trap }
+import ./samples { cue, curtain, edge_lift, line, revolve, sheet_with, suppon }
 import ./sheet { Clash, Scene }
 
 fn expect_mistake(sheet: Sheet, mistake: Mistake, index: Int) {
@@ -11,7 +11,7 @@ fn expect_mistake(sheet: Sheet, mistake: Mistake, index: Int) {
 }
 
 test "cues are timed by the top of the show, a line or a beat" {
-  on_beat = Cue { point: Point { line: 4, beat: 2 }, machine: trap, target: -900 }
+  on_beat = Cue { point: Point { line: 4, beat: 2 }, machine: suppon, target: -900 }
   plan = Plan.new(sheet_with([cue(0, curtain, 100), cue(3, revolve, 359), on_beat]))
   expect plan.cue_times == [0, 30_000, 44_000]
 }
@@ -64,8 +64,8 @@ test "scenes cover the script in order" {
 }
 
 test "cues are in the script, in order, and at real angles" {
-  expect_mistake(sheet_with([cue(13, trap, 0)]), :cue_not_in_script, 0)
-  expect_mistake(sheet_with([cue(2, trap, 0), cue(1, curtain, 0)]), :cue_out_of_order, 1)
+  expect_mistake(sheet_with([cue(13, suppon, 0)]), :cue_not_in_script, 0)
+  expect_mistake(sheet_with([cue(2, suppon, 0), cue(1, curtain, 0)]), :cue_out_of_order, 1)
   expect_mistake(sheet_with([cue(1, revolve, each(-1, 360))]), :cue_angle_out_of_range, 0)
 }
 
@@ -73,7 +73,7 @@ test "a turn can't be planned while an edge lift is away" {
   away = cue(1, edge_lift, each(-900, 1))
   expect_mistake(sheet_with([away, cue(2, revolve, 90)]), :cue_turns_with_lift_out, 1)
   _ = Plan.new(sheet_with([away, cue(2, edge_lift, 0), cue(2, revolve, 90)]))
-  _ = Plan.new(sheet_with([cue(1, trap, -900), cue(2, revolve, 90)]))
+  _ = Plan.new(sheet_with([cue(1, suppon, -900), cue(2, revolve, 90)]))
 }
 
 test "a revolve opens at a real angle, and other machines anywhere" {
@@ -85,7 +85,7 @@ test "a revolve opens at a real angle, and other machines anywhere" {
 }
 
 test "an edge lift that opens off the floor has to be levelled before a turn" {
-  var sheet = sheet_with([cue(1, trap, 0), cue(2, revolve, 90)])
+  var sheet = sheet_with([cue(1, suppon, 0), cue(2, revolve, 90)])
   sheet.machines[edge_lift].opening = each(-2400, 1)
   expect_mistake(sheet, :cue_turns_with_lift_out, 1)
   sheet.cues[0].machine = edge_lift

@@ -1,9 +1,10 @@
-import ./samples { cue, curtain, edge_lift, line, revolve, sheet_with, trap }
+import ./samples { cue, curtain, edge_lift, line, revolve, sheet_with, suppon }
 import ./sheet { Cue, Kind, Machine, top }
 
 test "a setting is the last target before the line, or else the opening position" {
   on_beat = Cue { point: Point { line: 4, beat: 2 }, machine: revolve, target: 90 }
-  var sheet = sheet_with([cue(0, curtain, 100), cue(4, trap, -900), cue(4, trap, -400), on_beat])
+  var sheet =
+    sheet_with([cue(0, curtain, 100), cue(4, suppon, -900), cue(4, suppon, -400), on_beat])
   sheet.machines[curtain].opening = 30
   sheet.scenes[0].machines = []
 
@@ -26,7 +27,7 @@ fn moves(
 test "a machine within tolerance isn't moved" {
   expect moves([359, -905, 5, 100], [0, -900, 0, 100]) == []
   expect moves([0, -906, 6, 99], [0, -900, 0, 100])
-    == [(edge_lift, -900), (trap, 0), (curtain, 100)]
+    == [(edge_lift, -900), (suppon, 0), (curtain, 100)]
 }
 
 test "an edge lift goes to the floor only if it's in the way of a turn" {

@@ -4,10 +4,11 @@ import ../cuecaller { Call, Skip }
 import ./sheet { Cue, Machine, Mark, Operator, Point, Position, Scene, Sheet, top }
 import ./status { SkipReason }
 
-// Each machine has an operator of its own, with the same number.
+// The suppon is the small lift in the walkway. These are the machines of hosts/cpp/play.hpp, which
+// calls its edge lift the great lift. Each has an operator of its own, with the same number.
 pub const revolve = 0
 pub const edge_lift = 1
-pub const trap = 2
+pub const suppon = 2
 pub const curtain = 3
 
 pub fn line(number: u32) -> Point { Point { line: number } }
@@ -42,11 +43,11 @@ pub fn sheet_with(cues: [Cue]) -> Sheet {
     machines: [
       Machine { kind: :revolve, operator: revolve, tolerance: 1 },
       Machine { kind: :edge_lift, operator: edge_lift, tolerance: 5 },
-      Machine { kind: :lift, operator: trap, tolerance: 5 },
+      Machine { kind: :lift, operator: suppon, tolerance: 5 },
       Machine { kind: :curtain, operator: curtain },
     ],
     script,
-    scenes: [Scene { start: top, machines: [revolve, edge_lift, trap, curtain] }],
+    scenes: [Scene { start: top, machines: [revolve, edge_lift, suppon, curtain] }],
     cues,
   }
 }

@@ -5,7 +5,7 @@ import ../cuecaller { Call, Caller }
 import ../src/plan { BadSheet }
 import ../src/prompter { Progress }
 import ../src/samples {
-  cue, curtain, edge_lift, even_lines, line, revolve, sheet_with, skipped, trap,
+  cue, curtain, edge_lift, even_lines, line, revolve, sheet_with, skipped, suppon,
 }
 import ../src/sheet { Cue, Machine, Mark, Operator, Scene, Sheet }
 import ./runs { Run }
@@ -111,7 +111,7 @@ test "a cue that's skipped behind a stopped one stays skipped when that one is c
 // The small lift has gone down on line 1. The actors miss its return to the floor and its rise, by
 // skipping to line 4 at 50 seconds.
 fn after_missed_rise(later_scenes: [Scene]) -> Run {
-  var sheet = passage([cue(1, trap, -2400), cue(2, trap, 0), cue(3, trap, 1200)])
+  var sheet = passage([cue(1, suppon, -2400), cue(2, suppon, 0), cue(3, suppon, 1200)])
   sheet.scenes += later_scenes
   var run = start(sheet)
   expect speak(edit run, 40_000, 1) == :advanced
@@ -129,7 +129,7 @@ test "a lift's missed return is superseded by its missed rise" {
 test "a lift stays down if its return is superseded and no scene needs its rise" {
   var run = after_missed_rise([Scene { start: line(2), machines: [revolve] }])
   expect run.calls_until(200) == all_at(50_000, [skipped(1, :superseded), skipped(2, :not_needed)])
-  expect run.positions[trap] == -2400
+  expect run.positions[suppon] == -2400
 }
 
 test "one quick exchange sets the pace for the long passage that follows" {

@@ -1,6 +1,6 @@
 // Plays a short scene frame by frame, while the crew swap posts.
 
-import ../src/samples { cue, curtain, edge_lift, even_lines, revolve, sheet_with, trap }
+import ../src/samples { cue, curtain, edge_lift, even_lines, revolve, sheet_with, suppon }
 import ../src/sheet { Operator, Sheet }
 import ./runs { Run }
 
@@ -16,7 +16,7 @@ fn scene() -> Sheet {
 
   sheet.script = even_lines(4, seconds: 40)
   sheet.operators = [15, 15, 30, 5].map(seconds => Operator { warning_ms: u32(seconds * 1000) })
-  for machine in [trap, curtain] { sheet.machines[machine].operator = 1 }
+  for machine in [suppon, curtain] { sheet.machines[machine].operator = 1 }
   sheet
 }
 

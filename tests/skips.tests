@@ -1,6 +1,6 @@
 // Plays short passages frame by frame, while the actors skip lines and the clappers drop a beat.
 
-import ../src/samples { cue, curtain, edge_lift, line, revolve, skipped, trap }
+import ../src/samples { cue, curtain, edge_lift, line, revolve, skipped, suppon }
 import ../src/sheet { Clash, Cue, Mark, Point, Scene, Sheet }
 import ./runs { Run, at_line_1, first_beat, four_lines }
 
@@ -12,7 +12,7 @@ fn two_scenes(cues: [Cue]) -> Sheet {
 }
 
 test "a lift comes back to the floor for a scene that doesn't list it" {
-  lift = each(trap, edge_lift)
+  lift = each(suppon, edge_lift)
   var run = at_line_1(two_scenes([
     cue(1, lift, -2400),
     Cue { point: first_beat, machine: lift, target: 0 },
@@ -23,7 +23,8 @@ test "a lift comes back to the floor for a scene that doesn't list it" {
 }
 
 test "a lift that never left the floor isn't moved" {
-  var run = at_line_1(two_scenes([cue(2, trap, -2400), cue(2, edge_lift, -2400), cue(3, trap, 0)]))
+  var run =
+    at_line_1(two_scenes([cue(2, suppon, -2400), cue(2, edge_lift, -2400), cue(3, suppon, 0)]))
   expect run.line_at(50, 4) == :skipped_ahead
   expect run.calls_until(90) == [
     (50_000, skipped(0, :superseded)),
@@ -71,7 +72,7 @@ test "skipping a line reconsiders the cues that are late" {
 }
 
 test "a beat that's dropped before the first line skips no cue at the top of the show" {
-  var sheet = four_lines([cue(0, trap, -2400), cue(0, trap, 0)])
+  var sheet = four_lines([cue(0, suppon, -2400), cue(0, suppon, 0)])
   sheet.script.insert(0, Mark { point: Point { line: 0, beat: 1 }, planned_ms: 500 })
   var run = Run.new(sheet)
   run.answer_ms = 2000
@@ -102,7 +103,7 @@ test "a curtain that clashes with the revolve closes for a missed turn, and open
 }
 
 test "any other curtain stays open for a missed turn" {
-  clashes: List<Clash> = each([], [Clash { first: curtain, second: trap }])
+  clashes: List<Clash> = each([], [Clash { first: curtain, second: suppon }])
   var run = at_line_1(scene_change(four_lines([]), clashes))
   expect run.line_at(50, 3) == :skipped_ahead
   expect run.calls_until(90) == [

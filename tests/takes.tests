@@ -2,7 +2,7 @@
 
 import ../cuecaller { Call, Caller }
 import ../src/plan { BadSheet }
-import ../src/samples { cue, curtain, edge_lift, even_lines, revolve, sheet_with, skipped, trap }
+import ../src/samples { cue, curtain, edge_lift, even_lines, revolve, sheet_with, skipped, suppon }
 import ../src/sheet { Clash, Cue, Mark, Point, Sheet }
 import ./runs { Run }
 
@@ -14,12 +14,12 @@ fn scene_change() -> Sheet {
     cue(3, edge_lift, 0),
     Cue { point: beat, machine: revolve, target: 180 },
     cue(4, edge_lift, 1200),
-    cue(5, trap, -2400),
+    cue(5, suppon, -2400),
     cue(6, curtain, 0),
   ])
 
   sheet.machines[curtain].opening = 100
-  sheet.clashes = [Clash { first: edge_lift, second: trap }]
+  sheet.clashes = [Clash { first: edge_lift, second: suppon }]
   sheet.script = even_lines(6, seconds: 20)
   sheet.script.insert(3, Mark { point: beat, planned_ms: 63_000 })
   sheet
@@ -131,7 +131,7 @@ test "a take can be from a line that the show hasn't reached" {
   var run = Run.new(scene_change())
   expect run.take_at(0, 6) fails :machine_not_at_rest
   for second in [0, 1] { expect run.take_at(u32(second), 99) fails :unknown_line }
-  expect run.take_at(1, 6) == [(6, revolve, 180), (7, edge_lift, 1200), (8, trap, -2400)]
+  expect run.take_at(1, 6) == [(6, revolve, 180), (7, edge_lift, 1200), (8, suppon, -2400)]
   expect run.calls_until(1) == []
   expect run.calls_until(2).map(((_, call)) => call)
     == List.filled_by(5, index => skipped(index, :new_take))
@@ -158,7 +158,7 @@ test "after the show has ended, a take from the top runs as a new show would" {
   _ = run.calls_until(130)
   run.caller.end_show()
   expect run.take_at(130, 0)
-    == [(6, edge_lift, 0), (7, revolve, 0), (8, trap, 0), (9, curtain, 100)]
+    == [(6, edge_lift, 0), (7, revolve, 0), (8, suppon, 0), (9, curtain, 100)]
   expect run.calls_until(200) == [
     (130_000, :standby(6)),
     (130_000, :standby(7)),
@@ -195,11 +195,11 @@ test "only a cut in this reset excuses a machine, and only from its position" {
 
   expect run.take_at(101, 3) == [(9, edge_lift, -2400), (10, curtain, 100)]
   run.caller.cut(1)
-  run.positions[trap] = 50
+  run.positions[suppon] = 50
   run.wait_for(110)
   run.positions[edge_lift] = 0
   run.wait_for(111)
-  expect run.caller.waiting_for() == [edge_lift, trap]
+  expect run.caller.waiting_for() == [edge_lift, suppon]
 }
 
 test "a reset movement that's stopped and cut excuses its machine once it's reported at rest" {

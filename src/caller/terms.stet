@@ -114,7 +114,7 @@ spec fn Caller.is_current(self, reset: Reset) -> Bool {
       setting == setting_of(@plan.sheet, machine, start)
     })
     and @plan.sheet.cues.size <= reset.first <= @statuses.size
-    and every cue in @plan.sheet.cues.size..reset.first { is_over(@statuses[cue]) }
+    and every number in @plan.sheet.cues.size..reset.first { is_over(@statuses[number]) }
 }
 
 // One of this reset's movements of the machine was cut, before its go or after a stop.
