@@ -154,8 +154,8 @@ The generated header wrongly lists Caller's `every pub method` claims as "not pr
 
 | Path | What's there |
 |-|-|
-| cuecaller.stet | The library's entry, with the types that it answers with |
-| src/caller/ | The caller's state and each request, with their claims |
+| cuecaller.stet | The library's entry, with `Caller.new` and the types that the caller answers with |
+| src/caller/ | The caller's state and its other requests, with their claims |
 | src/ | The sheet and its checks (`sheet`, `plan`), the actors' place and pace (`prompter`), skipping ahead (`catch_up`) and resets (`reset`). The `rules` files have the terms that claims use, and the `proofs` files have lemmas |
 | *.tests | The tests of the module with the same name. src/samples.tests is the theatre that they share |
 | tests/ | Stet tests that play whole passages and random shows, frame by frame |

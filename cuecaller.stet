@@ -10,7 +10,7 @@
 // A panic would abort the host's process.
 must not panic
 
-// This file has the types that the caller answers with. Each part says what it holds.
+// This file starts a show, and has the types that the caller answers with. The parts have the rest.
 part src/caller/state, src/caller/skip_book
 part src/caller/actors, src/caller/crew, src/caller/movements, src/caller/takes
 part src/caller/calls, src/caller/decisions
@@ -84,3 +84,35 @@ pub type Refusal =
   // A take can't begin until every machine is known to be at rest.
   | machine_not_at_rest
   | unknown_operator
+
+// Starts a show at time 0. A machine can't be moved until its position has been reported.
+export fn Caller.new(sheet: Sheet) -> Caller fails BadSheet {
+  claim succeeds == is_playable(sheet)
+  claim if succeeds {
+    result.plan.sheet == sheet
+      and result.now_ms == 0
+      and result.prompter.place() == top
+      and result.prompter.count == top
+      and result.prompter.heard_ms() == 0
+      and result.prompter.pace() == 100
+      and result.statuses.all(status => status is :waiting)
+      and (every skip: Skip { result.unannounced.count_of(skip) == 0 })
+      and result.phase is :playing
+      and result.readings.all(reading => reading is :unknown)
+  }
+
+  // **Worked.** Each machine starts with the operator that the sheet gives it.
+  claim if succeeds {
+    every index, machine in sheet.machines { result.worked_by[index] == machine.operator }
+  }
+
+  Caller {
+    plan: Plan.new(sheet),
+    movements: sheet.cues.map(cue => Movement { machine: cue.machine, target: cue.target }),
+    statuses: List.filled(sheet.cues.size, Status.waiting),
+    unannounced: SkipBook { open: blank_page(sheet.cues.size) },
+    readings: List.filled(sheet.machines.size, Reading.unknown),
+    worked_by: sheet.machines.map(machine => machine.operator),
+    prompter: Prompter.new(sheet.script),
+  }
+}

@@ -131,35 +131,3 @@ pub type Caller {
   claim every pub method except [new_take, calls, end_show] { @phase == old @phase }
   // **Worked.** A hand-over lasts, through any takes, until the next one.
   claim every pub method except [hand_over] { @worked_by == old @worked_by }
-
-// Starts a show at time 0. A machine can't be moved until its position has been reported.
-export fn Caller.new(sheet: Sheet) -> Caller fails BadSheet {
-  claim succeeds == is_playable(sheet)
-  claim if succeeds {
-    result.plan.sheet == sheet
-      and result.now_ms == 0
-      and result.prompter.place() == top
-      and result.prompter.count == top
-      and result.prompter.heard_ms() == 0
-      and result.prompter.pace() == 100
-      and result.statuses.all(status => status is :waiting)
-      and (every skip: Skip { result.unannounced.count_of(skip) == 0 })
-      and result.phase is :playing
-      and result.readings.all(reading => reading is :unknown)
-  }
-
-  // **Worked.** Each machine starts with the operator that the sheet gives it.
-  claim if succeeds {
-    every index, machine in sheet.machines { result.worked_by[index] == machine.operator }
-  }
-
-  Caller {
-    plan: Plan.new(sheet),
-    movements: sheet.cues.map(cue => Movement { machine: cue.machine, target: cue.target }),
-    statuses: List.filled(sheet.cues.size, Status.waiting),
-    unannounced: SkipBook { open: blank_page(sheet.cues.size) },
-    readings: List.filled(sheet.machines.size, Reading.unknown),
-    worked_by: sheet.machines.map(machine => machine.operator),
-    prompter: Prompter.new(sheet.script),
-  }
-}
