@@ -40,6 +40,7 @@ README.md explains the words, and gives the rules that aren't here.
 - A scene needs a missed cue if it's the scene that the actors land in or a later one, lists the machine, and would find it where that cue puts it. That includes its starting position, so a missed "lift down" is kept for a scene that opens with that lift rising. Every scene counts as listing a curtain that clashes with a revolve.
 - The floor needs a missed cue that takes a lift of either kind exactly to the floor, if it's that lift's last movement before the new line.
 - A turn that's kept or still to come needs its edge lift's last movement before it, if that levels the lift, and the last movement before it of each curtain that clashes with its revolve.
+- A missed cue that's needed can only be skipped as `already_in_place`. Any other is `superseded` if its machine has a later movement before the new line, and otherwise `not_needed`.
 
 **Takes and hand-overs**
 - A take is from a line or from the top, and never from a beat. A take from the first line isn't one from the top, since the cues before that line count toward its settings.

@@ -7,11 +7,12 @@ The library knows only what it's told, so it's for rehearsal. It's no substitute
 ## The words that it uses
 
 - The **host** is the program that calls the library. It runs in **frames**, or steps of its clock.
-- Each **machine** is worked by one **operator**. It's a curtain, a lift in the floor, or a **revolve**, which is a turning stage. An **edge lift** is a lift that crosses a revolve's edge. It's **in position** only if it was last reported at rest and level with the floor, and the stage mustn't turn otherwise.
-- The script is made of numbered **lines**, and of **beats**, which are strikes of the wooden clappers after a line. Each has a planned time.
+- Each **machine** is worked by one **operator**. It's a curtain, a lift in the floor, or a **revolve**, which is a turning stage. It counts as being at a position if it rests within its **tolerance** of it.
+- An **edge lift** is a lift that crosses a revolve's edge. It's **in position** only if it was last reported at rest and level with the floor, and the stage mustn't turn otherwise.
+- The script is made of numbered **lines**, and of **beats**, which are strikes of the wooden clappers after a line. Each has a planned time, and the actors' **pace** is how long their lines take against that plan. The script is divided into **scenes**.
 - A **cue** moves one machine to a target, and is **due** once the actors reach its line or beat. The **sheet** lists the operators, machines, script, scenes and cues.
 - A **standby** warns an operator that a cue is coming, and they **answer** when they're ready. A **go** then starts the movement, which fires the cue. A **stop** halts a revolve, and a **resume** lets a stopped movement carry on.
-- A **skip** says that a cue won't go, and why. When the stage manager drops one, it's **cut**.
+- A **skip** says that a cue won't go, and why. When the stage manager drops one, it's **cut**. A cue is **over** once its machine has arrived, or it has been skipped or cut.
 - Two movements **conflict** if they're of the same machine, of a revolve and an edge lift, or of two machines that the sheet lists as a **clash**.
 - A **take** is a fresh attempt from some line. It begins with a **reset**, whose movements bring each machine to its **setting**: the target of its last cue before that line, or else its opening position. **Stage set** is the call that ends the reset. A **movement** is either a cue or a reset movement.
 - A **hand-over** gives a machine to another operator, who is called the **relief**.
@@ -101,15 +102,15 @@ hosts/cpp/simulator.hpp is a small host to copy from.
 
 These hold for any sheet that's accepted, and any order of requests. They go by what the host has reported, so an answer dates from when it's reported. NOTES.md names the rules, and gives the finer points.
 
-- **Answers.** A movement gets no go until it's due, its standby has been called, and its own operator has answered. It gets no resume until they've answered since its last stop. No answer from before a take or a hand-over counts.
+- **Answers.** A movement gets no go until it's due, its standby has been called, and its own operator has answered. It gets no resume until they've answered since its last stop. No answer counts that's from before a take, or from before its machine changed hands.
 - **Turns.** A revolve gets no go or resume unless every edge lift is in position. While one isn't, `calls` stops each revolve that's reported moving or has a running movement, whatever time it's given.
 - **Conflicts.** Two conflicting movements are never both under way. A movement gets no go until the earlier ones that conflict with it are over, and its own machine and each conflicting one were last reported at rest.
 - **No needless wait.** A movement that's due, answered and has none of that in its way goes at the next `calls`. Otherwise `why_held` gives a true reason.
 - **Once each.** In one take, no cue has two goes, or both a go and a skip, and after `end_show` each has had one or the other. Only a skip ahead, a cut, a take or the end of the show skips a cue, and the next `calls` announces that once, with its reason.
 - **The actors' place.** Within a take, it never goes back, and only a line or a beat moves it. A beat releases no cue but those that are on that beat, counting from the last line that was reported.
-- **Warnings.** A cue gets its standby from the first `calls` at which it's due, or is expected within its operator's warning time. That's never late if the actors keep their measured pace, or are no quicker than the plan. For a cue on a line, only their lines matter, whatever the clappers do.
-- **Skipping ahead.** A missed cue is kept exactly if a scene, a turn or a level floor still needs it, and its machine won't be at the target anyway. Any other is skipped, for a true reason. Once the cues that are left have run, each remaining scene has its machines where they'd have been without that skip, within tolerance, though the actors may get there first. Any lift that would have been level still is, and each turn that's left still has its edge lifts level and its clashing curtains in place.
-- **Takes.** Every cue from the take's line on waits for a new standby and answer, and any other movement that hasn't had its go is skipped. The reset's movements have new numbers, and their targets bring each machine to its setting, with the edge lifts level for each turn. `stage_set` comes once, as soon as they're over and every machine rests at its setting, or just rests if its movement was cut. None of the sheet's cues gets a standby or a go before then.
+- **Warnings.** Outside a reset, a cue gets one standby, from the first `calls` at which it's due, or is expected within its operator's warning time. That's no later than the first `calls` within that time if the actors skip nothing and keep their measured pace, or are no quicker than the plan. For a cue on a line, only their lines matter, whatever the clappers do.
+- **Skipping ahead.** A missed cue is kept exactly if a scene, a turn or a level floor still needs it, and its machine won't be at the target anyway. Any other is skipped, for a true reason. Once the cues that are left have run, the machines that each remaining scene lists are where they'd have been without that skip, within tolerance, though the actors may get there first. So is any lift that would have been level, whether for a scene or for a turn, and so are a revolve's clashing curtains for each turn that's left.
+- **Takes.** Every cue from the take's line on waits for a new standby and answer, and any other movement that hasn't had its go is skipped. The reset's movements have new numbers, and their targets bring each machine within tolerance of its setting, with the edge lifts level for each turn. Unless the show is ended first, `stage_set` comes once, as soon as they're over and every machine rests at its setting, or just rests if its movement was cut. None of the sheet's cues gets a standby or a go before then.
 - **Hand-overs.** Each machine has exactly one operator, and only a hand-over of that machine changes who, so it lasts through any takes. That operator's warning time sets the standbys, and anyone else's answer, or taking back of one, is refused.
 - **Mistakes.** A sheet is accepted exactly if it's playable, as src/sheet_rules.stet defines that. A request is refused only for the reason that's given, and then changes nothing. The library doesn't panic. It does abort if memory runs out, or if you bypass `cues::Caller` and give the C functions a `kind` that's not in its enum.
 
@@ -124,7 +125,7 @@ The generated header wrongly lists Caller's `every pub method` claims as "not pr
 
 ## Limits that a crew should know
 
-**A warning can be short,** and the go then waits for the answer, but not for the rest of the warning. That can happen after a skipped line, near the start of a show or a take, for a relief who takes over close to a cue, or when the actors go quicker than both the plan and their measured pace. Only lines set the pace, so beats that are played in half their time can cut a 15-second warning to 5. It can also be short by one frame.
+**A warning can be short,** and the go then waits for the answer, but not for the rest of the warning. That can happen after a skipped line, near the start of a show or a take, for a relief who takes over close to a cue, or when the actors go quicker than both the plan and their measured pace, which is never taken as more than four times the planned speed. Only lines set the pace, so beats that are played in half their time can cut a 15-second warning to 5. It can also be short by one frame.
 
 **A standby can be early.** Operators stand by for longer when the actors drag, or stall before a beat. One quick exchange of lines can bring a standby minutes early, since it sets the pace for a long passage that follows.
 

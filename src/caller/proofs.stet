@@ -1,4 +1,4 @@
-// The lemmas behind the caller's claims.
+// What follows from the caller's claims, and the lemma behind those on its warnings.
 
 part of cuecaller
 
