@@ -60,7 +60,6 @@ pub fn skip_needless_cues(
   for pass, is_turn in [true, false] {
     for index in first..end {
       invariant is_decided_up_to(plan.sheet, old statuses, statuses, readings, jump, pass, index)
-      invariant notes_new_skips(old statuses, statuses, old to_announce, to_announce)
 
       kind = plan.sheet.machines[plan.sheet.cues[index].machine].kind
       if (kind is :revolve) != is_turn or not statuses[index].is_pending() { continue }

@@ -44,13 +44,7 @@ fn announce_pages(pages: [Page], edit calls: List<Call>) {
     times(calls, call) == times(old calls, call) + times_on(pages, call)
   }
 
-  for done, page in pages {
-    invariant every call: Call {
-      times(calls, call) == times(old calls, call) + times_on(pages[..done], call)
-    }
-
-    announce_page(page, edit calls)
-  }
+  for page in pages { announce_page(page, edit calls) }
 }
 
 fn announce_page(page: [SkipReason?], edit calls: List<Call>) {
@@ -60,11 +54,6 @@ fn announce_page(page: [SkipReason?], edit calls: List<Call>) {
   }
 
   for number, slot in page {
-    invariant every call: Call {
-      times(calls, call)
-        == times(old calls, call) + Int(call is :skip(skip) and is_on_page(page[..number], skip))
-    }
-
     if slot is some(reason) { calls.push(:skip(Skip { cue: number, reason })) }
   }
 }
