@@ -108,7 +108,7 @@ These hold for any sheet that's accepted, and any order of requests. They go by 
 - **No needless wait.** A movement that's due, answered and has none of that in its way goes at the next `calls`. Otherwise `why_held` gives a true reason.
 - **Once each.** In one take, no cue has two goes, or both a go and a skip, and after `end_show` each has had one or the other. Only a skip ahead, a cut, a take or the end of the show skips a cue, and the next `calls` announces that once, with its reason.
 - **The actors' place.** Within a take, it never goes back, and only a line or a beat moves it. A beat releases no cue but those that are on that beat, counting from the last line that was reported.
-- **Warnings.** Outside a reset, a cue gets one standby, from the first `calls` at which it's due, or is expected within its operator's warning time. That's no later than the first `calls` within that time if the actors skip nothing and keep their measured pace, or are no quicker than the plan. For a cue on a line, only their lines matter, whatever the clappers do.
+- **Warnings.** Outside a reset, a cue that's waiting for its standby gets it from the first `calls` at which it's due, or is expected within its operator's warning time. That's no later than the first `calls` within that time if the actors skip nothing and keep their measured pace, or are no quicker than the plan. For a cue on a line, only their lines matter, whatever the clappers do.
 - **Skipping ahead.** A missed cue is kept exactly if a scene, a turn or a level floor still needs it, and its machine won't be at the target anyway. Any other is skipped, for a true reason. Once the cues that are left have run, the machines that each remaining scene lists are where they'd have been without that skip, within tolerance, though the actors may get there first. So is any lift that would have been level, whether for a scene or for a turn, and so are a revolve's clashing curtains for each turn that's left.
 - **Takes.** Every cue from the take's line on waits for a new standby and answer, and any other movement that hasn't had its go is skipped. The reset's movements have new numbers, and their targets bring each machine within tolerance of its setting, with the edge lifts level for each turn. Unless the show is ended first, `stage_set` comes once, as soon as they're over and every machine rests at its setting, or just rests if its movement was cut. None of the sheet's cues gets a standby or a go before then.
 - **Hand-overs.** Each machine has exactly one operator, and only a hand-over of that machine changes who, so it lasts through any takes. That operator's warning time sets the standbys, and anyone else's answer, or taking back of one, is refused.
